@@ -1,0 +1,17 @@
+# Notes
+
+## Open questions about the spec
+- **Does the edge of the patio, or of a tree pit, count as a seam?** Taken as no. A seam is a
+  straight run of joints with a slab on both sides, so an edge or a pit ends it. Otherwise no patio
+  could have a side longer than the limit.
+- **May three slabs meet at the corner of a tree pit?** Taken as yes, since only four slabs are
+  ruled out.
+- **May slabs be turned or cut?** Taken as turned by a quarter, and never cut.
+
+## Rules that must always hold
+1. A completed plan covers every square of my patio exactly once, and no slab lies on a tree pit or
+   outside the outline.
+2. A plan never uses a slab that I don't have, and the spare list is exactly what's left over.
+3. Four slabs never share a corner.
+4. No straight seam is longer than my limit.
+5. If the patio isn't finished, I'm told so, and every bare square is marked on the plan.
