@@ -15,3 +15,8 @@
 3. Four slabs never share a corner.
 4. No straight seam is longer than my limit.
 5. If the patio isn't finished, I'm told so, and every bare square is marked on the plan.
+
+## Other rules
+- `slab` lines of the same size add up, and 1x2 is the same size as 2x1. A count may be 0.
+- A number in the patio file is at most a billion, so that areas can't overflow.
+- Blank lines are skipped, in the outline too. A row that's all outside is drawn with dots.

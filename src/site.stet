@@ -1,0 +1,40 @@
+// What the homeowner gives us: the ground, the slabs on her pallets and her seam limit. Lengths are
+// in grid squares, x runs to the right and y runs down.
+
+// This is far beyond any garden. It keeps areas and totals from overflowing.
+pub const max_number = 1_000_000_000
+
+pub type Length = Int where 1 <= it <= max_number
+pub type Count = Int where 0 <= it <= max_number
+pub type Ground = paving | tree_pit | outside
+
+// A slab may be turned, so 1x2 and 2x1 are the same size.
+pub data SlabSize { long: Length, short: Length }
+
+pub fn SlabSize.of(width: Length, height: Length) -> SlabSize {
+  SlabSize { long: max(width, height), short: min(width, height) }
+}
+
+pub fn SlabSize.area(self) -> Int { @long * @short }
+
+pub SlabSize is Shown {
+  fn text(self) -> Text { "{@long}x{@short}" }
+}
+
+pub data Square { x: Int, y: Int }
+
+pub data Site {
+  rows: List<List<Ground>>,  // A row may stop early, and the rest of it is outside.
+  stock: Map<SlabSize, Count>,
+  seam_limit: Length,
+}
+
+pub fn Site.ground(self, x: Int, y: Int) -> Ground {
+  if 0 <= y < @rows.size and 0 <= x < @rows[y].size { @rows[y][x] } else { :outside }
+}
+
+pub fn Site.width(self) -> Int { @rows.map(row => row.size).max() else 0 }
+pub fn Site.height(self) -> Int { @rows.size }
+
+// The number of squares to pave.
+pub fn Site.area(self) -> Int { @rows.sum(row => row.count(ground => ground is :paving)) }
