@@ -9,7 +9,7 @@ pub type Count = Int where 0 <= it <= max_number
 pub type Ground = paving | tree_pit | outside
 
 // A slab may be turned, so 1x2 and 2x1 are the same size.
-pub data SlabSize { long: Length, short: Length }
+pub data SlabSize { long: Length, short: Length } where short <= long
 
 pub fn SlabSize.of(width: Length, height: Length) -> SlabSize {
   SlabSize { long: max(width, height), short: min(width, height) }
@@ -22,6 +22,11 @@ pub SlabSize is Shown {
 }
 
 pub data Square { x: Int, y: Int }
+
+// A slab on the ground, with its top left on the square at x and y.
+pub data Slab { x: Size, y: Size, width: Length, height: Length }
+
+pub fn Slab.size(self) -> SlabSize { SlabSize.of(@width, @height) }
 
 pub data Site {
   rows: List<List<Ground>>,  // A row may stop early, and the rest of it is outside.

@@ -1,0 +1,234 @@
+// The check that stands between the search and the homeowner. A Plan can only be made here, from
+// slabs that keep every rule, so the search is free to be clever. The two share no code.
+import ./rules
+import ./site { Count, Length, Site, Slab, SlabSize, Square }
+
+pub type Violation = off_paving | overlap | over_stock | four_corners | long_seam
+
+pub type Plan {
+  pub readonly site: Site,
+  pub readonly slabs: List<Slab>,
+  pub readonly spares: Map<SlabSize, Count>,
+  pub readonly bare: Set<Square>,  // It's empty if the plan is complete.
+}
+  claim rules.stays_on_paving(@site, @slabs) and rules.never_overlaps(@slabs)
+  claim every square: Square {
+    @bare.has(square)
+      == (rules.is_paving(@site, square.x, square.y)
+        and not rules.is_covered(@slabs, square.x, square.y))
+  }
+  claim every size: SlabSize {
+    rules.laid_count(@slabs, size) + (@spares.get(size) else 0) == (@site.stock.get(size) else 0)
+  }
+  claim rules.four_never_meet(@slabs)
+  claim rules.has_no_long_seam(@slabs, @site.seam_limit)
+
+// Fails with the first rule that the slabs break. They needn't cover the whole patio.
+pub fn check(site: Site, slabs: [Slab]) -> Plan {
+  claim if succeeds { identical(result.site, site) and result.slabs == slabs }
+
+  owners = find_owners(site, slabs)
+  spares = count_spares(site.stock, slabs)
+  if has_cross(owners) { fail Violation.four_corners }
+  if has_long_seam(owners, slabs, site.seam_limit) { fail Violation.long_seam }
+  Plan { site, slabs: copy slabs, spares, bare: find_bare(site, owners) }
+}
+
+pub fn Plan.is_complete(self) -> Bool {
+  claim result == every x: Int, y: Int {
+    rules.is_paving(@site, x, y) == rules.is_covered(@slabs, x, y)
+  }
+
+  @bare.is_empty()
+}
+
+// The index of the slab on each covered square.
+type Owners = Map<Square, Size>
+
+spec fn describes(owners: Owners, slabs: [Slab]) -> Bool {
+  (every square, i in owners {
+    i < slabs.size and rules.covers(slabs[i], square.x, square.y)
+  })
+    and every i in 0..slabs.size, x: Int, y: Int {
+      if rules.covers(slabs[i], x, y) { owners.get(Square { x, y }) == i }
+    }
+}
+
+fn find_owners(site: Site, slabs: [Slab]) -> Owners {
+  claim if succeeds {
+    describes(result, slabs) and rules.stays_on_paving(site, slabs)
+  }
+
+  var owners: Owners = Map()
+  for i, slab in slabs {
+    invariant describes(owners, slabs[..i]) and rules.stays_on_paving(site, slabs[..i])
+
+    mark_slab(edit owners, site, slab, i)
+  }
+
+  owners
+}
+
+fn mark_slab(edit owners: Owners, site: Site, slab: Slab, index: Size) {
+  claim if succeeds {
+    is_marked_up_to(owners, old owners, site, slab, index, slab.x, slab.y + slab.height)
+  }
+
+  for y in slab.y..slab.y + slab.height {
+    invariant is_marked_up_to(owners, old owners, site, slab, index, slab.x, y)
+
+    for x in slab.x..slab.x + slab.width {
+      invariant is_marked_up_to(owners, old owners, site, slab, index, x, y)
+
+      if site.ground(x, y) is not :paving { fail Violation.off_paving }
+      if owners.has(Square { x, y }) { fail Violation.overlap }
+      owners[Square { x, y }] = index
+    }
+  }
+}
+
+// The slab's squares that come before x and y were free paving and are now its own, and no other
+// square has changed.
+spec fn is_marked_up_to(
+  owners: Owners,
+  before: Owners,
+  site: Site,
+  slab: Slab,
+  index: Size,
+  x: Int,
+  y: Int,
+) -> Bool {
+  every square: Square {
+    if rules.covers(slab, square.x, square.y) and comes_before(square, x, y) {
+      owners.get(square) == index
+        and not before.has(square)
+        and rules.is_paving(site, square.x, square.y)
+    } else {
+      owners.get(square) == before.get(square)
+    }
+  }
+}
+
+spec fn comes_before(square: Square, x: Int, y: Int) -> Bool {
+  square.y < y or (square.y == y and square.x < x)
+}
+
+fn count_spares(stock: Map<SlabSize, Count>, slabs: [Slab]) -> Map<SlabSize, Count> {
+  claim if succeeds {
+    every size: SlabSize {
+      rules.laid_count(slabs, size) + (result.get(size) else 0) == (stock.get(size) else 0)
+    }
+  }
+
+  var spares = stock
+  for slab in slabs {
+    edit left = spares.get(slab.size()) else fail Violation.over_stock
+    if left == 0 { fail Violation.over_stock }
+    left -= 1
+  }
+
+  spares
+}
+
+spec fn is_bare(site: Site, owners: Owners, square: Square) -> Bool {
+  rules.is_paving(site, square.x, square.y) and not owners.has(square)
+}
+
+fn find_bare(site: Site, owners: Owners) -> Set<Square> {
+  claim every square: Square { result.has(square) == is_bare(site, owners, square) }
+
+  var bare = Set<Square>()
+  for y, row in site.rows {
+    invariant every square: Square {
+      bare.has(square) == (is_bare(site, owners, square) and square.y < y)
+    }
+
+    for x, ground in row {
+      invariant every square: Square {
+        bare.has(square) == (is_bare(site, owners, square) and comes_before(square, x, y))
+      }
+
+      if ground is :paving and not owners.has(Square { x, y }) { _ = bare.add(Square { x, y }) }
+    }
+  }
+
+  bare
+}
+
+fn is_joint(owners: Owners, x1: Int, y1: Int, x2: Int, y2: Int) -> Bool {
+  first = owners.get(Square { x: x1, y: y1 }) else return false
+  second = owners.get(Square { x: x2, y: y2 }) else return false
+  first != second
+}
+
+// Whether four joints meet at the top left of this square.
+fn is_cross(owners: Owners, x: Int, y: Int) -> Bool {
+  is_joint(owners, x - 1, y - 1, x, y - 1)
+    and is_joint(owners, x - 1, y, x, y)
+    and is_joint(owners, x - 1, y - 1, x - 1, y)
+    and is_joint(owners, x, y - 1, x, y)
+}
+
+fn has_cross(owners: Owners) -> Bool {
+  owners.any((square, _) => is_cross(owners, square.x, square.y))
+}
+
+// The slabs are passed on only so that the claims can speak of them.
+fn has_long_seam(owners: Owners, slabs: [Slab], limit: Length) -> Bool {
+  proved require describes(owners, slabs)
+  claim if not result { rules.has_no_long_seam(slabs, limit) }
+
+  for square, _ in owners {
+    invariant every done: Square {
+      if owners.has(done) and not _rest.has(done) {
+        not rules.is_long_across(slabs, limit, done.x, done.y)
+          and not rules.is_long_down(slabs, limit, done.x, done.y)
+      }
+    }
+
+    if is_long_across(owners, slabs, limit, square.x, square.y) { return true }
+    if is_long_down(owners, slabs, limit, square.x, square.y) { return true }
+  }
+
+  prove every x: Int, y: Int {
+    if rules.is_long_across(slabs, limit, x, y) {
+      rules.is_joint(slabs, x, y - 1, x, y) and owners.has(Square { x, y })
+    }
+  }
+
+  prove every x: Int, y: Int {
+    if rules.is_long_down(slabs, limit, x, y) {
+      rules.is_joint(slabs, x - 1, y, x, y) and owners.has(Square { x, y })
+    }
+  }
+
+  false
+}
+
+fn is_long_across(owners: Owners, slabs: [Slab], limit: Length, x: Int, y: Int) -> Bool {
+  proved require describes(owners, slabs)
+  claim if not result { not rules.is_long_across(slabs, limit, x, y) }
+
+  for at in x..=x + limit {
+    if not is_joint(owners, at, y - 1, at, y) {
+      prove not rules.is_joint(slabs, at, y - 1, at, y)
+      return false
+    }
+  }
+
+  true
+}
+
+fn is_long_down(owners: Owners, slabs: [Slab], limit: Length, x: Int, y: Int) -> Bool {
+  proved require describes(owners, slabs)
+  claim if not result { not rules.is_long_down(slabs, limit, x, y) }
+
+  for at in y..=y + limit {
+    if not is_joint(owners, x - 1, at, x, at) {
+      prove not rules.is_joint(slabs, x - 1, at, x, at)
+      return false
+    }
+  }
+
+  true
+}

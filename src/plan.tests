@@ -1,0 +1,53 @@
+import ./site_file
+
+fn garden(outline: Str, seam: Int = 9) -> Site {
+  site_file.parse("seam {seam}\nslab 1x1 4\nslab 2x1 4\nslab 3x1 2\noutline\n{outline}")
+}
+
+fn slab(x: Size, y: Size, width: Int, height: Int) -> Slab { Slab { x, y, width, height } }
+
+test "a pinwheel is a complete plan, and the rest of the stock is spare" {
+  pinwheel = [
+    slab(0, 0, 2, 1),
+    slab(2, 0, 1, 2),
+    slab(0, 1, 1, 2),
+    slab(1, 1, 1, 1),
+    slab(1, 2, 2, 1),
+  ]
+  plan = check(garden("###\n###\n###", seam: 2), pinwheel)
+  expect plan.is_complete()
+  expect plan.spares.values() == [3, 0, 2]
+}
+
+test "squares without a slab are bare, but a tree pit isn't" {
+  plan = check(garden("##T#"), [slab(0, 0, 2, 1)])
+  expect not plan.is_complete()
+  expect plan.bare.keys() == [Square { x: 3, y: 0 }]
+}
+
+expect check(garden("#T"), [slab(0, 0, 2, 1)]) fails :off_paving
+expect check(garden("##\n#"), [slab(1, 0, 1, 2)]) fails :off_paving
+expect check(garden("###"), [slab(0, 0, 2, 1), slab(1, 0, 2, 1)]) fails :overlap
+expect check(garden("##\n##"), [slab(0, 0, 2, 2)]) fails :over_stock
+expect check(garden("#####"), [0, 1, 2, 3, 4].map(x => slab(x, 0, 1, 1))) fails :over_stock
+
+test "three slabs may meet at a tree pit's corner, but four may never meet" {
+  three = [slab(0, 0, 1, 1), slab(1, 0, 1, 1), slab(0, 1, 1, 1)]
+  expect check(garden("##\n#T"), three).is_complete()
+  expect check(garden("##\n##"), three + [slab(1, 1, 1, 1)]) fails :four_corners
+}
+
+test "a seam may reach the limit but not pass it, in either direction" {
+  across = [slab(0, 0, 3, 1), slab(0, 1, 1, 1), slab(1, 1, 2, 1)]
+  expect check(garden("###\n###", seam: 3), across).is_complete()
+  expect check(garden("###\n###", seam: 2), across) fails :long_seam
+
+  down = across.map(each => slab(each.y, each.x, each.height, each.width))
+  expect check(garden("##\n##\n##", seam: 3), down).is_complete()
+  expect check(garden("##\n##\n##", seam: 2), down) fails :long_seam
+}
+
+test "a tree pit ends a seam" {
+  slabs = [slab(0, 0, 3, 1), slab(0, 1, 1, 1), slab(2, 1, 1, 1)]
+  expect check(garden("###\n#T#", seam: 1), slabs).is_complete()
+}

@@ -1,0 +1,70 @@
+// The rules of a good patio, stated on the slabs themselves. They're only used in claims.
+import ./site { Site, Slab, SlabSize }
+
+pub spec fn covers(slab: Slab, x: Int, y: Int) -> Bool {
+  slab.x <= x < slab.x + slab.width and slab.y <= y < slab.y + slab.height
+}
+
+pub spec fn is_paving(site: Site, x: Int, y: Int) -> Bool {
+  0 <= y < site.rows.size and 0 <= x < site.rows[y].size and site.rows[y][x] is :paving
+}
+
+pub spec fn is_covered(slabs: [Slab], x: Int, y: Int) -> Bool {
+  any i in 0..slabs.size { covers(slabs[i], x, y) }
+}
+
+pub spec fn stays_on_paving(site: Site, slabs: [Slab]) -> Bool {
+  every i in 0..slabs.size, x: Int, y: Int {
+    if covers(slabs[i], x, y) { is_paving(site, x, y) }
+  }
+}
+
+pub spec fn never_overlaps(slabs: [Slab]) -> Bool {
+  every i in 0..slabs.size, j in 0..slabs.size, x: Int, y: Int {
+    if covers(slabs[i], x, y) and covers(slabs[j], x, y) { i == j }
+  }
+}
+
+// Of the slabs on the four squares around a point, some two are the same slab.
+pub spec fn four_never_meet(slabs: [Slab]) -> Bool {
+  every a in 0..slabs.size, b in 0..slabs.size, c in 0..slabs.size, d in 0..slabs.size {
+    every x: Int, y: Int {
+      if covers(slabs[a], x - 1, y - 1)
+          and covers(slabs[b], x, y - 1)
+          and covers(slabs[c], x - 1, y)
+          and covers(slabs[d], x, y) {
+        a == b or a == c or a == d or b == c or b == d or c == d
+      }
+    }
+  }
+}
+
+// Whether two different slabs lie on these two squares.
+pub spec fn is_joint(slabs: [Slab], x1: Int, y1: Int, x2: Int, y2: Int) -> Bool {
+  any i in 0..slabs.size, j in 0..slabs.size {
+    i != j and covers(slabs[i], x1, y1) and covers(slabs[j], x2, y2)
+  }
+}
+
+// Whether a seam longer than the limit runs right from the top left of this square.
+pub spec fn is_long_across(slabs: [Slab], limit: Int, x: Int, y: Int) -> Bool {
+  every at in x..=x + limit { is_joint(slabs, at, y - 1, at, y) }
+}
+
+// Whether one runs down from there.
+pub spec fn is_long_down(slabs: [Slab], limit: Int, x: Int, y: Int) -> Bool {
+  every at in y..=y + limit { is_joint(slabs, x - 1, at, x, at) }
+}
+
+pub spec fn has_no_long_seam(slabs: [Slab], limit: Int) -> Bool {
+  every x: Int, y: Int {
+    not is_long_across(slabs, limit, x, y) and not is_long_down(slabs, limit, x, y)
+  }
+}
+
+pub spec fn laid_count(slabs: [Slab], size: SlabSize) -> Int {
+  slabs.count(slab => {
+    (slab.width == size.long and slab.height == size.short)
+      or (slab.width == size.short and slab.height == size.long)
+  })
+}
