@@ -2,12 +2,15 @@
 import cli
 import io
 import system
+import ./report
+import ./search
 import ./site { Site }
 import ./site_file
 
 // Lays out a patio with no four-corner joints and no long seams.
 data Options {
   site: cli.File,  // the outline, the slabs and the seam limit
+  seed: Int = 1,   // another seed gives another layout
 }
 
 Options is cli.Cli { site as "PATIO" }
@@ -20,11 +23,14 @@ fn read_site(file: cli.File) -> Site {
   site_file.parse(text) catch e { fail Failure.bad_input("{file.text()}: {e}") }
 }
 
-fn run(options: Options) {
-  site = read_site(options.site)
-  io.with_stdout(add => add("{site.area()} squares to pave\n")) catch e {
-    fail Failure.write_failed("the output is incomplete: {e}")
+// Returns whether the patio was finished.
+fn run(options: Options) -> Bool {
+  design = search.design(read_site(options.site), options.seed)
+  io.with_stdout(add => add(report.text(design))) catch e {
+    fail Failure.write_failed("the spare list is incomplete: {e}")
   }
+
+  design.plan.is_complete()
 }
 
 fn report_error(exit_code: u8, message: Str) -> u8 {
@@ -33,12 +39,12 @@ fn report_error(exit_code: u8, message: Str) -> u8 {
 
 fn main() -> u8 {
   options = cli.read<Options>("patio") catch e { return cli.report(e) }
-  run(options) catch failure {
+  is_complete = run(options) catch failure {
     return match failure {
       :bad_input(message) => report_error(2, message)
       :write_failed(message) => report_error(3, message)
     }
   }
 
-  0
+  if is_complete { 0 } else { 1 }
 }

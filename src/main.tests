@@ -2,13 +2,33 @@
 import server/scenarios { CommandResult, run_command }
 
 fn with_tool(scene: fn()) {
-  files = [("step.txt", "seam 2\nslab 2x1 3\noutline\n##\n"), ("typo.txt", "seam 2\nslab 2by1 3\n")]
+  files = [
+    ("step.txt", "seam 2\nslab 3x3 1\nslab 2x1 3\noutline\n##\n"),
+    ("odd.txt", "seam 2\nslab 2x1 3\noutline\n###\n"),
+    ("typo.txt", "seam 2\nslab 2by1 3\n"),
+  ]
   scenarios.run(main, autostart: false, files: files.map(x => (x.0, x.1.bytes)), scene)
 }
 
-test "reads a patio" with scenarios {
+test "prints the spare list" with scenarios {
+  expected = """
+    Complete: 2 squares paved with 1 slab
+
+    Size    Stock    Laid   Spare
+    2x1         3       1       2
+    3x3         1       0       1
+
+    """
   with_tool(() => {
-    expect run_command("step.txt") == CommandResult { stdout: "2 squares to pave\n" }
+    expect run_command("step.txt") == CommandResult { stdout: expected }
+  })
+}
+
+test "an unfinished patio is reported, and exits with 1" with scenarios {
+  with_tool(() => {
+    result = run_command("odd.txt")
+    expect result.exit_code == 1
+    expect result.stdout.starts_with("UNFINISHED: 3 of 3 squares left bare\nNo layout")
   })
 }
 

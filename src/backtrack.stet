@@ -1,0 +1,61 @@
+// Covers a set of cells by backtracking: lay a slab, try the rest, and lift it again at a dead end.
+import random { Rng }
+import ./board { Board, Cell, Piece }
+
+pub type Outcome = filled | impossible | out_of_steps
+
+// Effort is counted in steps and not in seconds, so that a seed gives the same plan on any machine.
+pub type Backtracker { rng: Rng, pub readonly steps: Int = 0 }
+
+// Trying the slabs at one cell takes about as long as looking at this many cells.
+const steps_per_fit = 40
+
+pub fn Backtracker.new(seed: Int) -> Backtracker { Backtracker { rng: random.new(seed) } }
+
+// Slabs may reach beyond the targets, onto other bare cells. Unless the outcome is `filled`, the
+// board is left as it was.
+pub fn Backtracker.fill(edit self, edit board: Board, targets: [Cell], max_steps: Int) -> Outcome {
+  @descend(edit board, targets, @steps + max_steps)
+}
+
+// Each level covers a target and pays a step for every target, so the depth is at most the square
+// root of the steps allowed.
+fn Backtracker.descend(edit self, edit board: Board, targets: [Cell], last_step: Int) -> Outcome {
+  var choices = @fewest_choices(board, targets) else return :filled
+  if not choices.is_empty() and @steps > last_step { return :out_of_steps }
+
+  @rng.shuffle(edit choices)
+  for piece in choices {
+    board.lay(piece)
+    outcome = @descend(edit board, targets, last_step)
+    if outcome is :filled { return outcome }
+    board.lift(piece)
+    if outcome is :out_of_steps { return outcome }
+  }
+
+  :impossible
+}
+
+// The ways to cover the target that has the fewest, or none if all are covered. Taking the
+// tightest spot first finds dead ends early.
+fn Backtracker.fewest_choices(edit self, board: Board, targets: [Cell]) -> List<Piece>? {
+  @steps += targets.size
+  var fewest: List<Piece>? = none
+  for cell in targets {
+    if not board.is_nook(cell) { continue }
+    choices = @choices_at(board, cell)
+    if choices.size <= 1 { return choices }
+    if fewest is some(best) and best.size <= choices.size { continue }
+    fewest = choices
+  }
+
+  if fewest is not none { return fewest }
+  @choices_at(board, try targets.first_where(cell => board.is_bare(cell)))
+}
+
+fn Backtracker.choices_at(edit self, board: Board, cell: Cell) -> List<Piece> {
+  @steps += steps_per_fit
+  var pieces = board.pieces_that_fit(cell)
+  pieces.retain(piece => board.pallets[piece.kind].laid < board.pallets[piece.kind].count)
+  pieces
+}

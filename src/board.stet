@@ -1,0 +1,187 @@
+// The search's working copy of the patio, on which slabs are laid and lifted quickly.
+import ./site { Length, Site, Slab, SlabSize }
+
+// A position in the grid, which has a border one square wide so that neighbors always exist.
+pub type Cell = Int
+
+// A kind is an index into `pallets`, and `at` is the slab's top left cell.
+pub data Piece { at: Cell, kind: Size, width: Length, height: Length }
+
+pub data Pallet { size: SlabSize, count: Int, laid: Int = 0 }
+
+// A covered cell holds its piece's `at`, which is never one of these.
+const no_paving = -1
+const bare = 0
+
+pub type Board {
+  stride: Int,
+  seam_limit: Length,
+  owners: List<Int>,
+  pieces_by_cell: List<Piece?>,
+  pub readonly pallets: List<Pallet>,  // only the sizes that fit inside the grid
+  pub readonly longest_side: Length,
+  pub readonly area: Int,
+  pub readonly bare_area: Int,
+}
+
+pub fn Board.new(site: Site) -> Board {
+  (width, height) = (site.width(), site.height())
+  stride = width + 2
+  var owners = List.filled(stride * (height + 2), no_paving)
+  for y, row in site.rows {
+    for x, ground in row {
+      if ground is :paving { owners[(y + 1) * stride + x + 1] = bare }
+    }
+  }
+
+  pallets = site.stock
+    .map((size, count) => Pallet { size, count })
+    .filter(
+      pallet => pallet.size.long <= max(width, height) and pallet.size.short <= min(width, height)
+    )
+
+  Board {
+    stride,
+    seam_limit: site.seam_limit,
+    pieces_by_cell: List.filled(owners.size, none),
+    owners,
+    longest_side: pallets.map(pallet => pallet.size.long).max() else 1,
+    pallets,
+    area: site.area(),
+    bare_area: site.area(),
+  }
+}
+
+pub fn Board.is_bare(self, cell: Cell) -> Bool { @owners[cell] == bare }
+
+pub fn Board.bare_cells(self) -> List<Cell> {
+  var cells = List<Cell>()
+  for cell, owner in @owners {
+    if owner == bare { cells.push(cell) }
+  }
+
+  cells
+}
+
+// The pieces in reading order of their top left squares.
+pub fn Board.pieces(self) -> List<Piece> { @pieces_by_cell.filter_map(piece => piece) }
+
+pub fn Board.slab(self, piece: Piece) -> Slab {
+  Slab {
+    x: piece.at % @stride - 1,
+    y: piece.at / @stride - 1,
+    width: piece.width,
+    height: piece.height,
+  }
+}
+
+pub fn Board.lay(edit self, piece: Piece) {
+  @paint(piece, piece.at)
+  @pieces_by_cell[piece.at] = piece
+  @pallets[piece.kind].laid += 1
+  @bare_area -= piece.width * piece.height
+}
+
+pub fn Board.lift(edit self, piece: Piece) {
+  @paint(piece, bare)
+  @pieces_by_cell[piece.at] = none
+  @pallets[piece.kind].laid -= 1
+  @bare_area += piece.width * piece.height
+}
+
+fn Board.paint(edit self, piece: Piece, owner: Int) {
+  for row in 0..piece.height {
+    for column in 0..piece.width { @owners[piece.at + row * @stride + column] = owner }
+  }
+}
+
+// Whether this is a bare cell that's hemmed in on two sides at a right angle. Each shape can cover
+// such a cell in only one way.
+pub fn Board.is_nook(self, cell: Cell) -> Bool {
+  @is_bare(cell)
+    and not (@is_bare(cell - 1) and @is_bare(cell + 1))
+    and not (@is_bare(cell - @stride) and @is_bare(cell + @stride))
+}
+
+// Every piece that could cover this bare cell without a cross or a long seam, whatever the stock.
+pub fn Board.pieces_that_fit(self, cell: Cell) -> List<Piece> {
+  (left, right) = (@room(cell, -1), @room(cell, 1))
+  (up, down) = (@room(cell, -@stride), @room(cell, @stride))
+  var pieces = List<Piece>()
+  for kind, pallet in @pallets {
+    size = pallet.size
+    turns = if size.long == size.short { 1 } else { 2 }
+    for (width, height) in [(size.long, size.short), (size.short, size.long)][..turns] {
+      for above in max(height - 1 - down, 0)..=min(height - 1, up) {
+        for before in max(width - 1 - right, 0)..=min(width - 1, left) {
+          piece = Piece { at: cell - above * @stride - before, kind, width, height }
+          if @is_clear(piece) and @keeps_joints(piece) { pieces.push(piece) }
+        }
+      }
+    }
+  }
+
+  pieces
+}
+
+// How many bare cells follow this one in a direction, as far as a slab could reach.
+fn Board.room(self, cell: Cell, step: Int) -> Int {
+  var count = 0
+  while count < @longest_side - 1 and @is_bare(cell + (count + 1) * step) { count += 1 }
+  count
+}
+
+fn Board.is_clear(self, piece: Piece) -> Bool {
+  for row in 0..piece.height {
+    for column in 0..piece.width {
+      if not @is_bare(piece.at + row * @stride + column) { return false }
+    }
+  }
+
+  true
+}
+
+// A slab's edge against a bare cell counts as a joint already, since another slab has to go there.
+// So laying a slab never takes a joint away, and a dead end shows up at once.
+fn Board.is_joint(self, first: Cell, second: Cell) -> Bool {
+  (a, b) = (@owners[first], @owners[second])
+  a != b and a != no_paving and b != no_paving
+}
+
+fn Board.keeps_joints(self, piece: Piece) -> Bool {
+  (top_left, down) = (piece.at, @stride)
+  top_right = top_left + piece.width - 1
+  bottom_left = top_left + (piece.height - 1) * down
+  bottom_right = bottom_left + piece.width - 1
+  not @makes_cross(top_left, -1, -down)
+    and not @makes_cross(top_right, 1, -down)
+    and not @makes_cross(bottom_left, -1, down)
+    and not @makes_cross(bottom_right, 1, down)
+    and not @makes_long_seam(top_left, piece.width, along: 1, outward: -down)
+    and not @makes_long_seam(bottom_left, piece.width, along: 1, outward: down)
+    and not @makes_long_seam(top_left, piece.height, along: down, outward: -1)
+    and not @makes_long_seam(top_right, piece.height, along: down, outward: 1)
+}
+
+// A new slab brings two joints to each of its corners, so look for the other two.
+fn Board.makes_cross(self, corner: Cell, sideways: Int, vertically: Int) -> Bool {
+  diagonal = corner + sideways + vertically
+  @is_joint(corner + sideways, diagonal) and @is_joint(corner + vertically, diagonal)
+}
+
+// Follows the line of one side of a new slab, from the joints before it to the joints after it.
+fn Board.makes_long_seam(self, first: Cell, length: Int, along: Int, outward: Int) -> Bool {
+  var run = @seam_from(first - along, -along, outward)
+  for i in 0..length {
+    run = if @owners[first + i * along + outward] == no_paving { 0 } else { run + 1 }
+    if run > @seam_limit { return true }
+  }
+
+  run + @seam_from(first + length * along, along, outward) > @seam_limit
+}
+
+fn Board.seam_from(self, first: Cell, along: Int, outward: Int) -> Int {
+  var length = 0
+  while @is_joint(first + length * along, first + length * along + outward) { length += 1 }
+  length
+}
