@@ -2,6 +2,7 @@
 import cli
 import io
 import system
+import ./drawing
 import ./report
 import ./search
 import ./site { Site }
@@ -10,10 +11,11 @@ import ./site_file
 // Lays out a patio with no four-corner joints and no long seams.
 data Options {
   site: cli.File,  // the outline, the slabs and the seam limit
+  plan: cli.File,  // where to save the laying plan, as SVG
   seed: Int = 1,   // another seed gives another layout
 }
 
-Options is cli.Cli { site as "PATIO" }
+Options is cli.Cli { site as "PATIO", plan as "PLAN" }
 
 // Each case holds the message for the user.
 type Failure = bad_input(Text) | write_failed(Text)
@@ -23,9 +25,25 @@ fn read_site(file: cli.File) -> Site {
   site_file.parse(text) catch e { fail Failure.bad_input("{file.text()}: {e}") }
 }
 
+fn check_plan_name(options: Options) {
+  is_input = io.is_same_file(options.site.path(), options.plan.path()) catch e {
+    fail Failure.write_failed("the plan can't be saved: {e.unquoted()}")
+  }
+
+  if is_input {
+    fail Failure.bad_input("the plan would overwrite {options.site.text()}")
+  }
+}
+
 // Returns whether the patio was finished.
 fn run(options: Options) -> Bool {
-  design = search.design(read_site(options.site), options.seed)
+  site = read_site(options.site)
+  check_plan_name(options)
+  design = search.design(site, options.seed)
+  io.save_or_print(options.plan.path(), add => add(drawing.svg(design))) catch e {
+    fail Failure.write_failed("the plan wasn't saved: {e.unquoted()}")
+  }
+
   io.with_stdout(add => add(report.text(design))) catch e {
     fail Failure.write_failed("the spare list is incomplete: {e}")
   }

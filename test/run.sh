@@ -19,10 +19,10 @@ expect_text() {
 }
 
 printf 'seam 2\nslab 2x1 3\noutline\n##\n' > step.txt
-expect_exit 0 "$PROGRAM" step.txt
+expect_exit 0 "$PROGRAM" step.txt plan.svg
 expect_text out '2 squares'
 
-expect_exit 2 "$PROGRAM" missing
+expect_exit 2 "$PROGRAM" missing plan.svg
 expect_text err 'no such file or folder'
 
 expect_exit 0 "$PROGRAM" --help

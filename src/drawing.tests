@@ -1,0 +1,25 @@
+import ./site_file
+
+fn drawn(outline: Str) -> Text {
+  svg(search.design(site_file.parse("seam 3\nslab 2x1 2\noutline\n{outline}"), 1))
+}
+
+test "slabs are drawn in their places, and numbered in reading order" {
+  picture = drawn("##.\n..#\n..#")
+  expect picture.count(`class="slab"`) == 2
+  expect picture.contains(`<rect class="mortar" x="0" y="0" width="80" height="40"/>`)
+  expect picture.contains(`<text class="number" x="40" y="20">1</text>`)
+  expect picture.contains(`<rect class="mortar" x="80" y="40" width="40" height="80"/>`)
+  expect picture.contains(`<text class="number" x="100" y="80">2</text>`)
+  expect picture.contains("2x1: lay 2 of 2, leaving 0 spare")
+  expect not picture.contains("class='bare'") and not picture.contains("UNFINISHED")
+}
+
+test "each tree pit has a tree" { expect drawn("TT#T\nTT#.").count(`class="pit"`) == 2 }
+
+test "an unfinished plan says so, and hatches the bare squares" {
+  picture = drawn(".#")
+  expect picture.contains("UNFINISHED: 1 of 1 square left bare")
+  expect picture.count("class='bare'") == 1
+  expect picture.contains("<rect class='bare' x='40' y='0' width='40' height='40'/>")
+}
