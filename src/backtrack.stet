@@ -1,16 +1,19 @@
 // Covers a set of cells by backtracking: lay a slab, try the rest, and lift it again at a dead end.
 import random { Rng }
 import ./board { Board, Cell, Piece }
+import ./mix { Mix }
 
 pub type Outcome = filled | impossible | out_of_steps
 
 // Effort is counted in steps and not in seconds, so that a seed gives the same plan on any machine.
-pub type Backtracker { rng: Rng, pub readonly steps: Int = 0 }
+pub type Backtracker { rng: Rng, mix: Mix, pub readonly steps: Int = 0 }
 
 // Trying the slabs at one cell takes about as long as looking at this many cells.
 const steps_per_fit = 40
 
-pub fn Backtracker.new(seed: Int) -> Backtracker { Backtracker { rng: random.new(seed) } }
+pub fn Backtracker.new(board: Board, seed: Int) -> Backtracker {
+  Backtracker { rng: random.new(seed), mix: Mix(board) }
+}
 
 // Slabs may reach beyond the targets, onto other bare cells. Unless the outcome is `filled`, the
 // board is left as it was.
@@ -24,8 +27,8 @@ fn Backtracker.descend(edit self, edit board: Board, targets: [Cell], last_step:
   var choices = @fewest_choices(board, targets) else return :filled
   if not choices.is_empty() and @steps > last_step { return :out_of_steps }
 
-  @rng.shuffle(edit choices)
-  for piece in choices {
+  while not choices.is_empty() {
+    piece = @draw(board, edit choices)
     board.lay(piece)
     outcome = @descend(edit board, targets, last_step)
     if outcome is :filled { return outcome }
@@ -34,6 +37,13 @@ fn Backtracker.descend(edit self, edit board: Board, targets: [Cell], last_step:
   }
 
   :impossible
+}
+
+// Removes one of the choices at random, by the mix's weights.
+fn Backtracker.draw(edit self, board: Board, edit choices: List<Piece>) -> Piece {
+  if choices.size == 1 { return choices.swap_remove(0) }
+  weights = choices.map(piece => @mix.weight(board, piece.kind))
+  choices.swap_remove(@rng.weighted(weights) else panic("every weight is positive"))
 }
 
 // The ways to cover the target that has the fewest, or none if all are covered. Taking the

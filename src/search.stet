@@ -14,7 +14,7 @@ pub data Design { plan: Plan, verdict: Verdict }
 const exhaustive_steps = 20_000_000
 
 pub fn design(site: Site, seed: Int) -> Design {
-  var board = Board(site), backtracker = Backtracker(seed)
+  var board = Board(site), backtracker = Backtracker(board, seed)
   outcome = backtracker.fill(edit board, board.bare_cells(), exhaustive_steps)
   slabs = board.pieces().map(piece => board.slab(piece))
   plan = plan.check(site, slabs) catch violation { panic("the search broke a rule: {violation}") }
