@@ -66,6 +66,40 @@ pub fn Board.bare_cells(self) -> List<Cell> {
 // The pieces in reading order of their top left squares.
 pub fn Board.pieces(self) -> List<Piece> { @pieces_by_cell.filter_map(piece => piece) }
 
+// The pieces that reach within `radius` rows and columns of the center.
+pub fn Board.pieces_near(self, center: Cell, radius: Int) -> List<Piece> {
+  (x, y) = (center % @stride, center / @stride)
+  (left, top) = (max(x - radius, 0), max(y - radius, 0))
+  var pieces = List<Piece>()
+  for row in top..=min(y + radius, @owners.size / @stride - 1) {
+    for column in left..=min(x + radius, @stride - 1) {
+      cell = row * @stride + column
+      piece = @piece_on(cell) else continue
+      is_first_row = row == top or @owners[cell - @stride] != piece.at
+      is_first_column = column == left or @owners[cell - 1] != piece.at
+      if is_first_row and is_first_column { pieces.push(piece) }
+    }
+  }
+
+  pieces
+}
+
+pub fn Board.piece_on(self, cell: Cell) -> Piece? {
+  owner = @owners[cell]
+  if owner == bare or owner == no_paving { none } else { @pieces_by_cell[owner] }
+}
+
+pub fn Board.cells_of(self, piece: Piece) -> List<Cell> {
+  List.filled_by(
+    piece.width * piece.height,
+    i => piece.at + i / piece.width * @stride + i % piece.width,
+  )
+}
+
+pub fn Board.neighbors(self, cell: Cell) -> [Cell; 4] {
+  [cell - 1, cell + 1, cell - @stride, cell + @stride]
+}
+
 pub fn Board.slab(self, piece: Piece) -> Slab {
   Slab {
     x: piece.at % @stride - 1,

@@ -20,9 +20,9 @@ Options is cli.Cli { site as "PATIO", plan as "PLAN" }
 // Each case holds the message for the user.
 type Failure = bad_input(Text) | write_failed(Text)
 
-fn read_site(file: cli.File) -> Site {
-  text = io.read_text(file.path()) catch e { fail Failure.bad_input(e.unquoted()) }
-  site_file.parse(text) catch e { fail Failure.bad_input("{file.text()}: {e}") }
+fn read_site(options: Options) -> Site {
+  text = io.read_text(options.site.path()) catch e { fail Failure.bad_input(e.unquoted()) }
+  site_file.parse(text) catch e { fail Failure.bad_input("{options.site.text()}: {e}") }
 }
 
 fn check_plan_name(options: Options) {
@@ -37,7 +37,7 @@ fn check_plan_name(options: Options) {
 
 // Returns whether the patio was finished.
 fn run(options: Options) -> Bool {
-  site = read_site(options.site)
+  site = read_site(options)
   check_plan_name(options)
   design = search.design(site, options.seed)
   io.save_or_print(options.plan.path(), add => add(drawing.svg(design))) catch e {

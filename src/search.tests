@@ -1,12 +1,5 @@
+import ./gardens { garden, rectangle }
 import ./site { Ground, Slab, SlabSize }
-import ./site_file
-
-fn rectangle(width: Int, height: Int) -> Text { "{"#".repeat(width)}\n".repeat(height) }
-
-fn garden(seam: Int, slabs: Str, outline: Str) -> Site {
-  pallets = slabs.split(',').map(pallet => "slab {pallet}\n").join("")
-  site_file.parse("seam {seam}\n{pallets}outline\n{outline}")
-}
 
 test "finds the pinwheel, the only way to pave 3 by 3 with these slabs" {
   found = design(garden(2, "2x1 4, 1x1 1", rectangle(3, 3)), each(1..5))
@@ -24,6 +17,11 @@ test "a seed repeats its plan, and another seed gives another" {
   site = garden(5, "1x1 20, 2x1 20, 2x2 20", rectangle(7, 6))
   expect design(site, 1).plan.slabs == design(site, 1).plan.slabs
   expect design(site, 1).plan.slabs != design(site, 2).plan.slabs
+}
+
+test "paves a patio that's too large to backtrack over at once" {
+  site = garden(6, "1x1 400, 2x1 500, 2x2 400, 3x2 350", rectangle(60, 60))
+  expect design(site, each(1..3)).verdict == :complete
 }
 
 // The model tries every slab on the first bare square, and leaves all the rules to the check.

@@ -1,0 +1,11 @@
+// Sites for the tests.
+import ./site { Site }
+import ./site_file
+
+pub fn rectangle(width: Int, height: Int) -> Text { "{"#".repeat(width)}\n".repeat(height) }
+
+// `slabs` has a size and a count for each pallet, as in "2x1 4, 1x1 1".
+pub fn garden(seam: Int, slabs: Str, outline: Str) -> Site {
+  pallets = slabs.split(',').map(pallet => "slab {pallet}\n").join("")
+  site_file.parse("seam {seam}\n{pallets}outline\n{outline}")
+}
