@@ -5,6 +5,11 @@ import ./mix { Mix }
 
 pub type Outcome = filled | impossible | out_of_steps
 
+pub data Limits {
+  steps: Int,
+  shortfall: Int = Int.max_value(),  // The board's own may not go above this.
+}
+
 // Effort is counted in steps and not in seconds, so that a seed gives the same plan on any machine.
 pub type Backtracker { rng: Rng, mix: Mix, pub readonly steps: Int = 0 }
 
@@ -15,22 +20,36 @@ pub fn Backtracker.new(board: Board, seed: Int) -> Backtracker {
   Backtracker { rng: random.new(seed), mix: Mix(board) }
 }
 
+pub fn Backtracker.between(edit self, low: Int, high: Int) -> Int { @rng.between(low, high) }
+
+pub fn Backtracker.shuffled(edit self, take pieces: List<Piece>) -> List<Piece> {
+  var order = pieces
+  @rng.shuffle(edit order)
+  order
+}
+
 // Slabs may reach beyond the targets, onto other bare cells. Unless the outcome is `filled`, the
 // board is left as it was.
-pub fn Backtracker.fill(edit self, edit board: Board, targets: [Cell], max_steps: Int) -> Outcome {
-  @descend(edit board, targets, @steps + max_steps)
+pub fn Backtracker.fill(edit self, edit board: Board, targets: [Cell], limits: Limits) -> Outcome {
+  @descend(edit board, targets, limits, @steps + limits.steps)
 }
 
 // Each level covers a target and pays a step for every target, so the depth is at most the square
 // root of the steps allowed.
-fn Backtracker.descend(edit self, edit board: Board, targets: [Cell], last_step: Int) -> Outcome {
-  var choices = @fewest_choices(board, targets) else return :filled
+fn Backtracker.descend(
+  edit self,
+  edit board: Board,
+  targets: [Cell],
+  limits: Limits,
+  last_step: Int,
+) -> Outcome {
+  var choices = @fewest_choices(board, targets, limits) else return :filled
   if not choices.is_empty() and @steps > last_step { return :out_of_steps }
 
   while not choices.is_empty() {
     piece = @draw(board, edit choices)
     board.lay(piece)
-    outcome = @descend(edit board, targets, last_step)
+    outcome = @descend(edit board, targets, limits, last_step)
     if outcome is :filled { return outcome }
     board.lift(piece)
     if outcome is :out_of_steps { return outcome }
@@ -48,24 +67,29 @@ fn Backtracker.draw(edit self, board: Board, edit choices: List<Piece>) -> Piece
 
 // The ways to cover the target that has the fewest, or none if all are covered. Taking the
 // tightest spot first finds dead ends early.
-fn Backtracker.fewest_choices(edit self, board: Board, targets: [Cell]) -> List<Piece>? {
+fn Backtracker.fewest_choices(
+  edit self,
+  board: Board,
+  targets: [Cell],
+  limits: Limits,
+) -> List<Piece>? {
   @steps += targets.size
   var fewest: List<Piece>? = none
   for cell in targets {
     if not board.is_nook(cell) { continue }
-    choices = @choices_at(board, cell)
+    choices = @choices_at(board, cell, limits)
     if choices.size <= 1 { return choices }
     if fewest is some(best) and best.size <= choices.size { continue }
     fewest = choices
   }
 
   if fewest is not none { return fewest }
-  @choices_at(board, try targets.first_where(cell => board.is_bare(cell)))
+  @choices_at(board, try targets.first_where(cell => board.is_bare(cell)), limits)
 }
 
-fn Backtracker.choices_at(edit self, board: Board, cell: Cell) -> List<Piece> {
+fn Backtracker.choices_at(edit self, board: Board, cell: Cell, limits: Limits) -> List<Piece> {
   @steps += steps_per_fit
   var pieces = board.pieces_that_fit(cell)
-  pieces.retain(piece => board.pallets[piece.kind].laid < board.pallets[piece.kind].count)
+  pieces.retain(piece => board.shortfall + board.shortfall_from(piece) <= limits.shortfall)
   pieces
 }

@@ -22,6 +22,7 @@ pub type Board {
   pub readonly longest_side: Length,
   pub readonly area: Int,
   pub readonly bare_area: Int,
+  pub readonly shortfall: Int = 0,  // the area of the slabs that are laid but aren't in stock
 }
 
 pub fn Board.new(site: Site) -> Board {
@@ -112,6 +113,7 @@ pub fn Board.slab(self, piece: Piece) -> Slab {
 pub fn Board.lay(edit self, piece: Piece) {
   @paint(piece, piece.at)
   @pieces_by_cell[piece.at] = piece
+  @shortfall += @shortfall_from(piece)
   @pallets[piece.kind].laid += 1
   @bare_area -= piece.width * piece.height
 }
@@ -120,7 +122,14 @@ pub fn Board.lift(edit self, piece: Piece) {
   @paint(piece, bare)
   @pieces_by_cell[piece.at] = none
   @pallets[piece.kind].laid -= 1
+  @shortfall -= @shortfall_from(piece)
   @bare_area += piece.width * piece.height
+}
+
+// What laying this piece would add to the shortfall.
+pub fn Board.shortfall_from(self, piece: Piece) -> Int {
+  pallet = @pallets[piece.kind]
+  if pallet.laid < pallet.count { 0 } else { pallet.size.area() }
 }
 
 fn Board.paint(edit self, piece: Piece, owner: Int) {

@@ -1,5 +1,5 @@
 // Relays one patch of the patio, and leaves the rest where it is.
-import ./backtrack { Backtracker }
+import ./backtrack { Backtracker, Limits }
 import ./board { Board, Cell }
 
 // Lifts the slabs within `radius` of the center, and tries to cover their cells and the center.
@@ -9,7 +9,7 @@ pub fn relay(
   edit backtracker: Backtracker,
   center: Cell,
   radius: Int,
-  max_steps: Int,
+  limits: Limits,
 ) -> Bool {
   var targets: List<Cell> = if board.is_bare(center) { [center] } else { [] }
   lifted = board.pieces_near(center, radius)
@@ -18,7 +18,7 @@ pub fn relay(
     targets.append(board.cells_of(piece))
   }
 
-  if backtracker.fill(edit board, targets, max_steps) is :filled { return true }
+  if backtracker.fill(edit board, targets, limits) is :filled { return true }
   for piece in lifted { board.lay(piece) }
   false
 }

@@ -58,3 +58,16 @@ test "paves a small patio whenever it can be paved" (
   expect found.plan.is_complete() == can_be_finished(site, [])
   expect found.verdict != :gave_up
 }
+
+test "uses up a stock that has nothing to spare" {
+  site = garden(5, "1x1 22, 2x1 34, 2x2 26, 3x2 21", rectangle(20, 16))
+  found = design(site, each(1..4))
+  expect found.verdict == :complete
+  expect found.plan.spares.values() == [0, 0, 0, 0]
+}
+
+test "with too little stock, every slab is still laid" {
+  found = design(garden(6, "1x1 10, 2x1 10, 2x2 10", rectangle(10, 8)), each(1..4))
+  expect found.plan.bare.size == 10
+  expect found.plan.spares.values() == [0, 0, 0]
+}

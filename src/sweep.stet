@@ -1,23 +1,23 @@
 // Fills a patio of any size, a cell at a time. Backtracking over all of it would spend its time
 // undoing recent slabs that have nothing to do with a dead end. So when a cell can't be covered,
 // this lifts the slabs around that cell instead, and backtracks over just that patch.
-import ./backtrack { Backtracker }
+import ./backtrack { Backtracker, Limits }
 import ./board { Board, Cell }
 import ./patch
 
 const tries_per_cell = 40
-const steps_per_try = 100_000
+const each_try = Limits { steps: 100_000 }
 
 // Leaves bare the cells that it can't cover. Once `max_steps` are spent it stops lifting slabs,
 // but still lays one wherever one fits.
 pub fn fill(edit board: Board, edit backtracker: Backtracker, max_steps: Int) {
   last_step = backtracker.steps + max_steps
   for cell in laying_order(board) {
-    if backtracker.fill(edit board, [cell], steps_per_try) is :filled { continue }
+    if backtracker.fill(edit board, [cell], each_try) is :filled { continue }
     for attempt in 0..tries_per_cell {
       if backtracker.steps > last_step { break }
       radius = 1 + attempt * 2 * board.longest_side / tries_per_cell
-      if patch.relay(edit board, edit backtracker, cell, radius, steps_per_try) { break }
+      if patch.relay(edit board, edit backtracker, cell, radius, each_try) { break }
     }
   }
 }

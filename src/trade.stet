@@ -1,0 +1,29 @@
+// The sweep borrows slabs that aren't in stock, since otherwise the last corner would have to be
+// paved with whatever happened to be left. This pays them back, by relaying patches all over the
+// patio with sizes that are spare.
+import ./backtrack { Backtracker, Limits }
+import ./board { Board }
+import ./patch
+
+const steps_per_try = 20_000
+
+pub fn repay(edit board: Board, edit backtracker: Backtracker, max_steps: Int) {
+  last_step = backtracker.steps + max_steps
+  while board.shortfall > least_shortfall(board) and backtracker.steps < last_step {
+    for piece in backtracker.shuffled(board.pieces()) {
+      if board.shortfall <= least_shortfall(board) or backtracker.steps >= last_step { return }
+
+      // An even trade is accepted too, since it can open the way to a better one.
+      limits = Limits { steps: steps_per_try, shortfall: board.shortfall }
+      radius = backtracker.between(1, board.longest_side)
+      _ = patch.relay(edit board, edit backtracker, piece.at, radius, limits)
+    }
+  }
+}
+
+// What would still be owed if every slab in stock were laid.
+fn least_shortfall(board: Board) -> Int {
+  covered = board.area - board.bare_area
+  usable = board.pallets.sum(pallet => min(pallet.count, board.area) * pallet.size.area())
+  max(covered - usable, 0)
+}
