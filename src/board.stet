@@ -53,6 +53,11 @@ pub fn Board.new(site: Site) -> Board {
   }
 }
 
+// The area of the stock, leaving out any slabs that are too large or too many for this patio.
+pub fn Board.usable_area(self) -> Int {
+  @pallets.sum(pallet => min(pallet.count, @area) * pallet.size.area())
+}
+
 pub fn Board.is_bare(self, cell: Cell) -> Bool { @owners[cell] == bare }
 
 pub fn Board.bare_cells(self) -> List<Cell> {

@@ -31,7 +31,7 @@ test "an unfinished patio is reported, and exits with 1" with scenarios {
   with_tool(() => {
     result = run_command("odd.txt plan.svg")
     expect result.exit_code == 1
-    expect result.stdout.starts_with("UNFINISHED: 1 of 3 squares left bare\nNo layout")
+    expect result.stdout.starts_with("UNFINISHED: 1 of 3 squares left bare\nEvery slab covers")
     expect saved_plan().contains("UNFINISHED")
   })
 }

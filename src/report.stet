@@ -28,6 +28,12 @@ pub fn headline(plan: Plan) -> Text {
 pub fn advice(design: Design) -> List<Text> {
   match design.verdict {
     :complete => []
+    :too_little_stock(area) => [
+      "Your slabs can cover at most {area.with_noun("square", "squares")}.",
+    ]
+    :uneven_area(divisor) => [
+      "Every slab covers a multiple of {divisor} squares, and the patio doesn't.",
+    ]
     :impossible => ["No layout of these slabs keeps the rules. Try longer seams, or more sizes."]
     :gave_up => ["The search gave up. Try another seed, longer seams, or more sizes."]
   }

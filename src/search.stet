@@ -1,5 +1,5 @@
 // Finds a laying plan for a site.
-import ./backtrack { Backtracker, Limits }
+import ./backtrack { Backtracker, Limits, Outcome }
 import ./board { Board }
 import ./plan { Plan }
 import ./site { Site, Slab }
@@ -8,38 +8,74 @@ import ./trade
 
 pub type Verdict =
   | complete
-  | impossible  // Every layout was ruled out.
+  | too_little_stock(stock_area: Int)
+  | uneven_area(divisor: Int)  // It divides the area of every slab, but not the patio's.
+  | impossible                 // Every layout was ruled out.
   | gave_up
 
 pub data Design { plan: Plan, verdict: Verdict }
 
+// A few hundred million steps take a second.
 const exhaustive_steps = 20_000_000
-const sweep_steps = 200_000_000
-const trade_steps = 200_000_000
+const steps_per_stage = 100_000_000
+const steps_per_stage_per_square = 50_000
+const steps_for_restarts = 2_000_000_000
+const max_restarts = 100
 
-pub fn design(site: Site, seed: Int) -> Design {
+pub fn design(site: Site, seed: Int, restart_steps: Int = steps_for_restarts) -> Design {
   var board = Board(site), backtracker = Backtracker(board, seed)
-  outcome = backtracker.fill(edit board, board.bare_cells(), Limits {
-    steps: exhaustive_steps,
-    shortfall: 0,
-  })
 
+  // A small patio is settled here, one way or the other.
+  limits = Limits { steps: exhaustive_steps, shortfall: 0 }
+  outcome = backtracker.fill(edit board, board.bare_cells(), limits)
+  obstacle = find_obstacle(board, outcome)
   if outcome is not :filled {
-    sweep.fill(edit board, edit backtracker, sweep_steps)
-    trade.repay(edit board, edit backtracker, trade_steps)
+    board = best_attempt(board, edit backtracker, if obstacle is none { restart_steps } else { 0 })
   }
 
-  slabs = slabs_in_stock(board)
-  plan = plan.check(site, slabs) catch violation { panic("the search broke a rule: {violation}") }
-  verdict: Verdict = if plan.is_complete() {
-    :complete
-  } else if outcome is :impossible {
-    :impossible
-  } else {
-    :gave_up
+  plan = checked(site, slabs_in_stock(board))
+  Design { plan, verdict: if plan.is_complete() { :complete } else { obstacle else :gave_up } }
+}
+
+// A reason why no search could succeed, if one is known.
+fn find_obstacle(board: Board, exhaustive_outcome: Outcome) -> Verdict? {
+  if board.usable_area() < board.area { return :too_little_stock(board.usable_area()) }
+
+  var divisor = 0
+  for pallet in board.pallets {
+    if pallet.count > 0 { divisor = divisor.gcd(pallet.size.area()) }
   }
 
-  Design { plan, verdict }
+  if divisor > 1 and board.area % divisor != 0 { return :uneven_area(divisor) }
+  if exhaustive_outcome is :impossible { :impossible } else { none }
+}
+
+// Starts again from bare ground until the patio is finished, and otherwise keeps the nearest miss.
+fn best_attempt(empty: Board, edit backtracker: Backtracker, restart_steps: Int) -> Board {
+  last_step = backtracker.steps + restart_steps
+  var best = attempt(empty, edit backtracker)
+  for _ in 0..max_restarts {
+    if faults(best) == (0, 0) or backtracker.steps >= last_step { break }
+    board = attempt(empty, edit backtracker)
+    if faults(board) < faults(best) { best = board }
+  }
+
+  best
+}
+
+// A hole is worse than a borrowed slab, because a slab can be bought.
+fn faults(board: Board) -> (Int, Int) { (board.bare_area, board.shortfall) }
+
+fn attempt(empty: Board, edit backtracker: Backtracker) -> Board {
+  var board = copy empty
+  steps = steps_per_stage + steps_per_stage_per_square * board.area
+  sweep.fill(edit board, edit backtracker, steps)
+  trade.repay(edit board, edit backtracker, steps)
+  board
+}
+
+fn checked(site: Site, slabs: [Slab]) -> Plan {
+  plan.check(site, slabs) catch violation { panic("the search broke a rule: {violation}") }
 }
 
 // Leaves out the borrowed slabs. They're the last of each size, so the gaps gather at the bottom.

@@ -10,7 +10,18 @@ test "finds the pinwheel, the only way to pave 3 by 3 with these slabs" {
 test "knows that no layout exists" {
   expect design(garden(9, "1x1 4", rectangle(2, 2)), 1).verdict == :impossible
   expect design(garden(1, "2x1 2", rectangle(2, 2)), 1).verdict == :impossible
-  expect design(garden(9, "5x5 9", rectangle(4, 4)), 1).verdict == :impossible
+}
+
+test "names the obstacle, if it's a simple one" {
+  expect design(garden(9, "5x5 9", rectangle(4, 4)), 1).verdict == :too_little_stock(0)
+  expect design(garden(9, "2x1 7, 1x1 1", rectangle(4, 4)), 1).verdict == :too_little_stock(15)
+  expect design(garden(9, "2x1 50, 3x2 50, 1x1 0", rectangle(9, 9)), 1).verdict == :uneven_area(2)
+}
+
+test "doesn't call a patio impossible when it has only given up" {
+  site = garden(5, "2x1 32, 2x2 32, 3x2 32", rectangle(20, 16))
+  found = design(site, 1, restart_steps: 0)
+  expect found.verdict == :gave_up and not found.plan.is_complete()
 }
 
 test "a seed repeats its plan, and another seed gives another" {
@@ -70,4 +81,8 @@ test "with too little stock, every slab is still laid" {
   found = design(garden(6, "1x1 10, 2x1 10, 2x2 10", rectangle(10, 8)), each(1..4))
   expect found.plan.bare.size == 10
   expect found.plan.spares.values() == [0, 0, 0]
+}
+
+test "a site with no paving and no stock is complete" {
+  expect design(Site { rows: [[:tree_pit]], stock: Map(), seam_limit: 1 }, 1).verdict == :complete
 }

@@ -6,10 +6,13 @@ import ./board { Board }
 import ./patch
 
 const steps_per_try = 20_000
+const max_idle_passes = 50
 
 pub fn repay(edit board: Board, edit backtracker: Backtracker, max_steps: Int) {
   last_step = backtracker.steps + max_steps
-  while board.shortfall > least_shortfall(board) and backtracker.steps < last_step {
+  var idle_passes = 0
+  while idle_passes < max_idle_passes {
+    owed = board.shortfall
     for piece in backtracker.shuffled(board.pieces()) {
       if board.shortfall <= least_shortfall(board) or backtracker.steps >= last_step { return }
 
@@ -18,12 +21,12 @@ pub fn repay(edit board: Board, edit backtracker: Backtracker, max_steps: Int) {
       radius = backtracker.between(1, board.longest_side)
       _ = patch.relay(edit board, edit backtracker, piece.at, radius, limits)
     }
+
+    idle_passes = if board.shortfall < owed { 0 } else { idle_passes + 1 }
   }
 }
 
 // What would still be owed if every slab in stock were laid.
 fn least_shortfall(board: Board) -> Int {
-  covered = board.area - board.bare_area
-  usable = board.pallets.sum(pallet => min(pallet.count, board.area) * pallet.size.area())
-  max(covered - usable, 0)
+  max(board.area - board.bare_area - board.usable_area(), 0)
 }
