@@ -5,10 +5,8 @@ import ./mix { Mix }
 
 pub type Outcome = filled | impossible | out_of_steps
 
-pub data Limits {
-  steps: Int,
-  shortfall: Int = Int.max_value(),  // The board's own may not go above this.
-}
+// The board's shortfall and twins may not go above these. Laying a slab never lowers either.
+pub data Limits { steps: Int, shortfall: Int = Int.max_value(), twins: Int = Int.max_value() }
 
 // Effort is counted in steps and not in seconds, so that a seed gives the same plan on any machine.
 pub type Backtracker { rng: Rng, mix: Mix, pub readonly steps: Int = 0 }
@@ -90,6 +88,10 @@ fn Backtracker.fewest_choices(
 fn Backtracker.choices_at(edit self, board: Board, cell: Cell, limits: Limits) -> List<Piece> {
   @steps += steps_per_fit
   var pieces = board.pieces_that_fit(cell)
-  pieces.retain(piece => board.shortfall + board.shortfall_from(piece) <= limits.shortfall)
+  pieces.retain(piece => {
+    board.shortfall + board.shortfall_from(piece) <= limits.shortfall
+      and board.twins + board.twins_of(piece) <= limits.twins
+  })
+
   pieces
 }

@@ -23,6 +23,7 @@ pub type Board {
   pub readonly area: Int,
   pub readonly bare_area: Int,
   pub readonly shortfall: Int = 0,  // the area of the slabs that are laid but aren't in stock
+  pub readonly twins: Int = 0,      // the pairs of slabs of one size that share a joint
 }
 
 pub fn Board.new(site: Site) -> Board {
@@ -120,6 +121,7 @@ pub fn Board.lay(edit self, piece: Piece) {
   @pieces_by_cell[piece.at] = piece
   @shortfall += @shortfall_from(piece)
   @pallets[piece.kind].laid += 1
+  @twins += @twins_of(piece)
   @bare_area -= piece.width * piece.height
 }
 
@@ -128,6 +130,7 @@ pub fn Board.lift(edit self, piece: Piece) {
   @pieces_by_cell[piece.at] = none
   @pallets[piece.kind].laid -= 1
   @shortfall -= @shortfall_from(piece)
+  @twins -= @twins_of(piece)
   @bare_area += piece.width * piece.height
 }
 
@@ -135,6 +138,26 @@ pub fn Board.lift(edit self, piece: Piece) {
 pub fn Board.shortfall_from(self, piece: Piece) -> Int {
   pallet = @pallets[piece.kind]
   if pallet.laid < pallet.count { 0 } else { pallet.size.area() }
+}
+
+// How many slabs of the same size share a joint with this piece, whether or not it's laid yet.
+pub fn Board.twins_of(self, piece: Piece) -> Int {
+  @count_kind(piece.kind, piece.at - @stride, piece.width, along: 1)
+    + @count_kind(piece.kind, piece.at + piece.height * @stride, piece.width, along: 1)
+    + @count_kind(piece.kind, piece.at - 1, piece.height, along: @stride)
+    + @count_kind(piece.kind, piece.at + piece.width, piece.height, along: @stride)
+}
+
+// Counts the slabs of one kind on a line of cells.
+fn Board.count_kind(self, kind: Size, first: Cell, length: Int, along: Int) -> Int {
+  var count = 0
+  for i in 0..length {
+    cell = first + i * along
+    if i > 0 and @owners[cell] == @owners[cell - along] { continue }
+    if @piece_on(cell)?.kind == kind { count += 1 }
+  }
+
+  count
 }
 
 fn Board.paint(edit self, piece: Piece, owner: Int) {

@@ -42,6 +42,12 @@ pub fn advice(design: Design) -> List<Text> {
 // The headline, any advice, and the list of spare slabs.
 pub fn text(design: Design) -> Text {
   var lines = [headline(design.plan)] + advice(design)
+  if design.plan.is_complete() and design.twins_after < design.twins_before {
+    lines.push(
+      "Relaying cut touching pairs of one size from {design.twins_before} to {design.twins_after}."
+    )
+  }
+
   lines.push("")
   lines.push(row("Size", "Stock", "Laid", "Spare"))
   for tally in tallies(design.plan) {

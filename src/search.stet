@@ -1,6 +1,7 @@
 // Finds a laying plan for a site.
 import ./backtrack { Backtracker, Limits, Outcome }
 import ./board { Board }
+import ./clusters
 import ./plan { Plan }
 import ./site { Site, Slab }
 import ./sweep
@@ -13,7 +14,8 @@ pub type Verdict =
   | impossible                 // Every layout was ruled out.
   | gave_up
 
-pub data Design { plan: Plan, verdict: Verdict }
+// Twins are pairs of slabs of one size that share a joint. They're counted around the relaying.
+pub data Design { plan: Plan, verdict: Verdict, twins_before: Int, twins_after: Int }
 
 // A few hundred million steps take a second.
 const exhaustive_steps = 20_000_000
@@ -33,8 +35,11 @@ pub fn design(site: Site, seed: Int, restart_steps: Int = steps_for_restarts) ->
     board = best_attempt(board, edit backtracker, if obstacle is none { restart_steps } else { 0 })
   }
 
+  twins_before = board.twins
+  clusters.break_up(edit board, edit backtracker)
   plan = checked(site, slabs_in_stock(board))
-  Design { plan, verdict: if plan.is_complete() { :complete } else { obstacle else :gave_up } }
+  verdict: Verdict = if plan.is_complete() { :complete } else { obstacle else :gave_up }
+  Design { plan, verdict, twins_before, twins_after: board.twins }
 }
 
 // A reason why no search could succeed, if one is known.
