@@ -9,7 +9,8 @@ import ./site { Site, Slab, SlabSize, Square }
 const scale = 40  // one grid square
 const margin = 56
 const line_height = 24
-const min_width = 720
+const letter_width = 8  // a generous average
+const min_width = 640
 
 // Smaller slabs take the first colors.
 const stone_colors: List<Text> = [
@@ -25,7 +26,9 @@ const style: Html = """
   .number \{ font-weight: bold; text-anchor: middle }
   .size \{ font-size: 10px; fill: #5a5346; text-anchor: middle }
   .slab \{ stroke: #5a5346; stroke-width: 1 }
-  .bare \{ fill: url(#hatch); stroke: #b3160f; stroke-width: 0.5 }
+  .bare \{ fill: url(#hatch); shape-rendering: crispEdges }
+  .missing \{ fill: none; stroke: #b3160f; stroke-width: 2; stroke-dasharray: 6 4 }
+  .wanted \{ font-size: 12px; font-weight: bold; fill: #b3160f; text-anchor: middle; stroke: #fff; stroke-width: 5; paint-order: stroke }
   .mortar \{ fill: #7b7465; shape-rendering: crispEdges }
   </style>
   """
@@ -47,7 +50,8 @@ pub fn svg(design: Design) -> Text {
   ] + report.advice(design)
   patio_top = margin + (notes.size + 1) * line_height + 16
   key_top = patio_top + plan.site.height() * scale + line_height
-  width = max(plan.site.width() * scale + 2 * margin, min_width)
+  text_width = notes.map(note => note.size * letter_width).max() else 0
+  width = max(plan.site.width() * scale, max(text_width, min_width)) + 2 * margin
   height = key_top + (tallies.size + 1) * line_height + margin / 2
 
   picture: Html = """
@@ -58,7 +62,8 @@ pub fn svg(design: Design) -> Text {
     <rect width="{width}" height="{height}" fill="#fffefa"/>
     <g transform="translate({margin} {margin})">{heading(plan, notes)}</g>
     <g transform="translate({margin} {patio_top})">
-    {rulers(plan.site)}{ground(plan.site)}{slabs(plan, tallies)}{bare_squares(plan)}</g>
+    {rulers(plan.site)}{ground(plan.site)}{slabs(plan, tallies)}{bare_squares(plan)}
+    {design.missing.map(slab => missing_slab(slab))}</g>
     <g transform="translate({margin} {key_top})">{key(plan, tallies)}</g>
     </svg>
 
@@ -164,6 +169,16 @@ fn bare_squares(plan: Plan) -> List<Html> {
   }
 
   parts
+}
+
+fn missing_slab(slab: Slab) -> Html {
+  (x, y) = (slab.x * scale, slab.y * scale)
+  (width, height) = (slab.width * scale, slab.height * scale)
+  """
+    <rect class="missing" x="{x + 3}" y="{y + 3}" width="{width - 6}" height="{height - 6}" rx="3"/>
+    <text class="wanted" x="{x + width / 2}" y="{y + height / 2 + 4}">{slab.size().text()}</text>
+
+    """
 }
 
 fn key(plan: Plan, tallies: [Tally]) -> List<Html> {

@@ -1,6 +1,6 @@
 // What the homeowner reads about a design.
 import ./plan { Plan }
-import ./search { Design }
+import ./search { Design, Verdict }
 import ./site { SlabSize }
 
 pub data Tally { size: SlabSize, stock: Int, laid: Int, spare: Int }
@@ -25,8 +25,10 @@ pub fn headline(plan: Plan) -> Text {
 }
 
 // Why a design is unfinished, and what to do about it.
-pub fn advice(design: Design) -> List<Text> {
-  match design.verdict {
+pub fn advice(design: Design) -> List<Text> { reason(design.verdict) + shopping_list(design) }
+
+fn reason(verdict: Verdict) -> List<Text> {
+  match verdict {
     :complete => []
     :too_little_stock(area) => [
       "Your slabs can cover at most {area.with_noun("square", "squares")}.",
@@ -37,6 +39,16 @@ pub fn advice(design: Design) -> List<Text> {
     :impossible => ["No layout of these slabs keeps the rules. Try longer seams, or more sizes."]
     :gave_up => ["The search gave up. Try another seed, longer seams, or more sizes."]
   }
+}
+
+fn shopping_list(design: Design) -> List<Text> {
+  if design.missing.is_empty() { return [] }
+  items = tallies(design.plan).filter_map(tally => {
+    count = design.missing.count(slab => slab.size() == tally.size)
+    if count > 0 { "{count} of {tally.size}" } else { none }
+  })
+
+  ["More slabs would finish this plan: {items.join(", ")}."]
 }
 
 // The headline, any advice, and the list of spare slabs.

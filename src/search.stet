@@ -14,8 +14,15 @@ pub type Verdict =
   | impossible                 // Every layout was ruled out.
   | gave_up
 
-// Twins are pairs of slabs of one size that share a joint. They're counted around the relaying.
-pub data Design { plan: Plan, verdict: Verdict, twins_before: Int, twins_after: Int }
+pub data Design {
+  plan: Plan,
+  verdict: Verdict,
+  missing: List<Slab>,  // slabs that aren't in stock but would finish the plan, if any are known
+
+  // The pairs of slabs of one size that share a joint, before and after clusters were broken up.
+  twins_before: Int,
+  twins_after: Int,
+}
 
 // A few hundred million steps take a second.
 const exhaustive_steps = 20_000_000
@@ -35,11 +42,20 @@ pub fn design(site: Site, seed: Int, restart_steps: Int = steps_for_restarts) ->
     board = best_attempt(board, edit backtracker, if obstacle is none { restart_steps } else { 0 })
   }
 
+  if board.bare_area > 0 {
+    // Buying the borrowed slabs wouldn't finish this layout, so lay what we have in their place.
+    _ = lift_borrowed(edit board)
+    sweep.fill(edit board, edit backtracker, stage_steps(board), may_borrow: false)
+  }
+
   twins_before = board.twins
   clusters.break_up(edit board, edit backtracker)
-  plan = checked(site, slabs_in_stock(board))
+  missing = lift_borrowed(edit board)
+  plan = checked(site, board.pieces().map(piece => board.slab(piece)))
+  if not missing.is_empty() { check_missing(plan, missing) }
+
   verdict: Verdict = if plan.is_complete() { :complete } else { obstacle else :gave_up }
-  Design { plan, verdict, twins_before, twins_after: board.twins }
+  Design { plan, verdict, missing, twins_before, twins_after: board.twins }
 }
 
 // A reason why no search could succeed, if one is known.
@@ -73,23 +89,36 @@ fn faults(board: Board) -> (Int, Int) { (board.bare_area, board.shortfall) }
 
 fn attempt(empty: Board, edit backtracker: Backtracker) -> Board {
   var board = copy empty
-  steps = steps_per_stage + steps_per_stage_per_square * board.area
-  sweep.fill(edit board, edit backtracker, steps)
-  trade.repay(edit board, edit backtracker, steps)
+  sweep.fill(edit board, edit backtracker, stage_steps(empty))
+  trade.repay(edit board, edit backtracker, stage_steps(empty))
   board
 }
+
+fn stage_steps(board: Board) -> Int { steps_per_stage + steps_per_stage_per_square * board.area }
 
 fn checked(site: Site, slabs: [Slab]) -> Plan {
   plan.check(site, slabs) catch violation { panic("the search broke a rule: {violation}") }
 }
 
-// Leaves out the borrowed slabs. They're the last of each size, so the gaps gather at the bottom.
-fn slabs_in_stock(board: Board) -> List<Slab> {
-  var left = board.pallets.map(pallet => pallet.count), slabs = List<Slab>()
-  for piece in board.pieces() {
-    left[piece.kind] -= 1
-    if left[piece.kind] >= 0 { slabs.push(board.slab(piece)) }
+// The homeowner may spend money on the missing slabs, so the plan that they'd make is checked too.
+fn check_missing(plan: Plan, missing: [Slab]) {
+  var restocked = copy plan.site
+  for slab in missing { restocked.stock[slab.size()] += 1 }
+  if not checked(restocked, plan.slabs + missing).is_complete() {
+    panic("the missing slabs don't finish the plan")
+  }
+}
+
+// Takes the last slabs of each size that's overdrawn, so the gaps gather at the bottom of the plan.
+fn lift_borrowed(edit board: Board) -> List<Slab> {
+  var lifted = List<Slab>()
+  pieces = board.pieces()
+  for piece in reverse pieces {
+    if board.pallets[piece.kind].laid > board.pallets[piece.kind].count {
+      board.lift(piece)
+      lifted.push(board.slab(piece))
+    }
   }
 
-  slabs
+  lifted.reversed()
 }

@@ -86,3 +86,13 @@ test "with too little stock, every slab is still laid" {
 test "a site with no paving and no stock is complete" {
   expect design(Site { rows: [[:tree_pit]], stock: Map(), seam_limit: 1 }, 1).verdict == :complete
 }
+
+test "the missing slabs are just enough to cover the bare squares" {
+  found = design(garden(6, "1x1 10, 2x1 10, 2x2 10", rectangle(10, 8)), each(1..4))
+  expect found.missing.sum(slab => slab.width * slab.height) == 10
+}
+
+test "no slabs are suggested if buying them wouldn't finish the plan" {
+  found = design(garden(9, "2x1 1", "#####"), each(1..4))
+  expect found.missing == [] and found.plan.slabs.size == 1
+}

@@ -6,11 +6,21 @@ import ./board { Board, Cell }
 import ./patch
 
 const tries_per_cell = 40
-const each_try = Limits { steps: 100_000 }
+const steps_per_try = 100_000
 
 // Leaves bare the cells that it can't cover. Once `max_steps` are spent it stops lifting slabs,
 // but still lays one wherever one fits.
-pub fn fill(edit board: Board, edit backtracker: Backtracker, max_steps: Int) {
+pub fn fill(
+  edit board: Board,
+  edit backtracker: Backtracker,
+  max_steps: Int,
+  may_borrow: Bool = true,
+) {
+  each_try = Limits {
+    steps: steps_per_try,
+    shortfall: if may_borrow { Int.max_value() } else { 0 },
+  }
+
   last_step = backtracker.steps + max_steps
   for cell in laying_order(board) {
     if backtracker.fill(edit board, [cell], each_try) is :filled { continue }
