@@ -20,7 +20,7 @@ pub fn headline(plan: Plan) -> Text {
   if plan.is_complete() {
     "Complete: {area} paved with {plan.slabs.size.with_noun("slab", "slabs")}"
   } else {
-    "UNFINISHED: {plan.bare.size} of {area} left bare"
+    "UNFINISHED: {plan.bare.size.with_commas()} of {area} left bare"
   }
 }
 
@@ -55,9 +55,8 @@ fn shopping_list(design: Design) -> List<Text> {
 pub fn text(design: Design) -> Text {
   var lines = [headline(design.plan)] + advice(design)
   if design.plan.is_complete() and design.twins_after < design.twins_before {
-    lines.push(
-      "Relaying cut touching pairs of one size from {design.twins_before} to {design.twins_after}."
-    )
+    (before, after) = (design.twins_before.with_commas(), design.twins_after.with_commas())
+    lines.push("Relaying cut touching pairs of one size from {before} to {after}.")
   }
 
   lines.push("")

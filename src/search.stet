@@ -24,7 +24,8 @@ pub data Design {
   twins_after: Int,
 }
 
-// A few hundred million steps take a second.
+// With the usual number of sizes, a few hundred million steps take a second.
+const usual_size_count = 4
 const exhaustive_steps = 20_000_000
 const steps_per_stage = 100_000_000
 const steps_per_stage_per_square = 50_000
@@ -35,7 +36,7 @@ pub fn design(site: Site, seed: Int, restart_steps: Int = steps_for_restarts) ->
   var board = Board(site), backtracker = Backtracker(board, seed)
 
   // A small patio is settled here, one way or the other.
-  limits = Limits { steps: exhaustive_steps, shortfall: 0 }
+  limits = Limits { steps: allowance(board, exhaustive_steps), shortfall: 0 }
   outcome = backtracker.fill(edit board, board.bare_cells(), limits)
   obstacle = find_obstacle(board, outcome)
   if outcome is not :filled {
@@ -73,7 +74,7 @@ fn find_obstacle(board: Board, exhaustive_outcome: Outcome) -> Verdict? {
 
 // Starts again from bare ground until the patio is finished, and otherwise keeps the nearest miss.
 fn best_attempt(empty: Board, edit backtracker: Backtracker, restart_steps: Int) -> Board {
-  last_step = backtracker.steps + restart_steps
+  last_step = backtracker.steps + allowance(empty, restart_steps)
   var best = attempt(empty, edit backtracker)
   for _ in 0..max_restarts {
     if faults(best) == (0, 0) or backtracker.steps >= last_step { break }
@@ -94,7 +95,14 @@ fn attempt(empty: Board, edit backtracker: Backtracker) -> Board {
   board
 }
 
-fn stage_steps(board: Board) -> Int { steps_per_stage + steps_per_stage_per_square * board.area }
+fn stage_steps(board: Board) -> Int {
+  allowance(board, steps_per_stage + steps_per_stage_per_square * board.area)
+}
+
+// A step takes longer when there are many sizes to try, so fewer steps are allowed.
+fn allowance(board: Board, steps: Int) -> Int {
+  steps * usual_size_count / max(board.pallets.size, usual_size_count)
+}
 
 fn checked(site: Site, slabs: [Slab]) -> Plan {
   plan.check(site, slabs) catch violation { panic("the search broke a rule: {violation}") }

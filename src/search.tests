@@ -96,3 +96,9 @@ test "no slabs are suggested if buying them wouldn't finish the plan" {
   found = design(garden(9, "2x1 1", "#####"), each(1..4))
   expect found.missing == [] and found.plan.slabs.size == 1
 }
+
+test "many sizes get fewer steps, and a few sizes don't get more" {
+  eight = "1x1 1, 2x1 1, 3x1 1, 4x1 1, 2x2 1, 3x2 1, 4x2 1, 3x3 1"
+  expect allowance(Board(garden(9, eight, rectangle(4, 4))), 1000) == 500
+  expect allowance(Board(garden(9, "1x1 1", rectangle(4, 4))), 1000) == 1000
+}
