@@ -60,11 +60,7 @@ fn find_owners(site: Site, slabs: [Slab]) -> Owners {
   }
 
   var owners: Owners = Map()
-  for i, slab in slabs {
-    invariant describes(owners, slabs[..i]) and rules.stays_on_paving(site, slabs[..i])
-
-    mark_slab(edit owners, site, slab, i)
-  }
+  for i, slab in slabs { mark_slab(edit owners, site, slab, i) }
 
   owners
 }
@@ -75,8 +71,6 @@ fn mark_slab(edit owners: Owners, site: Site, slab: Slab, index: Size) {
   }
 
   for y in slab.y..slab.y + slab.height {
-    invariant is_marked_up_to(owners, old owners, site, slab, index, slab.x, y)
-
     for x in slab.x..slab.x + slab.width {
       invariant is_marked_up_to(owners, old owners, site, slab, index, x, y)
 
@@ -139,10 +133,6 @@ fn find_bare(site: Site, owners: Owners) -> Set<Square> {
 
   var bare = Set<Square>()
   for y, row in site.rows {
-    invariant every square: Square {
-      bare.has(square) == (is_bare(site, owners, square) and square.y < y)
-    }
-
     for x, ground in row {
       invariant every square: Square {
         bare.has(square) == (is_bare(site, owners, square) and comes_before(square, x, y))
@@ -179,27 +169,8 @@ fn has_long_seam(owners: Owners, slabs: [Slab], limit: Length) -> Bool {
   claim if not result { rules.has_no_long_seam(slabs, limit) }
 
   for square, _ in owners {
-    invariant every done: Square {
-      if owners.has(done) and not _rest.has(done) {
-        not rules.is_long_across(slabs, limit, done.x, done.y)
-          and not rules.is_long_down(slabs, limit, done.x, done.y)
-      }
-    }
-
     if is_long_across(owners, slabs, limit, square.x, square.y) { return true }
     if is_long_down(owners, slabs, limit, square.x, square.y) { return true }
-  }
-
-  prove every x: Int, y: Int {
-    if rules.is_long_across(slabs, limit, x, y) {
-      rules.is_joint(slabs, x, y - 1, x, y) and owners.has(Square { x, y })
-    }
-  }
-
-  prove every x: Int, y: Int {
-    if rules.is_long_down(slabs, limit, x, y) {
-      rules.is_joint(slabs, x - 1, y, x, y) and owners.has(Square { x, y })
-    }
   }
 
   false
@@ -210,10 +181,7 @@ fn is_long_across(owners: Owners, slabs: [Slab], limit: Length, x: Int, y: Int) 
   claim if not result { not rules.is_long_across(slabs, limit, x, y) }
 
   for at in x..=x + limit {
-    if not is_joint(owners, at, y - 1, at, y) {
-      prove not rules.is_joint(slabs, at, y - 1, at, y)
-      return false
-    }
+    if not is_joint(owners, at, y - 1, at, y) { return false }
   }
 
   true
@@ -224,10 +192,7 @@ fn is_long_down(owners: Owners, slabs: [Slab], limit: Length, x: Int, y: Int) ->
   claim if not result { not rules.is_long_down(slabs, limit, x, y) }
 
   for at in y..=y + limit {
-    if not is_joint(owners, x - 1, at, x, at) {
-      prove not rules.is_joint(slabs, x - 1, at, x, at)
-      return false
-    }
+    if not is_joint(owners, x - 1, at, x, at) { return false }
   }
 
   true
