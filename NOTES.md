@@ -20,3 +20,9 @@
 - `slab` lines of the same size add up, and 1x2 is the same size as 2x1. A count may be 0.
 - A number in the patio file is at most a billion, so that areas can't overflow.
 - Blank lines are skipped, in the outline too. A row that's all outside is drawn with dots.
+- Slabs are numbered in reading order of their top left corners.
+- The search aims for equal numbers of each size, as far as the stock allows.
+- Of two unfinished layouts, one that more slabs would finish is shown, even if it has more bare
+  squares. Only sizes that the file lists are suggested.
+- "No layout" is said only when every layout was ruled out.
+- The plan replaces any file of that name, except the patio file itself.
