@@ -25,11 +25,12 @@ pub type Plan {
 
 // Fails with the first rule that the slabs break. They needn't cover the whole patio.
 pub fn check(site: Site, slabs: [Slab]) -> Plan {
+  claim succeeds == rules.is_allowed(site, slabs)
   claim if succeeds { identical(result.site, site) and result.slabs == slabs }
 
   owners = find_owners(site, slabs)
   spares = count_spares(site.stock, slabs)
-  if has_cross(owners) { fail Violation.four_corners }
+  if has_cross(owners, slabs) { fail Violation.four_corners }
   if has_long_seam(owners, slabs, site.seam_limit) { fail Violation.long_seam }
   Plan { site, slabs: copy slabs, spares, bare: find_bare(site, owners) }
 }
@@ -59,6 +60,8 @@ fn find_owners(site: Site, slabs: [Slab]) -> Owners {
     describes(result, slabs) and rules.stays_on_paving(site, slabs)
   }
 
+  claim if rules.stays_on_paving(site, slabs) and rules.never_overlaps(slabs) { succeeds }
+
   var owners: Owners = Map()
   for i, slab in slabs { mark_slab(edit owners, site, slab, i) }
 
@@ -68,6 +71,12 @@ fn find_owners(site: Site, slabs: [Slab]) -> Owners {
 fn mark_slab(edit owners: Owners, site: Site, slab: Slab, index: Size) {
   claim if succeeds {
     is_marked_up_to(owners, old owners, site, slab, index, slab.x, slab.y + slab.height)
+  }
+
+  claim if fails {
+    any square: Square {
+      rules.covers(slab, square.x, square.y) and not is_bare(site, old owners, square)
+    }
   }
 
   for y in slab.y..slab.y + slab.height {
@@ -114,6 +123,8 @@ fn count_spares(stock: Map<SlabSize, Count>, slabs: [Slab]) -> Map<SlabSize, Cou
     }
   }
 
+  claim if rules.is_in_stock(stock, slabs) { succeeds }
+
   var spares = stock
   for slab in slabs {
     edit left = spares.get(slab.size()) else fail Violation.over_stock
@@ -159,14 +170,41 @@ fn is_cross(owners: Owners, x: Int, y: Int) -> Bool {
     and is_joint(owners, x, y - 1, x, y)
 }
 
-fn has_cross(owners: Owners) -> Bool {
-  owners.any((square, _) => is_cross(owners, square.x, square.y))
+// Here and below, the slabs are passed on only so that the claims can speak of them.
+fn has_cross(owners: Owners, slabs: [Slab]) -> Bool {
+  proved require describes(owners, slabs)
+  claim result == not rules.four_never_meet(slabs)
+
+  for square, _ in owners {
+    if is_cross(owners, square.x, square.y) {
+      proof cross_has_four_slabs(owners, slabs, square.x, square.y)
+      return true
+    }
+  }
+
+  false
 }
 
-// The slabs are passed on only so that the claims can speak of them.
+// A slab on two diagonal squares would cover the other two as well, so all four differ.
+proof fn cross_has_four_slabs(owners: Owners, slabs: [Slab], x: Int, y: Int) {
+  require describes(owners, slabs), owners.has(Square { x, y }), is_cross(owners, x, y)
+  claim not rules.four_never_meet(slabs)
+
+  a = owners[Square { x: x - 1, y: y - 1 }]
+  b = owners[Square { x, y: y - 1 }]
+  c = owners[Square { x: x - 1, y }]
+  d = owners[Square { x, y }]
+  prove rules.covers(slabs[a], x - 1, y - 1) and rules.covers(slabs[b], x, y - 1)
+  prove rules.covers(slabs[c], x - 1, y) and rules.covers(slabs[d], x, y)
+  prove if a == d { rules.covers(slabs[a], x, y - 1) }
+  prove if b == c { rules.covers(slabs[b], x, y) }
+  prove a != d and b != c
+  prove rules.four_meet_at(slabs, x, y)
+}
+
 fn has_long_seam(owners: Owners, slabs: [Slab], limit: Length) -> Bool {
   proved require describes(owners, slabs)
-  claim if not result { rules.has_no_long_seam(slabs, limit) }
+  claim result == not rules.has_no_long_seam(slabs, limit)
 
   for square, _ in owners {
     if is_long_across(owners, slabs, limit, square.x, square.y) { return true }
@@ -178,7 +216,7 @@ fn has_long_seam(owners: Owners, slabs: [Slab], limit: Length) -> Bool {
 
 fn is_long_across(owners: Owners, slabs: [Slab], limit: Length, x: Int, y: Int) -> Bool {
   proved require describes(owners, slabs)
-  claim if not result { not rules.is_long_across(slabs, limit, x, y) }
+  claim result == rules.is_long_across(slabs, limit, x, y)
 
   for at in x..=x + limit {
     if not is_joint(owners, at, y - 1, at, y) { return false }
@@ -189,7 +227,7 @@ fn is_long_across(owners: Owners, slabs: [Slab], limit: Length, x: Int, y: Int) 
 
 fn is_long_down(owners: Owners, slabs: [Slab], limit: Length, x: Int, y: Int) -> Bool {
   proved require describes(owners, slabs)
-  claim if not result { not rules.is_long_down(slabs, limit, x, y) }
+  claim result == rules.is_long_down(slabs, limit, x, y)
 
   for at in y..=y + limit {
     if not is_joint(owners, x - 1, at, x, at) { return false }

@@ -1,5 +1,5 @@
 // The rules of a good patio, stated on the slabs themselves. They're only used in claims.
-import ./site { Site, Slab, SlabSize }
+import ./site { Count, Site, Slab, SlabSize }
 
 pub spec fn covers(slab: Slab, x: Int, y: Int) -> Bool {
   slab.x <= x < slab.x + slab.width and slab.y <= y < slab.y + slab.height
@@ -25,18 +25,19 @@ pub spec fn never_overlaps(slabs: [Slab]) -> Bool {
   }
 }
 
-// Of the slabs on the four squares around a point, some two are the same slab.
-pub spec fn four_never_meet(slabs: [Slab]) -> Bool {
-  every a in 0..slabs.size, b in 0..slabs.size, c in 0..slabs.size, d in 0..slabs.size {
-    every x: Int, y: Int {
-      if covers(slabs[a], x - 1, y - 1)
-          and covers(slabs[b], x, y - 1)
-          and covers(slabs[c], x - 1, y)
-          and covers(slabs[d], x, y) {
-        a == b or a == c or a == d or b == c or b == d or c == d
-      }
-    }
+// Whether four different slabs lie on the four squares around a point.
+pub spec fn four_meet_at(slabs: [Slab], x: Int, y: Int) -> Bool {
+  any a in 0..slabs.size, b in 0..slabs.size, c in 0..slabs.size, d in 0..slabs.size {
+    covers(slabs[a], x - 1, y - 1)
+      and covers(slabs[b], x, y - 1)
+      and covers(slabs[c], x - 1, y)
+      and covers(slabs[d], x, y)
+      and not (a == b or a == c or a == d or b == c or b == d or c == d)
   }
+}
+
+pub spec fn four_never_meet(slabs: [Slab]) -> Bool {
+  every x: Int, y: Int { not four_meet_at(slabs, x, y) }
 }
 
 // Whether two different slabs lie on these two squares.
@@ -67,4 +68,21 @@ pub spec fn laid_count(slabs: [Slab], size: SlabSize) -> Int {
     (slab.width == size.long and slab.height == size.short)
       or (slab.width == size.short and slab.height == size.long)
   })
+}
+
+pub spec fn is_in_stock(stock: Map<SlabSize, Count>, slabs: [Slab]) -> Bool {
+  every size: SlabSize { laid_count(slabs, size) <= (stock.get(size) else 0) }
+}
+
+// The rules that hold wherever the slabs came from.
+pub spec fn is_well_laid(site: Site, slabs: [Slab]) -> Bool {
+  stays_on_paving(site, slabs)
+    and never_overlaps(slabs)
+    and four_never_meet(slabs)
+    and has_no_long_seam(slabs, site.seam_limit)
+}
+
+// Every rule for a layout, whether or not it's finished.
+pub spec fn is_allowed(site: Site, slabs: [Slab]) -> Bool {
+  is_well_laid(site, slabs) and is_in_stock(site.stock, slabs)
 }
