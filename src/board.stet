@@ -21,6 +21,7 @@ pub type Board {
   pub readonly pallets: List<Pallet>,  // only the sizes that fit inside the grid
   pub readonly longest_side: Length,
   pub readonly area: Int,
+  pub readonly usable_area: Int,
   pub readonly bare_area: Int,
   pub readonly shortfall: Int = 0,  // the area of the slabs that are laid but aren't in stock
   pub readonly twins: Int = 0,      // the pairs of slabs of one size that share a joint
@@ -38,9 +39,7 @@ pub fn Board.new(site: Site) -> Board {
 
   pallets = site.stock
     .map((size, count) => Pallet { size, count })
-    .filter(
-      pallet => pallet.size.long <= max(width, height) and pallet.size.short <= min(width, height)
-    )
+    .filter(pallet => site.has_room_for(pallet.size))
 
   Board {
     stride,
@@ -50,13 +49,9 @@ pub fn Board.new(site: Site) -> Board {
     longest_side: pallets.map(pallet => pallet.size.long).max() else 1,
     pallets,
     area: site.area(),
+    usable_area: site.usable_area(),
     bare_area: site.area(),
   }
-}
-
-// The area of the stock, leaving out any slabs that are too large or too many for this patio.
-pub fn Board.usable_area(self) -> Int {
-  @pallets.sum(pallet => min(pallet.count, @area) * pallet.size.area())
 }
 
 pub fn Board.is_bare(self, cell: Cell) -> Bool { @owners[cell] == bare }

@@ -36,9 +36,7 @@ pub fn check(site: Site, slabs: [Slab]) -> Plan {
 }
 
 pub fn Plan.is_complete(self) -> Bool {
-  claim result == every x: Int, y: Int {
-    rules.is_paving(@site, x, y) == rules.is_covered(@slabs, x, y)
-  }
+  claim result == rules.covers_patio(@site, @slabs)
 
   @bare.is_empty()
 }

@@ -1,7 +1,8 @@
 // What the homeowner reads about a design.
 import ./plan { Plan }
-import ./search { Design, Verdict }
+import ./search { Design }
 import ./site { SlabSize }
+import ./verdict { Verdict }
 
 pub data Tally { size: SlabSize, stock: Int, laid: Int, spare: Int }
 

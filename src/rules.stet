@@ -63,11 +63,13 @@ pub spec fn has_no_long_seam(slabs: [Slab], limit: Int) -> Bool {
   }
 }
 
+pub spec fn is_size(slab: Slab, size: SlabSize) -> Bool {
+  (slab.width == size.long and slab.height == size.short)
+    or (slab.width == size.short and slab.height == size.long)
+}
+
 pub spec fn laid_count(slabs: [Slab], size: SlabSize) -> Int {
-  slabs.count(slab => {
-    (slab.width == size.long and slab.height == size.short)
-      or (slab.width == size.short and slab.height == size.long)
-  })
+  slabs.count(slab => is_size(slab, size))
 }
 
 pub spec fn is_in_stock(stock: Map<SlabSize, Count>, slabs: [Slab]) -> Bool {
@@ -85,4 +87,39 @@ pub spec fn is_well_laid(site: Site, slabs: [Slab]) -> Bool {
 // Every rule for a layout, whether or not it's finished.
 pub spec fn is_allowed(site: Site, slabs: [Slab]) -> Bool {
   is_well_laid(site, slabs) and is_in_stock(site.stock, slabs)
+}
+
+pub spec fn covers_patio(site: Site, slabs: [Slab]) -> Bool {
+  every x: Int, y: Int { is_paving(site, x, y) == is_covered(slabs, x, y) }
+}
+
+pub spec fn has_no_layout(site: Site) -> Bool {
+  every slabs: List<Slab> { not (is_allowed(site, slabs) and covers_patio(site, slabs)) }
+}
+
+pub spec fn paving_area(site: Site) -> Int {
+  site.rows.sum(row => row.count(ground => ground is :paving))
+}
+
+pub spec fn laid_area(slabs: [Slab]) -> Int { slabs.sum(slab => slab.width * slab.height) }
+
+pub spec fn can_cover_at_most(site: Site, area: Int) -> Bool {
+  every slabs: List<Slab> {
+    if is_allowed(site, slabs) { laid_area(slabs) <= area }
+  }
+}
+
+// Slabs that don't fit count for nothing.
+pub spec fn pallet_area(site: Site, size: SlabSize, count: Int) -> Int {
+  if site.has_room_for(size) { count * (size.long * size.short) } else { 0 }
+}
+
+pub spec fn stock_area(site: Site) -> Int {
+  site.stock.entry_list().sum(pallet => pallet_area(site, pallet.key, pallet.value))
+}
+
+pub spec fn divides_stock(divisor: Int, site: Site) -> Bool {
+  divisor > 0 and every size, count in site.stock {
+    if count > 0 and site.has_room_for(size) { size.long * size.short % divisor == 0 }
+  }
 }

@@ -1,18 +1,12 @@
 // Finds a laying plan for a site.
-import ./backtrack { Backtracker, Limits, Outcome }
+import ./backtrack { Backtracker, Limits }
 import ./board { Board }
 import ./clusters
 import ./plan { Plan }
 import ./site { Site, Slab }
 import ./sweep
 import ./trade
-
-pub type Verdict =
-  | complete
-  | too_little_stock(stock_area: Int)
-  | uneven_area(divisor: Int)  // It divides the area of every slab, but not the patio's.
-  | impossible                 // Every layout was ruled out.
-  | gave_up
+import ./verdict { Verdict, by_counting }
 
 pub data Design {
   plan: Plan,
@@ -38,7 +32,8 @@ pub fn design(site: Site, seed: Int, restart_steps: Int = steps_for_restarts) ->
   // A small patio is settled here, one way or the other.
   limits = Limits { steps: allowance(board, exhaustive_steps), shortfall: 0 }
   outcome = backtracker.fill(edit board, board.bare_cells(), limits)
-  obstacle = find_obstacle(board, outcome)
+  obstacle: Verdict? = by_counting(site)
+    else if outcome is :impossible { :impossible } else { none }
   if outcome is not :filled {
     board = best_attempt(board, edit backtracker, if obstacle is none { restart_steps } else { 0 })
   }
@@ -57,19 +52,6 @@ pub fn design(site: Site, seed: Int, restart_steps: Int = steps_for_restarts) ->
 
   verdict: Verdict = if plan.is_complete() { :complete } else { obstacle else :gave_up }
   Design { plan, verdict, missing, twins_before, twins_after: board.twins }
-}
-
-// A reason why no search could succeed, if one is known.
-fn find_obstacle(board: Board, exhaustive_outcome: Outcome) -> Verdict? {
-  if board.usable_area() < board.area { return :too_little_stock(board.usable_area()) }
-
-  var divisor = 0
-  for pallet in board.pallets {
-    if pallet.count > 0 { divisor = divisor.gcd(pallet.size.area()) }
-  }
-
-  if divisor > 1 and board.area % divisor != 0 { return :uneven_area(divisor) }
-  if exhaustive_outcome is :impossible { :impossible } else { none }
 }
 
 // Starts again from bare ground until the patio is finished, and otherwise keeps the nearest miss.

@@ -1,5 +1,6 @@
 // What the homeowner gives us: the ground, the slabs on her pallets and her seam limit. Lengths are
 // in grid squares, x runs to the right and y runs down.
+import ./rules
 
 // This is far beyond any garden. It keeps areas and totals from overflowing.
 pub const max_number = 1_000_000_000
@@ -42,4 +43,28 @@ pub fn Site.width(self) -> Int { @rows.map(row => row.size).max() else 0 }
 pub fn Site.height(self) -> Int { @rows.size }
 
 // The number of squares to pave.
-pub fn Site.area(self) -> Int { @rows.sum(row => row.count(ground => ground is :paving)) }
+pub fn Site.area(self) -> Int {
+  claim result == rules.paving_area(self)
+
+  @rows.sum(row => row.count(ground => ground is :paving))
+}
+
+// Whether a slab of this size fits inside the grid, one way round or the other.
+pub fn Site.has_room_for(self, size: SlabSize) -> Bool {
+  (width, height) = (@width(), @height())
+  size.long <= max(width, height) and size.short <= min(width, height)
+}
+
+// The area of the stock, leaving out any slabs that are too large or too many for this patio.
+pub fn Site.usable_area(self) -> Int {
+  claim result <= rules.stock_area(self)
+  claim result >= rules.paving_area(self) or result == rules.stock_area(self)
+
+  area = @area()
+  var usable = 0
+  for size, count in @stock {
+    if @has_room_for(size) { usable += min(count, area) * size.area() }
+  }
+
+  usable
+}

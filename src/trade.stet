@@ -27,6 +27,4 @@ pub fn repay(edit board: Board, edit backtracker: Backtracker, max_steps: Int) {
 }
 
 // What would still be owed if every slab in stock were laid.
-fn least_shortfall(board: Board) -> Int {
-  max(board.area - board.bare_area - board.usable_area(), 0)
-}
+fn least_shortfall(board: Board) -> Int { max(board.area - board.bare_area - board.usable_area, 0) }

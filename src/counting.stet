@@ -1,0 +1,222 @@
+// Lemmas that tie the area of some slabs to the squares they cover and the stock they came from.
+// Nothing here runs.
+import ./rules { covers, is_allowed, laid_area, laid_count, paving_area, stock_area }
+import ./site { Site, Slab, SlabSize }
+
+pub proof fn stock_limits_layouts(site: Site) {
+  claim rules.can_cover_at_most(site, stock_area(site))
+  claim if stock_area(site) < paving_area(site) { rules.has_no_layout(site) }
+
+  prove every slabs: List<Slab> {
+    if is_allowed(site, slabs) { laid_area(slabs) <= stock_area(site) }
+  } by {
+    laid_area_is_in_stock(site, slabs)
+  }
+
+  finished_layouts_have_the_patios_area(site)
+}
+
+pub proof fn divisor_rules_out_layouts(site: Site, divisor: Int) {
+  require divisor > 0, rules.divides_stock(divisor, site), paving_area(site) % divisor != 0
+  claim rules.has_no_layout(site)
+
+  prove every slabs: List<Slab> {
+    if is_allowed(site, slabs) { laid_area(slabs) % divisor == 0 }
+  } by {
+    slabs_come_from_stock(site, slabs)
+    divides_laid_area(slabs, divisor)
+  }
+
+  finished_layouts_have_the_patios_area(site)
+}
+
+pub proof fn factor_divides_multiples(factor: Int, number: Int) {
+  require factor > 0, number % factor == 0
+  claim every n: Int {
+    if number > 0 and n % number == 0 { n % factor == 0 }
+  } by {
+    prove n == n / number * (number / factor) * factor
+  }
+}
+
+proof fn slabs_come_from_stock(site: Site, slabs: [Slab]) {
+  require is_allowed(site, slabs)
+  claim every slab in slabs {
+    (site.stock.get(slab.size()) else 0) > 0 and site.has_room_for(slab.size())
+  } by {
+    prove laid_count(slabs, slab.size()) > 0
+    prove covers(slab, slab.x + slab.width - 1, slab.y + slab.height - 1)
+    prove rules.is_paving(site, slab.x + slab.width - 1, slab.y + slab.height - 1)
+  }
+}
+
+proof fn divides_laid_area(slabs: [Slab], divisor: Int) {
+  require divisor > 0, every slab in slabs { slab.width * slab.height % divisor == 0 }
+  claim laid_area(slabs) % divisor == 0
+
+  if slabs.size > 0 { divides_laid_area(slabs[..slabs.size - 1], divisor) }
+}
+
+// The area that a slab takes from one pallet.
+spec fn taken(site: Site, slab: Slab, size: SlabSize) -> Int {
+  claim result >= 0
+
+  if rules.is_size(slab, size) and site.has_room_for(size) { size.long * size.short } else { 0 }
+}
+
+// Adds up what each slab takes from each pallet, first by slabs and then by pallets.
+proof fn laid_area_is_in_stock(site: Site, slabs: [Slab]) {
+  require is_allowed(site, slabs)
+  claim laid_area(slabs) <= stock_area(site)
+
+  slabs_come_from_stock(site, slabs)
+  pallets = site.stock.entry_list()
+  prove every slab in slabs {
+    slab.width * slab.height <= pallets.sum(pallet => taken(site, slab, pallet.key))
+  } by {
+    prove taken(site, slab, slab.size()) == slab.width * slab.height
+  }
+
+  sum_by_rows_or_columns(
+    slabs,
+    pallets,
+    (slab, pallet) => taken(site, slab, pallet.key),
+    slab => pallets.sum(pallet => taken(site, slab, pallet.key)),
+    pallet => slabs.sum(slab => taken(site, slab, pallet.key)),
+  )
+  prove every pallet in pallets {
+    slabs.sum(slab => taken(site, slab, pallet.key))
+      <= rules.pallet_area(site, pallet.key, pallet.value)
+  } by {
+    taken_from_pallet(site, slabs, pallet.key)
+    prove laid_count(slabs, pallet.key) <= pallet.value
+  }
+}
+
+proof fn taken_from_pallet(site: Site, slabs: [Slab], size: SlabSize) {
+  claim slabs.sum(slab => taken(site, slab, size))
+    == rules.pallet_area(site, size, laid_count(slabs, size))
+
+  if slabs.size > 0 { taken_from_pallet(site, slabs[..slabs.size - 1], size) }
+}
+
+proof fn finished_layouts_have_the_patios_area(site: Site) {
+  claim every slabs: List<Slab> {
+    if is_allowed(site, slabs) and rules.covers_patio(site, slabs) {
+      laid_area(slabs) == paving_area(site)
+    }
+  } by {
+    covered_is_laid_area(site, slabs, slabs.size)
+    finished_rows_are_covered(site, slabs, site.rows.size)
+  }
+}
+
+// The squares under the first `laid` slabs, among the first `columns` of one row.
+spec fn covered_in_row(slabs: [Slab], laid: Int, y: Int, columns: Int) -> Int {
+  if columns <= 0 { return 0 }
+  covered_in_row(slabs, laid, y, columns - 1) + Int(is_under(slabs, laid, columns - 1, y))
+}
+
+spec fn is_under(slabs: [Slab], laid: Int, x: Int, y: Int) -> Bool {
+  any i in 0..slabs.size { i < laid and covers(slabs[i], x, y) }
+}
+
+// The same, in all of the first `rows` rows.
+spec fn covered(site: Site, slabs: [Slab], laid: Int, rows: Int) -> Int {
+  if rows <= 0 or rows > site.rows.size { return 0 }
+  covered(site, slabs, laid, rows - 1)
+    + covered_in_row(slabs, laid, rows - 1, site.rows[rows - 1].size)
+}
+
+// How much of a slab's side comes before `end`.
+spec fn part_before(start: Int, length: Int, end: Int) -> Int { max(0, min(end - start, length)) }
+
+proof fn slab_adds_to_row(slabs: [Slab], i: Size, y: Size, columns: Size) {
+  require i < slabs.size, rules.never_overlaps(slabs)
+  claim covered_in_row(slabs, i + 1, y, columns) - covered_in_row(slabs, i, y, columns)
+    == if covers(slabs[i], slabs[i].x, y) {
+      part_before(slabs[i].x, slabs[i].width, columns)
+    } else {
+      0
+    }
+
+  if columns > 0 {
+    slab_adds_to_row(slabs, i, y, columns - 1)
+    x = columns - 1
+    prove is_under(slabs, i + 1, x, y) == (is_under(slabs, i, x, y) or covers(slabs[i], x, y))
+    prove not (is_under(slabs, i, x, y) and covers(slabs[i], x, y))
+  }
+}
+
+proof fn slab_adds_to_rows(site: Site, slabs: [Slab], i: Size, rows: Size) {
+  require i < slabs.size, rows <= site.rows.size
+  require rules.never_overlaps(slabs), rules.stays_on_paving(site, slabs)
+  claim covered(site, slabs, i + 1, rows) - covered(site, slabs, i, rows)
+    == slabs[i].width * part_before(slabs[i].y, slabs[i].height, rows)
+
+  if rows > 0 {
+    (slab, y) = (slabs[i], rows - 1)
+    slab_adds_to_rows(site, slabs, i, y)
+    slab_adds_to_row(slabs, i, y, site.rows[y].size)
+    if covers(slab, slab.x, y) {
+      prove covers(slab, slab.x + slab.width - 1, y)
+      prove rules.is_paving(site, slab.x + slab.width - 1, y)
+      prove part_before(slab.y, slab.height, rows) == part_before(slab.y, slab.height, y) + 1
+    } else {
+      prove part_before(slab.y, slab.height, rows) == part_before(slab.y, slab.height, y)
+    }
+  }
+}
+
+proof fn no_slabs_cover_no_row(slabs: [Slab], y: Int, columns: Int) {
+  claim covered_in_row(slabs, 0, y, columns) == 0
+}
+
+proof fn no_slabs_cover_nothing(site: Site, slabs: [Slab], rows: Size) {
+  require rows <= site.rows.size
+  claim covered(site, slabs, 0, rows) == 0
+
+  if rows > 0 {
+    no_slabs_cover_nothing(site, slabs, rows - 1)
+    no_slabs_cover_no_row(slabs, rows - 1, site.rows[rows - 1].size)
+  }
+}
+
+proof fn covered_is_laid_area(site: Site, slabs: [Slab], laid: Size) {
+  require laid <= slabs.size, rules.never_overlaps(slabs), rules.stays_on_paving(site, slabs)
+  claim covered(site, slabs, laid, site.rows.size) == laid_area(slabs[..laid])
+
+  if laid == 0 {
+    no_slabs_cover_nothing(site, slabs, site.rows.size)
+  } else {
+    slab = slabs[laid - 1]
+    covered_is_laid_area(site, slabs, laid - 1)
+    slab_adds_to_rows(site, slabs, laid - 1, site.rows.size)
+    prove covers(slab, slab.x, slab.y + slab.height - 1)
+    prove rules.is_paving(site, slab.x, slab.y + slab.height - 1)
+    prove part_before(slab.y, slab.height, site.rows.size) == slab.height
+  }
+}
+
+proof fn finished_row_is_covered(site: Site, slabs: [Slab], y: Size, columns: Size) {
+  require y < site.rows.size, columns <= site.rows[y].size, rules.covers_patio(site, slabs)
+  claim covered_in_row(slabs, slabs.size, y, columns)
+    == site.rows[y][..columns].count(ground => ground is :paving)
+
+  if columns > 0 {
+    finished_row_is_covered(site, slabs, y, columns - 1)
+    prove rules.is_paving(site, columns - 1, y) == rules.is_covered(slabs, columns - 1, y)
+    prove is_under(slabs, slabs.size, columns - 1, y) == rules.is_covered(slabs, columns - 1, y)
+  }
+}
+
+proof fn finished_rows_are_covered(site: Site, slabs: [Slab], rows: Size) {
+  require rows <= site.rows.size, rules.covers_patio(site, slabs)
+  claim covered(site, slabs, slabs.size, rows)
+    == site.rows[..rows].sum(row => row.count(ground => ground is :paving))
+
+  if rows > 0 {
+    finished_rows_are_covered(site, slabs, rows - 1)
+    finished_row_is_covered(site, slabs, rows - 1, site.rows[rows - 1].size)
+  }
+}

@@ -1,0 +1,69 @@
+// How a search ended, and the two reasons for failure that counting alone can give.
+import ./counting
+import ./rules
+import ./site { Site, Slab }
+
+pub type Verdict =
+  | complete
+  | too_little_stock(stock_area: Int)
+  | uneven_area(divisor: Int)  // It divides the area of every slab that fits, but not the patio's.
+  | impossible                 // Every layout was ruled out.
+  | gave_up
+
+// What the two reasons tell the homeowner. Nothing is claimed here of the other verdicts.
+pub spec fn has_true_figures(verdict: Verdict, site: Site) -> Bool {
+  match verdict {
+    :too_little_stock(area) => area == rules.stock_area(site)
+      and area < rules.paving_area(site)
+      and rules.can_cover_at_most(site, area)
+      and rules.has_no_layout(site)
+    :uneven_area(divisor) => divisor > 1
+      and rules.divides_stock(divisor, site)
+      and rules.paving_area(site) % divisor != 0
+      and rules.has_no_layout(site)
+    else => true
+  }
+}
+
+// A reason why no search could succeed, if counting finds one.
+pub fn by_counting(site: Site) -> Verdict? {
+  claim result is none | some(:too_little_stock(_)) | some(:uneven_area(_))
+  claim if result is some(verdict) { has_true_figures(verdict, site) }
+  claim (result is some(:too_little_stock(_))) == (rules.stock_area(site) < rules.paving_area(site))
+
+  area = site.area()
+  usable_area = site.usable_area()
+  if usable_area < area {
+    proof counting.stock_limits_layouts(site)
+    return :too_little_stock(usable_area)
+  }
+
+  divisor = common_divisor(site)
+  if divisor > 1 and area % divisor != 0 {
+    proof counting.divisor_rules_out_layouts(site, divisor)
+    return :uneven_area(divisor)
+  }
+
+  none
+}
+
+// Of the areas of the slabs that fit. It's 0 if there are none.
+fn common_divisor(site: Site) -> Int {
+  claim if result > 0 { rules.divides_stock(result, site) }
+
+  var divisor = 0
+  for size, count in site.stock {
+    invariant divisor >= 0 and every seen, seen_count in site.stock {
+      if not _rest.has(seen) and seen_count > 0 and site.has_room_for(seen) {
+        divisor > 0 and seen.long * seen.short % divisor == 0
+      }
+    }
+
+    if count > 0 and site.has_room_for(size) {
+      proof counting.factor_divides_multiples(divisor.gcd(size.area()), divisor)
+      divisor = divisor.gcd(size.area())
+    }
+  }
+
+  divisor
+}
