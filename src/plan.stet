@@ -20,6 +20,7 @@ pub type Plan {
   claim every size: SlabSize {
     rules.laid_count(@slabs, size) + (@spares.get(size) else 0) == (@site.stock.get(size) else 0)
   }
+  claim every size: SlabSize { @spares.has(size) == @site.stock.has(size) }
   claim rules.four_never_meet(@slabs)
   claim rules.has_no_long_seam(@slabs, @site.seam_limit)
 
@@ -121,6 +122,7 @@ fn count_spares(stock: Map<SlabSize, Count>, slabs: [Slab]) -> Map<SlabSize, Cou
     }
   }
 
+  claim if succeeds { result.keys() == stock.keys() }
   claim if rules.is_in_stock(stock, slabs) { succeeds }
 
   var spares = stock

@@ -3,19 +3,32 @@ import ./backtrack { Backtracker, Limits }
 import ./board { Board }
 import ./clusters
 import ./plan { Plan }
+import ./rules
 import ./site { Site, Slab }
 import ./sweep
 import ./trade
-import ./verdict { Verdict, by_counting }
+import ./verdict { Verdict, by_counting, has_true_figures }
 
-pub data Design {
-  plan: Plan,
-  verdict: Verdict,
-  missing: List<Slab>,  // slabs that aren't in stock but would finish the plan, if any are known
+pub type Design {
+  pub readonly plan: Plan,
+  pub readonly verdict: Verdict,
+
+  // Slabs that aren't in stock but would finish the plan, if any are known.
+  pub readonly missing: List<Slab>,
 
   // The pairs of slabs of one size that share a joint, before and after clusters were broken up.
-  twins_before: Int,
-  twins_after: Int,
+  pub readonly twins_before: Int,
+  pub readonly twins_after: Int,
+}
+  claim (@verdict is :complete) == rules.covers_patio(@plan.site, @plan.slabs)
+  claim has_true_figures(@verdict, @plan.site)
+  claim @missing.is_empty() or is_worth_buying(@plan, @missing)
+
+// The extra slabs finish the plan by the rules, and each is of a listed size that has run out.
+spec fn is_worth_buying(plan: Plan, extra: [Slab]) -> Bool {
+  rules.is_well_laid(plan.site, plan.slabs + extra)
+    and rules.covers_patio(plan.site, plan.slabs + extra)
+    and every slab in extra { plan.spares.get(slab.size()) == 0 }
 }
 
 // With the usual number of sizes, a few hundred million steps take a second.
@@ -27,6 +40,8 @@ const steps_for_restarts = 2_000_000_000
 const max_restarts = 100
 
 pub fn design(site: Site, seed: Int, restart_steps: Int = steps_for_restarts) -> Design {
+  claim identical(result.plan.site, site)
+
   var board = Board(site), backtracker = Backtracker(board, seed)
 
   // A small patio is settled here, one way or the other.
@@ -92,8 +107,15 @@ fn checked(site: Site, slabs: [Slab]) -> Plan {
 
 // The homeowner may spend money on the missing slabs, so the plan that they'd make is checked too.
 fn check_missing(plan: Plan, missing: [Slab]) {
-  var restocked = copy plan.site
-  for slab in missing { restocked.stock[slab.size()] += 1 }
+  claim is_worth_buying(plan, missing)
+
+  if not missing.all(slab => plan.spares.get(slab.size()) == 0) {
+    panic("a missing slab is of a size that hasn't run out")
+  }
+
+  var stock = copy plan.site.stock
+  for slab in missing { stock[slab.size()] += 1 }
+  restocked = Site { ..plan.site, stock }
   if not checked(restocked, plan.slabs + missing).is_complete() {
     panic("the missing slabs don't finish the plan")
   }
