@@ -1,5 +1,6 @@
 // What the homeowner reads about a design.
 import ./plan { Plan }
+import ./rules
 import ./search { Design }
 import ./site { SlabSize }
 import ./verdict { Verdict }
@@ -8,6 +9,18 @@ pub data Tally { size: SlabSize, stock: Int, laid: Int, spare: Int }
 
 // One for each size, smallest first.
 pub fn tallies(plan: Plan) -> List<Tally> {
+  claim every size: SlabSize {
+    result.count(tally => tally.size == size) == Int(plan.site.stock.has(size))
+  }
+
+  claim every tally in result {
+    plan.site.stock.get(tally.size) is some(stock)
+      and tally.stock == stock
+      and tally.laid == rules.laid_count(plan.slabs, tally.size)
+      and tally.spare == stock - tally.laid
+      and tally.spare >= 0
+  }
+
   plan.site.stock
     .map((size, stock) => {
       spare = plan.spares.get(size) else panic("every size in stock has a spare count")
@@ -42,13 +55,53 @@ fn reason(verdict: Verdict) -> List<Text> {
   }
 }
 
+data Purchase { size: SlabSize, count: Int }
+
+// The missing slabs by size, smallest first.
+fn purchases(design: Design) -> List<Purchase> {
+  claim every size: SlabSize {
+    result.count(purchase => purchase.size == size)
+      == Int(rules.laid_count(design.missing, size) > 0)
+  }
+
+  claim every purchase in result {
+    purchase.count == rules.laid_count(design.missing, purchase.size)
+  }
+
+  stocked = tallies(design.plan)
+  var wanted = List<Purchase>()
+  for i, tally in stocked {
+    invariant every size: SlabSize {
+      wanted.count(purchase => purchase.size == size)
+        == if rules.laid_count(design.missing, size) > 0 {
+          stocked[..i].count(each => each.size == size)
+        } else {
+          0
+        }
+    }
+
+    invariant every purchase in wanted {
+      purchase.count == rules.laid_count(design.missing, purchase.size)
+    }
+
+    count = design.missing.count(slab => slab.size() == tally.size)
+    prove count == rules.laid_count(design.missing, tally.size)
+    if count > 0 { wanted.push(Purchase { size: tally.size, count }) }
+  }
+
+  prove every size: SlabSize {
+    if rules.laid_count(design.missing, size) > 0 { design.plan.site.stock.has(size) }
+  } by {
+    prove any slab in design.missing { rules.is_size(slab, size) }
+    prove design.plan.spares.has(size)
+  }
+
+  wanted
+}
+
 fn shopping_list(design: Design) -> List<Text> {
   if design.missing.is_empty() { return [] }
-  items = tallies(design.plan).filter_map(tally => {
-    count = design.missing.count(slab => slab.size() == tally.size)
-    if count > 0 { "{count} of {tally.size}" } else { none }
-  })
-
+  items = purchases(design).map(purchase => "{purchase.count} of {purchase.size}")
   ["More slabs would finish this plan: {items.join(", ")}."]
 }
 

@@ -44,6 +44,17 @@ def check_joints(slabs, limit):
             assert not all((x + i * dx, y + i * dy) in joints for i in range(limit + 1)), "a long seam"
 
 
+def check_shopping_list(lines, picture, missing, spares):
+    """The line that she'd take to the yard names just the outlined slabs."""
+    assert labels(picture, "wanted") == [size_of(slab) for slab in missing]
+    wanted = Counter(size_of(slab) for slab in missing)
+    assert all(spares[size] == 0 for size in wanted), "she's told to buy a size that she has spare"
+    items = ", ".join(f"{wanted[size]} of {size}" for size in spares if wanted[size])
+    expected = [f"More slabs would finish this plan: {items}."] if missing else []
+    assert [line for line in lines if line.startswith("More")] == expected
+    assert [note for note in labels(picture, None) if note.startswith("More")] == expected
+
+
 def check(name, seam, stock, rows, exit_code):
     print(name, flush=True)
     with open("patio.txt", "w") as file:
@@ -69,6 +80,9 @@ def check(name, seam, stock, rows, exit_code):
     assert laid <= Counter(stock), "more slabs than are in stock"
     table = [line.split() for line in run.stdout.split("\n\n")[1].splitlines()[1:]]
     assert table == [[size, str(n), str(laid[size]), str(n - laid[size])] for size, n in stock.items()]
+    spares = {size: n - laid[size] for size, n in stock.items()}
+    check_shopping_list(run.stdout.splitlines(), picture, missing, spares)
+    return missing
 
 
 def pack(*counts):
@@ -89,5 +103,7 @@ check("no single squares", 6, pack(0, 36, 36, 36), horseshoe, 0)
 check("exact stock", 5, pack(22, 34, 26, 21), grid(20, 16), 0)
 check("a fine grid", 30, {"6x6": 23, "12x6": 35, "12x12": 27, "18x12": 22}, grid(120, 96), 0)
 check("too little stock", 6, pack(20, 30, 20, 20), ring, 1)
+missing = check("several sizes lacking", 6, pack(10, 12, 10, 8), grid(20, 16), 1)
+assert len({size_of(slab) for slab in missing}) >= 3
 check("seams too short", 2, pack(30, 40, 30, 30), grid(20, 16), 1)
 check("a town square", 6, pack(1600, 2400, 1900, 1600), grid(150, 150), 0)
