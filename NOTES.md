@@ -24,5 +24,7 @@
 - The search aims for equal numbers of each size, as far as the stock allows.
 - Of two unfinished layouts, one that more slabs would finish is shown, even if it has more bare
   squares. Only sizes that the file lists are suggested.
+- A slab that's too large for the outline's grid is left out of "can cover at most" and of "covers a
+  multiple of". If it's an exception to the second, that says "Every slab that fits".
 - "No layout" is said only when every layout was ruled out.
 - The plan replaces any file of that name, except the patio file itself.

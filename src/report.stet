@@ -2,7 +2,7 @@
 import ./plan { Plan }
 import ./rules
 import ./search { Design }
-import ./site { SlabSize }
+import ./site { Site, SlabSize }
 import ./verdict { Verdict }
 
 pub data Tally { size: SlabSize, stock: Int, laid: Int, spare: Int }
@@ -39,17 +39,22 @@ pub fn headline(plan: Plan) -> Text {
 }
 
 // Why a design is unfinished, and what to do about it.
-pub fn advice(design: Design) -> List<Text> { reason(design.verdict) + shopping_list(design) }
+pub fn advice(design: Design) -> List<Text> {
+  reason(design.verdict, design.plan.site) + shopping_list(design)
+}
 
-fn reason(verdict: Verdict) -> List<Text> {
+fn reason(verdict: Verdict, site: Site) -> List<Text> {
   match verdict {
     :complete => []
     :too_little_stock(area) => [
       "Your slabs can cover at most {area.with_noun("square", "squares")}.",
     ]
-    :uneven_area(divisor) => [
-      "Every slab covers a multiple of {divisor} squares, and the patio doesn't.",
-    ]
+    :uneven_area(divisor) => {
+      // The divisor leaves out any slab that's too large for the patio.
+      has_exception = site.stock.any((size, count) => count > 0 and size.area() % divisor != 0)
+      slab = if has_exception { "slab that fits" } else { "slab" }
+      ["Every {slab} covers a multiple of {divisor} squares, and the patio doesn't."]
+    }
     :impossible => ["No layout of these slabs keeps the rules. Try longer seams, or more sizes."]
     :gave_up => ["The search gave up. Try another seed, longer seams, or more sizes."]
   }

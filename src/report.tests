@@ -4,6 +4,10 @@ fn designed(seam: Int, slabs: Str, outline: Str) -> Design {
   search.design(garden(seam, slabs, outline), 1, restart_steps: 0)
 }
 
+fn reason_for(seam: Int, slabs: Str, outline: Str) -> Text {
+  advice(designed(seam, slabs, outline))[0]
+}
+
 // With seams of 1 and no 1x1 slabs, each island can only be paved with a single slab.
 const islands = """
   ###.##.#.##.###.###
@@ -27,3 +31,28 @@ test "the shopping list has each size that's lacking, smallest first, and no oth
 
     """
 }
+
+test "too little stock is explained, with the area of the slabs that fit" {
+  expect reason_for(9, "2x1 1, 2x2 1, 5x5 9", rectangle(4, 4))
+    == "Your slabs can cover at most 6 squares."
+  expect reason_for(9, "1x1 1", "##") == "Your slabs can cover at most 1 square."
+}
+
+test "an uneven area is explained, with its divisor" {
+  expect reason_for(9, "3x1 9, 3x2 9, 1x1 0", rectangle(4, 4))
+    == "Every slab covers a multiple of 3 squares, and the patio doesn't."
+}
+
+test "an uneven area isn't blamed on every slab, if one that doesn't fit is an exception" {
+  expect reason_for(9, "2x1 9, 5x5 1", rectangle(3, 3))
+    == "Every slab that fits covers a multiple of 2 squares, and the patio doesn't."
+}
+
+test "a search that ruled out every layout is told from one that gave up" {
+  expect reason_for(9, "1x1 4", rectangle(2, 2))
+    == "No layout of these slabs keeps the rules. Try longer seams, or more sizes."
+  expect reason_for(5, "2x1 32, 2x2 32, 3x2 32", rectangle(20, 16))
+    == "The search gave up. Try another seed, longer seams, or more sizes."
+}
+
+test "a finished patio needs no advice" { expect advice(designed(9, "2x1 1", "##")) == [] }
