@@ -1,4 +1,6 @@
+import random
 import ./gardens { garden, rectangle }
+import ./model
 import ./site { Ground, Slab, SlabSize }
 
 test "finds the pinwheel, the only way to pave 3 by 3 with these slabs" {
@@ -35,18 +37,6 @@ test "paves a patio that's too large to backtrack over at once" {
   expect design(site, each(1..3)).verdict == :complete
 }
 
-// The model tries every slab on the first bare square, and leaves all the rules to the check.
-fn can_be_finished(site: Site, slabs: List<Slab>) -> Bool {
-  partial = plan.check(site, slabs) catch _ { return false }
-  square = partial.bare.keys().min_by(square => (square.y, square.x)) else return true
-  site.stock.keys().any(size => {
-    flat = Slab { x: square.x, y: square.y, width: size.long, height: size.short }
-    turned = Slab { ..flat, width: size.short, height: size.long }
-    can_be_finished(site, slabs + [flat])
-      or (turned != flat and can_be_finished(site, slabs + [turned]))
-  })
-}
-
 type Small = Int where 1 <= it <= 4
 type Few = Int where 0 <= it <= 5
 
@@ -66,8 +56,23 @@ test "paves a small patio whenever it can be paved" (
   }
 
   found = design(site, seed)
-  expect found.plan.is_complete() == can_be_finished(site, [])
+  expect found.plan.is_complete() == model.has_layout(site)
   expect found.verdict != :gave_up
+}
+
+test "up to 7 by 6, a reason is given just when the model finds no layout" {
+  set_time_limit(120s)
+  var rng = random.new(each(1..=4)), verdicts = List<Verdict>()
+  for seed in 0..100 {
+    site = model.random_site(rng.between(4, 7), rng.between(4, 6), edit rng)
+    verdict = design(site, seed).verdict
+    expect verdict != :gave_up and (verdict == :complete) == model.has_layout(site)
+    verdicts.push(verdict)
+  }
+
+  // The sample has to try both answers that only a search can give.
+  expect verdicts.count(verdict => verdict is :complete) >= 20
+  expect verdicts.count(verdict => verdict is :impossible) >= 20
 }
 
 test "uses up a stock that has nothing to spare" {

@@ -1,0 +1,25 @@
+import random
+import ./model
+
+fn Board.piece_for(self, slab: Slab) -> Piece {
+  kind = @pallets.find_where(pallet => pallet.size == slab.size()) else panic("a size was left out")
+  Piece { at: (slab.y + 1) * @stride + slab.x + 1, kind, width: slab.width, height: slab.height }
+}
+
+// "No layout" rests on this, since a slab that's wrongly refused hides every layout that has it.
+test "each slab of a good layout is offered on each of its cells, in whatever order they're laid" (
+  seed: u32,
+) {
+  var rng = random.new(seed)
+  planted = model.planted(rng.between(3, 12), rng.between(3, 12), edit rng)
+  var board = Board(planted.site), slabs = copy planted.slabs
+  rng.shuffle(edit slabs)
+  for slab in slabs {
+    piece = board.piece_for(slab)
+    expect board.cells_of(piece).all(cell => board.pieces_that_fit(cell).has(piece))
+    expect board.shortfall_from(piece) == 0
+    board.lay(piece)
+  }
+
+  expect board.bare_area == 0
+}

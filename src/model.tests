@@ -1,0 +1,119 @@
+// A slow, plain paver for the tests. It's written from the spec, and calls nothing in the search or
+// in the check.
+import random { Rng }
+import ./site { Ground, Site, Slab, SlabSize }
+
+// For each square, the index of the slab on it, or one of these.
+type Grid = List<List<Int>>
+const bare = -1
+const no_paving = -2
+
+fn empty_grid(site: Site) -> Grid {
+  site.rows.map(row => row.map(ground => if ground is :paving { bare } else { no_paving }))
+}
+
+fn owner(grid: Grid, x: Int, y: Int) -> Int {
+  if 0 <= y < grid.size and 0 <= x < grid[y].size { grid[y][x] } else { no_paving }
+}
+
+fn differ(a: Int, b: Int) -> Bool { a >= 0 and b >= 0 and a != b }
+
+// Whether a long seam starts at the top left of this square, or four slabs meet there.
+fn has_fault_at(grid: Grid, limit: Int, x: Int, y: Int) -> Bool {
+  var across = 0, down = 0
+  while differ(owner(grid, x + across, y - 1), owner(grid, x + across, y)) { across += 1 }
+  while differ(owner(grid, x - 1, y + down), owner(grid, x, y + down)) { down += 1 }
+  if across > limit or down > limit { return true }
+
+  (a, b) = (owner(grid, x - 1, y - 1), owner(grid, x, y - 1))
+  (c, d) = (owner(grid, x - 1, y), owner(grid, x, y))
+  differ(a, b) and differ(c, d) and differ(a, c) and differ(b, d)
+}
+
+fn has_fault(grid: Grid, limit: Int) -> Bool {
+  for y, row in grid {
+    for x, index in row {
+      if index >= 0 and has_fault_at(grid, limit, x, y) { return true }
+    }
+  }
+
+  false
+}
+
+// It's none if the slab would break a rule other than the stock's.
+fn with_slab(grid: Grid, limit: Int, slab: Slab, index: Int) -> Grid? {
+  var next = copy grid
+  for y in slab.y..slab.y + slab.height {
+    for x in slab.x..slab.x + slab.width {
+      if owner(grid, x, y) != bare { return none }
+      next[y][x] = index
+    }
+  }
+
+  if has_fault(next, limit) { none } else { next }
+}
+
+fn first_bare(grid: Grid) -> (Size, Size)? {
+  y = try grid.find_where(row => row.has(bare))
+  (try grid[y].find(bare), y)
+}
+
+// Tries every slab, both ways round, on the first bare square.
+fn can_be_finished(site: Site, grid: Grid, slabs: List<Slab>) -> Bool {
+  (x, y) = first_bare(grid) else return true
+  for size, count in site.stock {
+    flat = Slab { x, y, width: size.long, height: size.short }
+    turned = Slab { x, y, width: size.short, height: size.long }
+    if slabs.count(slab => slab.size() == size) >= count { continue }
+    for slab in [flat, turned][..if flat == turned { 1 } else { 2 }] {
+      next = with_slab(grid, site.seam_limit, slab, slabs.size) else continue
+      if can_be_finished(site, next, slabs + [slab]) { return true }
+    }
+  }
+
+  false
+}
+
+pub fn has_layout(site: Site) -> Bool { can_be_finished(site, empty_grid(site), []) }
+
+// A patio that's made from its layout, so it's known to have one.
+pub data Planted { site: Site, slabs: List<Slab> }
+
+// Drops slabs at random, and keeps those that break no rule. The patio is the ground under them,
+// and the stock has nothing to spare.
+pub fn planted(width: Int, height: Int, edit rng: Rng) -> Planted {
+  rows = List.filled(height, List.filled(width, Ground.paving))
+  var site = Site { rows, stock: Map(), seam_limit: rng.between(2, 6) }
+  var grid = empty_grid(site), slabs = List<Slab>()
+  for _ in 0..8 * width * height {
+    (x, y) = (rng.below(width), rng.below(height))
+    slab = Slab { x, y, width: rng.between(1, 3), height: rng.between(1, 4) }
+    grid = with_slab(grid, site.seam_limit, slab, slabs.size) else continue
+    slabs.push(slab)
+    site.stock.get_or_insert(slab.size(), 0) += 1
+  }
+
+  site.rows = grid.map(row => row.map(index => if index >= 0 { Ground.paving } else { :tree_pit }))
+  Planted { site, slabs }
+}
+
+// A patio with ragged rows and a few holes, and about as much stock as it needs.
+pub fn random_site(width: Int, height: Int, edit rng: Rng) -> Site {
+  var rows = List.filled(height, List.filled(width, Ground.paving))
+  for _ in 0..rng.below(4) {
+    rows[rng.below(height)][rng.below(width)] = if rng.below(2) == 0 { :tree_pit } else { :outside }
+  }
+
+  rows[rng.below(height)].truncate(width - rng.below(3))
+  var site = Site { rows, stock: Map(), seam_limit: rng.between(2, 6) }
+  var sizes = List.filled_by(3, _ => SlabSize.of(rng.between(1, 4), rng.between(1, 3)))
+  sizes.extend([SlabSize.of(1, 1), SlabSize.of(2, 1), SlabSize.of(2, 1)])
+  var area_to_buy = site.area() + rng.between(-4, 16)
+  while area_to_buy > 0 {
+    size = sizes[rng.below(sizes.size)]
+    site.stock.get_or_insert(size, 0) += 1
+    area_to_buy -= size.area()
+  }
+
+  site
+}
