@@ -1,3 +1,5 @@
+import random { Rng }
+
 const sample = """
   // By the back door
   seam 4
@@ -21,6 +23,71 @@ test "reads the limit, the stock and the ground" {
 
 test "pallets of one size add up, whichever way round it's written" {
   expect parse(sample).stock == Map.of_pairs([(SlabSize.of(2, 1), 15), (SlabSize.of(1, 1), 3)])
+}
+
+test "blank lines and comments in the outline aren't rows, but a line of dots is" {
+  site = parse("seam 4\nslab 1x1 1\noutline\n\n#\n\n  \t\n// the path\n..\n T // an oak\n\n")
+  expect site.rows == [[:paving], [:outside, :outside], [:outside, :tree_pit]]
+}
+
+test "the largest numbers are read, and one more is refused" {
+  site = parse("seam 1000000000\nslab 1x1000000000 1000000000\noutline\n#")
+  expect site.seam_limit == 1_000_000_000
+  expect site.stock == Map.of_pairs([(SlabSize { long: 1_000_000_000, short: 1 }, 1_000_000_000)])
+  expect parse("seam 1000000001") fails Invalid { problem: :bad_seam, line: 1 }
+  expect parse("slab 1x1000000001 1") fails Invalid { problem: :bad_size, line: 1 }
+  expect parse("slab 1x1 1000000001") fails Invalid { problem: :bad_count, line: 1 }
+}
+
+type Side = Int where 1 <= it <= 12
+type Pallet { width: Side, height: Side, count: u16 }
+type Pallets = List<Pallet> where 1 <= it.size <= 12
+type Row = List<Ground> where it.size > 0
+
+// Ways to end a line that mean the same.
+const line_ends: List<Text> = [
+  "\n", "\r\n", " \t\n", "\n\n", "\n  \r\n", "// #T\n", " // slab 1x1 7\n", "\n// seam 1\n",
+]
+
+fn written(row: [Ground], edit rng: Rng) -> Text {
+  var line = ""
+  for x, ground in row {
+    line.add(match ground {
+      :paving => "#"
+      :tree_pit => "T"
+      :outside => if x + 1 < row.size and rng.below(2) == 0 { " " } else { "." }
+    })
+  }
+
+  line
+}
+
+test "any site reads back as it was written, however the file is laid out" (
+  seam_limit: Length,
+  pallets: Pallets,
+  rows: List<Row>,
+  seed: u32,
+) {
+  var rng = random.new(seed), stock = Map<SlabSize, Count>()
+  var lines: List<Text> = ["seam {seam_limit}"]
+  for Pallet { width, height, count } in pallets {
+    gap = " ".repeat(rng.between(1, 3))
+    lines.push("slab{gap}{width}x{height}{gap}{count}")
+    size = SlabSize { long: max(width, height), short: min(width, height) }
+    stock.get_or_insert(size, 0) += count
+  }
+
+  rng.shuffle(edit lines)
+  lines.push("outline")
+  for row in rows { lines.push(written(row, edit rng)) }
+  var text = ""
+  for line in lines { text.add(line + line_ends[rng.below(line_ends.size)]) }
+
+  if rows.any(row => row.has(:paving)) {
+    expect parse(text) == Site { rows: rows.map(row => row), stock, seam_limit }
+  } else {
+    expect parse(text) fails Invalid { problem: :no_paving, line: none }
+  }
 }
 
 test "a file from Windows reads the same" {
