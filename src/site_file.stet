@@ -1,4 +1,5 @@
 // Reads the file that describes a patio. README.md has the format.
+import ./file_rules
 import ./site { Count, Ground, Length, Site, SlabSize, max_number }
 
 pub table Problem | message: Str {
@@ -32,8 +33,21 @@ type Draft {
 }
 
 pub fn parse(text: Str) -> Site {
+  claim if succeeds {
+    file_rules.describes(text.trim_prefix("\u{feff}").lines(), result)
+  }
+
+  lines = text.trim_prefix("\u{feff}").lines()
   var draft = Draft {}
-  for index, line in text.trim_prefix("\u{feff}").lines() {
+  for index, line in lines {
+    invariant draft.is_in_outline == file_rules.has_begun(lines, index)
+    invariant file_rules.has_rows(lines, index, draft.rows)
+    invariant every size: SlabSize {
+      (draft.stock.get(size) else 0) == file_rules.total_listed(lines, index, size)
+    }
+
+    invariant if draft.seam_limit is some(limit) { file_rules.has_limit(lines, limit) }
+
     content = line.cut_text("//").0.trim_end()
     draft.read_line(content) catch problem { fail Invalid { problem, line: index + 1 } }
   }
@@ -42,6 +56,32 @@ pub fn parse(text: Str) -> Site {
 }
 
 fn Draft.read_line(edit self, line: Str) {
+  claim if succeeds {
+    @is_in_outline == (old @is_in_outline or file_rules.begins_outline(line.bytes))
+  }
+
+  claim if succeeds {
+    if old @is_in_outline and line.size > 0 {
+      @rows.last() is some(row)
+        and file_rules.draws(line.bytes, row)
+        and identical(@rows, old @rows + [row])
+    } else {
+      identical(@rows, old @rows)
+    }
+  }
+
+  claim if succeeds {
+    every size: SlabSize {
+      (@stock.get(size) else 0)
+        == ((old @stock).get(size) else 0)
+          + if old @is_in_outline { 0 } else { file_rules.listed(line.bytes, size) }
+    }
+  }
+
+  claim if succeeds and @seam_limit is some(limit) {
+    old @seam_limit == limit or file_rules.sets_limit(line.bytes, limit)
+  }
+
   if line.is_empty() { return }
   if @is_in_outline {
     @rows.push(parse_row(line))
@@ -79,11 +119,17 @@ fn parse_length(text: Str) -> Length? { Length.of(try text.parse_digits(10)) }
 fn parse_count(text: Str) -> Count? { Count.of(try text.parse_digits(10)) }
 
 fn parse_size(text: Str) -> SlabSize? {
+  claim if result is some(found) {
+    every size: SlabSize { file_rules.spells_size(text.bytes, size) == (size == found) }
+  }
+
   (width, height) = text.cut('x')
   SlabSize.of(try parse_length(width), try parse_length(try height))
 }
 
 fn parse_row(line: Str) -> List<Ground> {
+  claim if succeeds { file_rules.draws(line.bytes, result) }
+
   var row = List<Ground>()
   for mark in line.bytes {
     row.push(match mark {

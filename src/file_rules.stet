@@ -1,0 +1,76 @@
+// What a patio file says, stated on its lines. It's only used in claims.
+import ./site { Ground, Site, SlabSize }
+
+// A line without its comment or the blanks at its end.
+spec fn content(line: Str) -> Str { line.cut_text("//").0.trim_end() }
+
+spec fn spells(word: [u8], number: Int) -> Bool { word.parse_digits(10) is some(n) and n == number }
+
+pub spec fn spells_size(word: [u8], size: SlabSize) -> Bool {
+  word.cut('x') is (first, some(second))
+    and ((spells(first, size.long) and spells(second, size.short))
+      or (spells(first, size.short) and spells(second, size.long)))
+}
+
+pub spec fn sets_limit(line: [u8], limit: Int) -> Bool {
+  words = line.word_list()
+  words.size == 2 and words[0] == "seam".bytes and spells(words[1], limit)
+}
+
+// How many slabs of this size the line lists.
+pub spec fn listed(line: [u8], size: SlabSize) -> Int {
+  words = line.word_list()
+  if words.size == 3 and words[0] == "slab".bytes and spells_size(words[1], size) {
+    value_of_digits(words[2], 10)
+  } else {
+    0
+  }
+}
+
+pub spec fn begins_outline(line: [u8]) -> Bool {
+  words = line.word_list()
+  words.size == 1 and words[0] == "outline".bytes
+}
+
+pub spec fn draws(line: [u8], row: [Ground]) -> Bool {
+  row.size == line.size and every x, ground in row {
+    (ground is :paving) == (line[x] == '#') and (ground is :tree_pit) == (line[x] == 'T')
+  }
+}
+
+// Whether the outline has begun, after the first `count` lines.
+pub spec fn has_begun(lines: [Str], count: Int) -> Bool {
+  any i in 0..lines.size { i < count and begins_outline(content(lines[i]).bytes) }
+}
+
+// Of the first `count` lines, those that are rows of the outline.
+spec fn row_lines(lines: [Str], count: Int) -> List<List<u8>> {
+  if count <= 0 or count > lines.size { return [] }
+  line = content(lines[count - 1]).bytes
+  row_lines(lines, count - 1)
+    + if has_begun(lines, count - 1) and line.size > 0 { [line] } else { [] }
+}
+
+pub spec fn has_rows(lines: [Str], count: Int, rows: [List<Ground>]) -> Bool {
+  drawn = row_lines(lines, count)
+  rows.size == drawn.size and every y, row in rows { draws(drawn[y], row) }
+}
+
+// How many slabs of this size the first `count` lines list, before the outline.
+pub spec fn total_listed(lines: [Str], count: Int, size: SlabSize) -> Int {
+  if count <= 0 or count > lines.size { return 0 }
+  total_listed(lines, count - 1, size)
+    + if has_begun(lines, count - 1) { 0 } else { listed(content(lines[count - 1]).bytes, size) }
+}
+
+pub spec fn has_limit(lines: [Str], limit: Int) -> Bool {
+  any line in lines { sets_limit(content(line).bytes, limit) }
+}
+
+pub spec fn describes(lines: [Str], site: Site) -> Bool {
+  has_limit(lines, site.seam_limit)
+    and has_rows(lines, lines.size, site.rows)
+    and every size: SlabSize {
+      (site.stock.get(size) else 0) == total_listed(lines, lines.size, size)
+    }
+}
