@@ -4,6 +4,7 @@ import io
 import system
 import ./drawing
 import ./report
+import ./rules
 import ./search
 import ./site { Site }
 import ./site_file
@@ -37,6 +38,15 @@ fn check_plan_name(options: Options) {
 
 // Returns whether the patio was finished.
 fn run(options: Options) -> Bool {
+  claim before search.design(site, seed) {
+    seed == options.seed and last read_site returned given and identical(given, site)
+  }
+
+  claim if succeeds {
+    last search.design returned found
+      and result == rules.covers_patio(found.plan.site, found.plan.slabs)
+  }
+
   site = read_site(options)
   check_plan_name(options)
   design = search.design(site, options.seed)

@@ -1,10 +1,14 @@
 // These tests run the real main on a simulated machine.
-import server/scenarios { CommandResult, read_file, run_command }
+import server/scenarios { CommandResult, read_file, run_command, write_file }
+import ./gardens { rectangle }
+
+const terrace = "seam 5\nslab 1x1 20\nslab 2x1 20\nslab 2x2 20\noutline\n{rectangle(7, 6)}"
 
 fn with_tool(scene: fn()) {
   files = [
     ("step.txt", "seam 2\nslab 3x3 1\nslab 2x1 3\noutline\n##\n"),
     ("odd.txt", "seam 2\nslab 2x1 3\noutline\n###\n"),
+    ("terrace.txt", terrace),
     ("typo.txt", "seam 2\nslab 2by1 3\n"),
   ]
   scenarios.run(main, autostart: false, files: files.map(x => (x.0, x.1.bytes)), scene)
@@ -36,6 +40,37 @@ test "an unfinished patio is reported, and exits with 1" with scenarios {
   })
 }
 
+test "--seed chooses the plan, and is 1 if it's left out" with scenarios {
+  site = site_file.parse(terrace)
+  with_tool(() => {
+    var plans = Set<Text>()
+    for (option, seed) in [
+      ("", 1),
+      ("--seed 1", 1),
+      ("--seed 2", 2),
+      ("--seed 0", 0),
+      ("--seed -7", -7),
+    ] {
+      design = search.design(site, seed)
+      expect run_command("terrace.txt plan.svg {option}")
+        == CommandResult { stdout: report.text(design) }
+      expect saved_plan() == drawing.svg(design)
+      _ = plans.add(saved_plan())
+    }
+
+    expect plans.size == 4
+  })
+}
+
+test "a seed that isn't a number is refused, and the last plan is kept" with scenarios {
+  with_tool(() => {
+    write_file("plan.svg", "the last plan")
+    result = run_command("step.txt plan.svg --seed two")
+    expect result.exit_code == 2 and result.stderr.contains("--seed")
+    expect saved_plan() == "the last plan"
+  })
+}
+
 test "bad input is explained, and exits with 2" with scenarios {
   with_tool(() => {
     expect run_command("absent.txt plan.svg")
@@ -51,6 +86,7 @@ test "the plan never overwrites the patio file" with scenarios {
   with_tool(() => {
     expect run_command("step.txt ./step.txt")
       == CommandResult { exit_code: 2, stderr: "patio: the plan would overwrite step.txt\n" }
+    expect read_file("step.txt") == "seam 2\nslab 3x3 1\nslab 2x1 3\noutline\n##\n"
   })
 }
 

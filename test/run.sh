@@ -27,3 +27,14 @@ expect_text err 'no such file or folder'
 
 expect_exit 0 "$PROGRAM" --help
 expect_text out usage
+
+# The largest and smallest seeds work, and a seed repeats its plan in another process.
+printf 'seam 5\nslab 1x1 9\nslab 2x1 9\nslab 2x2 9\noutline\n######\n######\n######\n######\n' > yard.txt
+expect_exit 0 "$PROGRAM" yard.txt first.svg --seed 9223372036854775807
+expect_exit 0 "$PROGRAM" yard.txt again.svg --seed 9223372036854775807
+expect_exit 0 "$PROGRAM" yard.txt other.svg --seed -9223372036854775808
+cmp first.svg again.svg
+if cmp -s first.svg other.svg; then
+  echo "two seeds gave the same plan"
+  exit 1
+fi
