@@ -2,6 +2,7 @@
 import server/scenarios { CommandResult, read_file, run_command, write_file }
 import ./gardens { rectangle }
 
+const courtyard: Str = embed "../examples/courtyard.txt"
 const terrace = "seam 5\nslab 1x1 20\nslab 2x1 20\nslab 2x2 20\noutline\n{rectangle(7, 6)}"
 
 fn with_tool(scene: fn()) {
@@ -9,6 +10,7 @@ fn with_tool(scene: fn()) {
     ("step.txt", "seam 2\nslab 3x3 1\nslab 2x1 3\noutline\n##\n"),
     ("odd.txt", "seam 2\nslab 2x1 3\noutline\n###\n"),
     ("terrace.txt", terrace),
+    ("courtyard.txt", courtyard),
     ("typo.txt", "seam 2\nslab 2by1 3\n"),
   ]
   scenarios.run(main, autostart: false, files: files.map(x => (x.0, x.1.bytes)), scene)
@@ -28,6 +30,24 @@ test "saves the plan and prints the spare list" with scenarios {
   with_tool(() => {
     expect run_command("step.txt plan.svg") == CommandResult { stdout: expected }
     expect saved_plan().contains("Complete: 2 squares")
+  })
+}
+
+// If the search is changed on purpose, change these figures and README.md's together.
+test "the example prints what README.md shows" with scenarios {
+  expected = """
+    Complete: 243 squares paved with 84 slabs
+    Relaying cut touching pairs of one size from 48 to 2.
+
+    Size    Stock    Laid   Spare
+    1x1        24      23       1
+    2x1        36      27       9
+    2x2        26      19       7
+    3x2        20      15       5
+
+    """
+  with_tool(() => {
+    expect run_command("courtyard.txt plan.svg") == CommandResult { stdout: expected }
   })
 }
 

@@ -117,3 +117,18 @@ pub fn random_site(width: Int, height: Int, edit rng: Rng) -> Site {
 
   site
 }
+
+fn overlap(a: Int, a_length: Int, b: Int, b_length: Int) -> Int {
+  min(a + a_length, b + b_length) - max(a, b)
+}
+
+fn share_a_joint(a: Slab, b: Slab) -> Bool {
+  across = overlap(a.x, a.width, b.x, b.width)
+  down = overlap(a.y, a.height, b.y, b.height)
+  (across == 0 and down > 0) or (down == 0 and across > 0)
+}
+
+// The pairs of one size that share a joint, by comparing every slab with every other.
+pub fn count_twins(slabs: [Slab]) -> Int {
+  slabs.sum(a => slabs.count(b => a.size() == b.size() and share_a_joint(a, b))) / 2
+}

@@ -1,4 +1,7 @@
+import ./backtrack { Backtracker, Limits }
+import ./board { Board }
 import ./gardens { garden, rectangle }
+import ./model
 
 fn designed(seam: Int, slabs: Str, outline: Str) -> Design {
   search.design(garden(seam, slabs, outline), 1, restart_steps: 0)
@@ -56,3 +59,28 @@ test "a search that ruled out every layout is told from one that gave up" {
 }
 
 test "a finished patio needs no advice" { expect advice(designed(9, "2x1 1", "##")) == [] }
+
+test "the relaying line counts the touching pairs in the first layout and in the plan" {
+  site = garden(6, "1x1 20, 2x1 20, 2x2 20, 3x2 20", rectangle(10, 8))
+  seed = each(1..=3)
+
+  // A patio this small is first laid in one go, so the same seed repeats that layout here.
+  var board = Board(site), backtracker = Backtracker(board, seed)
+  limits = Limits { steps: 20_000_000, shortfall: 0 }
+  expect backtracker.fill(edit board, board.bare_cells(), limits) == :filled
+  before = model.count_twins(board.pieces().map(piece => board.slab(piece)))
+
+  design = search.design(site, seed)
+  after = model.count_twins(design.plan.slabs)
+  expect after <= before / 2
+  expect text(design).lines()[1]
+    == "Relaying cut touching pairs of one size from {before} to {after}."
+}
+
+test "there's no relaying line if it gained nothing, or if the patio is unfinished" {
+  expect not text(designed(9, "2x1 3", "######")).contains("Relaying")
+
+  unfinished = designed(6, "1x1 10, 2x1 10, 2x2 10", rectangle(10, 8))
+  expect unfinished.twins_after < unfinished.twins_before
+  expect not text(unfinished).contains("Relaying")
+}

@@ -2,6 +2,7 @@
 """Runs the built program, $PROGRAM, and judges what the homeowner gets: it reads the slabs back
 out of the SVG, and holds them and the printed spare list to the rules."""
 import os
+import re
 import subprocess
 import xml.etree.ElementTree as ElementTree
 from collections import Counter
@@ -55,6 +56,25 @@ def check_shopping_list(lines, picture, missing, spares):
     assert [note for note in labels(picture, None) if note.startswith("More")] == expected
 
 
+def count_twins(slabs):
+    owners = {square: slab for slab in slabs for square in squares(*slab)}
+    pairs = {
+        frozenset([slab, owners[neighbor]])
+        for (x, y), slab in owners.items()
+        for neighbor in [(x + 1, y), (x, y + 1)]
+        if owners.get(neighbor, slab) != slab and size_of(owners[neighbor]) == size_of(slab)
+    }
+    return len(pairs)
+
+
+def check_relaying(line, slabs):
+    """The saved plan is the relaid one, and has as few touching pairs as the line says."""
+    figures = re.fullmatch(r"Relaying cut touching pairs of one size from ([\d,]+) to ([\d,]+)\.", line)
+    before, after = (int(figure.replace(",", "")) for figure in figures.groups())
+    assert after == count_twins(slabs)
+    assert after <= before * 2 / 3, "the clusters weren't broken up"
+
+
 def check(name, seam, stock, rows, exit_code):
     print(name, flush=True)
     with open("patio.txt", "w") as file:
@@ -82,6 +102,8 @@ def check(name, seam, stock, rows, exit_code):
     assert table == [[size, str(n), str(laid[size]), str(n - laid[size])] for size, n in stock.items()]
     spares = {size: n - laid[size] for size, n in stock.items()}
     check_shopping_list(run.stdout.splitlines(), picture, missing, spares)
+    if not bare:
+        check_relaying(run.stdout.splitlines()[1], slabs)
     return missing
 
 
