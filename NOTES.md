@@ -21,6 +21,8 @@
 - A number in the patio file is at most a billion, so that areas can't overflow.
 - Blank lines are skipped, in the outline too. A row that's all outside is drawn with dots.
 - Slabs are numbered in reading order of their top left corners.
+- There are eight colors, so a ninth size shares one. Each slab is also labeled with its size.
+- The relaying line is printed only for a complete plan, and only if relaying removed a pair.
 - The search aims for equal numbers of each size, as far as the stock allows.
 - Of two unfinished layouts, one that more slabs would finish is shown, even if it has more bare
   squares. Only sizes that the file lists are suggested.

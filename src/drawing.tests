@@ -17,6 +17,29 @@ test "slabs are drawn in their places, and numbered in reading order" {
 
 test "each tree pit has a tree" { expect drawn("TT#T\nTT#.").count(`class="pit"`) == 2 }
 
+test "an L-shaped pit is drawn as two rectangles, in their places" {
+  picture = drawn("#.TT\n#.TT\n..T.")
+  expect picture.count(`class="pit"`) == 2
+  expect picture.contains(`translate(80 0)">` + "\n" + `<rect width="80" height="80"`)
+  expect picture.contains(`translate(80 80)">` + "\n" + `<rect width="40" height="40"`)
+}
+
+test "the key has a line for each size, in the color of its slabs" {
+  site = site_file.parse("seam 1\nslab 2x2 3\nslab 2x1 4\nslab 1x1 0\noutline\n##.##\n##...")
+  picture = svg(search.design(site, 1))
+  for (i, label) in [
+    (0, "1x1: lay 0 of 0, leaving 0 spare"),
+    (1, "2x1: lay 1 of 4, leaving 3 spare"),
+    (2, "2x2: lay 1 of 3, leaving 2 spare"),
+  ] {
+    swatch = "fill=\"{stone_colors[i]}\" stroke=\"#5a5346\"/>"
+    expect picture.contains("{swatch}\n<text x=\"36\" y=\"{i * 24 + 14}\">{label}</text>")
+  }
+
+  expect picture.contains("width=\"76\" height=\"36\" rx=\"3\" fill=\"{stone_colors[1]}\"")
+  expect picture.contains("width=\"76\" height=\"76\" rx=\"3\" fill=\"{stone_colors[2]}\"")
+}
+
 test "an unfinished plan says so, and hatches the bare squares" {
   picture = drawn(".#")
   expect picture.contains("UNFINISHED: 1 of 1 square left bare")

@@ -32,6 +32,81 @@ def labels(picture, css_class):
     return [text.text for text in picture.iter(SVG + "text") if text.get("class") == css_class]
 
 
+def pixels(element, *names):
+    return tuple(int(element.get(name)) for name in names)
+
+
+def offset(group):
+    return tuple(map(int, re.fullmatch(r"translate\((\d+) (\d+)\)", group.get("transform")).groups()))
+
+
+def marked(rows, mark):
+    return Counter((x, y) for y, row in enumerate(rows) for x, each in enumerate(row) if each == mark)
+
+
+def labeled_squares(picture, css_class):
+    texts = [text for text in picture.iter(SVG + "text") if text.get("class") == css_class]
+    return [tuple(n // SCALE for n in pixels(text, "x", "y")) for text in texts]
+
+
+def check_places(picture, rows, slabs, missing):
+    """The pits are where the file has them, each label is on its slab, and nothing is cut off."""
+    pits = [
+        tuple(n / SCALE for n in offset(pit) + pixels(pit.find(SVG + "rect"), "width", "height"))
+        for pit in picture.iter(SVG + "g")
+        if pit.get("class") == "pit"
+    ]
+    assert all(n.is_integer() for pit in pits for n in pit)
+    assert Counter(square for pit in pits for square in squares(*map(int, pit))) == marked(rows, "T")
+
+    for css_class, owners in [("number", slabs), ("size", slabs), ("wanted", missing)]:
+        places = labeled_squares(picture, css_class)
+        assert all(place in squares(*slab) for place, slab in zip(places, owners, strict=True))
+
+    columns = max(map(len, rows))
+    rulers = list(zip(labels(picture, "ruler"), labeled_squares(picture, "ruler")))
+    assert rulers == [(str(x + 1), (x, -1)) for x in range(columns)] + [
+        (str(y + 1), (-1, y)) for y in range(len(rows))
+    ]
+
+    heading, patio, key = picture.findall(SVG + "g")
+    width, height = pixels(picture.getroot(), "width", "height")
+    assert offset(heading)[1] + int(heading[-1].get("y")) < offset(patio)[1]
+    assert offset(patio)[0] + columns * SCALE <= width
+    assert offset(patio)[1] + len(rows) * SCALE <= offset(key)[1]
+    assert offset(key)[1] + int(key[-1].get("y")) <= height
+
+
+def check_key(picture, stock, laid, is_complete):
+    """The key has every size, and each slab has the color that the key gives its size."""
+    key = picture.findall(SVG + "g")[-1]
+    lines = [f"{size}: lay {laid[size]} of {n}, leaving {n - laid[size]} spare" for size, n in stock.items()]
+    assert labels(key, None) == lines + ([] if is_complete else ["unfinished"])
+    for swatch, text in zip(key.iter(SVG + "rect"), key.iter(SVG + "text"), strict=True):
+        top, height = pixels(swatch, "y", "height")
+        assert top < int(text.get("y")) < top + height
+
+    fills = [swatch.get("fill") for swatch in key.iter(SVG + "rect")]
+    assert fills[len(stock) :] == ([] if is_complete else ["url(#hatch)"])
+    colors = dict(zip(stock, fills))
+    assert len(set(colors.values())) == min(len(stock), 8)
+    painted = [rect.get("fill") for rect in picture.iter(SVG + "rect") if rect.get("class") == "slab"]
+    assert painted == [colors[size] for size in labels(picture, "size")]
+
+
+def check_heading(picture, summary, seam, slabs, bare):
+    """The picture is headed by what was printed, and its figures are those of the drawing."""
+    headline, *advice = [line for line in summary.splitlines() if not line.startswith("Relaying")]
+    area = len(bare) + sum(width * height for _, _, width, height in slabs)
+    if bare:
+        assert headline == f"UNFINISHED: {len(bare):,} of {area:,} squares left bare"
+    else:
+        assert headline == f"Complete: {area:,} squares paved with {len(slabs):,} slabs"
+    assert bool(advice) == bool(bare)
+    promise = f"No four-corner joints, and no seam longer than {seam} squares."
+    assert [text.text for text in picture.find(SVG + "g")] == [headline, promise, *advice]
+
+
 def check_joints(slabs, limit):
     corners = Counter(
         corner for x, y, w, h in slabs for corner in [(x, y), (x + w, y), (x, y + h), (x + w, y + h)]
@@ -86,7 +161,7 @@ def check(name, seam, stock, rows, exit_code):
     picture = ElementTree.parse("plan.svg")
     slabs, bare, missing = (rectangles(picture, each) for each in ("slab", "bare", "missing"))
 
-    paving = Counter((x, y) for y, row in enumerate(rows) for x, mark in enumerate(row) if mark == "#")
+    paving = marked(rows, "#")
     assert Counter(square for each in slabs + bare for square in squares(*each)) == paving
     assert bool(bare) == bool(exit_code) == run.stdout.startswith("UNFINISHED")
     assert labels(picture, "number") == [str(i + 1) for i in range(len(slabs))]
@@ -102,6 +177,9 @@ def check(name, seam, stock, rows, exit_code):
     assert table == [[size, str(n), str(laid[size]), str(n - laid[size])] for size, n in stock.items()]
     spares = {size: n - laid[size] for size, n in stock.items()}
     check_shopping_list(run.stdout.splitlines(), picture, missing, spares)
+    check_heading(picture, run.stdout.split("\n\n")[0], seam, slabs, bare)
+    check_places(picture, rows, slabs, missing)
+    check_key(picture, stock, laid, not bare)
     if not bare:
         check_relaying(run.stdout.splitlines()[1], slabs)
     return missing
@@ -118,7 +196,20 @@ def grid(width, height, mark=lambda x, y: "#"):
 orchard = grid(38, 28, lambda x, y: "T" if x % 9 in (4, 5) and y % 9 in (4, 5) else "#")
 ring = grid(24, 24, lambda x, y: "#" if 16 < (x - 11.5) ** 2 + (y - 11.5) ** 2 <= 144 else ".")
 horseshoe = grid(24, 20, lambda x, y: "." if 8 <= x < 16 and y < 12 else "#")
+beds = [  # pits that aren't rectangles, at the edge and inside, on rows of unequal length
+    "TTT#########T",
+    "T###########TT",
+    "####TT########",
+    "###TTTT###T#T#",
+    "####T#####TTT#",
+    " .############",
+    "#########",
+    "#######TT",
+]
+ten_sizes = dict.fromkeys(["1x1", "2x1", "3x1", "2x2", "4x1", "3x2", "4x2", "3x3", "4x3", "4x4"], 12)
 
+check("flower beds", 5, pack(20, 20, 10, 10), beds, 0)
+check("more sizes than colors", 8, ten_sizes, grid(24, 16), 0)
 check("an orchard", 5, pack(73, 109, 87, 73), orchard, 0)
 check("a ring", 5, pack(30, 45, 36, 30), ring, 0)
 check("no single squares", 6, pack(0, 36, 36, 36), horseshoe, 0)
