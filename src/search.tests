@@ -1,4 +1,5 @@
 import random
+import ./board { Piece }
 import ./gardens { garden, rectangle }
 import ./model
 import ./site { Ground, Slab, SlabSize }
@@ -106,4 +107,59 @@ test "many sizes get fewer steps, and a few sizes don't get more" {
   eight = "1x1 1, 2x1 1, 3x1 1, 4x1 1, 2x2 1, 3x2 1, 4x2 1, 3x3 1"
   expect allowance(Board(garden(9, eight, rectangle(4, 4))), 1000) == 500
   expect allowance(Board(garden(9, "1x1 1", rectangle(4, 4))), 1000) == 1000
+}
+
+// No attempt finishes this, and most leave holes as well as borrowing slabs.
+fn tight_site() -> Site {
+  garden(4, "2x1 10, 2x2 7, 3x2 4", "#\n.\n" + rectangle(9, 8))
+}
+
+test "restarts keep the nearest miss" {
+  set_time_limit(120s)
+  empty = Board(tight_site())
+  var improved = 0
+  for seed in 1..=3 {
+    var once = Backtracker(empty, seed), again = Backtracker(empty, seed)
+    first = attempt(empty, edit once)
+    best = best_attempt(empty, edit again, 20_000_000)
+    expect faults(best) <= faults(first)
+    if best.bare_area < first.bare_area { improved += 1 }
+  }
+
+  expect improved > 0
+}
+
+test "a layout that more slabs would finish beats one with a hole, even if it has more bare" {
+  var borrowing = Board(garden(9, "2x1 0, 3x1 1", "####"))
+  var holed = copy borrowing
+  cells = holed.bare_cells()
+  for at in [cells[0], cells[2]] { borrowing.lay(Piece { at, kind: 0, width: 2, height: 1 }) }
+  holed.lay(Piece { at: cells[0], kind: 1, width: 3, height: 1 })
+  expect faults(borrowing) < faults(holed)
+}
+
+test "if borrowed slabs wouldn't finish the plan, spare ones are laid in their place" {
+  set_time_limit(120s)
+
+  // This repeats the search as far as its first attempt.
+  var board = Board(tight_site()), backtracker = Backtracker(board, 1)
+  limits = Limits { steps: exhaustive_steps, shortfall: 0 }
+  expect backtracker.fill(edit board, board.bare_cells(), limits) == :impossible
+  first = attempt(board, edit backtracker)
+
+  found = design(tight_site(), 1)
+  expect found.missing == [] and found.plan.bare.size < first.bare_area + first.shortfall
+}
+
+// An even mix is only an aim. Small slabs fit in more places, and end up about twice as common.
+test "with plenty of four sizes, each makes up at least a seventh of the slabs" {
+  site = garden(6, "1x1 200, 2x1 200, 2x2 200, 3x2 200", rectangle(24, 20))
+  laid = design(site, each(1..=3)).plan.spares.values().map(spare => 200 - spare)
+  expect laid.all(count => 7 * count >= laid.sum())
+}
+
+test "a scarce size is spread over the patio, and not used up at one end" {
+  site = garden(6, "1x1 200, 2x1 200, 2x2 200, 3x2 16", rectangle(12, 48))
+  scarce = design(site, each(1..=3)).plan.slabs.filter(slab => slab.size() == SlabSize.of(3, 2))
+  expect scarce.count(slab => slab.y < 24) >= 4 and scarce.count(slab => slab.y >= 24) >= 4
 }

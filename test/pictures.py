@@ -77,6 +77,22 @@ def check_places(picture, rows, slabs, missing):
     assert offset(key)[1] + int(key[-1].get("y")) <= height
 
 
+def check_visible(picture, is_complete):
+    """The lawn is under everything else, and what's unfinished is marked in red."""
+    heading, patio, _ = picture.findall(SVG + "g")
+    shapes = [shape.get("class") or shape.get("fill") for shape in patio if shape.tag != SVG + "text"]
+    assert shapes[0] == "url(#lawn)" and shapes.count("url(#lawn)") == 1
+    assert all(shapes[i + 1] == "slab" for i, shape in enumerate(shapes) if shape == "mortar")
+    assert "missing" not in shapes or "bare" not in shapes[shapes.index("missing") :]
+
+    style = picture.find(SVG + "style").text
+    assert ".bare { fill: url(#hatch);" in style and ".unfinished { fill: #b3160f }" in style
+    assert ".missing { fill: none; stroke: #b3160f;" in style
+    hatch = picture.find(f".//{SVG}pattern[@id='hatch']")
+    assert [stripe.get("fill") for stripe in hatch] == ["#fff", "#ec8f88"]
+    assert ("unfinished" in heading[0].get("class").split()) != is_complete
+
+
 def check_key(picture, stock, laid, is_complete):
     """The key has every size, and each slab has the color that the key gives its size."""
     key = picture.findall(SVG + "g")[-1]
@@ -179,6 +195,7 @@ def check(name, seam, stock, rows, exit_code):
     check_shopping_list(run.stdout.splitlines(), picture, missing, spares)
     check_heading(picture, run.stdout.split("\n\n")[0], seam, slabs, bare)
     check_places(picture, rows, slabs, missing)
+    check_visible(picture, not bare)
     check_key(picture, stock, laid, not bare)
     if not bare:
         check_relaying(run.stdout.splitlines()[1], slabs)
