@@ -30,22 +30,11 @@ pub proof fn divisor_rules_out_layouts(site: Site, divisor: Int) {
   finished_layouts_have_the_patios_area(site)
 }
 
-pub proof fn factor_divides_multiples(factor: Int, number: Int) {
-  require factor > 0, number % factor == 0
-  claim every n: Int {
-    if number > 0 and n % number == 0 { n % factor == 0 }
-  } by {
-    prove n == n / number * (number / factor) * factor
-  }
-}
-
 proof fn slabs_come_from_stock(site: Site, slabs: [Slab]) {
   require is_allowed(site, slabs)
   claim every slab in slabs {
     (site.stock.get(slab.size()) else 0) > 0 and site.has_room_for(slab.size())
   } by {
-    prove laid_count(slabs, slab.size()) > 0
-    prove covers(slab, slab.x + slab.width - 1, slab.y + slab.height - 1)
     prove rules.is_paving(site, slab.x + slab.width - 1, slab.y + slab.height - 1)
   }
 }
@@ -73,8 +62,6 @@ proof fn laid_area_is_in_stock(site: Site, slabs: [Slab]) {
   pallets = site.stock.entry_list()
   prove every slab in slabs {
     slab.width * slab.height <= pallets.sum(pallet => taken(site, slab, pallet.key))
-  } by {
-    prove taken(site, slab, slab.size()) == slab.width * slab.height
   }
 
   sum_by_rows_or_columns(
@@ -100,6 +87,8 @@ proof fn taken_from_pallet(site: Site, slabs: [Slab], size: SlabSize) {
   if slabs.size > 0 { taken_from_pallet(site, slabs[..slabs.size - 1], size) }
 }
 
+// Each slab adds its own area to the covered squares, since it lies on the grid and overlaps no
+// other. The lemmas below count those squares a row at a time.
 proof fn finished_layouts_have_the_patios_area(site: Site) {
   claim every slabs: List<Slab> {
     if is_allowed(site, slabs) and rules.covers_patio(site, slabs) {
@@ -140,12 +129,7 @@ proof fn slab_adds_to_row(slabs: [Slab], i: Size, y: Size, columns: Size) {
       0
     }
 
-  if columns > 0 {
-    slab_adds_to_row(slabs, i, y, columns - 1)
-    x = columns - 1
-    prove is_under(slabs, i + 1, x, y) == (is_under(slabs, i, x, y) or covers(slabs[i], x, y))
-    prove not (is_under(slabs, i, x, y) and covers(slabs[i], x, y))
-  }
+  if columns > 0 { slab_adds_to_row(slabs, i, y, columns - 1) }
 }
 
 proof fn slab_adds_to_rows(site: Site, slabs: [Slab], i: Size, rows: Size) {
@@ -158,28 +142,15 @@ proof fn slab_adds_to_rows(site: Site, slabs: [Slab], i: Size, rows: Size) {
     (slab, y) = (slabs[i], rows - 1)
     slab_adds_to_rows(site, slabs, i, y)
     slab_adds_to_row(slabs, i, y, site.rows[y].size)
-    if covers(slab, slab.x, y) {
-      prove covers(slab, slab.x + slab.width - 1, y)
-      prove rules.is_paving(site, slab.x + slab.width - 1, y)
-      prove part_before(slab.y, slab.height, rows) == part_before(slab.y, slab.height, y) + 1
-    } else {
-      prove part_before(slab.y, slab.height, rows) == part_before(slab.y, slab.height, y)
-    }
+    if covers(slab, slab.x, y) { prove covers(slab, slab.x + slab.width - 1, y) }
   }
-}
-
-proof fn no_slabs_cover_no_row(slabs: [Slab], y: Int, columns: Int) {
-  claim covered_in_row(slabs, 0, y, columns) == 0
 }
 
 proof fn no_slabs_cover_nothing(site: Site, slabs: [Slab], rows: Size) {
   require rows <= site.rows.size
   claim covered(site, slabs, 0, rows) == 0
 
-  if rows > 0 {
-    no_slabs_cover_nothing(site, slabs, rows - 1)
-    no_slabs_cover_no_row(slabs, rows - 1, site.rows[rows - 1].size)
-  }
+  if rows > 0 { no_slabs_cover_nothing(site, slabs, rows - 1) }
 }
 
 proof fn covered_is_laid_area(site: Site, slabs: [Slab], laid: Size) {
@@ -193,8 +164,6 @@ proof fn covered_is_laid_area(site: Site, slabs: [Slab], laid: Size) {
     covered_is_laid_area(site, slabs, laid - 1)
     slab_adds_to_rows(site, slabs, laid - 1, site.rows.size)
     prove covers(slab, slab.x, slab.y + slab.height - 1)
-    prove rules.is_paving(site, slab.x, slab.y + slab.height - 1)
-    prove part_before(slab.y, slab.height, site.rows.size) == slab.height
   }
 }
 
@@ -203,11 +172,7 @@ proof fn finished_row_is_covered(site: Site, slabs: [Slab], y: Size, columns: Si
   claim covered_in_row(slabs, slabs.size, y, columns)
     == site.rows[y][..columns].count(ground => ground is :paving)
 
-  if columns > 0 {
-    finished_row_is_covered(site, slabs, y, columns - 1)
-    prove rules.is_paving(site, columns - 1, y) == rules.is_covered(slabs, columns - 1, y)
-    prove is_under(slabs, slabs.size, columns - 1, y) == rules.is_covered(slabs, columns - 1, y)
-  }
+  if columns > 0 { finished_row_is_covered(site, slabs, y, columns - 1) }
 }
 
 proof fn finished_rows_are_covered(site: Site, slabs: [Slab], rows: Size) {

@@ -190,15 +190,6 @@ proof fn cross_has_four_slabs(owners: Owners, slabs: [Slab], x: Int, y: Int) {
   require describes(owners, slabs), owners.has(Square { x, y }), is_cross(owners, x, y)
   claim not rules.four_never_meet(slabs)
 
-  a = owners[Square { x: x - 1, y: y - 1 }]
-  b = owners[Square { x, y: y - 1 }]
-  c = owners[Square { x: x - 1, y }]
-  d = owners[Square { x, y }]
-  prove rules.covers(slabs[a], x - 1, y - 1) and rules.covers(slabs[b], x, y - 1)
-  prove rules.covers(slabs[c], x - 1, y) and rules.covers(slabs[d], x, y)
-  prove if a == d { rules.covers(slabs[a], x, y - 1) }
-  prove if b == c { rules.covers(slabs[b], x, y) }
-  prove a != d and b != c
   prove rules.four_meet_at(slabs, x, y)
 }
 

@@ -85,10 +85,6 @@ fn purchases(design: Design) -> List<Purchase> {
         }
     }
 
-    invariant every purchase in wanted {
-      purchase.count == rules.laid_count(design.missing, purchase.size)
-    }
-
     count = design.missing.count(slab => slab.size() == tally.size)
     prove count == rules.laid_count(design.missing, tally.size)
     if count > 0 { wanted.push(Purchase { size: tally.size, count }) }
@@ -96,9 +92,6 @@ fn purchases(design: Design) -> List<Purchase> {
 
   prove every size: SlabSize {
     if rules.laid_count(design.missing, size) > 0 { design.plan.site.stock.has(size) }
-  } by {
-    prove any slab in design.missing { rules.is_size(slab, size) }
-    prove design.plan.spares.has(size)
   }
 
   wanted

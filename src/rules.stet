@@ -1,4 +1,5 @@
-// The rules of a good patio, stated on the slabs themselves. They're only used in claims.
+// The rules of a good patio, stated on the slabs themselves, and the areas that the reasons for a
+// failure speak of. They're only used in claims.
 import ./site { Count, Site, Slab, SlabSize }
 
 pub spec fn covers(slab: Slab, x: Int, y: Int) -> Bool {

@@ -59,10 +59,7 @@ fn common_divisor(site: Site) -> Int {
       }
     }
 
-    if count > 0 and site.has_room_for(size) {
-      proof counting.factor_divides_multiples(divisor.gcd(size.area()), divisor)
-      divisor = divisor.gcd(size.area())
-    }
+    if count > 0 and site.has_room_for(size) { divisor = divisor.gcd(size.area()) }
   }
 
   divisor
