@@ -46,19 +46,38 @@ or a space is outside the patio. `//` begins a comment. Slabs may be turned, and
 seam runs between slabs, so the edge of the patio or of a pit isn't one.
 
 ## What's proved, and what's tested
-The search itself isn't proved. Its layout is **checked on every run**, before anything is drawn or
-printed, and a layout that failed would stop the program. That check (src/plan.stet) is **proved** to
-pass only layouts that keep these rules (src/rules.stet):
-- No slab overlaps another, lies on a tree pit or leaves the outline.
-- The squares listed as bare are exactly those without a slab, and a plan is complete only if there
-  are none.
-- For each size, the slabs laid and the spares add up to the stock, so the stock isn't exceeded.
-- Four slabs never share a corner.
-- No seam is longer than the limit.
+**Proved,** for every call that returns. Nothing is proved about panics or running time.
+- **The file** (src/file_rules.stet). If it's accepted, the patio has just the squares and pits that
+  it draws, the stock of each size is the total of its `slab` lines, and the limit is its `seam`
+  line's. That a good file is accepted, and the message for a bad one, are only tested.
+- **The check** (src/plan.stet) passes a layout if, and only if, it keeps these rules
+  (src/rules.stet):
+  - No slab overlaps another, lies on a tree pit or leaves the outline.
+  - No size is laid more often than it's in stock.
+  - Four slabs never share a corner.
+  - No seam is longer than the limit.
+- **The bare squares** are exactly those without a slab, and a plan is complete just when there are
+  none.
+- **The spare list** has each size once, with its stock, the number laid and the difference.
+- **"Your slabs can cover at most N"** is the reason just when the slabs that fit in the grid have
+  less area than the patio. N is that area, no layout covers more, and so none finishes the patio.
+- **"Every slab covers a multiple of N"** is true of the slabs in stock that fit and not of the
+  patio, and then no layout finishes it. That this reason is found when it applies is only tested.
+- **The shopping list** has each size of the missing slabs once, with their number, and no other.
 
-A plan with the suggested extra slabs goes through the same check.
+These proofs stop at the figures. Putting them into words and drawing them is only tested.
 
-The rest is **only tested**: reading the file, that the search finds a layout and the check accepts
-it, the reason given for a failure, breaking up clusters, and that the picture and the printed list
-match the checked plan. On small patios the search is compared with trying every layout. On larger
-ones it can miss a layout that exists, and then says that it gave up.
+**Checked on every run.** The search itself isn't proved. Its layout goes through the check before
+anything is drawn or printed. So does the plan with any suggested extra slabs, which have to finish
+it, and be of listed sizes that have run out. A failure would stop the program.
+
+**Only tested:**
+- That the search finds a layout, and that "No layout" is true. It's compared with a separate model
+  that tries every layout, on patios of up to 7 by 6. On patios of up to 12 by 12 that are made from
+  a known layout, the search has to be offered each of that layout's slabs. On a hard patio it can
+  miss a layout that exists, and then says that it gave up.
+- Breaking up clusters, the figures in the relaying line, the mix of sizes, and which unfinished
+  layout is shown.
+- The printed text, the exit codes, and that a seed repeats its plan.
+- The picture. test/pictures.py reads the slabs, pits, hatching, outlines, colors and key back out of
+  the SVG, and holds them to the rules, to the patio file and to what was printed.
