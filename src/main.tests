@@ -102,6 +102,16 @@ test "bad input is explained, and exits with 2" with scenarios {
   })
 }
 
+test "two patios aren't joined across a row of spaces" with scenarios {
+  with_tool(() => {
+    write_file("paths.txt", "seam 4\nslab 2x2 2\noutline\n####\n    \n####\n")
+    expect run_command("paths.txt plan.svg") == CommandResult {
+      exit_code: 2,
+      stderr: "patio: paths.txt: line 5: a row of the outline is blank, so draw it with dots or remove it\n",
+    }
+  })
+}
+
 test "the plan never overwrites the patio file" with scenarios {
   with_tool(() => {
     expect run_command("step.txt ./step.txt")
