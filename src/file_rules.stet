@@ -56,6 +56,19 @@ pub spec fn has_rows(lines: [Str], count: Int, rows: [List<Ground>]) -> Bool {
   rows.size == drawn.size and every y, row in rows { draws(drawn[y], row) }
 }
 
+spec fn is_row(lines: [Str], i: Int) -> Bool {
+  0 <= i < lines.size and has_begun(lines, i) and content(lines[i]).size > 0
+}
+
+// Only comments come between the rows of the first `count` lines, so no row is moved up to another.
+pub spec fn drops_no_row(lines: [Str], count: Int) -> Bool {
+  every above in 0..count, below in 0..count, between in above..below {
+    if is_row(lines, above) and is_row(lines, below) {
+      is_row(lines, between) or lines[between].starts_with("//")
+    }
+  }
+}
+
 // How many slabs of this size the first `count` lines list, before the outline.
 pub spec fn total_listed(lines: [Str], count: Int, size: SlabSize) -> Int {
   if count <= 0 or count > lines.size { return 0 }
@@ -70,6 +83,7 @@ pub spec fn has_limit(lines: [Str], limit: Int) -> Bool {
 pub spec fn describes(lines: [Str], site: Site) -> Bool {
   has_limit(lines, site.seam_limit)
     and has_rows(lines, lines.size, site.rows)
+    and drops_no_row(lines, lines.size)
     and every size: SlabSize {
       (site.stock.get(size) else 0) == total_listed(lines, lines.size, size)
     }
