@@ -7,6 +7,8 @@
 - **May three slabs meet at the corner of a tree pit?** Taken as yes, since only four slabs are
   ruled out.
 - **May slabs be turned or cut?** Taken as turned by a quarter, and never cut.
+- **Is a blank line between two rows a strip of lawn, or just spacing?** It's refused, since either
+  guess could give a plan for the wrong patio.
 
 ## Rules that must always hold
 1. A completed plan covers every square of my patio exactly once, and no slab lies on a tree pit or
@@ -19,7 +21,8 @@
 ## Other rules
 - `slab` lines of the same size add up, and 1x2 is the same size as 2x1. A count may be 0.
 - A number in the patio file is at most a billion, so that areas can't overflow.
-- Blank lines are skipped, in the outline too. A row that's all outside is drawn with dots.
+- Blank lines are skipped, except between two rows. A comment on a line of its own there can't be
+  indented, since it would look like a blank row.
 - Slabs are numbered in reading order of their top left corners.
 - There are eight colors, so a ninth size shares one. Each slab is also labeled with its size.
 - The relaying line is printed only for a complete plan, and only if relaying removed a pair.

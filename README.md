@@ -42,8 +42,9 @@ patio of 500 by 500 squares takes about a minute.
     ##########
 
 After `outline`, each line is a row of the grid: `#` is a square to pave, `T` is a tree pit, and `.`
-or a space is outside the patio. `//` begins a comment. Slabs may be turned, and are never cut. A
-seam runs between slabs, so the edge of the patio or of a pit isn't one.
+or a space is outside the patio. A row that's all outside needs a dot, since a blank line between two
+rows is refused. `//` begins a comment. Slabs may be turned, and are never cut. A seam runs between
+slabs, so the edge of the patio or of a pit isn't one.
 
 ## What's proved, and what's tested
 **Proved,** for every call that returns. Nothing is proved about panics or running time.

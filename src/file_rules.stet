@@ -56,7 +56,7 @@ pub spec fn has_rows(lines: [Str], count: Int, rows: [List<Ground>]) -> Bool {
   rows.size == drawn.size and every y, row in rows { draws(drawn[y], row) }
 }
 
-spec fn is_row(lines: [Str], i: Int) -> Bool {
+pub spec fn is_row(lines: [Str], i: Int) -> Bool {
   0 <= i < lines.size and has_begun(lines, i) and content(lines[i]).size > 0
 }
 

@@ -10,6 +10,7 @@ pub table Problem | message: Str {
   bad_size        | "expected a size such as 3x2, with sides from 1 to a billion"
   bad_count       | "expected a count from 0 to a billion, over all pallets of this size"
   bad_ground      | "draw the outline with # for paving, T for a tree pit and . for outside"
+  blank_row       | "a row of the outline is blank, so draw it with dots or remove it"
   no_seam         | "there's no seam limit, such as `seam 6`"
   no_slabs        | "there are no slabs, such as `slab 3x2 40`"
   no_paving       | "there's no `outline` with a # to pave"
@@ -39,6 +40,7 @@ pub fn parse(text: Str) -> Site {
 
   lines = text.trim_prefix("\u{feff}").lines()
   var draft = Draft {}
+  var first_blank: Int? = none  // the number of the first blank line below a row
   for index, line in lines {
     invariant draft.is_in_outline == file_rules.has_begun(lines, index)
     invariant file_rules.has_rows(lines, index, draft.rows)
@@ -47,9 +49,26 @@ pub fn parse(text: Str) -> Site {
     }
 
     invariant if draft.seam_limit is some(limit) { file_rules.has_limit(lines, limit) }
+    invariant file_rules.drops_no_row(lines, index)
+    invariant every above in 0..index {
+      if file_rules.is_row(lines, above) { draft.rows.size > 0 }
+    }
+
+    invariant every above in 0..index, below in above..index {
+      if first_blank is none and file_rules.is_row(lines, above) {
+        file_rules.is_row(lines, below) or lines[below].starts_with("//")
+      }
+    }
 
     content = line.cut_text("//").0.trim_end()
     draft.read_line(content) catch problem { fail Invalid { problem, line: index + 1 } }
+
+    // Between two rows, a blank line could be a strip of lawn or just spacing, so don't guess.
+    if first_blank is some(blank) {
+      if not content.is_empty() { fail Invalid { problem: :blank_row, line: blank } }
+    } else if content.is_empty() and draft.rows.size > 0 and not line.starts_with("//") {
+      first_blank = index + 1
+    }
   }
 
   draft.finish() catch problem { fail Invalid { problem } }

@@ -25,9 +25,17 @@ test "pallets of one size add up, whichever way round it's written" {
   expect parse(sample).stock == Map.of_pairs([(SlabSize.of(2, 1), 15), (SlabSize.of(1, 1), 3)])
 }
 
-test "blank lines and comments in the outline aren't rows, but a line of dots is" {
-  site = parse("seam 4\nslab 1x1 1\noutline\n\n#\n\n  \t\n// the path\n..\n T // an oak\n\n")
+test "comments and the blank lines around the outline aren't rows, but a line of dots is" {
+  site = parse("seam 4\nslab 1x1 1\noutline\n\n#\n// the path\n..\n T // an oak\n\n  \t\n")
   expect site.rows == [[:paving], [:outside, :outside], [:outside, :tree_pit]]
+}
+
+test "a blank line between two rows is refused" {
+  blank = each("", "  \t", "   // the lawn", "\n", "\n// the path")
+  expect parse("seam 4\nslab 1x1 1\noutline\n#\n{blank}\n#") fails Invalid {
+    problem: :blank_row,
+    line: 5,
+  }
 }
 
 test "the largest numbers are read, and one more is refused" {
@@ -44,7 +52,7 @@ type Pallet { width: Side, height: Side, count: u16 }
 type Pallets = List<Pallet> where 1 <= it.size <= 12
 type Row = List<Ground> where it.size > 0
 
-// Ways to end a line that mean the same.
+// Ways to end a line that mean the same, except that no blank line may come between two rows.
 const line_ends: List<Text> = [
   "\n", "\r\n", " \t\n", "\n\n", "\n  \r\n", "// #T\n", " // slab 1x1 7\n", "\n// seam 1\n",
 ]
@@ -81,7 +89,16 @@ test "any site reads back as it was written, however the file is laid out" (
   lines.push("outline")
   for row in rows { lines.push(written(row, edit rng)) }
   var text = ""
-  for line in lines { text.add(line + line_ends[rng.below(line_ends.size)]) }
+  for i, line in lines {
+    var end = line_ends[rng.below(line_ends.size)]
+    is_between_rows = lines.size - rows.size <= i < lines.size - 1
+    if is_between_rows and end is "\n\n" | "\n  \r\n" {
+      expect parse(text + line + end + lines[i + 1]) fails Invalid { problem: :blank_row, .. }
+      end = "\n"
+    }
+
+    text.add(line + end)
+  }
 
   if rows.any(row => row.has(:paving)) {
     expect parse(text) == Site { rows: rows.map(row => row), stock, seam_limit }
