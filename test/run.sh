@@ -38,3 +38,12 @@ if cmp -s first.svg other.svg; then
   echo "two seeds gave the same plan"
   exit 1
 fi
+
+# A plan that's printed is the same picture as one that's saved, and the spare list isn't lost.
+expect_exit 0 "$PROGRAM" yard.txt saved.svg
+mv out spares.txt
+for name in /dev/stdout /dev/fd/1; do
+  expect_exit 0 "$PROGRAM" yard.txt "$name"
+  cmp out saved.svg
+  cmp err spares.txt
+done
