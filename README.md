@@ -20,6 +20,7 @@ This prints:
     3x2        20      15       5
 
 Add `--seed 2`, or any other number, for a different layout. The same seed repeats the same plan.
+To print the plan, name `/dev/stdout` for it. The spare list then goes to standard error.
 
 If the search fails, you still get a plan. It's headed UNFINISHED, with the reason, and the bare
 squares are hatched in red. When more slabs would finish it, they're listed, and outlined where they

@@ -5,7 +5,7 @@ import system
 import ./drawing
 import ./report
 import ./rules
-import ./search
+import ./search { Design }
 import ./site { Site }
 import ./site_file
 
@@ -36,6 +36,23 @@ fn check_plan_name(options: Options) {
   }
 }
 
+fn write_outputs(options: Options, design: Design) {
+  io.save_or_print(options.plan.path(), add => add(drawing.svg(design))) catch e {
+    fail Failure.write_failed("the plan wasn't saved: {e.unquoted()}")
+  }
+
+  // A plan that's printed needs standard output to itself.
+  if options.plan.text() is "/dev/stdout" | "/dev/fd/1" {
+    if Stderr.write(report.text(design)) is :failed(_) {
+      fail Failure.write_failed("the spare list is incomplete")
+    }
+  } else {
+    io.with_stdout(add => add(report.text(design))) catch e {
+      fail Failure.write_failed("the spare list is incomplete: {e}")
+    }
+  }
+}
+
 // Returns whether the patio was finished.
 fn run(options: Options) -> Bool {
   claim before search.design(site, seed) {
@@ -50,14 +67,7 @@ fn run(options: Options) -> Bool {
   site = read_site(options)
   check_plan_name(options)
   design = search.design(site, options.seed)
-  io.save_or_print(options.plan.path(), add => add(drawing.svg(design))) catch e {
-    fail Failure.write_failed("the plan wasn't saved: {e.unquoted()}")
-  }
-
-  io.with_stdout(add => add(report.text(design))) catch e {
-    fail Failure.write_failed("the spare list is incomplete: {e}")
-  }
-
+  write_outputs(options, design)
   design.plan.is_complete()
 }
 
