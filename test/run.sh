@@ -47,3 +47,22 @@ for name in /dev/stdout /dev/fd/1; do
   cmp out saved.svg
   cmp err spares.txt
 done
+
+# Runs a command whose standard output is a pipe that nobody reads any more.
+with_closed_pipe() {
+  python3 -c '
+import os, subprocess, sys
+reader, writer = os.pipe()
+os.close(reader)
+sys.exit(subprocess.call(sys.argv[1:], stdout=writer))' "$@"
+}
+
+with_full_disk() { "$@" > /dev/full; }
+
+# However either output is lost, that's said, and the exit code is 3.
+for mishap in with_full_disk with_closed_pipe; do
+  expect_exit 3 "$mishap" "$PROGRAM" yard.txt plan.svg
+  expect_text err 'the spare list is incomplete'
+  expect_exit 3 "$mishap" "$PROGRAM" yard.txt /dev/stdout
+  expect_text err "the plan wasn't saved"
+done
