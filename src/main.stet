@@ -37,19 +37,24 @@ fn check_plan_name(options: Options) {
 }
 
 fn write_outputs(options: Options, design: Design) {
-  io.save_or_print(options.plan.path(), add => add(drawing.svg(design))) catch e {
+  (picture, spare_list) = (drawing.svg(design), report.text(design))
+  if options.plan.text() is "/dev/stdout" | "/dev/fd/1" {
+    io.write_stdout(picture) catch e { fail Failure.write_failed("the plan wasn't saved: {e}") }
+
+    // A plan that's printed needs standard output to itself.
+    if Stderr.write(spare_list) is :failed(_) {
+      fail Failure.write_failed("the spare list is incomplete")
+    }
+
+    return
+  }
+
+  io.save_or_print(options.plan.path(), add => add(picture)) catch e {
     fail Failure.write_failed("the plan wasn't saved: {e.unquoted()}")
   }
 
-  // A plan that's printed needs standard output to itself.
-  if options.plan.text() is "/dev/stdout" | "/dev/fd/1" {
-    if Stderr.write(report.text(design)) is :failed(_) {
-      fail Failure.write_failed("the spare list is incomplete")
-    }
-  } else {
-    io.with_stdout(add => add(report.text(design))) catch e {
-      fail Failure.write_failed("the spare list is incomplete: {e}")
-    }
+  io.write_stdout(spare_list) catch e {
+    fail Failure.write_failed("the spare list is incomplete: {e}")
   }
 }
 
