@@ -163,3 +163,8 @@ test "a scarce size is spread over the patio, and not used up at one end" {
   scarce = design(site, each(1..=3)).plan.slabs.filter(slab => slab.size() == SlabSize.of(3, 2))
   expect scarce.count(slab => slab.y < 24) >= 4 and scarce.count(slab => slab.y >= 24) >= 4
 }
+
+test "breaks up the clusters of a patio that's drawn in inches" {
+  found = design(garden(60, "12x12 40, 24x12 40, 24x24 40, 36x24 40", rectangle(240, 192)), 1)
+  expect found.twins_after <= found.twins_before / 2
+}

@@ -232,6 +232,7 @@ check("a ring", 5, pack(30, 45, 36, 30), ring, 0)
 check("no single squares", 6, pack(0, 36, 36, 36), horseshoe, 0)
 check("exact stock", 5, pack(22, 34, 26, 21), grid(20, 16), 0)
 check("a fine grid", 30, {"6x6": 23, "12x6": 35, "12x12": 27, "18x12": 22}, grid(120, 96), 0)
+check("centimeters", 180, {"30x30": 0, "60x30": 60, "60x60": 60, "90x60": 60}, grid(600, 480), 0)
 check("too little stock", 6, pack(20, 30, 20, 20), ring, 1)
 missing = check("several sizes lacking", 6, pack(10, 12, 10, 8), grid(20, 16), 1)
 assert len({size_of(slab) for slab in missing}) >= 3
