@@ -1,7 +1,7 @@
 // A slow, plain paver for the tests. It's written from the spec, and calls nothing in the search or
 // in the check.
 import random { Rng }
-import ./site { Ground, Site, Slab, SlabSize }
+import ./site { Count, Ground, Site, Slab, SlabSize }
 
 // For each square, the index of the slab on it, or one of these.
 type Grid = List<List<Int>>
@@ -116,6 +116,37 @@ pub fn random_site(width: Int, height: Int, edit rng: Rng) -> Site {
   }
 
   site
+}
+
+// The same patio on a grid that's `scale` times finer, behind a margin.
+pub data Zoom { scale: Int, left: Int, top: Int }
+
+pub fn Zoom.random(edit rng: Rng) -> Zoom {
+  scale = rng.between(2, 4)
+  Zoom { scale, left: rng.below(scale), top: rng.below(scale) }
+}
+
+pub fn Zoom.site(self, site: Site) -> Site {
+  var rows = List.filled(@top, List<Ground>()), stock = Map<SlabSize, Count>()
+  for row in site.rows {
+    wide = List.filled(@left, Ground.outside) + row.flat_map(ground => List.filled(@scale, ground))
+    rows.grow_by(@scale, wide)
+  }
+
+  for size, count in site.stock {
+    stock[SlabSize.of(size.long * @scale, size.short * @scale)] = count
+  }
+
+  Site { rows, stock, seam_limit: site.seam_limit * @scale }
+}
+
+pub fn Zoom.slabs(self, slabs: [Slab]) -> List<Slab> {
+  slabs.map(slab => Slab {
+    x: @left + slab.x * @scale,
+    y: @top + slab.y * @scale,
+    width: slab.width * @scale,
+    height: slab.height * @scale,
+  })
 }
 
 fn overlap(a: Int, a_length: Int, b: Int, b_length: Int) -> Int {

@@ -168,3 +168,16 @@ test "breaks up the clusters of a patio that's drawn in inches" {
   found = design(garden(60, "12x12 40, 24x12 40, 24x24 40, 36x24 40", rectangle(240, 192)), 1)
   expect found.twins_after <= found.twins_before / 2
 }
+
+test "a patio gets the same plan, however fine its grid is" {
+  set_time_limit(120s)
+  seed = each(1..=40)
+  var rng = random.new(seed)
+  site = model.random_site(rng.between(4, 7), rng.between(4, 6), edit rng)
+  zoom = model.Zoom.random(edit rng)
+  var fine_site = zoom.site(site)
+  fine_site.seam_limit += rng.below(zoom.scale)  // This is too little to allow another slab.
+  (coarse, fine) = (design(site, seed), design(fine_site, seed))
+  expect fine.plan.slabs == zoom.slabs(coarse.plan.slabs)
+  expect fine.missing == zoom.slabs(coarse.missing)
+}
