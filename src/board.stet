@@ -1,4 +1,6 @@
-// The search's working copy of the patio, on which slabs are laid and lifted quickly.
+// The search's working copy of the patio, on which slabs are laid and lifted quickly. Its lengths
+// and areas are in the cells of its Grid, and only `slab` turns them back into squares.
+import ./grid { Grid }
 import ./site { Length, Site, Slab, SlabSize }
 
 // A position in the grid, which has a border one square wide so that neighbors always exist.
@@ -14,8 +16,9 @@ const no_paving = -1
 const bare = 0
 
 pub type Board {
+  grid: Grid,
   stride: Int,
-  seam_limit: Length,
+  seam_limit: Int,
   owners: List<Int>,
   pieces_by_cell: List<Piece?>,
   pub readonly pallets: List<Pallet>,  // only the sizes that fit inside the grid
@@ -28,29 +31,36 @@ pub type Board {
 }
 
 pub fn Board.new(site: Site) -> Board {
-  (width, height) = (site.width(), site.height())
+  grid = Grid(site)
+  Grid { scale, left, top } = grid
+  (width, height) = ((site.width() - left) / scale, (site.height() - top) / scale)
   stride = width + 2
   var owners = List.filled(stride * (height + 2), no_paving)
-  for y, row in site.rows {
-    for x, ground in row {
+  for y in 0..height {
+    for x in 0..width {
+      ground = site.ground(left + x * scale, top + y * scale)
       if ground is :paving { owners[(y + 1) * stride + x + 1] = bare }
     }
   }
 
-  pallets = site.stock
-    .map((size, count) => Pallet { size, count })
-    .filter(pallet => site.has_room_for(pallet.size))
+  var pallets = List<Pallet>()
+  for size, count in site.stock {
+    if not site.has_room_for(size) { continue }
+    pallets.push(Pallet { size: SlabSize.of(size.long / scale, size.short / scale), count })
+  }
 
+  area = site.area() / (scale * scale)
   Board {
+    grid,
     stride,
-    seam_limit: site.seam_limit,
+    seam_limit: site.seam_limit / scale,
     pieces_by_cell: List.filled(owners.size, none),
     owners,
     longest_side: pallets.map(pallet => pallet.size.long).max() else 1,
     pallets,
-    area: site.area(),
-    usable_area: site.usable_area(),
-    bare_area: site.area(),
+    area,
+    usable_area: site.usable_area() / (scale * scale),
+    bare_area: area,
   }
 }
 
@@ -103,11 +113,12 @@ pub fn Board.neighbors(self, cell: Cell) -> [Cell; 4] {
 }
 
 pub fn Board.slab(self, piece: Piece) -> Slab {
+  Grid { scale, left, top } = @grid
   Slab {
-    x: piece.at % @stride - 1,
-    y: piece.at / @stride - 1,
-    width: piece.width,
-    height: piece.height,
+    x: left + (piece.at % @stride - 1) * scale,
+    y: top + (piece.at / @stride - 1) * scale,
+    width: piece.width * scale,
+    height: piece.height * scale,
   }
 }
 

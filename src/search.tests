@@ -181,3 +181,8 @@ test "a patio gets the same plan, however fine its grid is" {
   expect fine.plan.slabs == zoom.slabs(coarse.plan.slabs)
   expect fine.missing == zoom.slabs(coarse.missing)
 }
+
+test "paves a patio whose slabs can't all be in step with each other" {
+  expect design(garden(1, "2x2 2", each("##\n##\n.##\n.##", "##\n####\n..##")), 1).verdict
+    == :complete
+}

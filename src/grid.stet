@@ -1,0 +1,32 @@
+// The coarsest grid that a site can be drawn on. If a patio is measured in inches, but its slabs
+// and edges are all whole feet, the search works in feet. That loses no finished layout, since in
+// reading order each slab has to start at the corner of a cell.
+import ./site { Length, Site }
+
+// A cell is `scale` squares each way, and the first one has its top left at `left` and `top`.
+pub data Grid { scale: Length, left: Int, top: Int }
+
+pub fn Grid.new(site: Site) -> Grid {
+  as_drawn = Grid { scale: 1, left: 0, top: 0 }
+  var scale = 0
+  for size, _ in site.stock {
+    if site.has_room_for(size) { scale = scale.gcd(size.long).gcd(size.short) }
+  }
+
+  if scale <= 1 { return as_drawn }
+
+  // Every edge of the paving has to be a whole number of cells from its first square.
+  first_y = site.rows.find_where(row => row.has(:paving)) else return as_drawn
+  first_x = site.rows[first_y].find(:paving) else panic("this row has paving")
+  for y, row in site.rows {
+    for x, ground in row {
+      if ground is not :paving { continue }
+      if site.ground(x - 1, y) is not :paving { scale = scale.gcd(x - first_x) }
+      if site.ground(x + 1, y) is not :paving { scale = scale.gcd(x + 1 - first_x) }
+      if site.ground(x, y - 1) is not :paving { scale = scale.gcd(y - first_y) }
+      if site.ground(x, y + 1) is not :paving { scale = scale.gcd(y + 1 - first_y) }
+    }
+  }
+
+  Grid { scale, left: first_x % scale, top: first_y % scale }
+}
