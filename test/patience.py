@@ -1,0 +1,27 @@
+#!/usr/bin/env python3
+"""Runs the built program, $PROGRAM, on patios that it can't finish. It has to show the unfinished
+plan in good time, however many squares a slab covers."""
+import os
+import subprocess
+
+PATIENCE = 30  # seconds, which is three times what README.md says
+
+
+def bare_squares(seam, stock, width, height):
+    print(seam, stock, width, height, flush=True)
+    with open("patio.txt", "w") as file:
+        pallets = [f"slab {size} {count}" for size, count in stock.items()]
+        file.write("\n".join([f"seam {seam}", *pallets, "outline", *["#" * width] * height]))
+
+    command = [os.environ["PROGRAM"], "patio.txt", "plan.svg"]
+    run = subprocess.run(command, capture_output=True, text=True, timeout=PATIENCE)
+    assert (run.returncode, run.stderr) == (1, "") and run.stdout.startswith("UNFINISHED"), run
+    return int(run.stdout.split()[1].replace(",", ""))
+
+
+def pack(unit, count):
+    return {f"{long * unit}x{short * unit}": count for long, short in [(1, 1), (2, 1), (2, 2), (3, 2)]}
+
+
+# This is a centimeter too wide for its slabs, and little more than that strip is left bare.
+assert bare_squares(180, pack(30, 40), 601, 480) < 601 * 480 / 100
