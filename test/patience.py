@@ -2,6 +2,7 @@
 """Runs the built program, $PROGRAM, on patios that it can't finish. It has to show the unfinished
 plan in good time, however many squares a slab covers."""
 import os
+import random
 import subprocess
 
 PATIENCE = 30  # seconds, which is three times what README.md says
@@ -25,3 +26,10 @@ def pack(unit, count):
 
 # This is a centimeter too wide for its slabs, and little more than that strip is left bare.
 assert bare_squares(180, pack(30, 40), 601, 480) < 601 * 480 / 100
+
+# Each way to fail, on grids of many sizes. The width is never a whole number of slabs.
+rng = random.Random(1)
+for seam_in_units, count in [(6, 40), (6, 5), (2, 40), (0.5, 40)]:
+    for unit in [rng.randint(20, 30), rng.randint(4, 19)]:
+        width, height = 20 * unit + rng.randrange(1, unit), 16 * unit + rng.randrange(unit)
+        bare_squares(int(seam_in_units * unit), pack(unit, count), width, height)
