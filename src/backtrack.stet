@@ -11,7 +11,8 @@ pub data Limits { steps: Int, shortfall: Int = Int.max_value(), twins: Int = Int
 // Effort is counted in steps and not in seconds, so that a seed gives the same plan on any machine.
 pub type Backtracker { rng: Rng, mix: Mix, pub readonly steps: Int = 0 }
 
-// Trying the slabs at one cell takes about as long as looking at this many cells.
+// Trying small slabs at one cell takes about as long as looking at this many cells. Large ones pay
+// for the cells that they'd cover.
 const steps_per_fit = 40
 
 pub fn Backtracker.new(board: Board, seed: Int) -> Backtracker {
@@ -86,12 +87,10 @@ fn Backtracker.fewest_choices(
 }
 
 fn Backtracker.choices_at(edit self, board: Board, cell: Cell, limits: Limits) -> List<Piece> {
-  @steps += steps_per_fit
-  var pieces = board.pieces_that_fit(cell)
-  pieces.retain(piece => {
-    board.shortfall + board.shortfall_from(piece) <= limits.shortfall
-      and board.twins + board.twins_of(piece) <= limits.twins
-  })
-
+  var pieces = board.pieces_to_try(cell)
+  pieces.retain(piece => board.shortfall + board.shortfall_from(piece) <= limits.shortfall)
+  cells_per_size = pieces.sum(piece => piece.width * piece.height) / max(board.pallets.size, 1)
+  @steps += max(cells_per_size, steps_per_fit)
+  pieces.retain(piece => board.fits(piece) and board.twins + board.twins_of(piece) <= limits.twins)
   pieces
 }

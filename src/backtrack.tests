@@ -1,3 +1,4 @@
+import ./gardens { garden, rectangle }
 import ./model
 
 test "a patio that has a layout is never ruled out, however few steps are allowed" (seed: u32) {
@@ -9,4 +10,11 @@ test "a patio that has a layout is never ruled out, however few steps are allowe
     expect outcome != :impossible
     expect board.bare_area == if outcome is :filled { 0 } else { board.area }
   }
+}
+
+test "trying a large slab in the open pays for each way that it could lie" {
+  var board = Board(garden(12, "12x12 1", rectangle(25, 25))), backtracker = Backtracker(board, 1)
+  middle = board.bare_cells()[25 * 25 / 2]
+  expect backtracker.fill(edit board, [middle], Limits { steps: 100_000 }) == :filled
+  expect backtracker.steps >= 144 * 144
 }

@@ -22,6 +22,7 @@ pub type Board {
   owners: List<Int>,
   pieces_by_cell: List<Piece?>,
   pub readonly pallets: List<Pallet>,  // only the sizes that fit inside the grid
+  pub readonly shortest_side: Length,
   pub readonly longest_side: Length,
   pub readonly area: Int,
   pub readonly usable_area: Int,
@@ -56,6 +57,7 @@ pub fn Board.new(site: Site) -> Board {
     seam_limit: site.seam_limit / scale,
     pieces_by_cell: List.filled(owners.size, none),
     owners,
+    shortest_side: pallets.map(pallet => pallet.size.short).min() else 1,
     longest_side: pallets.map(pallet => pallet.size.long).max() else 1,
     pallets,
     area,
@@ -180,8 +182,13 @@ pub fn Board.is_nook(self, cell: Cell) -> Bool {
     and not (@is_bare(cell - @stride) and @is_bare(cell + @stride))
 }
 
-// Every piece that could cover this bare cell without a cross or a long seam, whatever the stock.
-pub fn Board.pieces_that_fit(self, cell: Cell) -> List<Piece> {
+// Pegs are spaced so that a slab covers at least one, wherever it lies.
+pub fn Board.is_peg(self, cell: Cell) -> Bool {
+  cell % @stride % @shortest_side == 0 and cell / @stride % @shortest_side == 0
+}
+
+// Every piece that might cover this bare cell, going by the room in the cell's row and column.
+pub fn Board.pieces_to_try(self, cell: Cell) -> List<Piece> {
   (left, right) = (@room(cell, -1), @room(cell, 1))
   (up, down) = (@room(cell, -@stride), @room(cell, @stride))
   var pieces = List<Piece>()
@@ -191,8 +198,7 @@ pub fn Board.pieces_that_fit(self, cell: Cell) -> List<Piece> {
     for (width, height) in [(size.long, size.short), (size.short, size.long)][..turns] {
       for above in max(height - 1 - down, 0)..=min(height - 1, up) {
         for before in max(width - 1 - right, 0)..=min(width - 1, left) {
-          piece = Piece { at: cell - above * @stride - before, kind, width, height }
-          if @is_clear(piece) and @keeps_joints(piece) { pieces.push(piece) }
+          pieces.push(Piece { at: cell - above * @stride - before, kind, width, height })
         }
       }
     }
@@ -200,6 +206,9 @@ pub fn Board.pieces_that_fit(self, cell: Cell) -> List<Piece> {
 
   pieces
 }
+
+// Whether a piece could be laid without a cross or a long seam, whatever the stock.
+pub fn Board.fits(self, piece: Piece) -> Bool { @is_clear(piece) and @keeps_joints(piece) }
 
 // How many bare cells follow this one in a direction, as far as a slab could reach.
 fn Board.room(self, cell: Cell, step: Int) -> Int {

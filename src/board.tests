@@ -1,4 +1,5 @@
 import random
+import ./gardens { garden, rectangle }
 import ./model
 
 fn Board.piece_for(self, slab: Slab) -> Piece {
@@ -16,10 +17,19 @@ test "each slab of a good layout is offered on each of its cells, in whatever or
   rng.shuffle(edit slabs)
   for slab in slabs {
     piece = board.piece_for(slab)
-    expect board.cells_of(piece).all(cell => board.pieces_that_fit(cell).has(piece))
+    expect board.cells_of(piece).all(cell => board.pieces_to_try(cell).has(piece))
+    expect board.fits(piece)
     expect board.shortfall_from(piece) == 0
     board.lay(piece)
   }
 
   expect board.bare_area == 0
+}
+
+test "a slab covers a peg wherever it lies" {
+  board = Board(garden(9, "4x3 1, 5x5 1", rectangle(9, 9)))
+  expect board.bare_cells().count(cell => board.is_peg(cell)) == 9
+  for piece in board.bare_cells().flat_map(cell => board.pieces_to_try(cell)) {
+    expect board.cells_of(piece).any(cell => board.is_peg(cell))
+  }
 }

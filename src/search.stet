@@ -92,8 +92,9 @@ fn attempt(empty: Board, edit backtracker: Backtracker) -> Board {
   board
 }
 
+// Large slabs cover an area with fewer choices, so they get fewer steps for it.
 fn stage_steps(board: Board) -> Int {
-  allowance(board, steps_per_stage + steps_per_stage_per_square * board.area)
+  allowance(board, steps_per_stage + steps_per_stage_per_square * board.area / board.shortest_side)
 }
 
 // A step takes longer when there are many sizes to try, so fewer steps are allowed.

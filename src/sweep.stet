@@ -9,7 +9,7 @@ const tries_per_cell = 40
 const steps_per_try = 100_000
 
 // Leaves bare the cells that it can't cover. Once `max_steps` are spent it stops lifting slabs,
-// but still lays one wherever one fits.
+// but still lays one wherever one fits. After as many again, it only lays them in nooks.
 pub fn fill(
   edit board: Board,
   edit backtracker: Backtracker,
@@ -21,15 +21,27 @@ pub fn fill(
     shortfall: if may_borrow { Int.max_value() } else { 0 },
   }
 
+  one_slab = Limits { ..each_try, steps: max_steps }
   last_step = backtracker.steps + max_steps
+  var has_hole = false
   for cell in laying_order(board) {
-    if backtracker.fill(edit board, [cell], each_try) is :filled { continue }
+    if has_hole and is_passed_over(board, cell) { continue }
+    if backtracker.steps > last_step + max_steps and not board.is_nook(cell) { continue }
+    if backtracker.fill(edit board, [cell], one_slab) is :filled { continue }
     for attempt in 0..tries_per_cell {
       if backtracker.steps > last_step { break }
       radius = 1 + attempt * 2 * board.longest_side / tries_per_cell
       if patch.relay(edit board, edit backtracker, cell, radius, each_try) { break }
     }
+
+    if board.is_bare(cell) { has_hole = true }
   }
+}
+
+// Beyond a hole, cell after cell may be out in the open, where a large slab could lie over it in
+// thousands of ways. Trying just the pegs there misses no place for a slab.
+fn is_passed_over(board: Board, cell: Cell) -> Bool {
+  not board.is_peg(cell) and board.neighbors(cell).all(neighbor => board.is_bare(neighbor))
 }
 
 // Works from the far ends of the patio back toward its last cell, as a paver works toward the gate.

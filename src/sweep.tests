@@ -14,3 +14,10 @@ test "both wings of a U are reached before the ground that joins them" {
   order = laying_order(board).map(cell => cells.find(cell) else panic("a bare cell"))
   expect order == [0, 2, 1, 4, 3, 5, 6]
 }
+
+test "a sweep that can lay nothing soon stops paying for cells in the open" {
+  var board = Board(garden(3, "12x12 9, 20x1 9", rectangle(61, 60)))
+  var backtracker = Backtracker(board, 1)
+  fill(edit board, edit backtracker, 1_000_000)
+  expect board.bare_area == board.area and backtracker.steps <= 2_100_000
+}

@@ -1,6 +1,7 @@
 #!/usr/bin/env python3
 """Runs the built program, $PROGRAM, on patios that it can't finish. It has to show the unfinished
-plan in good time, however many squares a slab covers."""
+plan in good time, however many squares a slab covers. The gate doesn't run this, so after a
+change to the search, run: stet build -o tmp/patio && PROGRAM=tmp/patio slow/patience.py"""
 import os
 import random
 import subprocess
@@ -10,12 +11,10 @@ PATIENCE = 30  # seconds, which is three times what README.md says
 
 def bare_squares(seam, stock, width, height):
     print(seam, stock, width, height, flush=True)
-    with open("patio.txt", "w") as file:
-        pallets = [f"slab {size} {count}" for size, count in stock.items()]
-        file.write("\n".join([f"seam {seam}", *pallets, "outline", *["#" * width] * height]))
-
-    command = [os.environ["PROGRAM"], "patio.txt", "plan.svg"]
-    run = subprocess.run(command, capture_output=True, text=True, timeout=PATIENCE)
+    pallets = [f"slab {size} {count}" for size, count in stock.items()]
+    patio = "\n".join([f"seam {seam}", *pallets, "outline", *["#" * width] * height])
+    command = [os.environ["PROGRAM"], "/dev/stdin", "/dev/null"]
+    run = subprocess.run(command, input=patio, capture_output=True, text=True, timeout=PATIENCE)
     assert (run.returncode, run.stderr) == (1, "") and run.stdout.startswith("UNFINISHED"), run
     return int(run.stdout.split()[1].replace(",", ""))
 
