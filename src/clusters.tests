@@ -17,3 +17,18 @@ test "at least halves the twins, and keeps the patio covered from stock" {
   expect (board.twins, board.bare_area, board.shortfall) == (count_twins(board), 0, 0)
   expect board.twins <= before / 2
 }
+
+// The touching pairs that are left, out of each hundred.
+fn percent_left(extra_pallet: Str, seed: Int) -> Int {
+  slabs = "1x1 999, 2x1 999, 2x2 999, 3x2 999, {extra_pallet}"
+  var board = Board(garden(6, slabs, rectangle(100, 16))), backtracker = Backtracker(board, seed)
+  sweep.fill(edit board, edit backtracker, 100_000_000)
+  before = count_twins(board)
+  break_up(edit board, edit backtracker)
+  100 * count_twins(board) / before
+}
+
+test "a long size that's never laid doesn't spoil the relaying" {
+  set_time_limit(120s)
+  expect percent_left("100x1 0", 1) <= 25
+}
