@@ -1,3 +1,4 @@
+import random
 import ./gardens { garden, rectangle }
 import ./model
 import ./sweep
@@ -31,4 +32,12 @@ fn percent_left(extra_pallet: Str, seed: Int) -> Int {
 test "a long size that's never laid doesn't spoil the relaying" {
   set_time_limit(120s)
   expect percent_left("100x1 0", 1) <= 25
+}
+
+test "nor does a long size of any shape or number" {
+  set_time_limit(120s)
+  seed = each(1..=4)
+  var rng = random.new(seed)
+  pallet = "{rng.between(8, 100)}x{rng.between(1, 15)} {rng.below(3)}"
+  expect percent_left(pallet, seed) <= 25
 }
