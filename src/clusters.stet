@@ -17,7 +17,7 @@ pub fn break_up(edit board: Board, edit backtracker: Backtracker) {
       // Half of the tries accept a patch that's merely as good, which keeps the layout moving.
       twins = board.twins - backtracker.between(0, 1)
       limits = Limits { steps: steps_per_try, shortfall: board.shortfall, twins }
-      radius = backtracker.between(1, board.longest_side)
+      radius = patch.random_radius(board, edit backtracker, piece)
       _ = patch.relay(edit board, edit backtracker, piece.at, radius, limits)
     }
   }

@@ -18,7 +18,7 @@ pub fn repay(edit board: Board, edit backtracker: Backtracker, max_steps: Int) {
 
       // An even trade is accepted too, since it can open the way to a better one.
       limits = Limits { steps: steps_per_try, shortfall: board.shortfall }
-      radius = backtracker.between(1, board.longest_side)
+      radius = patch.random_radius(board, edit backtracker, piece)
       _ = patch.relay(edit board, edit backtracker, piece.at, radius, limits)
     }
 
