@@ -22,6 +22,14 @@ Options is cli.Cli { site as "PATIO", plan as "PLAN" }
 type Failure = bad_input(Text) | write_failed(Text)
 
 fn read_site(options: Options) -> Site {
+  claim before site_file.parse(parsed) {
+    last io.read_text returned contents and contents == parsed
+  }
+
+  claim if succeeds {
+    last site_file.parse returned site and identical(site, result)
+  }
+
   text = io.read_text(options.site.path()) catch e { fail Failure.bad_input(e.unquoted()) }
   site_file.parse(text) catch e { fail Failure.bad_input("{options.site.text()}: {e}") }
 }

@@ -110,6 +110,10 @@ pub spec fn can_cover_at_most(site: Site, area: Int) -> Bool {
   }
 }
 
+pub spec fn fits_in_grid(site: Site, width: Int, height: Int) -> Bool {
+  height <= site.rows.size and any row in site.rows { width <= row.size }
+}
+
 // Slabs that don't fit count for nothing.
 pub spec fn pallet_area(site: Site, size: SlabSize, count: Int) -> Int {
   if site.has_room_for(size) { count * (size.long * size.short) } else { 0 }

@@ -22,6 +22,8 @@ pub type Design {
 }
   claim (@verdict is :complete) == rules.covers_patio(@plan.site, @plan.slabs)
   claim has_true_figures(@verdict, @plan.site)
+  claim (@verdict is :too_little_stock(_))
+    == (rules.stock_area(@plan.site) < rules.paving_area(@plan.site))
   claim @missing.is_empty() or is_worth_buying(@plan, @missing)
 
 // The extra slabs finish the plan by the rules, and each is of a listed size that has run out.

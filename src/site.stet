@@ -27,7 +27,11 @@ pub data Square { x: Int, y: Int }
 // A slab on the ground, with its top left on the square at x and y.
 pub data Slab { x: Size, y: Size, width: Length, height: Length }
 
-pub fn Slab.size(self) -> SlabSize { SlabSize.of(@width, @height) }
+pub fn Slab.size(self) -> SlabSize {
+  claim rules.is_size(self, result)
+
+  SlabSize.of(@width, @height)
+}
 
 pub data Site {
   rows: List<List<Ground>>,  // A row may stop early, and the rest of it is outside.
@@ -51,6 +55,10 @@ pub fn Site.area(self) -> Int {
 
 // Whether a slab of this size fits inside the grid, one way round or the other.
 pub fn Site.has_room_for(self, size: SlabSize) -> Bool {
+  claim result
+    == (rules.fits_in_grid(self, size.long, size.short)
+      or rules.fits_in_grid(self, size.short, size.long))
+
   (width, height) = (@width(), @height())
   size.long <= max(width, height) and size.short <= min(width, height)
 }
