@@ -9,6 +9,11 @@
 - **May slabs be turned or cut?** Taken as turned by a quarter, and never cut.
 - **Is a blank line between two rows a strip of lawn, or just spacing?** It's refused, since either
   guess could give a plan for the wrong patio.
+- **Should an unfinished plan be the one that more slabs would finish, or the one with the least
+  bare ground?** Taken as the first. With tight seams, that can leave most of the patio bare and ask
+  for a hundred slabs of one size, while other sizes go unused.
+- **Should the picture be scaled to the slabs?** Taken as no: a square is always 40 pixels. So a plan
+  in inches has to be zoomed to read its numbers, and can't be read from one printed page.
 
 ## Rules that must always hold
 1. A completed plan covers every square of my patio exactly once, and no slab lies on a tree pit or

@@ -30,7 +30,12 @@ The exit code is 0 for a complete plan, 1 for an unfinished one, 2 for bad input
 output couldn't be written.
 
 A garden patio usually takes under a second, and a search that fails gives up after about ten. A
-patio of 500 by 500 squares takes about a minute.
+patio of 500 by 500 squares takes about a minute. Memory goes by the rectangle around the outline,
+at about 55 bytes a square.
+
+A fine grid, such as inches, gives the same plan as a coarse one, if every listed size and every edge
+of the outline is in step with the coarse one. Otherwise the search is slower, and breaks up fewer
+clusters.
 
 ## The patio file
     seam 6         // the longest straight seam, in grid squares
@@ -51,7 +56,8 @@ slabs, so the edge of the patio or of a pit isn't one.
 **Proved,** for every call that returns. Nothing is proved about panics or running time.
 - **The file** (src/file_rules.stet). If it's accepted, the patio has just the squares and pits that
   it draws, the stock of each size is the total of its `slab` lines, and the limit is its `seam`
-  line's. That a good file is accepted, and the message for a bad one, are only tested.
+  line's. No line between two rows is dropped, unless it starts with `//`. That a good file is
+  accepted, and a bad one refused with the right message, is only tested.
 - **The check** (src/plan.stet) passes a layout if, and only if, it keeps these rules
   (src/rules.stet):
   - No slab overlaps another, lies on a tree pit or leaves the outline.
@@ -80,6 +86,8 @@ it, and be of listed sizes that have run out. A failure would stop the program.
   miss a layout that exists, and then says that it gave up.
 - Breaking up clusters, the figures in the relaying line, the mix of sizes, and which unfinished
   layout is shown.
+- That a fine grid gives the same plan, and that a failing search ends in good time. The second is
+  timed by slow/patience.py, which is run by hand.
 - The printed text, the exit codes, and that a seed repeats its plan.
 - The picture. test/pictures.py reads the slabs, pits, hatching, outlines, colors and key back out of
   the SVG, and holds them to the rules, to the patio file and to what was printed.
