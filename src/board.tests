@@ -3,20 +3,22 @@ import ./gardens { garden, rectangle }
 import ./model
 
 fn Board.piece_for(self, slab: Slab) -> Piece {
-  kind = @pallets.find_where(pallet => pallet.size == slab.size()) else panic("a size was left out")
-  Piece { at: (slab.y + 1) * @stride + slab.x + 1, kind, width: slab.width, height: slab.height }
+  Grid { scale, left, top } = @grid
+  (x, y) = ((slab.x - left) / scale, (slab.y - top) / scale)
+  (width, height) = (slab.width / scale, slab.height / scale)
+  size = SlabSize.of(width, height)
+  kind = @pallets.find_where(pallet => pallet.size == size) else panic("a size was left out")
+  Piece { at: (y + 1) * @stride + x + 1, kind, width, height }
 }
 
-// "No layout" rests on this, since a slab that's wrongly refused hides every layout that has it.
-test "each slab of a good layout is offered on each of its cells, in whatever order they're laid" (
-  seed: u32,
-) {
+fn expect_layout_is_offered(seed: u32) {
   var rng = random.new(seed)
   planted = model.planted(rng.between(3, 12), rng.between(3, 12), edit rng)
   var board = Board(planted.site), slabs = copy planted.slabs
   rng.shuffle(edit slabs)
   for slab in slabs {
     piece = board.piece_for(slab)
+    expect board.slab(piece) == slab
     expect board.cells_of(piece).all(cell => board.pieces_to_try(cell).has(piece))
     expect board.fits(piece)
     expect board.shortfall_from(piece) == 0
@@ -25,6 +27,15 @@ test "each slab of a good layout is offered on each of its cells, in whatever or
 
   expect board.bare_area == 0
 }
+
+// "No layout" rests on this, since a slab that's wrongly refused hides every layout that has it.
+test "each slab of a good layout is offered on each of its cells, in whatever order they're laid" (
+  seed: u32,
+) {
+  expect_layout_is_offered(seed)
+}
+
+test "that holds for a layout that has a coarser grid too" { expect_layout_is_offered(1977561528) }
 
 test "a slab covers a peg wherever it lies" {
   board = Board(garden(9, "4x3 1, 5x5 1", rectangle(9, 9)))
