@@ -190,7 +190,7 @@ proof fn cross_has_four_slabs(owners: Owners, slabs: [Slab], x: Int, y: Int) {
   require describes(owners, slabs), owners.has(Square { x, y }), is_cross(owners, x, y)
   claim not rules.four_never_meet(slabs)
 
-  prove rules.four_meet_at(slabs, x, y)
+  prove rules.four_meet_at(slabs, x, y)  // This is the corner that breaks the rule.
 }
 
 fn has_long_seam(owners: Owners, slabs: [Slab], limit: Length) -> Bool {
