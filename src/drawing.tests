@@ -1,3 +1,4 @@
+import ./gardens { garden, rectangle }
 import ./site_file
 
 fn drawn(outline: Str) -> Text {
@@ -52,4 +53,13 @@ test "the slabs that would finish a plan are outlined in their places" {
   expect picture.contains("More slabs would finish this plan: 1 of 2x1.")
   expect picture.count(`class="missing"`) == 1 and picture.count("class='bare'") == 2
   expect picture.contains(`<rect class="missing" x="163" y="3" width="74" height="34" rx="3"/>`)
+}
+
+test "a patio in inches is drawn small enough to read on one page" {
+  site = garden(72, "12x12 30, 24x12 30, 24x24 30, 36x24 30", rectangle(240, 192))
+  picture = svg(search.design(site, 1))
+  (_, some(rest)) = picture.cut_text(` width="`) else panic("the picture has a width")
+
+  // It's 20 of the smallest slabs across.
+  expect rest.cut('"').0.to_int() is some(width) and 20 * 40 <= width - 2 * margin <= 20 * 80
 }
