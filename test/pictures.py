@@ -2,12 +2,13 @@
 """Runs the built program, $PROGRAM, and judges what the homeowner gets: it reads the slabs back
 out of the SVG, and holds them and the printed spare list to the rules."""
 import os
+import random
 import re
 import subprocess
 import xml.etree.ElementTree as ElementTree
 from collections import Counter
 
-SCALE = 40  # pixels to a square
+DIGIT_WIDTH = 7  # pixels, on a ruler in a wide font
 SVG = "{http://www.w3.org/2000/svg}"
 
 
@@ -19,12 +20,17 @@ def size_of(slab):
     return f"{max(slab[2:])}x{min(slab[2:])}"
 
 
-def rectangles(picture, css_class):
-    """Each one's x, y, width and height in squares, without the gap that's drawn around it."""
+def in_squares(lengths, scale):
+    assert all(abs(n / scale - round(n / scale)) < 1e-6 for n in lengths), "a shape is off the grid"
+    return tuple(round(n / scale) for n in lengths)
+
+
+def rectangles(picture, scale, css_class, gap):
+    """Each one's x, y, width and height in squares. It's drawn `gap` pixels inside those squares."""
+    rects = [rect for rect in picture.iter(SVG + "rect") if rect.get("class") == css_class]
     return [
-        tuple(round(int(rect.get(name)) / SCALE) for name in ("x", "y", "width", "height"))
-        for rect in picture.iter(SVG + "rect")
-        if rect.get("class") == css_class
+        in_squares((x - gap, y - gap, width + 2 * gap, height + 2 * gap), scale)
+        for x, y, width, height in (pixels(rect, "x", "y", "width", "height") for rect in rects)
     ]
 
 
@@ -33,47 +39,108 @@ def labels(picture, css_class):
 
 
 def pixels(element, *names):
-    return tuple(int(element.get(name)) for name in names)
+    return tuple(float(element.get(name)) for name in names)
 
 
 def offset(group):
-    return tuple(map(int, re.fullmatch(r"translate\((\d+) (\d+)\)", group.get("transform")).groups()))
+    return tuple(map(float, re.fullmatch(r"translate\(([\d.]+) ([\d.]+)\)", group.get("transform")).groups()))
 
 
 def marked(rows, mark):
     return Counter((x, y) for y, row in enumerate(rows) for x, each in enumerate(row) if each == mark)
 
 
-def labeled_squares(picture, css_class):
-    texts = [text for text in picture.iter(SVG + "text") if text.get("class") == css_class]
-    return [tuple(n // SCALE for n in pixels(text, "x", "y")) for text in texts]
+def read_scale(picture, rows):
+    """The pixels to a square, going by the lawn, which lies under the whole grid."""
+    width, height = pixels(picture.find(f".//{SVG}rect[@fill='url(#lawn)']"), "width", "height")
+    scale = height / len(rows)
+    assert in_squares([width], scale) == (max(map(len, rows)),)
+    return scale
 
 
-def check_places(picture, rows, slabs, missing):
-    """The pits are where the file has them, each label is on its slab, and nothing is cut off."""
-    pits = [
-        tuple(n / SCALE for n in offset(pit) + pixels(pit.find(SVG + "rect"), "width", "height"))
-        for pit in picture.iter(SVG + "g")
-        if pit.get("class") == "pit"
-    ]
-    assert all(n.is_integer() for pit in pits for n in pit)
-    assert Counter(square for pit in pits for square in squares(*map(int, pit))) == marked(rows, "T")
+def label_places(picture, css_class):
+    return [pixels(text, "x", "y") for text in picture.iter(SVG + "text") if text.get("class") == css_class]
 
+
+def check_scale(picture, scale, shown):
+    """The patio is scaled to the slabs that are shown, and the lettering and hatching aren't."""
+    shortest = min((min(slab[2:]) for slab in shown), default=1)
+    assert 40 <= shortest * scale <= 80, f"the shortest side is {shortest * scale} pixels long"
+    assert shortest > 2 or scale == 40
+
+    root = picture.getroot()
+    assert root.get("viewBox") == f"0 0 {root.get('width')} {root.get('height')}"
+    assert all(offset(group) for group in picture.iter(SVG + "g"))
+    hatch = picture.find(f".//{SVG}pattern[@id='hatch']")
+    assert pixels(hatch, "width", "height") == (8, 8) and hatch.get("patternTransform") == "rotate(45)"
+
+
+def check_rulers(picture, scale, rows):
+    """They count evenly from 1, with each number at the middle of its square, and clear of the next."""
+    marks = list(zip(map(int, labels(picture, "ruler")), label_places(picture, "ruler")))
+    across = [(number, x) for number, (x, y) in marks if y == -8]
+    down = [(number, y - 4) for number, (x, y) in marks if x == -16]
+    assert len(across) + len(down) == len(marks)
+    for ruler, length in [(across, max(map(len, rows))), (down, len(rows))]:
+        step = ruler[1][0] - 1 if len(ruler) > 1 else length
+        assert [number for number, _ in ruler] == list(range(1, length + 1, step))
+        assert all(abs(at - (number - 0.5) * scale) < 1e-6 for number, at in ruler)
+        assert len(ruler) == 1 or step * scale > DIGIT_WIDTH * max(len(str(length)), 2), "numbers touch"
+        assert step == 1 if scale == 40 else step * scale <= 80
+
+
+def check_rim(picture, scale, bare):
+    """Where a square is drawn small, a bold red line runs along every edge of the bare ground."""
+    rims = picture.findall(f".//{SVG}path[@class='rim']")
+    assert len(rims) == int(bool(bare) and scale < 40)
+    for rim in rims:
+        assert (rim.get("stroke"), rim.get("stroke-width")) == ("#b3160f", "4")
+        sides = Counter(
+            side
+            for x, y, _, _ in bare
+            for side in [(x, y, "h"), (x, y + 1, "h"), (x, y, "v"), (x + 1, y, "v")]
+        )
+        drawn = []
+        for stroke in rim.get("d").split("M")[1:]:
+            x, y, direction, length = re.fullmatch(r"([\d.]+) ([\d.]+)([hv])([\d.]+)", stroke).groups()
+            assert in_squares([float(length)], scale) == (1,)
+            drawn.append((*in_squares([float(x), float(y)], scale), direction))
+        assert sorted(drawn) == sorted(side for side, count in sides.items() if count == 1)
+
+        # The line mustn't hide a thin pit, and a wide pit mustn't hide the line.
+        shapes = list(picture.findall(SVG + "g")[1])
+        for i, shape in enumerate(shapes):
+            if shape.get("class") == "pit":
+                assert (i > shapes.index(rim)) == (min(pixels(shape[0], "width", "height")) < 8)
+
+
+def check_pits(picture, scale, rows):
+    """The pits are where the file has them, and each holds its tree."""
+    drawn = Counter()
+    for pit in picture.findall(f".//{SVG}g[@class='pit']"):
+        soil, *tree = pit
+        width, height = pixels(soil, "width", "height")
+        drawn.update(squares(*in_squares((*offset(pit), width, height), scale)))
+        assert tree
+        for circle in tree:
+            x, y, radius = pixels(circle, "cx", "cy", "r")
+            reach = radius + float(circle.get("stroke-width", 0)) / 2
+            assert 0 < radius and reach <= min(x, y, width - x, height - y), "a tree is outside its pit"
+    assert drawn == marked(rows, "T")
+
+
+def check_places(picture, scale, rows, slabs, missing):
+    """Each label is on its slab, and nothing is cut off."""
     for css_class, owners in [("number", slabs), ("size", slabs), ("wanted", missing)]:
-        places = labeled_squares(picture, css_class)
+        places = [(x // scale, y // scale) for x, y in label_places(picture, css_class)]
         assert all(place in squares(*slab) for place, slab in zip(places, owners, strict=True))
 
     columns = max(map(len, rows))
-    rulers = list(zip(labels(picture, "ruler"), labeled_squares(picture, "ruler")))
-    assert rulers == [(str(x + 1), (x, -1)) for x in range(columns)] + [
-        (str(y + 1), (-1, y)) for y in range(len(rows))
-    ]
-
     heading, patio, key = picture.findall(SVG + "g")
     width, height = pixels(picture.getroot(), "width", "height")
     assert offset(heading)[1] + int(heading[-1].get("y")) < offset(patio)[1]
-    assert offset(patio)[0] + columns * SCALE <= width
-    assert offset(patio)[1] + len(rows) * SCALE <= offset(key)[1]
+    assert offset(patio)[0] + columns * scale <= width
+    assert offset(patio)[1] + len(rows) * scale <= offset(key)[1]
     assert offset(key)[1] + int(key[-1].get("y")) <= height
 
 
@@ -127,7 +194,7 @@ def check_joints(slabs, limit):
     corners = Counter(
         corner for x, y, w, h in slabs for corner in [(x, y), (x + w, y), (x, y + h), (x + w, y + h)]
     )
-    assert max(corners.values()) < 4, "four slabs share a corner"
+    assert all(count < 4 for count in corners.values()), "four slabs share a corner"
 
     owners = {square: slab for slab in slabs for square in squares(*slab)}
     for dx, dy in [(1, 0), (0, 1)]:
@@ -166,7 +233,7 @@ def check_relaying(line, slabs):
     assert after <= before * 2 / 3, "the clusters weren't broken up"
 
 
-def check(name, seam, stock, rows, exit_code):
+def check(name, seam, stock, rows, exit_code, is_relaid=True):
     print(name, flush=True)
     with open("patio.txt", "w") as file:
         pallets = [f"slab {size} {count}" for size, count in stock.items()]
@@ -175,7 +242,11 @@ def check(name, seam, stock, rows, exit_code):
     run = subprocess.run([os.environ["PROGRAM"], "patio.txt", "plan.svg"], capture_output=True, text=True)
     assert (run.returncode, run.stderr) == (exit_code, ""), run
     picture = ElementTree.parse("plan.svg")
-    slabs, bare, missing = (rectangles(picture, each) for each in ("slab", "bare", "missing"))
+    scale = read_scale(picture, rows)
+    slabs = rectangles(picture, scale, "slab", gap=2)
+    bare = rectangles(picture, scale, "bare", gap=0)
+    missing = rectangles(picture, scale, "missing", gap=3)
+    assert rectangles(picture, scale, "mortar", gap=0) == slabs
 
     paving = marked(rows, "#")
     assert Counter(square for each in slabs + bare for square in squares(*each)) == paving
@@ -194,10 +265,14 @@ def check(name, seam, stock, rows, exit_code):
     spares = {size: n - laid[size] for size, n in stock.items()}
     check_shopping_list(run.stdout.splitlines(), picture, missing, spares)
     check_heading(picture, run.stdout.split("\n\n")[0], seam, slabs, bare)
-    check_places(picture, rows, slabs, missing)
+    check_scale(picture, scale, slabs + missing)
+    check_rulers(picture, scale, rows)
+    check_rim(picture, scale, bare)
+    check_pits(picture, scale, rows)
+    check_places(picture, scale, rows, slabs, missing)
     check_visible(picture, not bare)
     check_key(picture, stock, laid, not bare)
-    if not bare:
+    if is_relaid and not bare:
         check_relaying(run.stdout.splitlines()[1], slabs)
     return missing
 
@@ -238,3 +313,16 @@ missing = check("several sizes lacking", 6, pack(10, 12, 10, 8), grid(20, 16), 1
 assert len({size_of(slab) for slab in missing}) >= 3
 check("seams too short", 2, pack(30, 40, 30, 30), grid(20, 16), 1)
 check("a town square", 6, pack(1600, 2400, 1900, 1600), grid(150, 150), 0)
+
+inches = dict.fromkeys(["12x12", "24x12", "24x24", "36x24"], 30)
+check("a bare strip of one inch", 72, inches, grid(241, 192), 1)
+check("small slabs that aren't shown", 72, {"1x1": 0, "12x12": 2}, grid(24, 12), 0, is_relaid=False)
+assert check("small slabs that are only suggested", 72, {"12x3": 0, "12x12": 2}, grid(27, 12), 1)
+check("no slab is shown", 72, {"12x12": 2}, grid(11, 11), 1)
+
+# Slabs of any size, beside a bare strip, with a pit of one square and one of any shape.
+rng = random.Random(1)
+for side in [2, 3, 40, 41, 80, 81, 301] + [rng.randint(4, 150) for _ in range(8)]:
+    strip, pit_width, pit_height = rng.choice([1, side - 1]), rng.randint(1, side), rng.randint(1, side)
+    rows = ["T"] + grid(2 * side + strip, side) + ["." + "T" * pit_width] * pit_height
+    check(f"slabs of {side} squares", side, {f"{side}x{side}": 2}, rows, 1)
