@@ -12,8 +12,6 @@
 - **Should an unfinished plan be the one that more slabs would finish, or the one with the least
   bare ground?** Taken as the first. With tight seams, that can leave most of the patio bare and ask
   for a hundred slabs of one size, while other sizes go unused.
-- **Should the picture be scaled to the slabs?** Taken as no: a square is always 40 pixels. So a plan
-  in inches has to be zoomed to read its numbers, and can't be read from one printed page.
 
 ## Rules that must always hold
 1. A completed plan covers every square of my patio exactly once, and no slab lies on a tree pit or
@@ -22,6 +20,7 @@
 3. Four slabs never share a corner.
 4. No straight seam is longer than my limit.
 5. If the patio isn't finished, I'm told so, and every bare square is marked on the plan.
+6. At any scale, the picture shows every slab, pit and bare square in its true place and proportion.
 
 ## Other rules
 - `slab` lines of the same size add up, and 1x2 is the same size as 2x1. A count may be 0.
@@ -30,6 +29,8 @@
   indented, since it would look like a blank row.
 - Slabs are numbered in reading order of their top left corners.
 - There are eight colors, so a ninth size shares one. Each slab is also labeled with its size.
+- On a scaled picture, the lines on the lawn are as far apart as the rulers' numbers, and a tree
+  shrinks to fit its pit. The red rim lies just outside the bare squares, and never hides a thin pit.
 - The relaying line is printed only for a complete plan, and only if relaying removed a pair.
 - The search aims for equal numbers of each size, as far as the stock allows.
 - Of two unfinished layouts, one that more slabs would finish is shown, even if it has more bare

@@ -26,6 +26,10 @@ If the search fails, you still get a plan. It's headed UNFINISHED, with the reas
 squares are hatched in red. When more slabs would finish it, they're listed, and outlined where they
 would go.
 
+A square is drawn 40 pixels wide. But if every slab that's laid or suggested is over 2 squares each
+way, the patio is scaled so that the shortest side is 60 pixels. The rulers then count in steps of
+that side, and bare ground has a red rim, so that a thin strip shows.
+
 The exit code is 0 for a complete plan, 1 for an unfinished one, 2 for bad input, and 3 if the
 output couldn't be written.
 
@@ -72,6 +76,8 @@ slabs, so the edge of the patio or of a pit isn't one.
 - **"Every slab covers a multiple of N"** is true of the slabs in stock that fit and not of the
   patio, and then no layout finishes it. That this reason is found when it applies is only tested.
 - **The shopping list** has each size of the missing slabs once, with their number, and no other.
+- **The scale** that's chosen for some slabs makes their shortest side 40 to 80 pixels long, and is
+  40 pixels a square just when that side is 1 or 2, or there are none.
 
 These proofs stop at the figures. Putting them into words and drawing them is only tested.
 
@@ -89,5 +95,6 @@ it, and be of listed sizes that have run out. A failure would stop the program.
 - That a fine grid gives the same plan, and that a failing search ends in good time. The second is
   timed by slow/patience.py, which is run by hand.
 - The printed text, the exit codes, and that a seed repeats its plan.
-- The picture. test/pictures.py reads the slabs, pits, hatching, outlines, colors and key back out of
-  the SVG, and holds them to the rules, to the patio file and to what was printed.
+- The picture. test/pictures.py reads the slabs, pits, hatching, outlines, rulers, colors and key
+  back out of the SVG, at many scales, and holds them to the rules, to the patio file and to what was
+  printed.

@@ -2,15 +2,19 @@
 import markup
 import ./plan { Plan }
 import ./report { Tally }
+import ./scale { Frame, Scale, full_size }
 import ./search { Design }
 import ./site { Site, Slab, SlabSize, Square }
 
 // Lengths in the picture are in pixels.
-const scale = 40  // one grid square
 const margin = 56
 const line_height = 24
 const letter_width = 8  // a generous average
 const min_width = 640
+const rim_width = 4
+
+const rim_color = "#b3160f"
+const edge_color = "#5a5346"
 
 // Smaller slabs take the first colors.
 const stone_colors: List<Text> = [
@@ -33,38 +37,41 @@ const style: Html = """
   </style>
   """
 
-const patterns: Html = """
-  <defs>
-  <pattern id="lawn" width="{scale}" height="{scale}" patternUnits="userSpaceOnUse">
-  <rect width="{scale}" height="{scale}" fill="#e9f0dc" stroke="#cfdcba"/></pattern>
-  <pattern id="hatch" width="8" height="8" patternUnits="userSpaceOnUse" patternTransform="rotate(45)">
-  <rect width="8" height="8" fill="#fff"/><rect width="3" height="8" fill="#ec8f88"/></pattern>
-  </defs>
+fn patterns(scale: Scale) -> Html {
   """
+    <defs>
+    <pattern id="lawn" width="{scale.pixels}" height="{scale.pixels}" patternUnits="userSpaceOnUse">
+    <rect width="{scale.pixels}" height="{scale.pixels}" fill="#e9f0dc" stroke="#cfdcba"/></pattern>
+    <pattern id="hatch" width="8" height="8" patternUnits="userSpaceOnUse" patternTransform="rotate(45)">
+    <rect width="8" height="8" fill="#fff"/><rect width="3" height="8" fill="#ec8f88"/></pattern>
+    </defs>
+    """
+}
 
 pub fn svg(design: Design) -> Text {
   plan = design.plan
+  scale = Scale(plan.slabs + design.missing)
   tallies = report.tallies(plan)
   notes = [
     "No four-corner joints, and no seam longer than {plan.site.seam_limit.with_noun("square", "squares")}.",
   ] + report.advice(design)
   patio_top = margin + (notes.size + 1) * line_height + 16
-  key_top = patio_top + plan.site.height() * scale + line_height
+  key_top = patio_top + scale.room_for(plan.site.height()) + line_height
   text_width = notes.map(note => note.size * letter_width).max() else 0
-  width = max(plan.site.width() * scale, max(text_width, min_width)) + 2 * margin
+  width = max(scale.room_for(plan.site.width()), max(text_width, min_width)) + 2 * margin
   height = key_top + (tallies.size + 1) * line_height + margin / 2
 
   picture: Html = """
     <svg xmlns="http://www.w3.org/2000/svg" width="{width}" height="{height}" viewBox="0 0 {width} {height}">
     <title>Patio laying plan</title>
     {style}
-    {patterns}
+    {patterns(scale)}
     <rect width="{width}" height="{height}" fill="#fffefa"/>
     <g transform="translate({margin} {margin})">{heading(plan, notes)}</g>
     <g transform="translate({margin} {patio_top})">
-    {rulers(plan.site)}{ground(plan.site)}{slabs(plan, tallies)}{bare_squares(plan)}
-    {design.missing.map(slab => missing_slab(slab))}</g>
-    <g transform="translate({margin} {key_top})">{key(plan, tallies)}</g>
+    {rulers(plan.site, scale)}{patio(plan, tallies, scale)}
+    {design.missing.map(slab => missing_slab(slab, scale))}</g>
+    <g transform="translate({margin} {key_top})">{key(plan, tallies, scale)}</g>
     </svg>
 
     """
@@ -81,37 +88,54 @@ fn heading(plan: Plan, notes: [Text]) -> List<Html> {
   parts
 }
 
-fn rulers(site: Site) -> List<Html> {
+fn rulers(site: Site, scale: Scale) -> List<Html> {
   var parts = List<Html>()
-  for x in 0..site.width() {
-    parts.push("<text class='ruler' x='{x * scale + scale / 2}' y='-8'>{x + 1}</text>\n")
+  for x in 0..site.width() by scale.squares {
+    parts.push("<text class='ruler' x='{scale.middle(x)}' y='-8'>{x + 1}</text>\n")
   }
 
-  for y in 0..site.height() {
-    parts.push("<text class='ruler' x='-16' y='{y * scale + scale / 2 + 4}'>{y + 1}</text>\n")
+  for y in 0..site.height() by scale.squares {
+    parts.push("<text class='ruler' x='-16' y='{scale.middle(y) + 4.0}'>{y + 1}</text>\n")
   }
 
   parts
 }
 
-fn ground(site: Site) -> List<Html> {
-  var parts: List<Html> = [
-    "<rect width='{site.width() * scale}' height='{site.height() * scale}' fill='url(#lawn)'/>\n",
-  ]
-  var drawn = Set<Square>()
+// The rim of the bare ground could hide a thin pit, so those pits are drawn last.
+fn patio(plan: Plan, tallies: [Tally], scale: Scale) -> List<Html> {
+  pits = pit_frames(plan.site, scale)
+  [lawn(plan.site, scale)]
+    + pits.filter(pit => not is_thin(pit)).map(pit => tree_pit(pit))
+    + slabs(plan, tallies, scale)
+    + [rim(plan.bare, scale)]
+    + bare_squares(plan, scale)
+    + pits.filter(pit => is_thin(pit)).map(pit => tree_pit(pit))
+}
+
+fn is_thin(pit: Frame) -> Bool { min(pit.width, pit.height) < F64(2 * rim_width) }
+
+fn lawn(site: Site, scale: Scale) -> Html {
+  (width, height) = (scale.length(site.width()), scale.length(site.height()))
+  "<rect width='{width}' height='{height}' fill='url(#lawn)'/>\n"
+}
+
+fn pit_frames(site: Site, scale: Scale) -> List<Frame> {
+  var frames = List<Frame>(), drawn = Set<Square>()
   for y, row in site.rows {
     for x, kind in row {
       if kind is :tree_pit and not drawn.has(Square { x, y }) {
-        parts.push(tree_pit(site, x, y, edit drawn))
+        (columns, rows) = mark_pit(site, x, y, edit drawn)
+        frames.push(scale.frame(x, y, columns, rows))
       }
     }
   }
 
-  parts
+  frames
 }
 
-// Draws one tree, in the largest rectangle of pit that's found by going right and then down.
-fn tree_pit(site: Site, x: Int, y: Int, edit drawn: Set<Square>) -> Html {
+// Returns the columns and rows of the largest rectangle of pit that's found by going right and then
+// down.
+fn mark_pit(site: Site, x: Int, y: Int, edit drawn: Set<Square>) -> (Int, Int) {
   var columns = 1, rows = 0
   while is_new_pit(site, drawn, x + columns, y) { columns += 1 }
   while List.filled_by(columns, i => x + i).all(at => is_new_pit(site, drawn, at, y + rows)) {
@@ -119,19 +143,28 @@ fn tree_pit(site: Site, x: Int, y: Int, edit drawn: Set<Square>) -> Html {
     rows += 1
   }
 
-  (width, height) = (columns * scale, rows * scale)
-  radius = min(width, height) * 2 / 5
-  """
-    <g class="pit" transform="translate({x * scale} {y * scale})">
-    <rect width="{width}" height="{height}" fill="#6b4f3a" shape-rendering="crispEdges"/>
-    <circle cx="{width / 2}" cy="{height / 2}" r="{radius - 3}" fill="#6a994e" stroke="#6a994e" stroke-width="9" stroke-linecap="round" stroke-dasharray="0 8"/>
-    <circle cx="{width / 2 - radius / 6}" cy="{height / 2 - radius / 6}" r="{radius / 2}" fill="#86b366"/></g>
-
-    """
+  (columns, rows)
 }
 
 fn is_new_pit(site: Site, drawn: Set<Square>, x: Int, y: Int) -> Bool {
   site.ground(x, y) is :tree_pit and not drawn.has(Square { x, y })
+}
+
+fn tree_pit(pit: Frame) -> Html {
+  Frame { x, y, width, height } = pit
+  (middle_x, middle_y) = (width / 2.0, height / 2.0)
+  radius = min(width, height) * 2.0 / 5.0
+  highlight_offset = (radius / 6.0).floor()
+
+  // In a pit that's narrower than a full-size square, the leaves shrink to stay inside it.
+  leaf = min(min(width, height) / full_size.length(1), 1.0)
+  """
+    <g class="pit" transform="translate({x} {y})">
+    <rect width="{width}" height="{height}" fill="#6b4f3a" shape-rendering="crispEdges"/>
+    <circle cx="{middle_x}" cy="{middle_y}" r="{radius - 3.0 * leaf}" fill="#6a994e" stroke="#6a994e" stroke-width="{9.0 * leaf}" stroke-linecap="round" stroke-dasharray="0 {8.0 * leaf}"/>
+    <circle cx="{middle_x - highlight_offset}" cy="{middle_y - highlight_offset}" r="{radius / 2.0}" fill="#86b366"/></g>
+
+    """
 }
 
 fn color_of(size: SlabSize, tallies: [Tally]) -> Text {
@@ -139,66 +172,88 @@ fn color_of(size: SlabSize, tallies: [Tally]) -> Text {
   stone_colors[index % stone_colors.size]
 }
 
-fn slabs(plan: Plan, tallies: [Tally]) -> List<Html> {
+fn slabs(plan: Plan, tallies: [Tally], scale: Scale) -> List<Html> {
   var parts = List<Html>()
   for i, slab in plan.slabs {
-    parts.push(numbered_slab(slab, i + 1, color_of(slab.size(), tallies)))
+    parts.push(numbered_slab(slab, i + 1, color_of(slab.size(), tallies), scale))
   }
 
   parts
 }
 
-fn numbered_slab(slab: Slab, number: Int, color: Str) -> Html {
-  (x, y) = (slab.x * scale, slab.y * scale)
-  (width, height) = (slab.width * scale, slab.height * scale)
-  (middle_x, middle_y) = (x + width / 2, y + height / 2)
+fn numbered_slab(slab: Slab, number: Int, color: Str, scale: Scale) -> Html {
+  Frame { x, y, width, height } = scale.frame(slab.x, slab.y, slab.width, slab.height)
+  (middle_x, middle_y) = (x + width / 2.0, y + height / 2.0)
   """
     <rect class="mortar" x="{x}" y="{y}" width="{width}" height="{height}"/>
-    <rect class="slab" x="{x + 2}" y="{y + 2}" width="{width - 4}" height="{height - 4}" rx="3" fill="{color}"/>
+    <rect class="slab" x="{x + 2.0}" y="{y + 2.0}" width="{width - 4.0}" height="{height - 4.0}" rx="3" fill="{color}"/>
     <text class="number" x="{middle_x}" y="{middle_y}">{number}</text>
-    <text class="size" x="{middle_x}" y="{middle_y + 12}">{slab.size().text()}</text>
+    <text class="size" x="{middle_x}" y="{middle_y + 12.0}">{slab.size().text()}</text>
 
     """
 }
 
-fn bare_squares(plan: Plan) -> List<Html> {
+// A red line around the bare ground, since a strip that's drawn small has no room for hatching. The
+// hatching goes over the line's inner half, so it marks just the bare squares.
+fn rim(bare: Set<Square>, scale: Scale) -> Html {
+  if scale == full_size or bare.is_empty() { return "" }
+
+  var path = ""
+  for square in bare {
+    Square { x, y } = square
+    (left, right) = (scale.length(x), scale.length(x + 1))
+    (top, bottom) = (scale.length(y), scale.length(y + 1))
+    side = scale.length(1)
+    if not bare.has(Square { x, y: y - 1 }) { path.add("M{left} {top}h{side}") }
+    if not bare.has(Square { x, y: y + 1 }) { path.add("M{left} {bottom}h{side}") }
+    if not bare.has(Square { x: x - 1, y }) { path.add("M{left} {top}v{side}") }
+    if not bare.has(Square { x: x + 1, y }) { path.add("M{right} {top}v{side}") }
+  }
+
+  """
+    <path class="rim" d="{path}" fill="none" stroke="{rim_color}" stroke-width="{rim_width}" stroke-linecap="square"/>
+
+    """
+}
+
+fn bare_squares(plan: Plan, scale: Scale) -> List<Html> {
   var parts = List<Html>()
   for square in plan.bare {
-    (x, y) = (square.x * scale, square.y * scale)
-    parts.push("<rect class='bare' x='{x}' y='{y}' width='{scale}' height='{scale}'/>\n")
+    Frame { x, y, width, height } = scale.frame(square.x, square.y, 1, 1)
+    parts.push("<rect class='bare' x='{x}' y='{y}' width='{width}' height='{height}'/>\n")
   }
 
   parts
 }
 
-fn missing_slab(slab: Slab) -> Html {
-  (x, y) = (slab.x * scale, slab.y * scale)
-  (width, height) = (slab.width * scale, slab.height * scale)
+fn missing_slab(slab: Slab, scale: Scale) -> Html {
+  Frame { x, y, width, height } = scale.frame(slab.x, slab.y, slab.width, slab.height)
   """
-    <rect class="missing" x="{x + 3}" y="{y + 3}" width="{width - 6}" height="{height - 6}" rx="3"/>
-    <text class="wanted" x="{x + width / 2}" y="{y + height / 2 + 4}">{slab.size().text()}</text>
+    <rect class="missing" x="{x + 3.0}" y="{y + 3.0}" width="{width - 6.0}" height="{height - 6.0}" rx="3"/>
+    <text class="wanted" x="{x + width / 2.0}" y="{y + height / 2.0 + 4.0}">{slab.size().text()}</text>
 
     """
 }
 
-fn key(plan: Plan, tallies: [Tally]) -> List<Html> {
+fn key(plan: Plan, tallies: [Tally], scale: Scale) -> List<Html> {
   var parts = List<Html>()
   for i, tally in tallies {
     label = "{tally.size}: lay {tally.laid} of {tally.stock}, leaving {tally.spare} spare"
-    parts.push(key_line(i, color_of(tally.size, tallies), label))
+    parts.push(key_line(i, color_of(tally.size, tallies), edge_color, label))
   }
 
   if not plan.is_complete() {
-    parts.push(key_line(tallies.size, "url(#hatch)", "unfinished"))
+    edge = if scale == full_size { edge_color } else { rim_color }
+    parts.push(key_line(tallies.size, "url(#hatch)", edge, "unfinished"))
   }
 
   parts
 }
 
-fn key_line(index: Int, fill: Str, label: Str) -> Html {
+fn key_line(index: Int, fill: Str, edge: Str, label: Str) -> Html {
   y = index * line_height
   """
-    <rect y="{y}" width="26" height="18" rx="3" fill="{fill}" stroke="#5a5346"/>
+    <rect y="{y}" width="26" height="18" rx="3" fill="{fill}" stroke="{edge}"/>
     <text x="36" y="{y + 14}">{label}</text>
 
     """

@@ -95,6 +95,7 @@ def check_rim(picture, scale, bare):
     assert len(rims) == int(bool(bare) and scale < 40)
     for rim in rims:
         assert (rim.get("stroke"), rim.get("stroke-width")) == ("#b3160f", "4")
+        assert picture.find(f".//{SVG}rect[@fill='url(#hatch)']").get("stroke") == "#b3160f"
         sides = Counter(
             side
             for x, y, _, _ in bare
