@@ -58,6 +58,34 @@ test "a search that ruled out every layout is told from one that gave up" {
     == "The search gave up. Try another seed, longer seams, or more sizes."
 }
 
+test "a patio that's out of step with its slabs is told so" {
+  expect reason_for(72, "12x12 30, 24x12 30, 24x24 30, 36x24 30", rectangle(246, 192))
+    == "The slabs that fit go in steps of 12 squares, and row 1 has a stretch of 246."
+  expect reason_for(6, "2x2 3", ".##.##\n.##.##\n.##.##")
+    == "The slabs that fit go in steps of 2 squares, and column 2 has a stretch of 3."
+  expect reason_for(6, "2x2 4", "......\n##T###\n##T###\n......\n##....\n##....\n##....")
+    == "The slabs that fit go in steps of 2 squares, and row 2 has a stretch of 3."
+}
+
+test "the step leaves out sizes that aren't in stock or don't fit" {
+  expect reason_for(6, each("2x2 3", "2x2 3, 3x3 0, 9x4 2"), "###.###\n###.###")
+    == "The slabs that fit go in steps of 2 squares, and row 1 has a stretch of 3."
+}
+
+test "a stretch's figures have no commas" {
+  outline = ".\n".repeat(1000) + "{"#".repeat(1001)}.#\n".repeat(2)
+  expect reason_for(6, "2x2 501", outline)
+    == "The slabs that fit go in steps of 2 squares, and row 1001 has a stretch of 1001."
+}
+
+test "the reasons about area come before a stretch, and a patio that's in step has none" {
+  expect reason_for(6, "2x2 1", rectangle(3, 2)) == "Your slabs can cover at most 4 squares."
+  expect reason_for(6, "2x2 3", rectangle(3, 2))
+    == "Every slab covers a multiple of 4 squares, and the patio doesn't."
+  expect reason_for(6, "4x2 2", "##.##\n##.##")
+    == "No layout of these slabs keeps the rules. Try longer seams, or more sizes."
+}
+
 test "a finished patio needs no advice" { expect advice(designed(9, "2x1 1", "##")) == [] }
 
 test "the relaying line counts the touching pairs in the first layout and in the plan" {
