@@ -1,6 +1,6 @@
-// The rules of a good patio, stated on the slabs themselves, and the areas that the reasons for a
+// The rules of a good patio, stated on the slabs themselves, and the figures that the reasons for a
 // failure speak of. They're only used in claims.
-import ./site { Count, Site, Slab, SlabSize }
+import ./site { Count, Line, Site, Slab, SlabSize, Stretch }
 
 pub spec fn covers(slab: Slab, x: Int, y: Int) -> Bool {
   slab.x <= x < slab.x + slab.width and slab.y <= y < slab.y + slab.height
@@ -126,5 +126,42 @@ pub spec fn stock_area(site: Site) -> Int {
 pub spec fn divides_stock(divisor: Int, site: Site) -> Bool {
   divisor > 0 and every size, count in site.stock {
     if count > 0 and site.has_room_for(size) { size.long * size.short % divisor == 0 }
+  }
+}
+
+pub spec fn divides_sides(divisor: Int, site: Site) -> Bool {
+  divisor > 0 and every size, count in site.stock {
+    if count > 0 and site.has_room_for(size) {
+      size.long % divisor == 0 and size.short % divisor == 0
+    }
+  }
+}
+
+pub spec fn is_step(step: Int, site: Site) -> Bool {
+  divides_sides(step, site) and every other: Int {
+    if divides_sides(other, site) { other <= step }
+  }
+}
+
+pub spec fn is_paving_along(site: Site, line: Line, index: Int, at: Int) -> Bool {
+  if line is :row { is_paving(site, at, index) } else { is_paving(site, index, at) }
+}
+
+// It's all paving, and there's none just beyond either end.
+pub spec fn is_stretch(site: Site, stretch: Stretch) -> Bool {
+  Stretch { line, index, start, length } = stretch
+  length > 0
+    and not is_paving_along(site, line, index, start - 1)
+    and not is_paving_along(site, line, index, start + length)
+    and every at in start..start + length { is_paving_along(site, line, index, at) }
+}
+
+pub spec fn is_out_of_step(site: Site, step: Int, stretch: Stretch) -> Bool {
+  is_stretch(site, stretch) and step > 0 and stretch.length % step != 0
+}
+
+pub spec fn is_all_in_step(site: Site) -> Bool {
+  every step: Int, stretch: Stretch {
+    not (is_step(step, site) and is_out_of_step(site, step, stretch))
   }
 }

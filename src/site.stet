@@ -24,6 +24,12 @@ pub SlabSize is Shown {
 
 pub data Square { x: Int, y: Int }
 
+pub type Line = row | column
+
+// An unbroken run of paving. `index` says which row or column it's in, and like `start`, counts
+// from 0.
+pub data Stretch { line: Line, index: Int, start: Int, length: Int }
+
 // A slab on the ground, with its top left on the square at x and y.
 pub data Slab { x: Size, y: Size, width: Length, height: Length }
 
