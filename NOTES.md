@@ -21,6 +21,8 @@
 4. No straight seam is longer than my limit.
 5. If the patio isn't finished, I'm told so, and every bare square is marked on the plan.
 6. At any scale, the picture shows every slab, pit and bare square in its true place and proportion.
+7. When I'm told that a stretch is out of step, the figures are true, and no layout of my slabs
+   finishes the patio.
 
 ## Other rules
 - `slab` lines of the same size add up, and 1x2 is the same size as 2x1. A count may be 0.
@@ -37,5 +39,9 @@
   squares. Only sizes that the file lists are suggested.
 - A slab that's too large for the outline's grid is left out of "can cover at most" and of "covers a
   multiple of". If it's an exception to the second, that says "Every slab that fits".
+- The reason that's given is the first that applies of "can cover at most", "covers a multiple of",
+  "go in steps of", "No layout" and "gave up".
+- A stretch's row or column is numbered as on the rulers, and its figures have no commas. Rows are
+  tried from the top, each from the left, and then columns from the left, each from the top.
 - "No layout" is said only when every layout was ruled out.
 - The plan replaces any file of that name, except the patio file itself.

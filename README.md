@@ -75,6 +75,10 @@ slabs, so the edge of the patio or of a pit isn't one.
   less area than the patio. N is that area, no layout covers more, and so none finishes the patio.
 - **"Every slab covers a multiple of N"** is true of the slabs in stock that fit and not of the
   patio, and then no layout finishes it. That this reason is found when it applies is only tested.
+- **"The slabs that fit go in steps of N"** gives the largest number that divides both sides of every
+  slab in stock that fits. The stretch that it names, an unbroken run of `#`, is the first that isn't
+  a multiple of N, trying rows and then columns, and no layout finishes the patio. "No layout" and
+  "gave up" are never the reason if there's such a stretch.
 - **The shopping list** has each size of the missing slabs once, with their number, and no other.
 - **The scale** that's chosen for some slabs makes their shortest side 40 to 80 pixels long, and is
   40 pixels a square just when that side is 1 or 2, or there are none.

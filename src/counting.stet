@@ -1,7 +1,7 @@
-// Lemmas that tie the area of some slabs to the squares they cover and the stock they came from.
-// Nothing here runs.
+// Lemmas that tie the areas and sides of some slabs to the squares they cover and the stock they
+// came from. Nothing here runs.
 import ./rules { covers, is_allowed, laid_area, laid_count, paving_area, stock_area }
-import ./site { Site, Slab, SlabSize }
+import ./site { Site, Slab, SlabSize, Stretch }
 
 pub proof fn stock_limits_layouts(site: Site) {
   claim rules.can_cover_at_most(site, stock_area(site))
@@ -28,6 +28,61 @@ pub proof fn divisor_rules_out_layouts(site: Site, divisor: Int) {
   }
 
   finished_layouts_have_the_patios_area(site)
+}
+
+pub proof fn stretch_rules_out_layouts(site: Site, step: Int, stretch: Stretch) {
+  require rules.divides_sides(step, site), rules.is_out_of_step(site, step, stretch)
+  claim rules.has_no_layout(site)
+
+  prove every slabs: List<Slab> {
+    if is_allowed(site, slabs) and rules.covers_patio(site, slabs) { stretch.length % step == 0 }
+  } by {
+    slabs_come_from_stock(site, slabs)
+    divides_rest_of_stretch(site, slabs, step, stretch, stretch.length)
+  }
+}
+
+spec fn covers_along(slab: Slab, stretch: Stretch, at: Int) -> Bool {
+  if stretch.line is :row {
+    covers(slab, at, stretch.index)
+  } else {
+    covers(slab, stretch.index, at)
+  }
+}
+
+// If no slab reaches into the last `rest` squares of a stretch from before them, whole slabs fill
+// them.
+proof fn divides_rest_of_stretch(
+  site: Site,
+  slabs: [Slab],
+  step: Int,
+  stretch: Stretch,
+  rest: Int,
+) {
+  require rules.never_overlaps(slabs), rules.covers_patio(site, slabs)
+  require step > 0, every slab in slabs { slab.width % step == 0 and slab.height % step == 0 }
+  require rules.is_stretch(site, stretch), 0 <= rest <= stretch.length
+  require is_between_slabs(slabs, stretch, stretch.start + stretch.length - rest)
+  claim rest % step == 0
+  decreases rest
+
+  if rest > 0 {
+    at = stretch.start + stretch.length - rest
+    prove rules.is_paving_along(site, stretch.line, stretch.index, at)
+    if slabs.find_where(slab => covers_along(slab, stretch, at)) is some(i) {
+      side = if stretch.line is :row { slabs[i].width } else { slabs[i].height }
+      prove not covers_along(slabs[i], stretch, at - 1)
+      prove not covers_along(slabs[i], stretch, at + rest)
+      prove covers_along(slabs[i], stretch, at + side - 1)
+      divides_rest_of_stretch(site, slabs, step, stretch, rest - side)
+    }
+  }
+}
+
+spec fn is_between_slabs(slabs: [Slab], stretch: Stretch, at: Int) -> Bool {
+  every slab in slabs {
+    not (covers_along(slab, stretch, at - 1) and covers_along(slab, stretch, at))
+  }
 }
 
 proof fn slabs_come_from_stock(site: Site, slabs: [Slab]) {

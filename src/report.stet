@@ -55,6 +55,12 @@ fn reason(verdict: Verdict, site: Site) -> List<Text> {
       slab = if has_exception { "slab that fits" } else { "slab" }
       ["Every {slab} covers a multiple of {divisor} squares, and the patio doesn't."]
     }
+    :out_of_step(step, stretch) => {
+      place = "{stretch.line.name} {stretch.index + 1}"
+      [
+        "The slabs that fit go in steps of {step} squares, and {place} has a stretch of {stretch.length}.",
+      ]
+    }
     :impossible => ["No layout of these slabs keeps the rules. Try longer seams, or more sizes."]
     :gave_up => ["The search gave up. Try another seed, longer seams, or more sizes."]
   }

@@ -138,9 +138,11 @@ pub spec fn divides_sides(divisor: Int, site: Site) -> Bool {
 }
 
 pub spec fn is_step(step: Int, site: Site) -> Bool {
-  divides_sides(step, site) and every other: Int {
-    if divides_sides(other, site) { other <= step }
-  }
+  (any size, count in site.stock { count > 0 and site.has_room_for(size) })
+    and divides_sides(step, site)
+    and every other: Int {
+      if divides_sides(other, site) { other <= step }
+    }
 }
 
 pub spec fn is_paving_along(site: Site, line: Line, index: Int, at: Int) -> Bool {
@@ -158,6 +160,17 @@ pub spec fn is_stretch(site: Site, stretch: Stretch) -> Bool {
 
 pub spec fn is_out_of_step(site: Site, step: Int, stretch: Stretch) -> Bool {
   is_stretch(site, stretch) and step > 0 and stretch.length % step != 0
+}
+
+pub spec fn is_tried_before(a: Stretch, b: Stretch) -> Bool {
+  if a.line != b.line { return a.line is :row }
+  a.index < b.index or (a.index == b.index and a.start < b.start)
+}
+
+pub spec fn is_first_out_of_step(site: Site, step: Int, first: Stretch) -> Bool {
+  is_out_of_step(site, step, first) and every other: Stretch {
+    if is_tried_before(other, first) { not is_out_of_step(site, step, other) }
+  }
 }
 
 pub spec fn is_all_in_step(site: Site) -> Bool {

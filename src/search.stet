@@ -7,7 +7,7 @@ import ./rules
 import ./site { Site, Slab }
 import ./sweep
 import ./trade
-import ./verdict { Verdict, by_counting, has_true_figures }
+import ./verdict { Verdict, by_counting, by_measuring, has_true_figures }
 
 pub type Design {
   pub readonly plan: Plan,
@@ -50,10 +50,11 @@ pub fn design(site: Site, seed: Int, restart_steps: Int = steps_for_restarts) ->
   // A small patio is settled here, one way or the other.
   limits = Limits { steps: allowance(board, exhaustive_steps), shortfall: 0 }
   outcome = backtracker.fill(edit board, board.bare_cells(), limits)
-  obstacle: Verdict? = by_counting(site)
-    else if outcome is :impossible { :impossible } else { none }
+  area_reason = by_counting(site)
   if outcome is not :filled {
-    board = best_attempt(board, edit backtracker, if obstacle is none { restart_steps } else { 0 })
+    // A stretch that's out of step doesn't call off the restarts, which can leave less ground bare.
+    may_restart = area_reason is none and outcome is not :impossible
+    board = best_attempt(board, edit backtracker, if may_restart { restart_steps } else { 0 })
   }
 
   if board.bare_area > 0 {
@@ -68,7 +69,13 @@ pub fn design(site: Site, seed: Int, restart_steps: Int = steps_for_restarts) ->
   plan = checked(site, board.pieces().map(piece => board.slab(piece)))
   if not missing.is_empty() { check_missing(plan, missing) }
 
-  verdict: Verdict = if plan.is_complete() { :complete } else { obstacle else :gave_up }
+  search_reason: Verdict = if outcome is :impossible { :impossible } else { :gave_up }
+  verdict: Verdict = if plan.is_complete() {
+    :complete
+  } else {
+    area_reason else by_measuring(site) else search_reason
+  }
+
   Design { plan, verdict, missing, twins_before, twins_after: board.twins }
 }
 

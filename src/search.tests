@@ -129,6 +129,14 @@ test "restarts keep the nearest miss" {
   expect improved > 0
 }
 
+test "a patio that's out of step still gets its restarts" {
+  set_time_limit(120s)
+  site = garden(10, "4x2 32, 4x4 32, 6x4 32", rectangle(41, 32))
+  (once, again) = (design(site, 3, restart_steps: 0), design(site, 3, restart_steps: 250_000_000))
+  expect again.verdict is :out_of_step(2, _)
+  expect again.plan.bare.size < once.plan.bare.size
+}
+
 test "a layout that more slabs would finish beats one with a hole, even if it has more bare" {
   var borrowing = Board(garden(9, "2x1 0, 3x1 1", "####"))
   var holed = copy borrowing

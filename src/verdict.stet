@@ -1,16 +1,18 @@
-// How a search ended, and the two reasons for failure that counting alone can give.
+// How a search ended, and the three reasons for failure that counting alone can give.
 import ./counting
 import ./rules
-import ./site { Site, Slab }
+import ./site { Site, Slab, Stretch }
+import ./stretches
 
 pub type Verdict =
   | complete
   | too_little_stock(stock_area: Int)
   | uneven_area(divisor: Int)  // It divides the area of every slab that fits, but not the patio's.
-  | impossible                 // Every layout was ruled out.
+  | out_of_step(step: Int, stretch: Stretch)
+  | impossible  // Every layout was ruled out.
   | gave_up
 
-// What the two reasons tell the homeowner. Nothing is claimed here of the other verdicts.
+// What the three reasons tell the homeowner. Nothing is claimed here of the other verdicts.
 pub spec fn has_true_figures(verdict: Verdict, site: Site) -> Bool {
   match verdict {
     :too_little_stock(area) => area == rules.stock_area(site)
@@ -21,11 +23,14 @@ pub spec fn has_true_figures(verdict: Verdict, site: Site) -> Bool {
       and rules.divides_stock(divisor, site)
       and rules.paving_area(site) % divisor != 0
       and rules.has_no_layout(site)
+    :out_of_step(step, stretch) => rules.is_step(step, site)
+      and rules.is_first_out_of_step(site, step, stretch)
+      and rules.has_no_layout(site)
     else => true
   }
 }
 
-// A reason why no search could succeed, if counting finds one.
+// A reason why no search could succeed, if counting areas finds one.
 pub fn by_counting(site: Site) -> Verdict? {
   claim result is none | some(:too_little_stock(_)) | some(:uneven_area(_))
   claim if result is some(verdict) { has_true_figures(verdict, site) }
@@ -45,6 +50,19 @@ pub fn by_counting(site: Site) -> Verdict? {
   }
 
   none
+}
+
+// A reason why no search could succeed, if the length of a stretch gives one.
+pub fn by_measuring(site: Site) -> Verdict? {
+  claim result is none | some(:out_of_step(_, _))
+  claim if result is some(verdict) { has_true_figures(verdict, site) }
+  claim if result is none { rules.is_all_in_step(site) }
+
+  step = stretches.step_of(site)
+  if step <= 1 { return none }
+  stretch = try stretches.first_out_of_step(site, step)
+  proof counting.stretch_rules_out_layouts(site, step, stretch)
+  :out_of_step(step, stretch)
 }
 
 // Of the areas of the slabs that fit. It's 0 if there are none.

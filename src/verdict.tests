@@ -17,3 +17,20 @@ test "the divisor is the greatest one, of the slabs that are in stock and fit" {
   expect counted("3x2 9, 3x3 9, 1x1 0, 5x1 9", rectangle(4, 4)) == :uneven_area(3)
   expect counted("2x2 9, 3x2 9", rectangle(6, 3)) is none
 }
+
+fn measured(slabs: Str, outline: Str) -> Verdict? { by_measuring(garden(9, slabs, outline)) }
+
+test "the step is the greatest divisor of both sides of every size" {
+  expect measured("12x8 1, 18x12 1", rectangle(18, 13))
+    == :out_of_step(2, Stretch { line: :column, index: 0, start: 0, length: 13 })
+  expect measured("12x8 1, 18x12 0", rectangle(18, 13))
+    == :out_of_step(4, Stretch { line: :row, index: 0, start: 0, length: 18 })
+  expect measured(each("3x2 9", "2x2 0", "6x6 9"), rectangle(5, 5)) is none
+}
+
+test "stretches are tried along the rows, and then down the columns" {
+  expect measured("2x2 9", "##\n##T#####.###\n#")
+    == :out_of_step(2, Stretch { line: :row, index: 1, start: 3, length: 5 })
+  expect measured("2x2 9", "##.##\n##\nT\n##\n##\n##\n.\n##")
+    == :out_of_step(2, Stretch { line: :column, index: 0, start: 3, length: 3 })
+}

@@ -317,6 +317,7 @@ check("a town square", 6, pack(1600, 2400, 1900, 1600), grid(150, 150), 0)
 
 inches = dict.fromkeys(["12x12", "24x12", "24x24", "36x24"], 30)
 check("a bare strip of one inch", 72, inches, grid(241, 192), 1)
+check("out of step", 72, {"12x12": 3}, ["#" * 18 + "T" + "#" * 18] * 12, 1)
 check("small slabs that aren't shown", 72, {"1x1": 0, "12x12": 2}, grid(24, 12), 0, is_relaid=False)
 assert check("small slabs that are only suggested", 72, {"12x3": 0, "12x12": 2}, grid(27, 12), 1)
 check("no slab is shown", 72, {"12x12": 2}, grid(11, 11), 1)
