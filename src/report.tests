@@ -112,3 +112,25 @@ test "there's no relaying line if it gained nothing, or if the patio is unfinish
   expect unfinished.twins_after < unfinished.twins_before
   expect not text(unfinished).contains("Relaying")
 }
+
+test "a long size widens its column of the spare list" {
+  expect text(designed(6, "2x1 3, 120x60 10, 120x120 4", "##")) == """
+    Complete: 2 squares paved with 1 slab
+
+    Size      Stock    Laid   Spare
+    2x1           3       1       2
+    120x60       10       0      10
+    120x120       4       0       4
+
+    """
+}
+
+test "a huge count widens just the columns that it's in" {
+  expect text(designed(6, "2x1 1000000000", "##")) == """
+    Complete: 2 squares paved with 1 slab
+
+    Size       Stock    Laid     Spare
+    2x1   1000000000       1 999999999
+
+    """
+}
