@@ -1,3 +1,4 @@
+import random { Rng }
 import ./backtrack { Backtracker, Limits }
 import ./board { Board }
 import ./gardens { garden, rectangle }
@@ -133,4 +134,30 @@ test "a huge count widens just the columns that it's in" {
     2x1   1000000000       1 999999999
 
     """
+}
+
+fn number_of_any_length(edit rng: Rng) -> Int { rng.between(1, 10.pow(rng.between(1, 9))) }
+
+test "each column of the spare list is as wide as usual, or as its longest entry" (seed: u16) {
+  var rng = random.new(seed), site = garden(6, "2x1 1", "##")
+  for _ in 0..rng.below(4) {
+    size = SlabSize.of(number_of_any_length(edit rng), number_of_any_length(edit rng))
+    site.stock[size] = number_of_any_length(edit rng)
+  }
+
+  lines = text(search.design(site, 1)).lines()
+  rows = lines.last_items(site.stock.size + 1)
+  var left = 0
+  for column, usual_width in [5, 7, 7, 7] {
+    entries = rows.map(line => line.words().list()[column])
+    width = max(usual_width, entries.map(entry => entry.size).max() else 0)
+    for i, entry in entries {
+      start = if column == 0 { left } else { left + width - entry.size }
+      expect rows[i].slice(start, start + entry.size) == entry
+    }
+
+    left += width + 1
+  }
+
+  expect rows.all(line => line.size == left - 1)
 }
