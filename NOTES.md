@@ -33,6 +33,8 @@
 - There are eight colors, so a ninth size shares one. Each slab is also labeled with its size.
 - On a scaled picture, the lines on the lawn are as far apart as the rulers' numbers, and a tree
   shrinks to fit its pit. The red rim lies just outside the bare squares, and never hides a thin pit.
+- The spare list's columns are 5, 7, 7 and 7 wide, with a space between. One with a longer entry
+  widens to it in every line.
 - The relaying line is printed only for a complete plan, and only if relaying removed a pair.
 - The search aims for equal numbers of each size, as far as the stock allows.
 - Of two unfinished layouts, one that more slabs would finish is shown, even if it has more bare

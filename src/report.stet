@@ -118,14 +118,29 @@ pub fn text(design: Design) -> Text {
   }
 
   lines.push("")
-  lines.push(row("Size", "Stock", "Laid", "Spare"))
-  for tally in tallies(design.plan) {
-    lines.push(row("{tally.size}", "{tally.stock}", "{tally.laid}", "{tally.spare}"))
-  }
-
+  lines.append(spare_list(design.plan))
   lines.join("\n") + "\n"
 }
 
-fn row(size: Str, stock: Str, laid: Str, spare: Str) -> Text {
-  "{size.pad_end(5)} {stock.pad_start(7)} {laid.pad_start(7)} {spare.pad_start(7)}"
+const min_column_widths = [5, 7, 7, 7]
+
+fn spare_list(plan: Plan) -> List<Text> {
+  var rows: List<List<Text>> = [["Size", "Stock", "Laid", "Spare"]]
+  for tally in tallies(plan) {
+    rows.push(["{tally.size}", "{tally.stock}", "{tally.laid}", "{tally.spare}"])
+  }
+
+  var widths = min_column_widths
+  for row in rows {
+    for column, entry in row { widths[column] = max(widths[column], entry.size) }
+  }
+
+  rows.map(row => lined_up(row, widths))
+}
+
+fn lined_up(row: [Text], widths: [Int]) -> Text {
+  var line = row[0].pad_end(widths[0])
+  for column in 1..row.size { line.add(" {row[column].pad_start(widths[column])}") }
+
+  line
 }
