@@ -33,9 +33,11 @@ that side, and bare ground has a red rim, so that a thin strip shows.
 The exit code is 0 for a complete plan, 1 for an unfinished one, 2 for bad input, and 3 if the
 output couldn't be written.
 
-A garden patio usually takes under a second, and a search that fails gives up after about ten. A
-patio of 500 by 500 squares takes about a minute. Memory goes by the rectangle around the outline,
-at about 55 bytes a square.
+A garden patio usually takes under a second, and a search that fails usually gives up after about
+ten. On a fine grid with a tiny size among large ones, that can take over a minute: with `seam 180`,
+ten 1x1 and 40 each of 30x30, 60x30, 60x60 and 90x60, a patio of 601 by 480 took 70 seconds. With
+small slabs, a patio of 500 by 500 squares takes about a minute. Memory goes by the rectangle around
+the outline, at about 55 bytes a square.
 
 A fine grid, such as inches, gives the same plan as a coarse one, if every listed size and every edge
 of the outline is in step with the coarse one. Otherwise the search is slower, and breaks up fewer

@@ -6,7 +6,7 @@ import os
 import random
 import subprocess
 
-PATIENCE = 30  # seconds, which is three times what README.md says
+PATIENCE = 30  # seconds, which is three times what README.md says is usual
 
 
 def bare_squares(seam, stock, width, height):
