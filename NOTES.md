@@ -1,17 +1,7 @@
 # Notes
 
 ## Open questions about the spec
-- **Does the edge of the patio, or of a tree pit, count as a seam?** Taken as no. A seam is a
-  straight run of joints with a slab on both sides, so an edge or a pit ends it. Otherwise no patio
-  could have a side longer than the limit.
-- **May three slabs meet at the corner of a tree pit?** Taken as yes, since only four slabs are
-  ruled out.
-- **May slabs be turned or cut?** Taken as turned by a quarter, and never cut.
-- **Is a blank line between two rows a strip of lawn, or just spacing?** It's refused, since either
-  guess could give a plan for the wrong patio.
-- **Should an unfinished plan be the one that more slabs would finish, or the one with the least
-  bare ground?** Taken as the first. With tight seams, that can leave most of the patio bare and ask
-  for a hundred slabs of one size, while other sizes go unused.
+None.
 
 ## Rules that must always hold
 1. A completed plan covers every square of my patio exactly once, and no slab lies on a tree pit or
@@ -29,6 +19,7 @@
 - A number in the patio file is at most a billion, so that areas can't overflow.
 - Blank lines are skipped, except between two rows. A comment on a line of its own there can't be
   indented, since it would look like a blank row.
+- Three slabs may meet at the corner of a tree pit.
 - Slabs are numbered in reading order of their top left corners.
 - There are eight colors, so a ninth size shares one. Each slab is also labeled with its size.
 - On a scaled picture, the lines on the lawn are as far apart as the rulers' numbers, and a tree
