@@ -71,9 +71,8 @@ proof fn divides_rest_of_stretch(
     prove rules.is_paving_along(site, stretch.line, stretch.index, at)
     if slabs.find_where(slab => covers_along(slab, stretch, at)) is some(i) {
       side = if stretch.line is :row { slabs[i].width } else { slabs[i].height }
-      prove not covers_along(slabs[i], stretch, at - 1)
-      prove not covers_along(slabs[i], stretch, at + rest)
-      prove covers_along(slabs[i], stretch, at + side - 1)
+      prove not covers_along(slabs[i], stretch, at - 1)     // The slab starts here,
+      prove not covers_along(slabs[i], stretch, at + rest)  // and ends inside the stretch.
       divides_rest_of_stretch(site, slabs, step, stretch, rest - side)
     }
   }
