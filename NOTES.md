@@ -4,8 +4,8 @@
 None.
 
 ## Rules that must always hold
-1. A completed plan covers every square of my patio exactly once, and no slab lies on a tree pit or
-   outside the outline.
+1. A completed plan covers every square of my patio exactly once, and nothing is laid on a tree pit
+   or outside the outline. A slab may overhang them only if I give a `cut` line.
 2. A plan never uses a slab that I don't have, and the spare list is exactly what's left over.
 3. Four slabs never share a corner.
 4. No straight seam is longer than my limit.
@@ -13,6 +13,10 @@ None.
 6. At any scale, the picture shows every slab, pit and bare square in its true place and proportion.
 7. When I'm told that a stretch is out of step, the figures are true, and no layout of my slabs
    finishes the patio.
+8. Every piece is exactly what's left of one slab once its overhang is sawn off. It's in one part,
+   with no slot or hole, and no stretch shorter than my narrowest cut.
+9. The cutting list has every cut slab that's laid and no other, with true sizes and waste.
+10. Rules 1 to 6 hold with cuts too, judged on the pieces as they lie.
 
 ## Other rules
 - `slab` lines of the same size add up, and 1x2 is the same size as 2x1. A count may be 0.
@@ -20,7 +24,11 @@ None.
 - Blank lines are skipped, except between two rows. A comment on a line of its own there can't be
   indented, since it would look like a blank row.
 - Three slabs may meet at the corner of a tree pit.
-- Slabs are numbered in reading order of their top left corners.
+- Slabs are numbered in reading order of their first paved squares.
+- If the same file and seed finish the patio without the `cut` line, that's the plan.
+- No slab is cut to a plain rectangle of a size that's left spare.
+- A piece counts as one slab of its uncut size in the headline, spare list, touching pairs, colors
+  and scale. A suggested piece is listed by that size too, and isn't on the cutting list.
 - There are eight colors, so a ninth size shares one. Each slab is also labeled with its size.
 - On a scaled picture, the lines on the lawn are as far apart as the rulers' numbers, and a tree
   shrinks to fit its pit. The red rim lies just outside the bare squares, and never hides a thin pit.
@@ -30,11 +38,14 @@ None.
 - The search aims for equal numbers of each size, as far as the stock allows.
 - Of two unfinished layouts, one that more slabs would finish is shown, even if it has more bare
   squares. Only sizes that the file lists are suggested.
-- A slab that's too large for the outline's grid is left out of "can cover at most" and of "covers a
-  multiple of". If it's an exception to the second, that says "Every slab that fits".
+- Without a `cut` line, a slab that's too large for the outline's grid is left out of "can cover at
+  most" and of "covers a multiple of". If it's an exception to the second, that says "Every slab that
+  fits".
+- With one, "can cover at most" counts every slab at its full area, and "covers a multiple of" and
+  "go in steps of" are never given.
 - The reason that's given is the first that applies of "can cover at most", "covers a multiple of",
   "go in steps of", "No layout" and "gave up".
 - A stretch's row or column is numbered as on the rulers, and its figures have no commas. Rows are
   tried from the top, each from the left, and then columns from the left, each from the top.
-- "No layout" is said only when every layout was ruled out.
+- "No layout" is said only when every layout was ruled out, including any with cuts that I allow.
 - The plan replaces any file of that name, except the patio file itself.
