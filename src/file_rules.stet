@@ -1,5 +1,5 @@
 // What a patio file says, stated on its lines. It's only used in claims.
-import ./site { Ground, Site, SlabSize }
+import ./site { Ground, Length, Site, SlabSize }
 
 // A line without its comment or the blanks at its end.
 spec fn content(line: Str) -> Str { line.cut_text("//").0.trim_end() }
@@ -15,6 +15,16 @@ pub spec fn spells_size(word: [u8], size: SlabSize) -> Bool {
 pub spec fn sets_limit(line: [u8], limit: Int) -> Bool {
   words = line.word_list()
   words.size == 2 and words[0] == "seam".bytes and spells(words[1], limit)
+}
+
+pub spec fn is_about_cuts(line: [u8]) -> Bool {
+  words = line.word_list()
+  words.size > 0 and words[0] == "cut".bytes
+}
+
+pub spec fn sets_cut(line: [u8], narrowest: Int) -> Bool {
+  words = line.word_list()
+  words.size == 2 and words[0] == "cut".bytes and spells(words[1], narrowest)
 }
 
 // How many slabs of this size the line lists.
@@ -80,8 +90,23 @@ pub spec fn has_limit(lines: [Str], limit: Int) -> Bool {
   any line in lines { sets_limit(content(line).bytes, limit) }
 }
 
+spec fn is_cut_line(lines: [Str], i: Int) -> Bool {
+  0 <= i < lines.size and not has_begun(lines, i) and is_about_cuts(content(lines[i]).bytes)
+}
+
+// There's a narrowest cut just when the first `count` lines have a `cut` line, and it's that
+// line's.
+pub spec fn has_cut(lines: [Str], count: Int, cut: Length?) -> Bool {
+  (cut is not none) == (any i in 0..count { is_cut_line(lines, i) }) and every i in 0..count {
+    if is_cut_line(lines, i) {
+      cut is some(narrowest) and sets_cut(content(lines[i]).bytes, narrowest)
+    }
+  }
+}
+
 pub spec fn describes(lines: [Str], site: Site) -> Bool {
   has_limit(lines, site.seam_limit)
+    and has_cut(lines, lines.size, site.narrowest_cut)
     and has_rows(lines, lines.size, site.rows)
     and drops_no_row(lines, lines.size)
     and every size: SlabSize {

@@ -43,11 +43,14 @@ pub data Site {
   rows: List<List<Ground>>,  // A row may stop early, and the rest of it is outside.
   stock: Map<SlabSize, Count>,
   seam_limit: Length,
+  narrowest_cut: Length? = none,  // It's none if slabs may not be cut.
 }
 
 pub fn Site.ground(self, x: Int, y: Int) -> Ground {
   if 0 <= y < @rows.size and 0 <= x < @rows[y].size { @rows[y][x] } else { :outside }
 }
+
+pub fn Site.may_cut(self) -> Bool { @narrowest_cut is not none }
 
 pub fn Site.width(self) -> Int { @rows.map(row => row.size).max() else 0 }
 pub fn Site.height(self) -> Int { @rows.size }

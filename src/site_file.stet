@@ -6,6 +6,8 @@ pub table Problem | message: Str {
   unknown_line    | "expected `seam`, `slab` or `outline`"
   bad_seam        | "expected a limit from 1 to a billion, as in `seam 6`"
   second_seam     | "the seam limit was already given"
+  bad_cut         | "expected a narrowest cut from 1 to a billion, as in `cut 4`"
+  second_cut      | "the narrowest cut was already given"
   bad_slab        | "expected a size and a count, as in `slab 3x2 40`"
   bad_size        | "expected a size such as 3x2, with sides from 1 to a billion"
   bad_count       | "expected a count from 0 to a billion, over all pallets of this size"
@@ -28,6 +30,7 @@ pub Invalid is Shown {
 // The lines that have been read so far.
 type Draft {
   seam_limit: Length? = none,
+  narrowest_cut: Length? = none,
   stock: Map<SlabSize, Count> = Map(),
   rows: List<List<Ground>> = [],
   is_in_outline: Bool = false,
@@ -49,6 +52,7 @@ pub fn parse(text: Str) -> Site {
     }
 
     invariant if draft.seam_limit is some(limit) { file_rules.has_limit(lines, limit) }
+    invariant file_rules.has_cut(lines, index, draft.narrowest_cut)
     invariant file_rules.drops_no_row(lines, index)
     invariant every above in 0..index {
       if file_rules.is_row(lines, above) { draft.rows.size > 0 }
@@ -101,6 +105,16 @@ fn Draft.read_line(edit self, line: Str) {
     old @seam_limit == limit or file_rules.sets_limit(line.bytes, limit)
   }
 
+  claim if succeeds {
+    if not old @is_in_outline and file_rules.is_about_cuts(line.bytes) {
+      old @narrowest_cut is none
+        and @narrowest_cut is some(narrowest)
+        and file_rules.sets_cut(line.bytes, narrowest)
+    } else {
+      @narrowest_cut == old @narrowest_cut
+    }
+  }
+
   if line.is_empty() { return }
   if @is_in_outline {
     @rows.push(parse_row(line))
@@ -113,6 +127,11 @@ fn Draft.read_line(edit self, line: Str) {
       @seam_limit = parse_length(limit) else fail Problem.bad_seam
     }
     ["seam", ..] => fail Problem.bad_seam
+    ["cut", narrowest] => {
+      if @narrowest_cut is not none { fail Problem.second_cut }
+      @narrowest_cut = parse_length(narrowest) else fail Problem.bad_cut
+    }
+    ["cut", ..] => fail Problem.bad_cut
     ["slab", size, count] => @add_pallet(size, count)
     ["slab", ..] => fail Problem.bad_slab
     ["outline"] => @is_in_outline = true
@@ -131,7 +150,7 @@ fn Draft.finish(take self) -> Site {
   seam_limit = @seam_limit else fail Problem.no_seam
   if @stock.is_empty() { fail Problem.no_slabs }
   if not @rows.any(row => row.has(:paving)) { fail Problem.no_paving }
-  Site { rows: @rows, stock: @stock, seam_limit }
+  Site { rows: @rows, stock: @stock, seam_limit, narrowest_cut: @narrowest_cut }
 }
 
 fn parse_length(text: Str) -> Length? { Length.of(try text.parse_digits(10)) }

@@ -72,12 +72,14 @@ fn written(row: [Ground], edit rng: Rng) -> Text {
 
 test "any site reads back as it was written, however the file is laid out" (
   seam_limit: Length,
+  narrowest_cut: Length?,
   pallets: Pallets,
   rows: List<Row>,
   seed: u32,
 ) {
   var rng = random.new(seed), stock = Map<SlabSize, Count>()
   var lines: List<Text> = ["seam {seam_limit}"]
+  if narrowest_cut is some(narrowest) { lines.push("cut {narrowest}") }
   for Pallet { width, height, count } in pallets {
     gap = " ".repeat(rng.between(1, 3))
     lines.push("slab{gap}{width}x{height}{gap}{count}")
@@ -101,7 +103,7 @@ test "any site reads back as it was written, however the file is laid out" (
   }
 
   if rows.any(row => row.has(:paving)) {
-    expect parse(text) == Site { rows: rows.map(row => row), stock, seam_limit }
+    expect parse(text) == Site { rows: rows.map(row => row), stock, seam_limit, narrowest_cut }
   } else {
     expect parse(text) fails Invalid { problem: :no_paving, line: none }
   }
@@ -124,6 +126,16 @@ expect parse("outline\n#\t#") fails Invalid { problem: :bad_ground, line: 2 }
 expect parse("slab 1x1 1\noutline\n#") fails Invalid { problem: :no_seam, line: none }
 expect parse("seam 3\noutline\n#") fails Invalid { problem: :no_slabs, line: none }
 expect parse("seam 3\nslab 1x1 1\noutline\nT.") fails Invalid { problem: :no_paving, line: none }
+
+test "a `cut` line has one number, from 1 to a billion" {
+  narrowest = each(1, 1_000_000_000)
+  expect parse("cut {narrowest}\n{sample}").narrowest_cut == narrowest
+  line = each("cut", "cut 0", "cut -1", "cut 1000000001", "cut 4 4", "cut 1.5", "cut four")
+  expect parse("seam 3\n{line}") fails Invalid { problem: :bad_cut, line: 2 }
+}
+
+expect parse("cut 3\n\ncut 3") fails Invalid { problem: :second_cut, line: 3 }
+expect parse("outline\n#\ncut 3") fails Invalid { problem: :bad_ground, line: 3 }
 
 test "a damaged file is read or refused, without a panic" (position: u16, new_byte: u8?) {
   var bytes = copy sample.bytes
