@@ -9,3 +9,5 @@ pub fn garden(seam: Int, slabs: Str, outline: Str) -> Site {
   pallets = slabs.split(',').map(pallet => "slab {pallet}\n").join("")
   site_file.parse("seam {seam}\n{pallets}outline\n{outline}")
 }
+
+pub fn with_cuts(narrowest: Int, site: Site) -> Site { Site { ..site, narrowest_cut: narrowest } }

@@ -1,7 +1,7 @@
 // A slow, plain paver for the tests. It's written from the spec, and calls nothing in the search or
 // in the check.
 import random { Rng }
-import ./site { Count, Ground, Site, Slab, SlabSize }
+import ./site { Count, Ground, Site, Slab, SlabSize, Square }
 
 // For each square, the index of the slab on it, or one of these.
 type Grid = List<List<Int>>
@@ -38,6 +38,41 @@ fn has_fault(grid: Grid, limit: Int) -> Bool {
   }
 
   false
+}
+
+// The paving beneath a slab, in reading order.
+pub fn piece(site: Site, slab: Slab) -> List<Square> {
+  var squares = List<Square>()
+  for y, row in site.rows {
+    if y < slab.y or y >= slab.y + slab.height { continue }
+    for x, ground in row {
+      if ground is :paving and slab.x <= x < slab.x + slab.width { squares.push(Square { x, y }) }
+    }
+  }
+
+  squares
+}
+
+fn are_side_by_side(a: Square, b: Square) -> Bool { (a.x - b.x).abs() + (a.y - b.y).abs() == 1 }
+
+fn hangs_together(squares: [Square]) -> Bool {
+  var reached: List<Square> = [squares.first() else return false]
+  while reached.size < squares.size {
+    next = squares.first_where(a => not reached.has(a) and reached.any(b => are_side_by_side(a, b)))
+    reached.push(next else return false)
+  }
+
+  true
+}
+
+fn is_long_run(places: [Int], narrowest: Int) -> Bool {
+  places.size >= narrowest and places[places.size - 1] - places[0] == places.size - 1
+}
+
+pub fn is_sound(squares: [Square], narrowest: Int) -> Bool {
+  squares.all(a => is_long_run(squares.filter(b => b.y == a.y).map(b => b.x), narrowest))
+    and squares.all(a => is_long_run(squares.filter(b => b.x == a.x).map(b => b.y), narrowest))
+    and hangs_together(squares)
 }
 
 // It's none if the slab would break a rule other than the stock's.

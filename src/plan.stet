@@ -1,9 +1,11 @@
 // The check that stands between the search and the homeowner. A Plan can only be made here, from
-// slabs that keep every rule, so the search is free to be clever. The two share no code.
+// slabs that keep every rule, so the search is free to be clever. The two share only cuts.stet,
+// which is proved.
+import ./cuts
 import ./rules
 import ./site { Count, Length, Site, Slab, SlabSize, Square }
 
-pub type Violation = off_paving | overlap | over_stock | four_corners | long_seam
+pub type Violation = off_paving | bad_cut | overlap | over_stock | four_corners | long_seam
 
 pub type Plan {
   pub readonly site: Site,
@@ -11,28 +13,29 @@ pub type Plan {
   pub readonly spares: Map<SlabSize, Count>,
   pub readonly bare: Set<Square>,  // It's empty if the plan is complete.
 }
-  claim rules.stays_on_paving(@site, @slabs) and rules.never_overlaps(@slabs)
+  claim rules.has_good_pieces(@site, @slabs) and rules.never_overlaps(@site, @slabs)
   claim every square: Square {
     @bare.has(square)
       == (rules.is_paving(@site, square.x, square.y)
-        and not rules.is_covered(@slabs, square.x, square.y))
+        and not rules.is_covered(@site, @slabs, square.x, square.y))
   }
   claim every size: SlabSize {
     rules.laid_count(@slabs, size) + (@spares.get(size) else 0) == (@site.stock.get(size) else 0)
   }
   claim every size: SlabSize { @spares.has(size) == @site.stock.has(size) }
-  claim rules.four_never_meet(@slabs)
-  claim rules.has_no_long_seam(@slabs, @site.seam_limit)
+  claim rules.four_never_meet(@site, @slabs)
+  claim rules.has_no_long_seam(@site, @slabs, @site.seam_limit)
 
 // Fails with the first rule that the slabs break. They needn't cover the whole patio.
 pub fn check(site: Site, slabs: [Slab]) -> Plan {
   claim succeeds == rules.is_allowed(site, slabs)
   claim if succeeds { identical(result.site, site) and result.slabs == slabs }
 
+  for slab in slabs { check_piece(site, slab) }
   owners = find_owners(site, slabs)
   spares = count_spares(site.stock, slabs)
-  if has_cross(owners, slabs) { fail Violation.four_corners }
-  if has_long_seam(owners, slabs, site.seam_limit) { fail Violation.long_seam }
+  if has_cross(owners, site, slabs) { fail Violation.four_corners }
+  if has_long_seam(owners, site, slabs, site.seam_limit) { fail Violation.long_seam }
   Plan { site, slabs: copy slabs, spares, bare: find_bare(site, owners) }
 }
 
@@ -42,24 +45,29 @@ pub fn Plan.is_complete(self) -> Bool {
   @bare.is_empty()
 }
 
+fn check_piece(site: Site, slab: Slab) {
+  claim succeeds == rules.is_whole_or_well_cut(site, slab)
+
+  if cuts.is_whole(site, slab) { return }
+  narrowest = site.narrowest_cut else fail Violation.off_paving
+  if not cuts.is_sound(site, slab, narrowest) { fail Violation.bad_cut }
+}
+
 // The index of the slab on each covered square.
 type Owners = Map<Square, Size>
 
-spec fn describes(owners: Owners, slabs: [Slab]) -> Bool {
+spec fn describes(owners: Owners, site: Site, slabs: [Slab]) -> Bool {
   (every square, i in owners {
-    i < slabs.size and rules.covers(slabs[i], square.x, square.y)
+    i < slabs.size and rules.lies_on(site, slabs[i], square.x, square.y)
   })
     and every i in 0..slabs.size, x: Int, y: Int {
-      if rules.covers(slabs[i], x, y) { owners.get(Square { x, y }) == i }
+      if rules.lies_on(site, slabs[i], x, y) { owners.get(Square { x, y }) == i }
     }
 }
 
 fn find_owners(site: Site, slabs: [Slab]) -> Owners {
-  claim if succeeds {
-    describes(result, slabs) and rules.stays_on_paving(site, slabs)
-  }
-
-  claim if rules.stays_on_paving(site, slabs) and rules.never_overlaps(slabs) { succeeds }
+  claim if succeeds { describes(result, site, slabs) }
+  claim if rules.never_overlaps(site, slabs) { succeeds }
 
   var owners: Owners = Map()
   for i, slab in slabs { mark_slab(edit owners, site, slab, i) }
@@ -74,22 +82,22 @@ fn mark_slab(edit owners: Owners, site: Site, slab: Slab, index: Size) {
 
   claim if fails {
     any square: Square {
-      rules.covers(slab, square.x, square.y) and not is_bare(site, old owners, square)
+      rules.lies_on(site, slab, square.x, square.y) and not is_bare(site, old owners, square)
     }
   }
 
-  for y in slab.y..slab.y + slab.height {
-    for x in slab.x..slab.x + slab.width {
+  for y in max(slab.y, 0)..min(slab.y + slab.height, site.height()) {
+    for x in max(slab.x, 0)..min(slab.x + slab.width, site.rows[y].size) {
       invariant is_marked_up_to(owners, old owners, site, slab, index, x, y)
 
-      if site.ground(x, y) is not :paving { fail Violation.off_paving }
+      if site.rows[y][x] is not :paving { continue }
       if owners.has(Square { x, y }) { fail Violation.overlap }
       owners[Square { x, y }] = index
     }
   }
 }
 
-// The slab's squares that come before x and y were free paving and are now its own, and no other
+// The piece's squares that come before x and y were free and are now its own, and no other
 // square has changed.
 spec fn is_marked_up_to(
   owners: Owners,
@@ -101,10 +109,8 @@ spec fn is_marked_up_to(
   y: Int,
 ) -> Bool {
   every square: Square {
-    if rules.covers(slab, square.x, square.y) and comes_before(square, x, y) {
-      owners.get(square) == index
-        and not before.has(square)
-        and rules.is_paving(site, square.x, square.y)
+    if rules.lies_on(site, slab, square.x, square.y) and comes_before(square, x, y) {
+      owners.get(square) == index and not before.has(square)
     } else {
       owners.get(square) == before.get(square)
     }
@@ -171,13 +177,13 @@ fn is_cross(owners: Owners, x: Int, y: Int) -> Bool {
 }
 
 // Here and below, the slabs are passed on only so that the claims can speak of them.
-fn has_cross(owners: Owners, slabs: [Slab]) -> Bool {
-  proved require describes(owners, slabs)
-  claim result == not rules.four_never_meet(slabs)
+fn has_cross(owners: Owners, site: Site, slabs: [Slab]) -> Bool {
+  proved require describes(owners, site, slabs)
+  claim result == not rules.four_never_meet(site, slabs)
 
   for square, _ in owners {
     if is_cross(owners, square.x, square.y) {
-      proof cross_has_four_slabs(owners, slabs, square.x, square.y)
+      proof cross_has_four_slabs(owners, site, slabs, square.x, square.y)
       return true
     }
   }
@@ -186,28 +192,35 @@ fn has_cross(owners: Owners, slabs: [Slab]) -> Bool {
 }
 
 // A slab on two diagonal squares would cover the other two as well, so all four differ.
-proof fn cross_has_four_slabs(owners: Owners, slabs: [Slab], x: Int, y: Int) {
-  require describes(owners, slabs), owners.has(Square { x, y }), is_cross(owners, x, y)
-  claim not rules.four_never_meet(slabs)
+proof fn cross_has_four_slabs(owners: Owners, site: Site, slabs: [Slab], x: Int, y: Int) {
+  require describes(owners, site, slabs), owners.has(Square { x, y }), is_cross(owners, x, y)
+  claim not rules.four_never_meet(site, slabs)
 
-  prove rules.four_meet_at(slabs, x, y)  // This is the corner that breaks the rule.
+  prove rules.four_meet_at(site, slabs, x, y)  // This is the corner that breaks the rule.
 }
 
-fn has_long_seam(owners: Owners, slabs: [Slab], limit: Length) -> Bool {
-  proved require describes(owners, slabs)
-  claim result == not rules.has_no_long_seam(slabs, limit)
+fn has_long_seam(owners: Owners, site: Site, slabs: [Slab], limit: Length) -> Bool {
+  proved require describes(owners, site, slabs)
+  claim result == not rules.has_no_long_seam(site, slabs, limit)
 
   for square, _ in owners {
-    if is_long_across(owners, slabs, limit, square.x, square.y) { return true }
-    if is_long_down(owners, slabs, limit, square.x, square.y) { return true }
+    if is_long_across(owners, site, slabs, limit, square.x, square.y) { return true }
+    if is_long_down(owners, site, slabs, limit, square.x, square.y) { return true }
   }
 
   false
 }
 
-fn is_long_across(owners: Owners, slabs: [Slab], limit: Length, x: Int, y: Int) -> Bool {
-  proved require describes(owners, slabs)
-  claim result == rules.is_long_across(slabs, limit, x, y)
+fn is_long_across(
+  owners: Owners,
+  site: Site,
+  slabs: [Slab],
+  limit: Length,
+  x: Int,
+  y: Int,
+) -> Bool {
+  proved require describes(owners, site, slabs)
+  claim result == rules.is_long_across(site, slabs, limit, x, y)
 
   for at in x..=x + limit {
     if not is_joint(owners, at, y - 1, at, y) { return false }
@@ -216,9 +229,9 @@ fn is_long_across(owners: Owners, slabs: [Slab], limit: Length, x: Int, y: Int) 
   true
 }
 
-fn is_long_down(owners: Owners, slabs: [Slab], limit: Length, x: Int, y: Int) -> Bool {
-  proved require describes(owners, slabs)
-  claim result == rules.is_long_down(slabs, limit, x, y)
+fn is_long_down(owners: Owners, site: Site, slabs: [Slab], limit: Length, x: Int, y: Int) -> Bool {
+  proved require describes(owners, site, slabs)
+  claim result == rules.is_long_down(site, slabs, limit, x, y)
 
   for at in y..=y + limit {
     if not is_joint(owners, x - 1, at, x, at) { return false }

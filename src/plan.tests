@@ -1,10 +1,11 @@
+import ./gardens { with_cuts }
 import ./site_file
 
 fn garden(outline: Str, seam: Int = 9) -> Site {
   site_file.parse("seam {seam}\nslab 1x1 4\nslab 2x1 4\nslab 3x1 2\noutline\n{outline}")
 }
 
-fn slab(x: Size, y: Size, width: Int, height: Int) -> Slab { Slab { x, y, width, height } }
+fn slab(x: Int, y: Int, width: Int, height: Int) -> Slab { Slab { x, y, width, height } }
 
 test "a pinwheel is a complete plan, and the rest of the stock is spare" {
   pinwheel = [
@@ -50,4 +51,30 @@ test "a seam may reach the limit but not pass it, in either direction" {
 test "a tree pit ends a seam" {
   slabs = [slab(0, 0, 3, 1), slab(0, 1, 1, 1), slab(2, 1, 1, 1)]
   expect check(garden("###\n#T#", seam: 1), slabs).is_complete()
+}
+
+test "a slab may overhang, if it may be cut and its piece is wide enough" {
+  overhanging = [slab(-1, 0, 3, 1)]
+  expect check(with_cuts(1, garden("##")), overhanging).spares.values() == [4, 4, 1]
+  expect check(with_cuts(2, garden("##")), overhanging) fails :bad_cut
+  expect check(garden("##"), overhanging) fails :off_paving
+  expect check(with_cuts(9, garden("##")), [slab(0, 0, 2, 1)]).is_complete()
+}
+
+expect check(with_cuts(1, garden("#T")), [slab(1, 0, 1, 1)]) fails :bad_cut
+
+test "overhangs may overlap, but pieces may not" {
+  slabs = [slab(0, 0, 2, 1), slab(1, 0, 3, 1)]
+  expect check(with_cuts(1, garden("#T#")), slabs).is_complete()
+  expect check(with_cuts(1, garden("###")), slabs) fails :overlap
+}
+
+test "an overhang makes no seam and no corner" {
+  rows = [slab(0, 0, 3, 1), slab(0, 1, 3, 1)]
+  expect check(with_cuts(1, garden("##\n##", seam: 2)), rows).is_complete()
+  expect check(with_cuts(1, garden("##\n##", seam: 1)), rows) fails :long_seam
+
+  four = [slab(0, 0, 1, 1), slab(1, 0, 2, 1), slab(0, 1, 1, 1), slab(1, 1, 2, 1)]
+  expect check(with_cuts(1, garden("##.\n#T#")), four).is_complete()
+  expect check(with_cuts(1, garden("##\n##")), four) fails :four_corners
 }

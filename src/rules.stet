@@ -10,57 +10,123 @@ pub spec fn is_paving(site: Site, x: Int, y: Int) -> Bool {
   0 <= y < site.rows.size and 0 <= x < site.rows[y].size and site.rows[y][x] is :paving
 }
 
-pub spec fn is_covered(slabs: [Slab], x: Int, y: Int) -> Bool {
-  any i in 0..slabs.size { covers(slabs[i], x, y) }
+// Whether this square is part of the slab's piece, which is all of the paving beneath it.
+pub spec fn lies_on(site: Site, slab: Slab, x: Int, y: Int) -> Bool {
+  covers(slab, x, y) and is_paving(site, x, y)
 }
 
-pub spec fn stays_on_paving(site: Site, slabs: [Slab]) -> Bool {
-  every i in 0..slabs.size, x: Int, y: Int {
-    if covers(slabs[i], x, y) { is_paving(site, x, y) }
+pub spec fn lies_along(site: Site, slab: Slab, line: Line, index: Int, at: Int) -> Bool {
+  if line is :row { lies_on(site, slab, at, index) } else { lies_on(site, slab, index, at) }
+}
+
+pub spec fn is_whole(site: Site, slab: Slab) -> Bool {
+  every x: Int, y: Int {
+    if covers(slab, x, y) { is_paving(site, x, y) }
   }
 }
 
-pub spec fn never_overlaps(slabs: [Slab]) -> Bool {
+pub spec fn has_piece(site: Site, slab: Slab) -> Bool {
+  any x: Int, y: Int { lies_on(site, slab, x, y) }
+}
+
+// The box holds all of the piece, and the piece reaches each side of it.
+pub spec fn is_tight_around(site: Site, slab: Slab, box: Slab) -> Bool {
+  (every x: Int, y: Int {
+    if lies_on(site, slab, x, y) { covers(box, x, y) }
+  })
+    and (any x: Int { lies_on(site, slab, x, box.y) })
+    and (any x: Int { lies_on(site, slab, x, box.y + box.height - 1) })
+    and (any y: Int { lies_on(site, slab, box.x, y) })
+    and (any y: Int { lies_on(site, slab, box.x + box.width - 1, y) })
+}
+
+// Any squares that the piece has in this row or column are one stretch, and it's long enough.
+pub spec fn is_sound_line(site: Site, slab: Slab, line: Line, index: Int, narrowest: Int) -> Bool {
+  any start: Int, end: Int {
+    (start == end or end - start >= narrowest) and every at: Int {
+      lies_along(site, slab, line, index, at) == (start <= at < end)
+    }
+  }
+}
+
+pub spec fn has_sound_lines(site: Site, slab: Slab, line: Line, narrowest: Int) -> Bool {
+  every index: Int { is_sound_line(site, slab, line, index, narrowest) }
+}
+
+pub spec fn joins_row_above(site: Site, slab: Slab, y: Int) -> Bool {
+  any x: Int { lies_on(site, slab, x, y - 1) and lies_on(site, slab, x, y) }
+}
+
+// Between any two of the piece's squares, each row is joined to the one above by a square's side.
+pub spec fn has_joined_rows(site: Site, slab: Slab) -> Bool {
+  every x1: Int, y1: Int, x2: Int, y2: Int, y: Int {
+    if lies_on(site, slab, x1, y1) and lies_on(site, slab, x2, y2) and y1 < y <= y2 {
+      joins_row_above(site, slab, y)
+    }
+  }
+}
+
+pub spec fn is_sound(site: Site, slab: Slab, narrowest: Int) -> Bool {
+  has_piece(site, slab)
+    and has_sound_lines(site, slab, :row, narrowest)
+    and has_sound_lines(site, slab, :column, narrowest)
+    and has_joined_rows(site, slab)
+}
+
+pub spec fn is_whole_or_well_cut(site: Site, slab: Slab) -> Bool {
+  is_whole(site, slab)
+    or (site.narrowest_cut is some(narrowest) and is_sound(site, slab, narrowest))
+}
+
+pub spec fn has_good_pieces(site: Site, slabs: [Slab]) -> Bool {
+  every i in 0..slabs.size { is_whole_or_well_cut(site, slabs[i]) }
+}
+
+pub spec fn is_covered(site: Site, slabs: [Slab], x: Int, y: Int) -> Bool {
+  any i in 0..slabs.size { lies_on(site, slabs[i], x, y) }
+}
+
+pub spec fn never_overlaps(site: Site, slabs: [Slab]) -> Bool {
   every i in 0..slabs.size, j in 0..slabs.size, x: Int, y: Int {
-    if covers(slabs[i], x, y) and covers(slabs[j], x, y) { i == j }
+    if lies_on(site, slabs[i], x, y) and lies_on(site, slabs[j], x, y) { i == j }
   }
 }
 
 // Whether four different slabs lie on the four squares around a point.
-pub spec fn four_meet_at(slabs: [Slab], x: Int, y: Int) -> Bool {
+pub spec fn four_meet_at(site: Site, slabs: [Slab], x: Int, y: Int) -> Bool {
   any a in 0..slabs.size, b in 0..slabs.size, c in 0..slabs.size, d in 0..slabs.size {
-    covers(slabs[a], x - 1, y - 1)
-      and covers(slabs[b], x, y - 1)
-      and covers(slabs[c], x - 1, y)
-      and covers(slabs[d], x, y)
+    lies_on(site, slabs[a], x - 1, y - 1)
+      and lies_on(site, slabs[b], x, y - 1)
+      and lies_on(site, slabs[c], x - 1, y)
+      and lies_on(site, slabs[d], x, y)
       and not (a == b or a == c or a == d or b == c or b == d or c == d)
   }
 }
 
-pub spec fn four_never_meet(slabs: [Slab]) -> Bool {
-  every x: Int, y: Int { not four_meet_at(slabs, x, y) }
+pub spec fn four_never_meet(site: Site, slabs: [Slab]) -> Bool {
+  every x: Int, y: Int { not four_meet_at(site, slabs, x, y) }
 }
 
 // Whether two different slabs lie on these two squares.
-pub spec fn is_joint(slabs: [Slab], x1: Int, y1: Int, x2: Int, y2: Int) -> Bool {
+pub spec fn is_joint(site: Site, slabs: [Slab], x1: Int, y1: Int, x2: Int, y2: Int) -> Bool {
   any i in 0..slabs.size, j in 0..slabs.size {
-    i != j and covers(slabs[i], x1, y1) and covers(slabs[j], x2, y2)
+    i != j and lies_on(site, slabs[i], x1, y1) and lies_on(site, slabs[j], x2, y2)
   }
 }
 
 // Whether a seam longer than the limit runs right from the top left of this square.
-pub spec fn is_long_across(slabs: [Slab], limit: Int, x: Int, y: Int) -> Bool {
-  every at in x..=x + limit { is_joint(slabs, at, y - 1, at, y) }
+pub spec fn is_long_across(site: Site, slabs: [Slab], limit: Int, x: Int, y: Int) -> Bool {
+  every at in x..=x + limit { is_joint(site, slabs, at, y - 1, at, y) }
 }
 
 // Whether one runs down from there.
-pub spec fn is_long_down(slabs: [Slab], limit: Int, x: Int, y: Int) -> Bool {
-  every at in y..=y + limit { is_joint(slabs, x - 1, at, x, at) }
+pub spec fn is_long_down(site: Site, slabs: [Slab], limit: Int, x: Int, y: Int) -> Bool {
+  every at in y..=y + limit { is_joint(site, slabs, x - 1, at, x, at) }
 }
 
-pub spec fn has_no_long_seam(slabs: [Slab], limit: Int) -> Bool {
+pub spec fn has_no_long_seam(site: Site, slabs: [Slab], limit: Int) -> Bool {
   every x: Int, y: Int {
-    not is_long_across(slabs, limit, x, y) and not is_long_down(slabs, limit, x, y)
+    not is_long_across(site, slabs, limit, x, y) and not is_long_down(site, slabs, limit, x, y)
   }
 }
 
@@ -79,10 +145,10 @@ pub spec fn is_in_stock(stock: Map<SlabSize, Count>, slabs: [Slab]) -> Bool {
 
 // The rules that hold wherever the slabs came from.
 pub spec fn is_well_laid(site: Site, slabs: [Slab]) -> Bool {
-  stays_on_paving(site, slabs)
-    and never_overlaps(slabs)
-    and four_never_meet(slabs)
-    and has_no_long_seam(slabs, site.seam_limit)
+  has_good_pieces(site, slabs)
+    and never_overlaps(site, slabs)
+    and four_never_meet(site, slabs)
+    and has_no_long_seam(site, slabs, site.seam_limit)
 }
 
 // Every rule for a layout, whether or not it's finished.
@@ -91,7 +157,7 @@ pub spec fn is_allowed(site: Site, slabs: [Slab]) -> Bool {
 }
 
 pub spec fn covers_patio(site: Site, slabs: [Slab]) -> Bool {
-  every x: Int, y: Int { is_paving(site, x, y) == is_covered(slabs, x, y) }
+  every x: Int, y: Int { is_paving(site, x, y) == is_covered(site, slabs, x, y) }
 }
 
 pub spec fn has_no_layout(site: Site) -> Bool {
@@ -114,9 +180,13 @@ pub spec fn fits_in_grid(site: Site, width: Int, height: Int) -> Bool {
   height <= site.rows.size and any row in site.rows { width <= row.size }
 }
 
-// Slabs that don't fit count for nothing.
+// Slabs that don't fit count for nothing, unless they may be cut.
 pub spec fn pallet_area(site: Site, size: SlabSize, count: Int) -> Int {
-  if site.has_room_for(size) { count * (size.long * size.short) } else { 0 }
+  if site.narrowest_cut is not none or site.has_room_for(size) {
+    count * (size.long * size.short)
+  } else {
+    0
+  }
 }
 
 pub spec fn stock_area(site: Site) -> Int {

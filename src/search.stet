@@ -24,7 +24,9 @@ pub type Design {
   claim has_true_figures(@verdict, @plan.site)
   claim (@verdict is :too_little_stock(_))
     == (rules.stock_area(@plan.site) < rules.paving_area(@plan.site))
-  claim if @verdict is :impossible | :gave_up { rules.is_all_in_step(@plan.site) }
+  claim if @verdict is :impossible | :gave_up {
+    @plan.site.may_cut() or rules.is_all_in_step(@plan.site)
+  }
   claim @missing.is_empty() or is_worth_buying(@plan, @missing)
 
 // The extra slabs finish the plan by the rules, and each is of a listed size that has run out.

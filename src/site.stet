@@ -30,8 +30,9 @@ pub type Line = row | column
 // from 0.
 pub data Stretch { line: Line, index: Int, start: Int, length: Int }
 
-// A slab on the ground, with its top left on the square at x and y.
-pub data Slab { x: Size, y: Size, width: Length, height: Length }
+// A slab on the ground, with its top left on the square at x and y. If it's to be cut, this is the
+// slab as it lies before that, so it may start above the grid or to the left of it.
+pub data Slab { x: Int, y: Int, width: Length, height: Length }
 
 pub fn Slab.size(self) -> SlabSize {
   claim rules.is_size(self, result)
@@ -72,7 +73,8 @@ pub fn Site.has_room_for(self, size: SlabSize) -> Bool {
   size.long <= max(width, height) and size.short <= min(width, height)
 }
 
-// The area of the stock, leaving out any slabs that are too large or too many for this patio.
+// The area of the stock, leaving out any slabs that are too large or too many for this patio. A
+// slab that may be cut is never too large, but counts for no more than the whole patio.
 pub fn Site.usable_area(self) -> Int {
   claim result <= rules.stock_area(self)
   claim result >= rules.paving_area(self) or result == rules.stock_area(self)
@@ -80,7 +82,11 @@ pub fn Site.usable_area(self) -> Int {
   area = @area()
   var usable = 0
   for size, count in @stock {
-    if @has_room_for(size) { usable += min(count, area) * size.area() }
+    if @may_cut() {
+      usable += min(count, area) * min(size.area(), area)
+    } else if @has_room_for(size) {
+      usable += min(count, area) * size.area()
+    }
   }
 
   usable

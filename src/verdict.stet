@@ -19,11 +19,13 @@ pub spec fn has_true_figures(verdict: Verdict, site: Site) -> Bool {
       and area < rules.paving_area(site)
       and rules.can_cover_at_most(site, area)
       and rules.has_no_layout(site)
-    :uneven_area(divisor) => divisor > 1
+    :uneven_area(divisor) => site.narrowest_cut is none
+      and divisor > 1
       and rules.divides_stock(divisor, site)
       and rules.paving_area(site) % divisor != 0
       and rules.has_no_layout(site)
-    :out_of_step(step, stretch) => rules.is_step(step, site)
+    :out_of_step(step, stretch) => site.narrowest_cut is none
+      and rules.is_step(step, site)
       and rules.is_first_out_of_step(site, step, stretch)
       and rules.has_no_layout(site)
     else => true
@@ -43,6 +45,7 @@ pub fn by_counting(site: Site) -> Verdict? {
     return :too_little_stock(usable_area)
   }
 
+  if site.may_cut() { return none }
   divisor = common_divisor(site)
   if divisor > 1 and area % divisor != 0 {
     proof counting.divisor_rules_out_layouts(site, divisor)
@@ -56,8 +59,9 @@ pub fn by_counting(site: Site) -> Verdict? {
 pub fn by_measuring(site: Site) -> Verdict? {
   claim result is none | some(:out_of_step(_, _))
   claim if result is some(verdict) { has_true_figures(verdict, site) }
-  claim if result is none { rules.is_all_in_step(site) }
+  claim if result is none and not site.may_cut() { rules.is_all_in_step(site) }
 
+  if site.may_cut() { return none }
   step = stretches.step_of(site)
   if step <= 1 { return none }
   stretch = try stretches.first_out_of_step(site, step)

@@ -1,4 +1,4 @@
-import ./gardens { garden, rectangle }
+import ./gardens { garden, rectangle, with_cuts }
 
 fn counted(slabs: Str, outline: Str) -> Verdict? { by_counting(garden(9, slabs, outline)) }
 
@@ -33,4 +33,16 @@ test "stretches are tried along the rows, and then down the columns" {
     == :out_of_step(2, Stretch { line: :row, index: 1, start: 3, length: 5 })
   expect measured("2x2 9", "##.##\n##\nT\n##\n##\n##\n.\n##")
     == :out_of_step(2, Stretch { line: :column, index: 0, start: 3, length: 3 })
+}
+
+test "with cuts, every slab counts at its full area, however large" {
+  expect by_counting(with_cuts(1, garden(9, "6x1 1, 2x2 1", rectangle(4, 4))))
+    == :too_little_stock(10)
+  huge = "1000000000x1000000000 1000000000"
+  expect by_counting(with_cuts(1, garden(9, huge, rectangle(4, 4)))) is none
+}
+
+test "with cuts, neither the area nor a stretch has to be in step" {
+  site = with_cuts(1, garden(9, "2x2 9", rectangle(3, 3)))
+  expect by_counting(site) is none and by_measuring(site) is none
 }
