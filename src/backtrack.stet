@@ -5,15 +5,26 @@ import ./mix { Mix }
 
 pub type Outcome = filled | impossible | out_of_steps
 
-// The board's shortfall and twins may not go above these. Laying a slab never lowers either.
-pub data Limits { steps: Int, shortfall: Int = Int.max_value(), twins: Int = Int.max_value() }
+// The board's shortfall, twins and cuts may not go above these. Laying a slab never lowers them.
+pub data Limits {
+  steps: Int,
+  shortfall: Int = Int.max_value(),
+  twins: Int = Int.max_value(),
+  cuts: Int = Int.max_value(),
+}
 
 // Effort is counted in steps and not in seconds, so that a seed gives the same plan on any machine.
-pub type Backtracker { rng: Rng, mix: Mix, pub readonly steps: Int = 0 }
+pub type Backtracker {
+  rng: Rng,
+  mix: Mix,
+  has_skipped_pieces: Bool = false,  // If so, a dead end rules nothing out.
+  pub readonly steps: Int = 0,
+}
 
 // Trying small slabs at one cell takes about as long as looking at this many cells. Large ones pay
 // for the cells that they'd cover.
 const steps_per_fit = 40
+const steps_per_offer = 100
 
 pub fn Backtracker.new(board: Board, seed: Int) -> Backtracker {
   Backtracker { rng: random.new(seed), mix: Mix(board) }
@@ -30,7 +41,9 @@ pub fn Backtracker.shuffled(edit self, take pieces: List<Piece>) -> List<Piece> 
 // Slabs may reach beyond the targets, onto other bare cells. Unless the outcome is `filled`, the
 // board is left as it was.
 pub fn Backtracker.fill(edit self, edit board: Board, targets: [Cell], limits: Limits) -> Outcome {
-  @descend(edit board, targets, limits, @steps + limits.steps)
+  @has_skipped_pieces = false
+  outcome = @descend(edit board, targets, limits, @steps + limits.steps)
+  if outcome is :impossible and @has_skipped_pieces { :out_of_steps } else { outcome }
 }
 
 // Each level covers a target and pays a step for every target, so the depth is at most the square
@@ -42,7 +55,7 @@ fn Backtracker.descend(
   limits: Limits,
   last_step: Int,
 ) -> Outcome {
-  var choices = @fewest_choices(board, targets, limits) else return :filled
+  var choices = @fewest_choices(edit board, targets, limits, last_step) else return :filled
   if not choices.is_empty() and @steps > last_step { return :out_of_steps }
 
   while not choices.is_empty() {
@@ -60,37 +73,67 @@ fn Backtracker.descend(
 // Removes one of the choices at random, by the mix's weights.
 fn Backtracker.draw(edit self, board: Board, edit choices: List<Piece>) -> Piece {
   if choices.size == 1 { return choices.swap_remove(0) }
-  weights = choices.map(piece => @mix.weight(board, piece.kind))
+  weights = choices.map(piece => @mix.weight(board, piece.kind) * thrift(board, piece))
   choices.swap_remove(@rng.weighted(weights) else panic("every weight is positive"))
+}
+
+// A piece that wastes some of its slab is held back, and more so the more it wastes.
+fn thrift(board: Board, piece: Piece) -> F64 {
+  (used, area) = (piece.width * piece.height, board.pallets[piece.kind].area)
+  if used == area { 1.0 } else { (F64(used) / F64(area)).powi(3) / 50.0 }
 }
 
 // The ways to cover the target that has the fewest, or none if all are covered. Taking the
 // tightest spot first finds dead ends early.
 fn Backtracker.fewest_choices(
   edit self,
-  board: Board,
+  edit board: Board,
   targets: [Cell],
   limits: Limits,
+  last_step: Int,
 ) -> List<Piece>? {
   @steps += targets.size
   var fewest: List<Piece>? = none
   for cell in targets {
     if not board.is_nook(cell) { continue }
-    choices = @choices_at(board, cell, limits)
+    choices = @choices_at(edit board, cell, limits)
     if choices.size <= 1 { return choices }
+
+    // With cuts, looking at all the nooks of a curved edge could take far more steps than are left.
+    if @steps > last_step and board.may_cut() { return choices }
     if fewest is some(best) and best.size <= choices.size { continue }
     fewest = choices
   }
 
   if fewest is not none { return fewest }
-  @choices_at(board, try targets.first_where(cell => board.is_bare(cell)), limits)
+  first = try targets.first_where(cell => board.is_bare(cell))
+  @choices_at(edit board, first, limits)
 }
 
-fn Backtracker.choices_at(edit self, board: Board, cell: Cell, limits: Limits) -> List<Piece> {
+fn Backtracker.choices_at(edit self, edit board: Board, cell: Cell, limits: Limits) -> List<Piece> {
+  if board.may_cut() { return @choices_with_cuts(edit board, cell, limits) }
+
   var pieces = board.pieces_to_try(cell)
   pieces.retain(piece => board.shortfall + board.shortfall_from(piece) <= limits.shortfall)
   cells_per_size = pieces.sum(piece => piece.width * piece.height) / max(board.pallets.size, 1)
   @steps += max(cells_per_size, steps_per_fit)
   pieces.retain(piece => board.fits(piece) and board.twins + board.twins_of(piece) <= limits.twins)
   pieces
+}
+
+fn Backtracker.choices_with_cuts(
+  edit self,
+  edit board: Board,
+  cell: Cell,
+  limits: Limits,
+) -> List<Piece> {
+  offer = board.offer(cell)
+  @steps += steps_per_offer + offer.cells_seen / max(board.pallets.size, 1)
+  if not offer.has_every_piece { @has_skipped_pieces = true }
+  offer.pieces.filter(piece => {
+    board.cuts + Int(piece.is_cut) <= limits.cuts
+      and board.shortfall + board.shortfall_from(piece) <= limits.shortfall
+      and board.fits(piece)
+      and board.twins + board.twins_of(piece) <= limits.twins
+  })
 }

@@ -1,4 +1,4 @@
-import ./gardens { garden, rectangle }
+import ./gardens { garden, rectangle, with_cuts }
 import ./model
 
 test "a patio that has a layout is never ruled out, however few steps are allowed" (seed: u32) {
@@ -17,4 +17,12 @@ test "trying a large slab in the open pays for each way that it could lie" {
   middle = board.bare_cells()[25 * 25 / 2]
   expect backtracker.fill(edit board, [middle], Limits { steps: 100_000 }) == :filled
   expect backtracker.steps >= 144 * 144
+}
+
+test "nothing is ruled out if a slab could overhang in too many ways to try them all" {
+  for (side, outcome) in [(10, Outcome.impossible), (40, :out_of_steps)] {
+    var board = Board(with_cuts(99, garden(9, "{side + 1}x{side + 1} 1", rectangle(side, side))))
+    var backtracker = Backtracker(board, 1)
+    expect backtracker.fill(edit board, board.bare_cells(), Limits { steps: 1_000_000 }) == outcome
+  }
 }

@@ -1,15 +1,20 @@
 // The search's working copy of the patio, on which slabs are laid and lifted quickly. Its lengths
 // and areas are in the cells of its Grid, and only `slab` turns them back into squares.
+part saw
+
+import ./cuts
 import ./grid { Grid }
-import ./site { Length, Site, Slab, SlabSize }
+import ./site { Length, Site, Slab, SlabSize, max_number }
 
 // A position in the grid, which has a border one square wide so that neighbors always exist.
 pub type Cell = Int
 
-// A kind is an index into `pallets`, and `at` is the slab's top left cell.
-pub data Piece { at: Cell, kind: Size, width: Length, height: Length }
+// A kind is an index into `pallets`, and `at` is the slab's top left cell. For a cut piece, `at`
+// and the sides are those of the smallest rectangle around it, and it has all the paving in there.
+pub data Piece { at: Cell, kind: Size, width: Length, height: Length, is_cut: Bool = false }
 
-pub data Pallet { size: SlabSize, count: Int, laid: Int = 0 }
+// The area is that of one slab, or of the whole grid if the slab is larger.
+pub data Pallet { size: SlabSize, area: Int, count: Int, laid: Int = 0 }
 
 // A covered cell holds its piece's `at`, which is never one of these.
 const no_paving = -1
@@ -21,14 +26,16 @@ pub type Board {
   seam_limit: Int,
   owners: List<Int>,
   pieces_by_cell: List<Piece?>,
-  pub readonly pallets: List<Pallet>,  // only the sizes that fit inside the grid
+  saw: Saw?,
+  pub readonly pallets: List<Pallet>,  // only the sizes that fit inside the grid, or can be cut to
   pub readonly shortest_side: Length,
-  pub readonly longest_side: Length,
+  pub readonly longest_side: Length,  // as far as it could lie on the grid
   pub readonly area: Int,
   pub readonly usable_area: Int,
   pub readonly bare_area: Int,
   pub readonly shortfall: Int = 0,  // the area of the slabs that are laid but aren't in stock
   pub readonly twins: Int = 0,      // the pairs of slabs of one size that share a joint
+  pub readonly cuts: Int = 0,       // the pieces that are cut
 }
 
 pub fn Board.new(site: Site) -> Board {
@@ -46,8 +53,9 @@ pub fn Board.new(site: Site) -> Board {
 
   var pallets = List<Pallet>()
   for size, count in site.stock {
-    if not site.has_room_for(size) { continue }
-    pallets.push(Pallet { size: SlabSize.of(size.long / scale, size.short / scale), count })
+    if not (site.may_cut() or site.has_room_for(size)) { continue }
+    in_cells = SlabSize.of(size.long / scale, size.short / scale)
+    pallets.push(Pallet { size: in_cells, area: min(in_cells.area(), owners.size), count })
   }
 
   area = site.area() / (scale * scale)
@@ -57,14 +65,21 @@ pub fn Board.new(site: Site) -> Board {
     seam_limit: site.seam_limit / scale,
     pieces_by_cell: List.filled(owners.size, none),
     owners,
+    saw: site.narrowest_cut.map(narrowest => Saw { site, narrowest }),
     shortest_side: pallets.map(pallet => pallet.size.short).min() else 1,
-    longest_side: pallets.map(pallet => pallet.size.long).max() else 1,
+    longest_side: min(pallets.map(pallet => pallet.size.long).max() else 1, max(width, height) + 2),
     pallets,
     area,
     usable_area: site.usable_area() / (scale * scale),
     bare_area: area,
   }
 }
+
+pub fn Board.may_cut(self) -> Bool { @saw is not none }
+
+fn Board.row_count(self) -> Int { @owners.size / @stride }
+
+fn Board.has_paving(self, cell: Cell) -> Bool { @owners[cell] != no_paving }
 
 pub fn Board.is_bare(self, cell: Cell) -> Bool { @owners[cell] == bare }
 
@@ -85,13 +100,16 @@ pub fn Board.pieces_near(self, center: Cell, radius: Int) -> List<Piece> {
   (x, y) = (center % @stride, center / @stride)
   (left, top) = (max(x - radius, 0), max(y - radius, 0))
   var pieces = List<Piece>()
-  for row in top..=min(y + radius, @owners.size / @stride - 1) {
+  for row in top..=min(y + radius, @row_count() - 1) {
     for column in left..=min(x + radius, @stride - 1) {
       cell = row * @stride + column
       piece = @piece_on(cell) else continue
       is_first_row = row == top or @owners[cell - @stride] != piece.at
       is_first_column = column == left or @owners[cell - 1] != piece.at
-      if is_first_row and is_first_column { pieces.push(piece) }
+      if not (is_first_row and is_first_column) { continue }
+
+      // A notched piece can have several such corners.
+      if not (piece.is_cut and pieces.has(piece)) { pieces.push(piece) }
     }
   }
 
@@ -104,10 +122,18 @@ pub fn Board.piece_on(self, cell: Cell) -> Piece? {
 }
 
 pub fn Board.cells_of(self, piece: Piece) -> List<Cell> {
-  List.filled_by(
+  var cells = List.filled_by(
     piece.width * piece.height,
     i => piece.at + i / piece.width * @stride + i % piece.width,
   )
+  if piece.is_cut { cells.retain(cell => @has_paving(cell)) }
+  cells
+}
+
+pub fn Board.first_cell(self, piece: Piece) -> Cell {
+  var cell = piece.at
+  while not @has_paving(cell) { cell += 1 }
+  cell
 }
 
 pub fn Board.neighbors(self, cell: Cell) -> [Cell; 4] {
@@ -115,63 +141,80 @@ pub fn Board.neighbors(self, cell: Cell) -> [Cell; 4] {
 }
 
 pub fn Board.slab(self, piece: Piece) -> Slab {
+  if piece.is_cut { return @source_of(piece) }
+  (x, y) = (piece.at % @stride, piece.at / @stride)
+  @in_squares(Slab { x, y, width: piece.width, height: piece.height })
+}
+
+fn Board.in_squares(self, place: Slab) -> Slab {
   Grid { scale, left, top } = @grid
   Slab {
-    x: left + (piece.at % @stride - 1) * scale,
-    y: top + (piece.at / @stride - 1) * scale,
-    width: piece.width * scale,
-    height: piece.height * scale,
+    x: left + (place.x - 1) * scale,
+    y: top + (place.y - 1) * scale,
+    width: place.width * scale,
+    height: place.height * scale,
   }
 }
 
 pub fn Board.lay(edit self, piece: Piece) {
-  @paint(piece, piece.at)
+  @bare_area -= @paint(piece, piece.at)
   @pieces_by_cell[piece.at] = piece
   @shortfall += @shortfall_from(piece)
   @pallets[piece.kind].laid += 1
   @twins += @twins_of(piece)
-  @bare_area -= piece.width * piece.height
+  @cuts += Int(piece.is_cut)
 }
 
 pub fn Board.lift(edit self, piece: Piece) {
-  @paint(piece, bare)
+  @bare_area += @paint(piece, bare)
   @pieces_by_cell[piece.at] = none
   @pallets[piece.kind].laid -= 1
   @shortfall -= @shortfall_from(piece)
   @twins -= @twins_of(piece)
-  @bare_area += piece.width * piece.height
+  @cuts -= Int(piece.is_cut)
 }
 
 // What laying this piece would add to the shortfall.
 pub fn Board.shortfall_from(self, piece: Piece) -> Int {
   pallet = @pallets[piece.kind]
-  if pallet.laid < pallet.count { 0 } else { pallet.size.area() }
+  if pallet.laid < pallet.count { 0 } else { pallet.area }
 }
 
 // How many slabs of the same size share a joint with this piece, whether or not it's laid yet.
 pub fn Board.twins_of(self, piece: Piece) -> Int {
-  @count_kind(piece.kind, piece.at - @stride, piece.width, along: 1)
-    + @count_kind(piece.kind, piece.at + piece.height * @stride, piece.width, along: 1)
-    + @count_kind(piece.kind, piece.at - 1, piece.height, along: @stride)
-    + @count_kind(piece.kind, piece.at + piece.width, piece.height, along: @stride)
+  below = piece.at + piece.height * @stride
+  @count_kind(piece.kind, piece.at - @stride, piece.width, along: 1, inward: @stride)
+    + @count_kind(piece.kind, below, piece.width, along: 1, inward: -@stride)
+    + @count_kind(piece.kind, piece.at - 1, piece.height, along: @stride, inward: 1)
+    + @count_kind(piece.kind, piece.at + piece.width, piece.height, along: @stride, inward: -1)
 }
 
-// Counts the slabs of one kind on a line of cells.
-fn Board.count_kind(self, kind: Size, first: Cell, length: Int, along: Int) -> Int {
-  var count = 0
+// Counts the slabs of one kind on a line of cells, where there's paving on its inward side.
+fn Board.count_kind(self, kind: Size, first: Cell, length: Int, along: Int, inward: Int) -> Int {
+  var count = 0, previous = bare
   for i in 0..length {
     cell = first + i * along
-    if i > 0 and @owners[cell] == @owners[cell - along] { continue }
+    if @owners[cell] == previous or not @has_paving(cell + inward) { continue }
+    previous = @owners[cell]
     if @piece_on(cell)?.kind == kind { count += 1 }
   }
 
   count
 }
 
-fn Board.paint(edit self, piece: Piece, owner: Int) {
+// Returns the number of cells that the piece has.
+fn Board.paint(edit self, piece: Piece, owner: Int) -> Int {
+  if piece.is_cut {
+    cells = @cells_of(piece)
+    for cell in cells { @owners[cell] = owner }
+    return cells.size
+  }
+
   for row in 0..piece.height {
     for column in 0..piece.width { @owners[piece.at + row * @stride + column] = owner }
   }
+
+  piece.width * piece.height
 }
 
 // Whether this is a bare cell that's hemmed in on two sides at a right angle. Each shape can cover
@@ -207,8 +250,11 @@ pub fn Board.pieces_to_try(self, cell: Cell) -> List<Piece> {
   pieces
 }
 
-// Whether a piece could be laid without a cross or a long seam, whatever the stock.
-pub fn Board.fits(self, piece: Piece) -> Bool { @is_clear(piece) and @keeps_joints(piece) }
+// Whether a piece could be laid without a cross or a long seam, whatever the stock. A cut piece is
+// only offered where the ground is clear.
+pub fn Board.fits(self, piece: Piece) -> Bool {
+  (piece.is_cut or @is_clear(piece)) and @keeps_joints(piece)
+}
 
 // How many bare cells follow this one in a direction, as far as a slab could reach.
 fn Board.room(self, cell: Cell, step: Int) -> Int {
@@ -252,14 +298,17 @@ fn Board.keeps_joints(self, piece: Piece) -> Bool {
 // A new slab brings two joints to each of its corners, so look for the other two.
 fn Board.makes_cross(self, corner: Cell, sideways: Int, vertically: Int) -> Bool {
   diagonal = corner + sideways + vertically
-  @is_joint(corner + sideways, diagonal) and @is_joint(corner + vertically, diagonal)
+  @is_joint(corner + sideways, diagonal)
+    and @is_joint(corner + vertically, diagonal)
+    and @has_paving(corner)
 }
 
 // Follows the line of one side of a new slab, from the joints before it to the joints after it.
 fn Board.makes_long_seam(self, first: Cell, length: Int, along: Int, outward: Int) -> Bool {
   var run = @seam_from(first - along, -along, outward)
   for i in 0..length {
-    run = if @owners[first + i * along + outward] == no_paving { 0 } else { run + 1 }
+    cell = first + i * along
+    run = if @has_paving(cell) and @has_paving(cell + outward) { run + 1 } else { 0 }
     if run > @seam_limit { return true }
   }
 

@@ -1,5 +1,5 @@
 import random
-import ./gardens { garden, rectangle }
+import ./gardens { garden, rectangle, with_cuts }
 import ./model
 
 fn Board.piece_for(self, slab: Slab) -> Piece {
@@ -42,5 +42,35 @@ test "a slab covers a peg wherever it lies" {
   expect board.bare_cells().count(cell => board.is_peg(cell)) == 9
   for piece in board.bare_cells().flat_map(cell => board.pieces_to_try(cell)) {
     expect board.cells_of(piece).any(cell => board.is_peg(cell))
+  }
+}
+
+// With cuts, "No layout" rests on this.
+test "the pieces that are offered and fit are just those that the model allows" (seed: u32) {
+  var rng = random.new(seed)
+  var site = with_cuts(rng.between(1, 2), model.random_site(6, 5, edit rng))
+  site.stock[SlabSize.of(rng.between(6, 12), rng.between(1, 9))] = 1
+  var board = Board(site), slabs = List<Slab>()
+  for _ in 0..8 {
+    cell = rng.choice(board.bare_cells()) else break
+    (x, y) = (cell % board.stride - 1, cell / board.stride - 1)
+    allowed = site.stock.keys()
+      .flat_map(
+        size => model.shifts(site, Slab { x, y, width: size.long, height: size.short })
+          + model.shifts(site, Slab { x, y, width: size.short, height: size.long })
+      )
+      .filter(slab => model.can_add(site, slabs, slab))
+    offer = board.offer(cell)
+    pieces = offer.pieces.filter(piece => board.fits(piece))
+    offered = pieces.map(piece => board.slab(piece))
+    expect offer.has_every_piece
+    expect Set.of(offered.map(slab => (slab.size(), model.piece(site, slab))))
+      == Set.of(allowed.map(slab => (slab.size(), model.piece(site, slab))))
+
+    piece = rng.choice(pieces) else continue
+    board.lay(piece)
+    slabs.push(board.slab(piece))
+    expect board.twins == model.count_cut_twins(site, slabs)
+    expect board.bare_area == board.bare_cells().size
   }
 }

@@ -1,6 +1,6 @@
 // The coarsest grid that a site can be drawn on. If a patio is measured in inches, but its slabs
 // and edges are all whole feet, the search works in feet. That loses no finished layout, since in
-// reading order each slab has to start at the corner of a cell.
+// reading order each slab has to start at the corner of a cell. A cut slab doesn't have to.
 import ./site { Length, Site }
 
 // A cell is `scale` squares each way, and the first one has its top left at `left` and `top`.
@@ -8,6 +8,8 @@ pub data Grid { scale: Length, left: Int, top: Int }
 
 pub fn Grid.new(site: Site) -> Grid {
   as_drawn = Grid { scale: 1, left: 0, top: 0 }
+  if site.may_cut() { return as_drawn }
+
   var scale = 0
   for size, _ in site.stock {
     if site.has_room_for(size) { scale = scale.gcd(size.long).gcd(size.short) }

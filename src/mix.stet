@@ -13,7 +13,7 @@ pub fn Mix.new(board: Board) -> Mix {
   // A size with none in stock still gets a tiny share, so that it's tried last but is tried.
   quotas = board.pallets.map(pallet => F64(min(pallet.count, level)) + 0.01)
   var total_area = 0.0
-  for kind, pallet in board.pallets { total_area += quotas[kind] * F64(pallet.size.area()) }
+  for kind, pallet in board.pallets { total_area += quotas[kind] * F64(pallet.area) }
   Mix { per_square: quotas.map(quota => quota / total_area) }
 }
 
@@ -21,7 +21,7 @@ pub fn Mix.new(board: Board) -> Mix {
 // if the stock can't cover it.
 fn even_level(pallets: [Pallet], area: Int) -> Int {
   for level in 1..area {
-    if pallets.sum(pallet => min(pallet.count, level) * pallet.size.area()) >= area { return level }
+    if pallets.sum(pallet => min(pallet.count, level) * pallet.area) >= area { return level }
   }
 
   area

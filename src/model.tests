@@ -76,21 +76,37 @@ pub fn is_sound(squares: [Square], narrowest: Int) -> Bool {
 }
 
 // It's none if the slab would break a rule other than the stock's.
-fn with_slab(grid: Grid, limit: Int, slab: Slab, index: Int) -> Grid? {
-  var next = copy grid
+fn with_slab(site: Site, grid: Grid, slab: Slab, index: Int) -> Grid? {
+  var next = copy grid, overhangs = false
   for y in slab.y..slab.y + slab.height {
     for x in slab.x..slab.x + slab.width {
-      if owner(grid, x, y) != bare { return none }
-      next[y][x] = index
+      if owner(grid, x, y) >= 0 { return none }
+      if owner(grid, x, y) == bare { next[y][x] = index } else { overhangs = true }
     }
   }
 
-  if has_fault(next, limit) { none } else { next }
+  if overhangs {
+    narrowest = try site.narrowest_cut
+    if not is_sound(piece(site, slab), narrowest) { return none }
+  }
+
+  if has_fault(next, site.seam_limit) { none } else { next }
 }
 
 fn first_bare(grid: Grid) -> (Size, Size)? {
   y = try grid.find_where(row => row.has(bare))
   (try grid[y].find(bare), y)
+}
+
+// A whole slab has to start on the first bare square, but one that's cut could lie anywhere over
+// it.
+pub fn shifts(site: Site, slab: Slab) -> List<Slab> {
+  count = if site.narrowest_cut is none { 1 } else { slab.width * slab.height }
+  List.filled_by(count, i => Slab {
+    ..slab,
+    x: slab.x - i % slab.width,
+    y: slab.y - i / slab.width,
+  })
 }
 
 // Tries every slab, both ways round, on the first bare square.
@@ -100,13 +116,27 @@ fn can_be_finished(site: Site, grid: Grid, slabs: List<Slab>) -> Bool {
     flat = Slab { x, y, width: size.long, height: size.short }
     turned = Slab { x, y, width: size.short, height: size.long }
     if slabs.count(slab => slab.size() == size) >= count { continue }
-    for slab in [flat, turned][..if flat == turned { 1 } else { 2 }] {
-      next = with_slab(grid, site.seam_limit, slab, slabs.size) else continue
+    turns = if flat == turned { 1 } else { 2 }
+    for slab in [flat, turned][..turns].flat_map(each => shifts(site, each)) {
+      next = with_slab(site, grid, slab, slabs.size) else continue
       if can_be_finished(site, next, slabs + [slab]) { return true }
     }
   }
 
   false
+}
+
+// Whether one more slab can be laid, whatever the stock. The ground that's still bare counts as
+// another slab, since some slab has to go there.
+pub fn can_add(site: Site, slabs: [Slab], slab: Slab) -> Bool {
+  var grid = empty_grid(site)
+  for index, laid in slabs {
+    for square in piece(site, laid) { grid[square.y][square.x] = index }
+  }
+
+  next = with_slab(site, grid, slab, slabs.size) else return false
+  filled = next.map(row => row.map(index => if index == bare { slabs.size + 1 } else { index }))
+  not has_fault(filled, site.seam_limit)
 }
 
 pub fn has_layout(site: Site) -> Bool { can_be_finished(site, empty_grid(site), []) }
@@ -123,7 +153,7 @@ pub fn planted(width: Int, height: Int, edit rng: Rng) -> Planted {
   for _ in 0..8 * width * height {
     (x, y) = (rng.below(width), rng.below(height))
     slab = Slab { x, y, width: rng.between(1, 3), height: rng.between(1, 4) }
-    grid = with_slab(grid, site.seam_limit, slab, slabs.size) else continue
+    grid = with_slab(site, grid, slab, slabs.size) else continue
     slabs.push(slab)
     site.stock.get_or_insert(slab.size(), 0) += 1
   }
@@ -197,4 +227,18 @@ fn share_a_joint(a: Slab, b: Slab) -> Bool {
 // The pairs of one size that share a joint, by comparing every slab with every other.
 pub fn count_twins(slabs: [Slab]) -> Int {
   slabs.sum(a => slabs.count(b => a.size() == b.size() and share_a_joint(a, b))) / 2
+}
+
+// The same for slabs that may be cut, by comparing every square with every other.
+pub fn count_cut_twins(site: Site, slabs: [Slab]) -> Int {
+  pieces = slabs.map(slab => piece(site, slab))
+  var count = 0
+  for i, first in pieces {
+    for j, second in pieces[..i] {
+      if slabs[i].size() != slabs[j].size() { continue }
+      count += Int(first.any(a => second.any(b => are_side_by_side(a, b))))
+    }
+  }
+
+  count
 }
