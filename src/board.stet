@@ -146,6 +146,8 @@ pub fn Board.slab(self, piece: Piece) -> Slab {
   @in_squares(Slab { x, y, width: piece.width, height: piece.height })
 }
 
+pub fn Board.slabs(self) -> List<Slab> { @pieces().map(piece => @slab(piece)) }
+
 fn Board.in_squares(self, place: Slab) -> Slab {
   Grid { scale, left, top } = @grid
   Slab {

@@ -33,6 +33,17 @@ pub fn bounds(site: Site, slab: Slab) -> Slab? {
   Slab { x: left, y: top, width: right - left, height: bottom - top }
 }
 
+// The piece, if it's cut and has no notch.
+pub fn plain_rectangle(site: Site, slab: Slab) -> Slab? {
+  claim every box: Slab {
+    (result == box) == rules.is_cut_to_rectangle(site, slab, box)
+  }
+
+  if is_whole(site, slab) { return none }
+  box = try bounds(site, slab)
+  if is_whole(site, box) { box } else { none }
+}
+
 // Whether the piece is in one part, with no sliver, slot or hole.
 pub fn is_sound(site: Site, slab: Slab, narrowest: Length) -> Bool {
   claim result == rules.is_sound(site, slab, narrowest)

@@ -40,6 +40,10 @@ pub spec fn is_tight_around(site: Site, slab: Slab, box: Slab) -> Bool {
     and (any y: Int { lies_on(site, slab, box.x + box.width - 1, y) })
 }
 
+pub spec fn is_cut_to_rectangle(site: Site, slab: Slab, box: Slab) -> Bool {
+  not is_whole(site, slab) and is_tight_around(site, slab, box) and is_whole(site, box)
+}
+
 // Any squares that the piece has in this row or column are one stretch, and it's long enough.
 pub spec fn is_sound_line(site: Site, slab: Slab, line: Line, index: Int, narrowest: Int) -> Bool {
   any start: Int, end: Int {

@@ -1,9 +1,13 @@
 // Finds a laying plan for a site.
-import ./backtrack { Backtracker, Limits }
+part cut_search
+
+import ./backtrack { Backtracker, Limits, Outcome }
 import ./board { Board }
 import ./clusters
+import ./cuts
 import ./plan { Plan }
 import ./rules
+import ./settling
 import ./site { Site, Slab }
 import ./sweep
 import ./trade
@@ -28,12 +32,20 @@ pub type Design {
     @plan.site.may_cut() or rules.is_all_in_step(@plan.site)
   }
   claim @missing.is_empty() or is_worth_buying(@plan, @missing)
+  claim has_no_needless_cut(@plan)
 
 // The extra slabs finish the plan by the rules, and each is of a listed size that has run out.
 spec fn is_worth_buying(plan: Plan, extra: [Slab]) -> Bool {
   rules.is_well_laid(plan.site, plan.slabs + extra)
     and rules.covers_patio(plan.site, plan.slabs + extra)
     and every slab in extra { plan.spares.get(slab.size()) == 0 }
+}
+
+// No slab is cut to a plain rectangle of a size that's left spare.
+spec fn has_no_needless_cut(plan: Plan) -> Bool {
+  every slab in plan.slabs, box: Slab {
+    if rules.is_cut_to_rectangle(plan.site, slab, box) { (plan.spares.get(box.size()) else 0) == 0 }
+  }
 }
 
 // With the usual number of sizes, a few hundred million steps take a second.
@@ -47,30 +59,17 @@ const max_restarts = 100
 pub fn design(site: Site, seed: Int, restart_steps: Int = steps_for_restarts) -> Design {
   claim identical(result.plan.site, site)
 
-  var board = Board(site), backtracker = Backtracker(board, seed)
-
-  // A small patio is settled here, one way or the other.
-  limits = Limits { steps: allowance(board, exhaustive_steps), shortfall: 0 }
-  outcome = backtracker.fill(edit board, board.bare_cells(), limits)
-  area_reason = by_counting(site)
-  if outcome is not :filled {
-    // A stretch that's out of step doesn't call off the restarts, which can leave less ground bare.
-    may_restart = area_reason is none and outcome is not :impossible
-    board = best_attempt(board, edit backtracker, if may_restart { restart_steps } else { 0 })
+  Layout { slabs, missing, outcome, twins_before, twins_after } = if site.may_cut() {
+    finished_without_cuts(site, seed, restart_steps) else cut_layout(site, seed, restart_steps)
+  } else {
+    whole_layout(site, seed, restart_steps)
   }
 
-  if board.bare_area > 0 {
-    // Buying the borrowed slabs wouldn't finish this layout, so lay what we have in their place.
-    _ = lift_borrowed(edit board)
-    sweep.fill(edit board, edit backtracker, stage_steps(board), may_borrow: false)
-  }
-
-  twins_before = board.twins
-  clusters.break_up(edit board, edit backtracker)
-  missing = lift_borrowed(edit board)
-  plan = checked(site, board.pieces().map(piece => board.slab(piece)))
+  plan = checked(site, slabs)
   if not missing.is_empty() { check_missing(plan, missing) }
+  check_cuts_are_needed(plan)
 
+  area_reason = by_counting(site)
   search_reason: Verdict = if outcome is :impossible { :impossible } else { :gave_up }
   verdict: Verdict = if plan.is_complete() {
     :complete
@@ -78,7 +77,45 @@ pub fn design(site: Site, seed: Int, restart_steps: Int = steps_for_restarts) ->
     area_reason else by_measuring(site) else search_reason
   }
 
-  Design { plan, verdict, missing, twins_before, twins_after: board.twins }
+  Design { plan, verdict, missing, twins_before, twins_after }
+}
+
+// What a search proposes, before it's checked. The outcome is that of trying every layout.
+data Layout {
+  slabs: List<Slab>,
+  missing: List<Slab>,
+  outcome: Outcome,
+  twins_before: Int,
+  twins_after: Int,
+}
+
+fn whole_layout(site: Site, seed: Int, restart_steps: Int) -> Layout {
+  var board = Board(site), backtracker = Backtracker(board, seed)
+  outcome = try_every_layout(edit board, edit backtracker)
+  if outcome is not :filled {
+    // A stretch that's out of step doesn't call off the restarts, which can leave less ground bare.
+    may_restart = by_counting(site) is none and outcome is not :impossible
+    board = best_attempt(board, edit backtracker, if may_restart { restart_steps } else { 0 })
+  }
+
+  use_own_stock(edit board, edit backtracker)
+  twins_before = board.twins
+  clusters.break_up(edit board, edit backtracker)
+  missing = lift_borrowed(edit board)
+  Layout { slabs: board.slabs(), missing, outcome, twins_before, twins_after: board.twins }
+}
+
+// A small patio is settled here, one way or the other.
+fn try_every_layout(edit board: Board, edit backtracker: Backtracker) -> Outcome {
+  limits = Limits { steps: allowance(board, exhaustive_steps), shortfall: 0 }
+  backtracker.fill(edit board, board.bare_cells(), limits)
+}
+
+// If buying the borrowed slabs wouldn't finish this layout, lays what we have in their place.
+fn use_own_stock(edit board: Board, edit backtracker: Backtracker) {
+  if board.bare_area == 0 { return }
+  _ = lift_borrowed(edit board)
+  sweep.fill(edit board, edit backtracker, stage_steps(board), may_borrow: false)
 }
 
 // Starts again from bare ground until the patio is finished, and otherwise keeps the nearest miss.
@@ -131,6 +168,17 @@ fn check_missing(plan: Plan, missing: [Slab]) {
   restocked = Site { ..plan.site, stock }
   if not checked(restocked, plan.slabs + missing).is_complete() {
     panic("the missing slabs don't finish the plan")
+  }
+}
+
+fn check_cuts_are_needed(plan: Plan) {
+  claim has_no_needless_cut(plan)
+
+  for slab in plan.slabs {
+    plain = cuts.plain_rectangle(plan.site, slab) else continue
+    if plan.spares.get(plain.size()) is some(spare) and spare > 0 {
+      panic("a slab was cut to a size that's spare")
+    }
   }
 }
 

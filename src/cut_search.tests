@@ -1,0 +1,47 @@
+import random
+import ./gardens { garden, rectangle, with_cuts }
+import ./model
+import ./site { SlabSize }
+
+fn cut_count(found: Design) -> Int {
+  found.plan.slabs.count(slab => model.piece(found.plan.site, slab).size < slab.size().area())
+}
+
+test "a patio that whole slabs finish gets the same plan with a `cut` line" {
+  (site, seed) = (garden(5, "1x1 20, 2x1 20, 2x2 20, 9x9 1", rectangle(7, 6)), each(1..=3))
+  (plain, found) = (design(site, seed), design(with_cuts(1, site), seed))
+  expect found.plan.slabs == plain.plan.slabs
+  expect (found.twins_before, found.twins_after) == (plain.twins_before, plain.twins_after)
+}
+
+test "with cuts, a small patio is finished just when the model finds a layout" {
+  set_time_limit(120s)
+  var rng = random.new(each(1..=3)), cut_plans = 0, ruled_out = 0
+  for seed in 0..40 {
+    var site = with_cuts(rng.between(1, 2), model.random_site(rng.between(3, 5), 4, edit rng))
+    site.stock = Map()
+    for _ in 0..rng.between(1, 3) {
+      site.stock[SlabSize.of(rng.between(2, 5), rng.between(1, 4))] = rng.between(1, 4)
+    }
+
+    found = design(site, seed, restart_steps: 0)
+    expect found.verdict != :gave_up and found.plan.is_complete() == model.has_layout(site)
+    expect found.twins_after == model.count_cut_twins(site, found.plan.slabs)
+    cut_plans += Int(found.plan.is_complete() and cut_count(found) > 0)
+    ruled_out += Int(found.verdict is :impossible)
+  }
+
+  // The sample has to try both answers that only a search can give.
+  expect cut_plans >= 8 and ruled_out >= 8
+}
+
+test "few small slabs are cut, if whole ones miss by only a square" {
+  set_time_limit(120s)
+  found = design(with_cuts(1, garden(7, "2x1 40, 2x2 40, 3x2 40", rectangle(15, 13))), each(1..=3))
+  expect found.verdict == :complete and cut_count(found) <= 3
+}
+
+test "a slab that's far larger than the grid is cut to fit" {
+  found = design(with_cuts(2, garden(1, "1000000000x1000000000 1", "###.\n####\n####")), 1)
+  expect found.plan.slabs == [Slab { x: 0, y: 0, width: 1_000_000_000, height: 1_000_000_000 }]
+}

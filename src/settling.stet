@@ -1,0 +1,97 @@
+// The last touches to a layout with cuts. They go by the pieces' true shapes, in squares.
+import ./cuts
+import ./site { Site, Slab, SlabSize }
+
+// Every piece keeps its squares. They're put in reading order, and none is sawn more than it need
+// be.
+pub fn tidy(site: Site, laid: [Slab]) -> List<Slab> {
+  var slabs = laid.map(slab => flush(site, slab)).sorted_by(slab => first_square(site, slab))
+
+  // A slab that's saved from the saw is spare in its turn, and may save another.
+  while use_spares(site, edit slabs) {}
+  slabs
+}
+
+fn bounds(site: Site, slab: Slab) -> Slab {
+  cuts.bounds(site, slab) else panic("a slab is only laid over paving")
+}
+
+// Its row, and then its column.
+fn first_square(site: Site, slab: Slab) -> (Int, Int) {
+  box = bounds(site, slab)
+  var x = box.x
+  while site.ground(x, box.y) is not :paving { x += 1 }
+  (box.y, x)
+}
+
+// Slides a slab that overhangs on opposite sides, so that only one of them has to be sawn.
+fn flush(site: Site, slab: Slab) -> Slab {
+  box = bounds(site, slab)
+  var moved = slab
+  for x in [box.x + box.width - slab.width, box.x] {
+    if bounds(site, Slab { ..moved, x }) == box { moved.x = x }
+  }
+
+  for y in [box.y + box.height - slab.height, box.y] {
+    if bounds(site, Slab { ..moved, y }) == box { moved.y = y }
+  }
+
+  moved
+}
+
+// A count is negative if slabs of that size were borrowed.
+fn left_over(site: Site, slabs: [Slab]) -> Map<SlabSize, Int> {
+  var left = Map<SlabSize, Int>()
+  for size, count in site.stock { left[size] = count }
+  for slab in slabs { left[slab.size()] -= 1 }
+  left
+}
+
+// Lays a spare slab wherever another was cut to its size, and returns whether there were any.
+fn use_spares(site: Site, edit slabs: List<Slab>) -> Bool {
+  var left = left_over(site, slabs), has_swapped = false
+  for edit slab in slabs {
+    plain = cuts.plain_rectangle(site, slab) else continue
+    if left.get(plain.size()) is some(spare) and spare > 0 {
+      left[plain.size()] -= 1
+      left[slab.size()] += 1
+      slab = plain
+      has_swapped = true
+    }
+  }
+
+  has_swapped
+}
+
+// Returns the slabs that are in stock, and the last ones of each size that's overdrawn.
+pub fn split_off_missing(site: Site, slabs: [Slab]) -> (List<Slab>, List<Slab>) {
+  var left = left_over(site, []), laid = List<Slab>(), missing = List<Slab>()
+  for slab in slabs {
+    left[slab.size()] -= 1
+    if left[slab.size()] >= 0 { laid.push(slab) } else { missing.push(slab) }
+  }
+
+  (laid, missing)
+}
+
+// The pairs of pieces that share a joint, and are cut from slabs of one size.
+pub fn count_twins(site: Site, slabs: [Slab]) -> Int {
+  var owners = site.rows.map(row => List<Size?>.filled(row.size, none))
+  var pairs = Set<(Size, Size)>()
+  for i, slab in slabs {
+    box = bounds(site, slab)
+    for y in box.y..box.y + box.height {
+      for x in box.x..box.x + box.width {
+        if site.ground(x, y) is not :paving { continue }
+        owners[y][x] = i
+        for (column, row) in [(x - 1, y), (x + 1, y), (x, y - 1), (x, y + 1)] {
+          if site.ground(column, row) is not :paving { continue }
+          other = owners[row][column] else continue
+          if other != i and slabs[other].size() == slab.size() { _ = pairs.add((other, i)) }
+        }
+      }
+    }
+  }
+
+  pairs.size
+}
