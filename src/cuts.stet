@@ -33,6 +33,29 @@ pub fn bounds(site: Site, slab: Slab) -> Slab? {
   Slab { x: left, y: top, width: right - left, height: bottom - top }
 }
 
+pub fn area(site: Site, slab: Slab) -> Int {
+  claim result == rules.piece_in_rows(site, slab, site.rows.size)
+
+  var count = 0
+  for y in max(slab.y, 0)..min(slab.y + slab.height, site.height()) {
+    count += area_in_row(site, slab, y)
+  }
+
+  count
+}
+
+fn area_in_row(site: Site, slab: Slab, y: Size) -> Int {
+  require y < site.rows.size
+  claim result == rules.piece_in_row(site, slab, y, site.rows[y].size)
+
+  var count = 0
+  for x in max(slab.x, 0)..min(slab.x + slab.width, site.rows[y].size) {
+    count += Int(is_on(site, slab, x, y))
+  }
+
+  count
+}
+
 // The piece, if it's cut and has no notch.
 pub fn plain_rectangle(site: Site, slab: Slab) -> Slab? {
   claim every box: Slab {

@@ -128,3 +128,115 @@ test "a plan that can't be saved exits with 3" with scenarios {
     }
   })
 }
+
+fn expect_report(patio: Str, exit_code: u8, report_text: Str) {
+  with_tool(() => {
+    write_file("patio.txt", patio)
+    expect run_command("patio.txt plan.svg")
+      == CommandResult { exit_code, stdout: "{report_text}\n" }
+  })
+}
+
+test "two slabs share the cutting, so that neither is a sliver" with scenarios {
+  rows = "######\n######\n######\n######\n"
+  expect_report("seam 4\nslab 4x4 3\ncut 3\noutline\n{rows}", 0, """
+    Complete: 24 squares paved with 2 slabs
+
+    Size    Stock    Laid   Spare
+    4x4         3       2       1
+
+    Cut 2 slabs, wasting 8 squares:
+    Slab 1: 4x4 to 4x3
+    Slab 2: 4x4 to 4x3
+    """)
+}
+
+test "a slab is notched around a pit" with scenarios {
+  rows = "###TTT\n######\n######\n######\n####..\n####..\n"
+  expect_report("seam 3\nslab 4x4 3\nslab 6x4 1\ncut 2\noutline\n{rows}", 0, """
+    Complete: 29 squares paved with 2 slabs
+
+    Size    Stock    Laid   Spare
+    4x4         3       1       2
+    6x4         1       1       0
+
+    Cut 2 slabs, wasting 11 squares:
+    Slab 1: 6x4 to 6x4, notched
+    Slab 2: 4x4 to 3x2
+    """)
+}
+
+test "a whole slab may be narrower than the narrowest cut" with scenarios {
+  rows = "TTTT##\n######\n######\n######\n"
+  expect_report("seam 6\nslab 4x2 1\nslab 4x4 1\ncut 3\noutline\n{rows}", 0, """
+    Complete: 20 squares paved with 2 slabs
+
+    Size    Stock    Laid   Spare
+    4x2         1       1       0
+    4x4         1       1       0
+
+    Cut 1 slab, wasting 4 squares:
+    Slab 2: 4x4 to 4x3
+    """)
+}
+
+test "no slab is cut to a size that's spare" with scenarios {
+  rows = "##...###\n##...###\n.....###\n"
+  expect_report("seam 6\nslab 2x2 1\nslab 4x4 2\ncut 2\noutline\n{rows}", 0, """
+    Complete: 13 squares paved with 2 slabs
+
+    Size    Stock    Laid   Spare
+    2x2         1       1       0
+    4x4         2       1       1
+
+    Cut 1 slab, wasting 7 squares:
+    Slab 2: 4x4 to 3x3
+    """)
+}
+
+test "nothing is cut if whole slabs finish the patio" with scenarios {
+  rows = "####\n####\n"
+  expect_report("seam 6\nslab 2x2 4\nslab 5x3 1\ncut 1\noutline\n{rows}", 0, """
+    Complete: 8 squares paved with 2 slabs
+
+    Size    Stock    Laid   Spare
+    2x2         4       2       2
+    5x3         1       0       1
+    """)
+}
+
+test "a patio that's narrower than the narrowest cut has no layout" with scenarios {
+  rows = "####..###\n####..###\n####..###\n####..###\n"
+  expect_report("seam 6\nslab 4x4 2\ncut 4\noutline\n{rows}", 1, """
+    UNFINISHED: 12 of 28 squares left bare
+    No layout of these slabs keeps the rules. Try longer seams, narrower cuts, or more sizes.
+
+    Size    Stock    Laid   Spare
+    4x4         2       1       1
+    """)
+}
+
+test "a suggested slab may be cut, but isn't on the cutting list" with scenarios {
+  rows = "###..###\n###..###\n###..###\n"
+  expect_report("seam 6\nslab 4x4 1\ncut 3\noutline\n{rows}", 1, """
+    UNFINISHED: 9 of 18 squares left bare
+    Your slabs can cover at most 16 squares.
+    More slabs would finish this plan: 1 of 4x4.
+
+    Size    Stock    Laid   Spare
+    4x4         1       1       0
+
+    Cut 1 slab, wasting 7 squares:
+    Slab 1: 4x4 to 3x3
+    """)
+}
+
+test "a second `cut` line is refused" with scenarios {
+  with_tool(() => {
+    write_file("patio.txt", "seam 6\nslab 2x2 4\ncut 1\ncut 2\noutline\n###\n###\n")
+    expect run_command("patio.txt plan.svg") == CommandResult {
+      exit_code: 2,
+      stderr: "patio: patio.txt: line 4: the narrowest cut was already given\n",
+    }
+  })
+}

@@ -1,4 +1,5 @@
 // What the homeowner reads about a design.
+import ./cutting_list
 import ./plan { Plan }
 import ./rules
 import ./search { Design }
@@ -44,6 +45,12 @@ pub fn advice(design: Design) -> List<Text> {
 }
 
 fn reason(verdict: Verdict, site: Site) -> List<Text> {
+  remedies = if site.may_cut() {
+    "longer seams, narrower cuts, or more sizes"
+  } else {
+    "longer seams, or more sizes"
+  }
+
   match verdict {
     :complete => []
     :too_little_stock(area) => [
@@ -61,8 +68,8 @@ fn reason(verdict: Verdict, site: Site) -> List<Text> {
         "The slabs that fit go in steps of {step} squares, and {place} has a stretch of {stretch.length}.",
       ]
     }
-    :impossible => ["No layout of these slabs keeps the rules. Try longer seams, or more sizes."]
-    :gave_up => ["The search gave up. Try another seed, longer seams, or more sizes."]
+    :impossible => ["No layout of these slabs keeps the rules. Try {remedies}."]
+    :gave_up => ["The search gave up. Try another seed, {remedies}."]
   }
 }
 
@@ -109,7 +116,7 @@ fn shopping_list(design: Design) -> List<Text> {
   ["More slabs would finish this plan: {items.join(", ")}."]
 }
 
-// The headline, any advice, and the list of spare slabs.
+// The headline, any advice, the list of spare slabs, and any cutting list.
 pub fn text(design: Design) -> Text {
   var lines = [headline(design.plan)] + advice(design)
   if design.plan.is_complete() and design.twins_after < design.twins_before {
@@ -119,6 +126,8 @@ pub fn text(design: Design) -> Text {
 
   lines.push("")
   lines.append(spare_list(design.plan))
+  cuts = cutting_list.lines(design.plan)
+  if not cuts.is_empty() { lines.append([""] + cuts) }
   lines.join("\n") + "\n"
 }
 

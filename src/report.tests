@@ -1,7 +1,7 @@
 import random { Rng }
 import ./backtrack { Backtracker, Limits }
 import ./board { Board }
-import ./gardens { garden, rectangle }
+import ./gardens { garden, rectangle, with_cuts }
 import ./model
 
 fn designed(seam: Int, slabs: Str, outline: Str) -> Design {
@@ -57,6 +57,12 @@ test "a search that ruled out every layout is told from one that gave up" {
     == "No layout of these slabs keeps the rules. Try longer seams, or more sizes."
   expect reason_for(5, "2x1 32, 2x2 32, 3x2 32", rectangle(20, 16))
     == "The search gave up. Try another seed, longer seams, or more sizes."
+}
+
+test "with a `cut` line, a search that gave up suggests narrower cuts too" {
+  site = with_cuts(2, garden(9, "2x2 1", "#"))
+  expect reason(:gave_up, site)
+    == ["The search gave up. Try another seed, longer seams, narrower cuts, or more sizes."]
 }
 
 test "a patio that's out of step with its slabs is told so" {

@@ -29,6 +29,22 @@ pub spec fn has_piece(site: Site, slab: Slab) -> Bool {
   any x: Int, y: Int { lies_on(site, slab, x, y) }
 }
 
+// How many of the piece's squares are among the first `columns` of one row.
+pub spec fn piece_in_row(site: Site, slab: Slab, y: Int, columns: Int) -> Int {
+  if columns <= 0 { return 0 }
+  piece_in_row(site, slab, y, columns - 1) + Int(lies_on(site, slab, columns - 1, y))
+}
+
+// The same, in all of the first `rows` rows.
+pub spec fn piece_in_rows(site: Site, slab: Slab, rows: Int) -> Int {
+  if rows <= 0 or rows > site.rows.size { return 0 }
+  piece_in_rows(site, slab, rows - 1) + piece_in_row(site, slab, rows - 1, site.rows[rows - 1].size)
+}
+
+pub spec fn waste(site: Site, slab: Slab) -> Int {
+  slab.width * slab.height - piece_in_rows(site, slab, site.rows.size)
+}
+
 // The box holds all of the piece, and the piece reaches each side of it.
 pub spec fn is_tight_around(site: Site, slab: Slab, box: Slab) -> Bool {
   (every x: Int, y: Int {
