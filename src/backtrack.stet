@@ -30,6 +30,9 @@ pub fn Backtracker.new(board: Board, seed: Int) -> Backtracker {
   Backtracker { rng: random.new(seed), mix: Mix(board) }
 }
 
+// This has to be called before going on with a board that has another grid.
+pub fn Backtracker.move_to(edit self, board: Board) { @mix = Mix(board) }
+
 pub fn Backtracker.between(edit self, low: Int, high: Int) -> Int { @rng.between(low, high) }
 
 pub fn Backtracker.shuffled(edit self, take pieces: List<Piece>) -> List<Piece> {

@@ -27,7 +27,7 @@ pub type Board {
   owners: List<Int>,
   pieces_by_cell: List<Piece?>,
   saw: Saw?,
-  pub readonly pallets: List<Pallet>,  // only the sizes that fit inside the grid, or can be cut to
+  pub readonly pallets: List<Pallet>,  // only the sizes that can be laid on this grid
   pub readonly shortest_side: Length,
   pub readonly longest_side: Length,  // as far as it could lie on the grid
   pub readonly area: Int,
@@ -38,39 +38,49 @@ pub type Board {
   pub readonly cuts: Int = 0,       // the pieces that are cut
 }
 
-pub fn Board.new(site: Site) -> Board {
-  grid = Grid(site)
+pub fn Board.new(site: Site) -> Board { Board.on(site, Grid(site)) }
+
+// If the site's slabs may be cut, any grid will do, and a cell with any paving has to be covered.
+pub fn Board.on(site: Site, grid: Grid) -> Board {
   Grid { scale, left, top } = grid
-  (width, height) = ((site.width() - left) / scale, (site.height() - top) / scale)
+  (width, height) = ((site.width() - left).ceil_div(scale), (site.height() - top).ceil_div(scale))
   stride = width + 2
-  var owners = List.filled(stride * (height + 2), no_paving)
-  for y in 0..height {
-    for x in 0..width {
-      ground = site.ground(left + x * scale, top + y * scale)
-      if ground is :paving { owners[(y + 1) * stride + x + 1] = bare }
+  var paving = List.filled(stride * (height + 2), 0)
+  for y, row in site.rows {
+    row_start = ((y - top) / scale + 1) * stride + 1
+    for x, ground in row {
+      if ground is :paving { paving[row_start + (x - left) / scale] += 1 }
     }
+  }
+
+  saw = site.narrowest_cut.map(narrowest => Saw { site, narrowest, paving })
+  var owners = paving
+  for edit owner in owners {
+    owner = if owner > 0 { bare } else { no_paving }
   }
 
   var pallets = List<Pallet>()
   for size, count in site.stock {
     if not (site.may_cut() or site.has_room_for(size)) { continue }
+    if size.long % scale != 0 or size.short % scale != 0 { continue }
     in_cells = SlabSize.of(size.long / scale, size.short / scale)
     pallets.push(Pallet { size: in_cells, area: min(in_cells.area(), owners.size), count })
   }
 
-  area = site.area() / (scale * scale)
+  area = owners.count(owner => owner == bare)
+  usable_area = pallets.sum(pallet => min(pallet.count, area) * pallet.area)
   Board {
     grid,
     stride,
     seam_limit: site.seam_limit / scale,
     pieces_by_cell: List.filled(owners.size, none),
     owners,
-    saw: site.narrowest_cut.map(narrowest => Saw { site, narrowest }),
+    saw,
     shortest_side: pallets.map(pallet => pallet.size.short).min() else 1,
     longest_side: min(pallets.map(pallet => pallet.size.long).max() else 1, max(width, height) + 2),
     pallets,
     area,
-    usable_area: site.usable_area() / (scale * scale),
+    usable_area,
     bare_area: area,
   }
 }

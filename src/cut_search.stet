@@ -1,26 +1,87 @@
 // The search for a layout in which slabs may be cut.
 part of search
 
+// Each new lattice has to look at the squares again, to find its cells and the shapes of its
+// pieces.
+const steps_to_set_out_a_square = 10
+
+// A step takes longer with cuts, and may follow a whole search without them.
+const restart_step_cost = 4
+
+fn without_cuts(site: Site) -> Site { Site { ..site, narrowest_cut: none } }
+
+// Whether counting or measuring shows that whole slabs can't finish the patio.
+fn needs_cuts(site: Site) -> Bool {
+  uncut = without_cuts(site)
+  by_counting(uncut) is not none or by_measuring(uncut) is not none
+}
+
+fn has_slab_to_cut(site: Site) -> Bool {
+  narrowest = site.narrowest_cut else return false
+  site.stock.any((size, count) => count > 0 and size.short >= narrowest and size.long > narrowest)
+}
+
 // The layout that the site would get without its `cut` line, if that finishes the patio.
 fn finished_without_cuts(site: Site, seed: Int, restart_steps: Int) -> Layout? {
-  uncut = Site { ..site, narrowest_cut: none }
-  if by_counting(uncut) is not none or by_measuring(uncut) is not none { return none }
-  layout = whole_layout(uncut, seed, restart_steps)
+  if needs_cuts(site) { return none }
+  layout = whole_layout(without_cuts(site), seed, restart_steps)
   if layout.slabs.sum(slab => slab.size().area()) == site.area() { layout } else { none }
 }
 
 fn cut_layout(site: Site, seed: Int, restart_steps: Int) -> Layout {
   var board = Board(site), backtracker = Backtracker(board, seed)
-  outcome = try_every_layout(edit board, edit backtracker)
-  if outcome is not :filled {
-    may_restart = by_counting(site) is none and outcome is not :impossible
-    board = best_attempt(board, edit backtracker, if may_restart { restart_steps } else { 0 })
+  outcome: Outcome = if not has_slab_to_cut(site) and needs_cuts(site) {
+    :impossible
+  } else {
+    try_every_layout(edit board, edit backtracker)
   }
 
-  use_own_stock(edit board, edit backtracker)
   clusters.reduce_cuts(edit board, edit backtracker)
+
+  // Even if that finished the patio, a lattice may do it with fewer cuts.
+  is_hopeless = by_counting(site) is not none or outcome is :impossible
+  steps = if is_hopeless or outcome is :filled { 0 } else { restart_steps / restart_step_cost }
+  var on_lattice = best_on_lattices(site, edit backtracker, steps, is_hopeless)
+  backtracker.move_to(on_lattice)
+  use_own_stock(edit on_lattice, edit backtracker)
+  clusters.reduce_cuts(edit on_lattice, edit backtracker)
+  if outcome is not :filled or (faults(on_lattice) == (0, 0) and on_lattice.cuts <= board.cuts) {
+    board = on_lattice
+  }
+
+  backtracker.move_to(board)
   twins_before = settling.count_twins(site, settling.tidy(site, board.slabs()))
   clusters.break_up(edit board, edit backtracker)
   (slabs, missing) = settling.split_off_missing(site, settling.tidy(site, board.slabs()))
   Layout { slabs, missing, outcome, twins_before, twins_after: settling.count_twins(site, slabs) }
+}
+
+// Tries one lattice after another until the patio is finished, and otherwise keeps the nearest
+// miss. If it's known that the stock can't finish it, a layout with borrowed slabs will do.
+fn best_on_lattices(
+  site: Site,
+  edit backtracker: Backtracker,
+  restart_steps: Int,
+  is_hopeless: Bool,
+) -> Board {
+  scales = lattice.scales(site)
+  setting_out = steps_to_set_out_a_square * site.area()
+  var best: Board? = none
+  for scale in scales {
+    lattices = Lattices(site, scale)
+    first_step = backtracker.steps
+    for count in 0..=max_restarts {
+      empty = Board.on(site, lattices.pick(count, edit backtracker))
+      backtracker.move_to(empty)
+      board = attempt(empty, edit backtracker)
+      if board.bare_area == 0 and (is_hopeless or board.shortfall == 0) { return board }
+
+      is_nearer = best.map(miss => board.faults_in_squares() < miss.faults_in_squares()) else true
+      if is_nearer { best = board }
+      spent = backtracker.steps - first_step + count * setting_out
+      if spent >= allowance(empty, restart_steps) / scales.size { break }
+    }
+  }
+
+  best else panic("there's always a scale to try")
 }

@@ -45,3 +45,27 @@ test "a slab that's far larger than the grid is cut to fit" {
   found = design(with_cuts(2, garden(1, "1000000000x1000000000 1", "###.\n####\n####")), 1)
   expect found.plan.slabs == [Slab { x: 0, y: 0, width: 1_000_000_000, height: 1_000_000_000 }]
 }
+
+fn in_inches(outline: Str) -> Site {
+  with_cuts(4, garden(72, "12x12 30, 24x12 30, 24x24 30, 36x24 30", outline))
+}
+
+test "a patio in inches is finished with few cuts, and its clusters are broken up" {
+  set_time_limit(120s)
+  beside_pit = "{"#".repeat(65)}{"T".repeat(30)}{"#".repeat(151)}\n"
+  with_pit = rectangle(246, 58) + beside_pit.repeat(30) + rectangle(246, 99)
+  found = design(in_inches(each(with_pit, rectangle(241, 192))), 1)
+  expect found.verdict == :complete and cut_count(found) <= 40
+  expect found.twins_after <= found.twins_before / 2
+}
+
+test "slabs of one size are staggered, though that's out of step with them" {
+  set_time_limit(120s)
+  site = with_cuts(2, garden(99, "4x4 99", rectangle(26, 22)))
+  expect design(site, 1, restart_steps: 0).verdict == :complete
+}
+
+test "there's no layout if the patio needs cuts and every slab is too small to cut" {
+  site = with_cuts(12, garden(99, "12x12 99", rectangle(49, 48)))
+  expect design(site, 1).verdict == :impossible
+}

@@ -4,6 +4,7 @@ part of board
 type Saw {
   site: Site,
   narrowest: Length,
+  paving: List<Int>,  // the squares to pave in each cell
 
   // For each cut piece that has come up, a slab that leaves it, or none if it can't be cut.
   sources: Map<Piece, Slab?> = Map(),
@@ -82,6 +83,7 @@ fn flush_starts(all: [Int], flush_behind: Int, flush_ahead: Int) -> List<Int> {
 
 // The place is in columns and rows of cells. It's none if a slab can't lie there.
 fn Board.piece_under(edit self, kind: Size, place: Slab) -> Piece? {
+  paving = @paving_by_cell()
   var left = @stride, top = @row_count(), right = 0, bottom = 0, count = 0
   for row in max(place.y, 0)..min(place.y + place.height, @row_count()) {
     for column in max(place.x, 0)..min(place.x + place.width, @stride) {
@@ -90,7 +92,7 @@ fn Board.piece_under(edit self, kind: Size, place: Slab) -> Piece? {
       if not @is_bare(cell) { return none }
       (left, right) = (min(left, column), max(right, column + 1))
       (top, bottom) = (min(top, row), row + 1)
-      count += 1
+      count += paving[cell]
     }
   }
 
@@ -113,6 +115,17 @@ fn Saw.can_cut(edit self, piece: Piece, slab: Slab) -> Bool {
   is_sound = cuts.is_sound(@site, slab, @narrowest)
   @sources[piece] = if is_sound { slab } else { none }
   is_sound
+}
+
+fn Board.paving_by_cell(self) -> [Int] {
+  saw = @saw else panic("only a board with a saw counts squares")
+  saw.paving
+}
+
+// The bare area and the shortfall in squares, so that boards on different grids can be compared.
+pub fn Board.faults_in_squares(self) -> (Int, i128) {
+  paving = @paving_by_cell()
+  (@bare_cells().sum(cell => paving[cell]), i128(@shortfall) * @grid.scale * @grid.scale)
 }
 
 fn Board.source_of(self, piece: Piece) -> Slab {

@@ -5,6 +5,7 @@ import ./backtrack { Backtracker, Limits, Outcome }
 import ./board { Board }
 import ./clusters
 import ./cuts
+import ./lattice { Lattices }
 import ./plan { Plan }
 import ./rules
 import ./settling
