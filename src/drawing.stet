@@ -1,9 +1,12 @@
 // Draws the laying plan as SVG: a heading, the patio on its grid, and a key to the sizes.
 import markup
+import ./cuts
+import ./cutting_list
 import ./plan { Plan }
 import ./report { Tally }
 import ./scale { Frame, Scale, full_size }
 import ./search { Design }
+import ./shape { Shape }
 import ./site { Site, Slab, SlabSize, Square }
 
 // Lengths in the picture are in pixels.
@@ -14,6 +17,7 @@ const min_width = 640
 const rim_width = 4
 
 const rim_color = "#b3160f"
+const saw_color = "#0b4fd1"
 const edge_color = "#5a5346"
 
 // Smaller slabs take the first colors.
@@ -57,9 +61,13 @@ pub fn svg(design: Design) -> Text {
   ] + report.advice(design)
   patio_top = margin + (notes.size + 1) * line_height + 16
   key_top = patio_top + scale.room_for(plan.site.height()) + line_height
-  text_width = notes.map(note => note.size * letter_width).max() else 0
+  cut_lines = cutting_list.lines(plan)
+  text_width = width_of(notes + cut_lines)
   width = max(scale.room_for(plan.site.width()), max(text_width, min_width)) + 2 * margin
-  height = key_top + (tallies.size + 1) * line_height + margin / 2
+  key_lines = key(plan, tallies, scale, has_cuts: not cut_lines.is_empty())
+  list_top = key_top + key_lines.size * line_height
+  (list, list_height) = columns_of(cut_lines, list_top, width - 2 * margin)
+  height = max(key_top + (tallies.size + 1) * line_height, list_top + list_height) + margin / 2
 
   picture: Html = """
     <svg xmlns="http://www.w3.org/2000/svg" width="{width}" height="{height}" viewBox="0 0 {width} {height}">
@@ -70,13 +78,15 @@ pub fn svg(design: Design) -> Text {
     <g transform="translate({margin} {margin})">{heading(plan, notes)}</g>
     <g transform="translate({margin} {patio_top})">
     {rulers(plan.site, scale)}{patio(plan, tallies, scale)}
-    {design.missing.map(slab => missing_slab(slab, scale))}</g>
-    <g transform="translate({margin} {key_top})">{key(plan, tallies, scale)}</g>
+    {design.missing.map(slab => missing_slab(plan.site, slab, scale))}</g>
+    <g transform="translate({margin} {key_top})">{key_lines}</g>{list}
     </svg>
 
     """
   picture.xml()
 }
+
+fn width_of(lines: [Text]) -> Int { lines.map(line => line.size * letter_width).max() else 0 }
 
 fn heading(plan: Plan, notes: [Text]) -> List<Html> {
   classes = if plan.is_complete() { "headline" } else { "headline unfinished" }
@@ -175,18 +185,48 @@ fn color_of(size: SlabSize, tallies: [Tally]) -> Text {
 fn slabs(plan: Plan, tallies: [Tally], scale: Scale) -> List<Html> {
   var parts = List<Html>()
   for i, slab in plan.slabs {
-    parts.push(numbered_slab(slab, i + 1, color_of(slab.size(), tallies), scale))
+    color = color_of(slab.size(), tallies)
+    if cuts.is_whole(plan.site, slab) {
+      parts.push(numbered_slab(slab, i + 1, color, scale))
+    } else {
+      shape = Shape(plan.site, slab, scale)
+      parts.extend([cut_slab(shape, color), number_and_size(shape.largest_room(), i + 1, slab)])
+    }
   }
 
   parts
 }
 
 fn numbered_slab(slab: Slab, number: Int, color: Str, scale: Scale) -> Html {
-  Frame { x, y, width, height } = scale.frame(slab.x, slab.y, slab.width, slab.height)
-  (middle_x, middle_y) = (x + width / 2.0, y + height / 2.0)
+  frame = scale.frame(slab.x, slab.y, slab.width, slab.height)
+  Frame { x, y, width, height } = frame
   """
     <rect class="mortar" x="{x}" y="{y}" width="{width}" height="{height}"/>
     <rect class="slab" x="{x + 2.0}" y="{y + 2.0}" width="{width - 4.0}" height="{height - 4.0}" rx="3" fill="{color}"/>
+    {number_and_size(frame, number, slab)}
+    """
+}
+
+fn cut_slab(shape: Shape, color: Str) -> Html {
+  """
+    <path class="mortar" d="{shape.outline(0.0)}"/>
+    <path class="slab" d="{shape.outline(2.0)}" fill="{color}"/>
+    {saw_mark(shape.sawn_edges())}
+
+    """
+}
+
+// It's dashed, so that it shows without color too.
+fn saw_mark(path: Str) -> Html {
+  """
+    <path d="{path}" fill="none" stroke="#fff" stroke-width="4"/>
+    <path class="sawn" d="{path}" fill="none" stroke="{saw_color}" stroke-width="4" stroke-dasharray="6 3"/>
+    """
+}
+
+fn number_and_size(room: Frame, number: Int, slab: Slab) -> Html {
+  (middle_x, middle_y) = room.middle()
+  """
     <text class="number" x="{middle_x}" y="{middle_y}">{number}</text>
     <text class="size" x="{middle_x}" y="{middle_y + 12.0}">{slab.size().text()}</text>
 
@@ -226,16 +266,32 @@ fn bare_squares(plan: Plan, scale: Scale) -> List<Html> {
   parts
 }
 
-fn missing_slab(slab: Slab, scale: Scale) -> Html {
-  Frame { x, y, width, height } = scale.frame(slab.x, slab.y, slab.width, slab.height)
+fn missing_slab(site: Site, slab: Slab, scale: Scale) -> Html {
+  if not cuts.is_whole(site, slab) {
+    shape = Shape(site, slab, scale)
+    return """
+      <path class="missing" d="{shape.outline(3.0)}"/>
+      {wanted_size(shape.largest_room(), slab)}
+      """
+  }
+
+  frame = scale.frame(slab.x, slab.y, slab.width, slab.height)
+  Frame { x, y, width, height } = frame
   """
     <rect class="missing" x="{x + 3.0}" y="{y + 3.0}" width="{width - 6.0}" height="{height - 6.0}" rx="3"/>
-    <text class="wanted" x="{x + width / 2.0}" y="{y + height / 2.0 + 4.0}">{slab.size().text()}</text>
+    {wanted_size(frame, slab)}
+    """
+}
+
+fn wanted_size(room: Frame, slab: Slab) -> Html {
+  (middle_x, middle_y) = room.middle()
+  """
+    <text class="wanted" x="{middle_x}" y="{middle_y + 4.0}">{slab.size().text()}</text>
 
     """
 }
 
-fn key(plan: Plan, tallies: [Tally], scale: Scale) -> List<Html> {
+fn key(plan: Plan, tallies: [Tally], scale: Scale, has_cuts: Bool) -> List<Html> {
   var parts = List<Html>()
   for i, tally in tallies {
     label = "{tally.size}: lay {tally.laid} of {tally.stock}, leaving {tally.spare} spare"
@@ -245,6 +301,11 @@ fn key(plan: Plan, tallies: [Tally], scale: Scale) -> List<Html> {
   if not plan.is_complete() {
     edge = if scale == full_size { edge_color } else { rim_color }
     parts.push(key_line(tallies.size, "url(#hatch)", edge, "unfinished"))
+  }
+
+  if has_cuts {
+    y = parts.size * line_height
+    parts.push("{saw_mark("M1 {y + 9}h24")}\n<text x='36' y='{y + 14}'>sawn edge</text>\n")
   }
 
   parts
@@ -257,4 +318,20 @@ fn key_line(index: Int, fill: Str, edge: Str, label: Str) -> Html {
     <text x="36" y="{y + 14}">{label}</text>
 
     """
+}
+
+// Sets the first line as a heading, over as many columns as fit. It also returns their height.
+fn columns_of(lines: [Text], top: Int, width: Int) -> (Html, Int) {
+  if lines.is_empty() { return ("", 0) }
+
+  entries = lines[1..]
+  column_width = width_of(entries) + margin
+  rows = entries.size.ceil_div((width + margin) / column_width)
+  var parts: List<Html> = ["<text x='0' y='{line_height}'>{lines[0]}</text>\n"]
+  for i, entry in entries {
+    (x, y) = (i / rows * column_width, (i % rows + 2) * line_height)
+    parts.push("<text x='{x}' y='{y}'>{entry}</text>\n")
+  }
+
+  ("\n<g transform='translate({margin} {top})'>{parts}</g>", (rows + 1) * line_height)
 }

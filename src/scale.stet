@@ -8,6 +8,8 @@ pub data Scale { squares: Length, pixels: Int }
 // A rectangle in the picture, in pixels.
 pub data Frame { x: F64, y: F64, width: F64, height: F64 }
 
+pub fn Frame.middle(self) -> (F64, F64) { (@x + @width / 2.0, @y + @height / 2.0) }
+
 pub const full_size = Scale { squares: 1, pixels: 40 }
 
 // This leaves room for a label such as 300x300, or a ruler's number of eight digits.

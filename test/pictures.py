@@ -301,30 +301,31 @@ beds = [  # pits that aren't rectangles, at the edge and inside, on rows of uneq
 ]
 ten_sizes = dict.fromkeys(["1x1", "2x1", "3x1", "2x2", "4x1", "3x2", "4x2", "3x3", "4x3", "4x4"], 12)
 
-check("flower beds", 5, pack(20, 20, 10, 10), beds, 0)
-check("more sizes than colors", 8, ten_sizes, grid(24, 16), 0)
-check("an orchard", 5, pack(73, 109, 87, 73), orchard, 0)
-check("a ring", 5, pack(30, 45, 36, 30), ring, 0)
-check("no single squares", 6, pack(0, 36, 36, 36), horseshoe, 0)
-check("exact stock", 5, pack(22, 34, 26, 21), grid(20, 16), 0)
-check("a fine grid", 30, {"6x6": 23, "12x6": 35, "12x12": 27, "18x12": 22}, grid(120, 96), 0)
-check("centimeters", 180, {"30x30": 0, "60x30": 60, "60x60": 60, "90x60": 60}, grid(600, 480), 0)
-check("too little stock", 6, pack(20, 30, 20, 20), ring, 1)
-missing = check("several sizes lacking", 6, pack(10, 12, 10, 8), grid(20, 16), 1)
-assert len({size_of(slab) for slab in missing}) >= 3
-check("seams too short", 2, pack(30, 40, 30, 30), grid(20, 16), 1)
-check("a town square", 6, pack(1600, 2400, 1900, 1600), grid(150, 150), 0)
+if __name__ == "__main__":
+    check("flower beds", 5, pack(20, 20, 10, 10), beds, 0)
+    check("more sizes than colors", 8, ten_sizes, grid(24, 16), 0)
+    check("an orchard", 5, pack(73, 109, 87, 73), orchard, 0)
+    check("a ring", 5, pack(30, 45, 36, 30), ring, 0)
+    check("no single squares", 6, pack(0, 36, 36, 36), horseshoe, 0)
+    check("exact stock", 5, pack(22, 34, 26, 21), grid(20, 16), 0)
+    check("a fine grid", 30, {"6x6": 23, "12x6": 35, "12x12": 27, "18x12": 22}, grid(120, 96), 0)
+    check("centimeters", 180, {"30x30": 0, "60x30": 60, "60x60": 60, "90x60": 60}, grid(600, 480), 0)
+    check("too little stock", 6, pack(20, 30, 20, 20), ring, 1)
+    missing = check("several sizes lacking", 6, pack(10, 12, 10, 8), grid(20, 16), 1)
+    assert len({size_of(slab) for slab in missing}) >= 3
+    check("seams too short", 2, pack(30, 40, 30, 30), grid(20, 16), 1)
+    check("a town square", 6, pack(1600, 2400, 1900, 1600), grid(150, 150), 0)
 
-inches = dict.fromkeys(["12x12", "24x12", "24x24", "36x24"], 30)
-check("a bare strip of one inch", 72, inches, grid(241, 192), 1)
-check("out of step", 72, {"12x12": 3}, ["#" * 18 + "T" + "#" * 18] * 12, 1)
-check("small slabs that aren't shown", 72, {"1x1": 0, "12x12": 2}, grid(24, 12), 0, is_relaid=False)
-assert check("small slabs that are only suggested", 72, {"12x3": 0, "12x12": 2}, grid(27, 12), 1)
-check("no slab is shown", 72, {"12x12": 2}, grid(11, 11), 1)
+    inches = dict.fromkeys(["12x12", "24x12", "24x24", "36x24"], 30)
+    check("a bare strip of one inch", 72, inches, grid(241, 192), 1)
+    check("out of step", 72, {"12x12": 3}, ["#" * 18 + "T" + "#" * 18] * 12, 1)
+    check("small slabs that aren't shown", 72, {"1x1": 0, "12x12": 2}, grid(24, 12), 0, is_relaid=False)
+    assert check("small slabs that are only suggested", 72, {"12x3": 0, "12x12": 2}, grid(27, 12), 1)
+    check("no slab is shown", 72, {"12x12": 2}, grid(11, 11), 1)
 
-# Slabs of any size, beside a bare strip, with a pit of one square and one of any shape.
-rng = random.Random(1)
-for side in [2, 3, 40, 41, 80, 81, 301] + [rng.randint(4, 150) for _ in range(8)]:
-    strip, pit_width, pit_height = rng.choice([1, side - 1]), rng.randint(1, side), rng.randint(1, side)
-    rows = ["T"] + grid(2 * side + strip, side) + ["." + "T" * pit_width] * pit_height
-    check(f"slabs of {side} squares", side, {f"{side}x{side}": 2}, rows, 1)
+    # Slabs of any size, beside a bare strip, with a pit of one square and one of any shape.
+    rng = random.Random(1)
+    for side in [2, 3, 40, 41, 80, 81, 301] + [rng.randint(4, 150) for _ in range(8)]:
+        strip, pit_width, pit_height = rng.choice([1, side - 1]), rng.randint(1, side), rng.randint(1, side)
+        rows = ["T"] + grid(2 * side + strip, side) + ["." + "T" * pit_width] * pit_height
+        check(f"slabs of {side} squares", side, {f"{side}x{side}": 2}, rows, 1)

@@ -1,0 +1,208 @@
+#!/usr/bin/env python3
+"""Runs the built program, $PROGRAM, on patios with a `cut` line. It reads the pieces back out of the
+SVG, and holds them, their labels and the printed lists to the rules."""
+import os
+import random
+import re
+import subprocess
+import xml.etree.ElementTree as ElementTree
+from collections import Counter, namedtuple
+
+import pictures
+from pictures import SVG, grid, in_squares, labels, marked, offset, pixels, squares
+
+Piece = namedtuple("Piece", "squares is_cut element")
+
+
+def points(path):
+    return [tuple(map(float, point.split())) for point in re.split("[MLZ]", path.get("d")) if point]
+
+
+def read_piece(element, scale, gap):
+    """It's drawn up to `gap` pixels inside its squares."""
+    if element.tag == SVG + "rect":
+        x, y, width, height = pixels(element, "x", "y", "width", "height")
+        place = in_squares((x - gap, y - gap, width + 2 * gap, height + 2 * gap), scale)
+        return Piece(set(squares(*place)), False, element)
+
+    corners, drawn = [], points(element)
+    for before, (x, y), after in zip(drawn[-1:] + drawn, drawn, drawn[1:] + drawn):
+        x += gap if after[1] > before[1] else -gap
+        y += gap if after[0] < before[0] else -gap
+        corners.append(in_squares((x, y), scale))
+    inside, left = set(), min(corners)[0]
+    for (x, y), (_, next_y) in zip(corners, corners[1:] + corners):
+        inside ^= set(squares(left, min(y, next_y), x - left, abs(next_y - y)))
+    return Piece(inside, True, element)
+
+
+def with_class(picture, css_class):
+    return [element for element in picture.iter() if element.get("class") == css_class]
+
+
+def beside(x, y):
+    return [(x - 1, y), (x + 1, y), (x, y - 1), (x, y + 1)]
+
+
+def bounds(piece):
+    xs, ys = zip(*piece.squares)
+    return min(xs), min(ys), max(xs) - min(xs) + 1, max(ys) - min(ys) + 1
+
+
+def sides_of(size):
+    return tuple(map(int, size.split("x")))
+
+
+def check_shape(piece, narrowest):
+    reached, edge = set(), {min(piece.squares)}
+    while edge:
+        reached |= edge
+        edge = {other for square in edge for other in beside(*square)} & piece.squares - reached
+    assert reached == piece.squares, "a piece is in two parts"
+    for axis in (0, 1):
+        lines = {}
+        for square in piece.squares:
+            lines.setdefault(square[axis], []).append(square[1 - axis])
+        assert all(max(line) - min(line) + 1 == len(line) >= narrowest for line in lines.values())
+
+
+def check_sawing(piece, size, mark, scale, paving):
+    """A slab of this size leaves just this piece, if it's sawn along the edges that are marked."""
+    ends = [in_squares(point, scale) for point in points(mark)]
+    sawn = set()
+    for (x, y), (end_x, end_y) in map(sorted, zip(ends[::2], ends[1::2])):
+        sawn |= {frozenset([(at, y - 1), (at, y)]) for at in range(x, end_x)}
+        sawn |= {frozenset([(x - 1, at), (x, at)]) for at in range(y, end_y)}
+
+    edges = [(a, b) for a in piece.squares for b in beside(*a) if b not in piece.squares]
+    left, top, columns, rows = bounds(piece)
+    assert any(
+        sawn == {frozenset([a, b]) for a, b in edges if x <= b[0] < x + width and y <= b[1] < y + height}
+        and paving & set(squares(x, y, width, height)) == piece.squares
+        for width, height in [sides_of(size), sides_of(size)[::-1]]
+        for x in range(left, left + columns - width - 1, -1)
+        for y in range(top, top + rows - height - 1, -1)
+    ), "no slab leaves this piece"
+
+
+def check_joints(pieces, limit):
+    owners = {square: i for i, piece in enumerate(pieces) for square in piece.squares}
+    for x, y in owners:
+        assert len({owners.get(square) for square in squares(x, y, 2, 2)} - {None}) < 4, "four corners"
+    for dx, dy in [(1, 0), (0, 1)]:
+        joints = {(x, y) for (x, y), i in owners.items() if owners.get((x - dy, y - dx), i) != i}
+        for x, y in joints:
+            assert not all((x + i * dx, y + i * dy) in joints for i in range(limit + 1)), "a long seam"
+
+
+def count_twins(pieces, sizes):
+    owners = {square: i for i, piece in enumerate(pieces) for square in piece.squares}
+    pairs = {(i, owners.get(other, i)) for square, i in owners.items() for other in beside(*square)}
+    return sum(i < j and sizes[i] == sizes[j] for i, j in pairs)
+
+
+def cutting_list(pieces, sizes, spares):
+    lines, waste = [], 0
+    for number, (piece, size) in enumerate(zip(pieces, sizes), 1):
+        box, (long, short) = bounds(piece), sides_of(size)
+        is_notched, cut_to = len(piece.squares) < box[2] * box[3], pictures.size_of(box)
+        assert piece.is_cut == (is_notched or cut_to != size)
+        if piece.is_cut:
+            assert is_notched or not spares.get(cut_to), "a slab is cut to a size that's spare"
+            lines.append(f"Slab {number}: {size} to {cut_to}" + ", notched" * is_notched)
+            waste += long * short - len(piece.squares)
+    total = f"Cut {len(lines):,} slab{'s' * (len(lines) > 1)}, wasting {waste:,} square{'s' * (waste > 1)}:"
+    return [total, *lines] if lines else []
+
+
+def check_foot(picture, listed):
+    """The key explains the mark, and the cutting list is below it and on the page."""
+    key, *rest = picture.findall(SVG + "g")[2:]
+    assert ("sawn edge" in labels(key, None)) == bool(with_class(key, "sawn")) == bool(listed)
+    assert [labels(group, None) for group in rest] == ([listed] if listed else [])
+    width, height = pixels(picture.getroot(), "width", "height")
+    for group in rest:
+        (left, top), places = offset(group), [pixels(text, "x", "y") for text in group]
+        assert top > offset(key)[1] + int(key[-1].get("y")) and len(set(places)) == len(places)
+        assert all(left + x + 8 * len(line) <= width and top + y < height for (x, y), line in zip(places, listed))
+
+
+def check_labels(picture, scale, pieces, missing):
+    for css_class, owners in [("number", pieces), ("wanted", missing)]:
+        for (x, y), piece in zip(pictures.label_places(picture, css_class), owners, strict=True):
+            assert (x // scale, y // scale) in piece.squares
+
+
+def check(name, seam, narrowest, stock, rows, seed=1, seconds=None):
+    """Returns the picture, and what was printed."""
+    print(name, flush=True)
+    with open("patio.txt", "w") as file:
+        pallets = [f"slab {size} {count}" for size, count in stock.items()]
+        file.write("\n".join([f"seam {seam}", f"cut {narrowest}", *pallets, "outline", *rows]))
+
+    command = [os.environ["PROGRAM"], "patio.txt", "plan.svg", "--seed", str(seed)]
+    run = subprocess.run(command, capture_output=True, text=True, timeout=seconds)
+    assert (run.returncode, run.stderr) == (int(run.stdout.startswith("UNFINISHED")), ""), run
+    picture = ElementTree.parse("plan.svg")
+    _, patio, key, *_ = picture.findall(SVG + "g")
+    scale, paving = pictures.read_scale(picture, rows), marked(rows, "#")
+    pieces = [read_piece(element, scale, 0) for element in with_class(patio, "mortar")]
+    missing = [read_piece(element, scale, 3) for element in with_class(patio, "missing")]
+    bare = pictures.rectangles(picture, scale, "bare", gap=0)
+    by_color = dict(zip((swatch.get("fill") for swatch in key.iter(SVG + "rect")), stock))
+    sizes = [by_color[element.get("fill")] for element in with_class(patio, "slab")]
+
+    bare_squares = Counter(square[:2] for square in bare)
+    assert Counter(square for piece in pieces for square in piece.squares) + bare_squares == paving
+    assert bool(bare) == bool(run.returncode)
+    assert not missing or Counter(square for piece in missing for square in piece.squares) == bare_squares
+    firsts = [min((y, x) for x, y in piece.squares) for piece in pieces]
+    assert firsts == sorted(firsts) and labels(picture, "number") == [str(i + 1) for i in range(len(pieces))]
+    check_joints(pieces + missing, seam)
+    for piece in pieces + missing:
+        check_shape(piece, narrowest if piece.is_cut else 1)
+    cut = [(piece, size) for piece, size in zip(pieces, sizes) if piece.is_cut]
+    for (piece, size), mark in zip(cut, with_class(patio, "sawn"), strict=True):
+        check_sawing(piece, size, mark, scale, paving.keys())
+
+    summary, table, *rest = [part.splitlines() for part in run.stdout.split("\n\n")]
+    laid, wanted = Counter(sizes), Counter(labels(picture, "wanted"))
+    spares = {size: n - laid[size] for size, n in stock.items()}
+    assert min(spares.values()) >= 0 and not any(spares[size] for size in wanted)
+    assert [line.split() for line in table[1:]] == [[s, str(n), str(laid[s]), str(spares[s])] for s, n in stock.items()]
+    items = ", ".join(f"{wanted[size]} of {size}" for size in stock if wanted[size])
+    assert (summary[-1] == f"More slabs would finish this plan: {items}.") == bool(missing)
+    assert not summary[-1].startswith("Relaying") or summary[-1].endswith(f" to {count_twins(pieces, sizes):,}.")
+    listed = cutting_list(pieces, sizes, spares)
+    assert rest == ([listed] if listed else [])
+
+    check_foot(picture, listed)
+    check_labels(picture, scale, pieces, missing)
+    pictures.check_scale(picture, scale, [(0, 0, *sides_of(size)) for size in laid + wanted])
+    pictures.check_rulers(picture, scale, rows)
+    pictures.check_rim(picture, scale, bare)
+    pictures.check_pits(picture, scale, rows)
+    return picture, run.stdout
+
+
+def pack(unit, count):
+    return {f"{long * unit}x{short * unit}": count for long, short in [(1, 1), (2, 1), (2, 2), (3, 2)]}
+
+
+with_pit = grid(246, 187, lambda x, y: "T" if 65 <= x < 95 and 58 <= y < 88 else "#")
+for name, rows in [("a pit, in inches", with_pit), ("an inch too wide", grid(241, 192))]:
+    for seed in (1, 2, 3):
+        _, report = check(name, 72, 4, pack(12, 30), rows, seed, seconds=10)
+        assert report.startswith("Complete") and "Relaying" in report and report.count("\nSlab ") <= 40
+
+circle = grid(150, 150, lambda x, y: "#" if (x - 74.5) ** 2 + (y - 74.5) ** 2 <= 75**2 else ".")
+posts = grid(246, 187, lambda x, y: "T" if (x // 5, y // 5) in [(13, 11), (34, 26)] else "#")
+assert check("a circle", 72, 1, pack(12, 30), circle)[1].startswith("Complete")
+assert check("two posts", 72, 3, pack(12, 32), posts)[1].startswith("Complete")
+assert "More slabs" in check("too little stock", 72, 4, pack(12, 15), with_pit)[1]
+
+rng = random.Random(1)
+for i in range(30):
+    rows = ["#"] + grid(rng.randint(4, 9), rng.randint(3, 7), lambda x, y: rng.choice("#" * 20 + "T."))
+    stock = {size: rng.randint(0, 6) for size in ["2x1", "2x2", "3x2", "4x3"]}
+    check(f"small patio {i}", rng.randint(4, 8), rng.randint(1, 2), stock, rows)
