@@ -25,6 +25,7 @@ pub type Backtracker {
 // for the cells that they'd cover.
 const steps_per_fit = 40
 const steps_per_offer = 100
+const max_cells_per_shape = 1_000_000
 
 pub fn Backtracker.new(board: Board, seed: Int) -> Backtracker {
   Backtracker { rng: random.new(seed), mix: Mix(board) }
@@ -130,7 +131,8 @@ fn Backtracker.choices_with_cuts(
   cell: Cell,
   limits: Limits,
 ) -> List<Piece> {
-  offer = board.offer(cell)
+  // One offer mustn't use up the steps for a whole patch.
+  offer = board.offer(cell, min(limits.steps / 20, max_cells_per_shape))
   @steps += steps_per_offer + offer.cells_seen / max(board.pallets.size, 1)
   if not offer.has_every_piece { @has_skipped_pieces = true }
   offer.pieces.filter(piece => {

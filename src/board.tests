@@ -60,7 +60,7 @@ test "the pieces that are offered and fit are just those that the model allows" 
           + model.shifts(site, Slab { x, y, width: size.short, height: size.long })
       )
       .filter(slab => model.can_add(site, slabs, slab))
-    offer = board.offer(cell)
+    offer = board.offer(cell, 1_000_000)
     pieces = offer.pieces.filter(piece => board.fits(piece))
     offered = pieces.map(piece => board.slab(piece))
     expect offer.has_every_piece

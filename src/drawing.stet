@@ -1,4 +1,6 @@
 // Draws the laying plan as SVG: a heading, the patio on its grid, and a key to the sizes.
+part captions
+
 import markup
 import ./cuts
 import ./cutting_list
@@ -8,6 +10,7 @@ import ./scale { Frame, Scale, full_size }
 import ./search { Design }
 import ./shape { Shape }
 import ./site { Site, Slab, SlabSize, Square }
+import ./tags { Sheet }
 
 // Lengths in the picture are in pixels.
 const margin = 56
@@ -60,10 +63,13 @@ pub fn svg(design: Design) -> Text {
     "No four-corner joints, and no seam longer than {plan.site.seam_limit.with_noun("square", "squares")}.",
   ] + report.advice(design)
   patio_top = margin + (notes.size + 1) * line_height + 16
-  key_top = patio_top + scale.room_for(plan.site.height()) + line_height
+  cut_captions = captions(design, scale)
+  (tags_right, tags_bottom) = extent_of_tags(cut_captions)
+  key_top = patio_top + max(scale.room_for(plan.site.height()), tags_bottom) + line_height
   cut_lines = cutting_list.lines(plan)
   text_width = width_of(notes + cut_lines)
-  width = max(scale.room_for(plan.site.width()), max(text_width, min_width)) + 2 * margin
+  patio_width = max(scale.room_for(plan.site.width()), tags_right)
+  width = max(patio_width, max(text_width, min_width)) + 2 * margin
   key_lines = key(plan, tallies, scale, has_cuts: not cut_lines.is_empty())
   list_top = key_top + key_lines.size * line_height
   (list, list_height) = columns_of(cut_lines, list_top, width - 2 * margin)
@@ -78,7 +84,7 @@ pub fn svg(design: Design) -> Text {
     <g transform="translate({margin} {margin})">{heading(plan, notes)}</g>
     <g transform="translate({margin} {patio_top})">
     {rulers(plan.site, scale)}{patio(plan, tallies, scale)}
-    {design.missing.map(slab => missing_slab(plan.site, slab, scale))}</g>
+    {design.missing.map(slab => missing_slab(plan.site, slab, scale))}{draw_captions(cut_captions)}</g>
     <g transform="translate({margin} {key_top})">{key_lines}</g>{list}
     </svg>
 
@@ -189,8 +195,7 @@ fn slabs(plan: Plan, tallies: [Tally], scale: Scale) -> List<Html> {
     if cuts.is_whole(plan.site, slab) {
       parts.push(numbered_slab(slab, i + 1, color, scale))
     } else {
-      shape = Shape(plan.site, slab, scale)
-      parts.extend([cut_slab(shape, color), number_and_size(shape.largest_room(), i + 1, slab)])
+      parts.push(cut_slab(Shape(plan.site, slab, scale), color))
     }
   }
 
@@ -203,15 +208,16 @@ fn numbered_slab(slab: Slab, number: Int, color: Str, scale: Scale) -> Html {
   """
     <rect class="mortar" x="{x}" y="{y}" width="{width}" height="{height}"/>
     <rect class="slab" x="{x + 2.0}" y="{y + 2.0}" width="{width - 4.0}" height="{height - 4.0}" rx="3" fill="{color}"/>
-    {number_and_size(frame, number, slab)}
+    {number_and_size(frame, "{number}", slab.size().text())}
     """
 }
 
+// The stone goes over the mark, which would otherwise hide a thin piece.
 fn cut_slab(shape: Shape, color: Str) -> Html {
   """
     <path class="mortar" d="{shape.outline(0.0)}"/>
-    <path class="slab" d="{shape.outline(2.0)}" fill="{color}"/>
     {saw_mark(shape.sawn_edges())}
+    <path class="slab" d="{shape.outline(2.0)}" fill="{color}"/>
 
     """
 }
@@ -224,11 +230,11 @@ fn saw_mark(path: Str) -> Html {
     """
 }
 
-fn number_and_size(room: Frame, number: Int, slab: Slab) -> Html {
+fn number_and_size(room: Frame, number: Str, size: Str) -> Html {
   (middle_x, middle_y) = room.middle()
   """
     <text class="number" x="{middle_x}" y="{middle_y}">{number}</text>
-    <text class="size" x="{middle_x}" y="{middle_y + 12.0}">{slab.size().text()}</text>
+    <text class="size" x="{middle_x}" y="{middle_y + 12.0}">{size}</text>
 
     """
 }
@@ -268,25 +274,21 @@ fn bare_squares(plan: Plan, scale: Scale) -> List<Html> {
 
 fn missing_slab(site: Site, slab: Slab, scale: Scale) -> Html {
   if not cuts.is_whole(site, slab) {
-    shape = Shape(site, slab, scale)
-    return """
-      <path class="missing" d="{shape.outline(3.0)}"/>
-      {wanted_size(shape.largest_room(), slab)}
-      """
+    return "<path class='missing' d='{Shape(site, slab, scale).outline(3.0)}'/>\n"
   }
 
   frame = scale.frame(slab.x, slab.y, slab.width, slab.height)
   Frame { x, y, width, height } = frame
   """
     <rect class="missing" x="{x + 3.0}" y="{y + 3.0}" width="{width - 6.0}" height="{height - 6.0}" rx="3"/>
-    {wanted_size(frame, slab)}
+    {wanted_size(frame, slab.size().text())}
     """
 }
 
-fn wanted_size(room: Frame, slab: Slab) -> Html {
+fn wanted_size(room: Frame, size: Str) -> Html {
   (middle_x, middle_y) = room.middle()
   """
-    <text class="wanted" x="{middle_x}" y="{middle_y + 4.0}">{slab.size().text()}</text>
+    <text class="wanted" x="{middle_x}" y="{middle_y + 4.0}">{size}</text>
 
     """
 }

@@ -12,14 +12,13 @@ type Saw {
 
 pub data Offer { pieces: List<Piece> = [], cells_seen: Int = 0, has_every_piece: Bool = true }
 
-// A large slab can overhang a corner in so many ways that, beyond this, only a few are tried.
-const max_cells_per_shape = 1_000_000
-
 // In one direction from a cell: the bare cells, and how far a slab could go, with its overhang.
 data Reach { bare: Int, slab: Int }
 
-// The whole and the cut pieces that would cover this bare cell, and no cell that's covered.
-pub fn Board.offer(edit self, cell: Cell) -> Offer {
+// The whole and the cut pieces that would cover this bare cell, and no cell that's covered. A
+// large slab can overhang a corner in thousands of ways. If trying them all would mean looking at
+// too many cells, only a few are tried.
+pub fn Board.offer(edit self, cell: Cell, max_cells_per_shape: Int) -> Offer {
   (x, y) = (cell % @stride, cell / @stride)
   (left, right) = (@reach(cell, -1, x), @reach(cell, 1, @stride - 1 - x))
   (up, down) = (@reach(cell, -@stride, y), @reach(cell, @stride, @row_count() - 1 - y))

@@ -10,6 +10,19 @@ pub data Frame { x: F64, y: F64, width: F64, height: F64 }
 
 pub fn Frame.middle(self) -> (F64, F64) { (@x + @width / 2.0, @y + @height / 2.0) }
 
+pub fn Frame.around(x: F64, y: F64, width: F64, height: F64) -> Frame {
+  Frame { x: x - width / 2.0, y: y - height / 2.0, width, height }
+}
+
+pub fn Frame.grown(self, gap: F64) -> Frame {
+  Frame { x: @x - gap, y: @y - gap, width: @width + 2.0 * gap, height: @height + 2.0 * gap }
+}
+
+pub fn Frame.overlaps(self, other: Frame) -> Bool {
+  max(@x, other.x) < min(@x + @width, other.x + other.width)
+    and max(@y, other.y) < min(@y + @height, other.y + other.height)
+}
+
 pub const full_size = Scale { squares: 1, pixels: 40 }
 
 // This leaves room for a label such as 300x300, or a ruler's number of eight digits.
@@ -37,6 +50,10 @@ pub fn Scale.length(self, squares: Int) -> F64 { F64(squares * @pixels) / F64(@s
 
 // The whole pixels that it takes to hold these squares.
 pub fn Scale.room_for(self, squares: Int) -> Int { (squares * @pixels).ceil_div(@squares) }
+
+pub fn Scale.square_at(self, pixel: F64) -> Int {
+  (pixel / @length(1)).floor().to_int() else panic("the pixel is in the picture")
+}
 
 pub fn Scale.middle(self, square: Int) -> F64 { @length(2 * square + 1) / 2.0 }
 

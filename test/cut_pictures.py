@@ -7,6 +7,7 @@ import re
 import subprocess
 import xml.etree.ElementTree as ElementTree
 from collections import Counter, namedtuple
+from itertools import combinations, product
 
 import pictures
 from pictures import SVG, grid, in_squares, labels, marked, offset, pixels, squares
@@ -26,6 +27,7 @@ def read_piece(element, scale, gap):
         return Piece(set(squares(*place)), False, element)
 
     corners, drawn = [], points(element)
+    gap = min(gap, (min(drawn)[0] + 1e-9) % scale)
     for before, (x, y), after in zip(drawn[-1:] + drawn, drawn, drawn[1:] + drawn):
         x += gap if after[1] > before[1] else -gap
         y += gap if after[0] < before[0] else -gap
@@ -127,10 +129,44 @@ def check_foot(picture, listed):
         assert all(left + x + 8 * len(line) <= width and top + y < height for (x, y), line in zip(places, listed))
 
 
-def check_labels(picture, scale, pieces, missing):
-    for css_class, owners in [("number", pieces), ("wanted", missing)]:
-        for (x, y), piece in zip(pictures.label_places(picture, css_class), owners, strict=True):
-            assert (x // scale, y // scale) in piece.squares
+def ink(text):
+    """The left, top, right and bottom of some lettering, in a wide font."""
+    letter_width, height = {"number": (10.5, 11), "size": (6.4, 8), "wanted": (8.4, 9), "ruler": (7, 8)}[text.get("class")]
+    (x, y), half = pixels(text, "x", "y"), letter_width * len(text.text) / 2
+    return x - half, y - height, x + half, y
+
+
+def overlap(a, b):
+    return a[0] < b[2] and b[0] < a[2] and a[1] < b[3] and b[1] < a[3]
+
+
+def check_labels(picture, scale, pieces, sizes, missing):
+    """Each label is wholly on its piece, or on a tag whose line ends there, and nothing hides it."""
+    heading, patio, key, *_ = picture.findall(SVG + "g")
+    tags = {}
+    for tag, leader in zip(with_class(patio, "tag"), with_class(patio, "leader"), strict=True):
+        x, y, width, height = pixels(tag, "x", "y", "width", "height")
+        tip, end = points(leader)
+        assert x < end[0] < x + width and y < end[1] < y + height
+        assert 0 <= offset(patio)[0] + x <= pixels(picture.getroot(), "width")[0] - width
+        assert offset(heading)[1] + int(heading[-1].get("y")) < offset(patio)[1] + y < offset(key)[1] - height
+        tags[x, y, x + width, y + height] = tip
+    assert len(tags) == len(with_class(patio, "tag"))
+    inks = [ink(text) for text in patio.iter(SVG + "text")]
+    assert not any(overlap(*pair) for boxes in (inks, tags) for pair in combinations(boxes, 2))
+    assert all(sum(overlap(tag, each) for each in inks) == 1 for tag in tags)
+    assert not any(overlap(tag, tip * 2) for tag in tags for tip in tags.values()), "a tag hides a piece"
+
+    def owner(text):
+        left, top, right, bottom = box = ink(text)
+        tips = [tip for tag, tip in tags.items() if overlap(tag, box)]
+        under = {(x // scale, y // scale) for x, y in tips or product((left, right), (top, bottom))}
+        return next(i for i, piece in enumerate(pieces + missing) if under <= piece.squares)
+
+    numbers = sorted((int(text.text), owner(text)) for text in with_class(patio, "number"))
+    assert numbers == [(i + 1, i) for i in range(len(pieces))]
+    assert sorted(owner(text) - len(pieces) for text in with_class(patio, "wanted")) == list(range(len(missing)))
+    assert all(text.text == sizes[owner(text)] for text in with_class(patio, "size"))
 
 
 def check(name, seam, narrowest, stock, rows, seed=1, seconds=None):
@@ -157,7 +193,7 @@ def check(name, seam, narrowest, stock, rows, seed=1, seconds=None):
     assert bool(bare) == bool(run.returncode)
     assert not missing or Counter(square for piece in missing for square in piece.squares) == bare_squares
     firsts = [min((y, x) for x, y in piece.squares) for piece in pieces]
-    assert firsts == sorted(firsts) and labels(picture, "number") == [str(i + 1) for i in range(len(pieces))]
+    assert firsts == sorted(firsts)
     check_joints(pieces + missing, seam)
     for piece in pieces + missing:
         check_shape(piece, narrowest if piece.is_cut else 1)
@@ -177,7 +213,7 @@ def check(name, seam, narrowest, stock, rows, seed=1, seconds=None):
     assert rest == ([listed] if listed else [])
 
     check_foot(picture, listed)
-    check_labels(picture, scale, pieces, missing)
+    check_labels(picture, scale, pieces, sizes, missing)
     pictures.check_scale(picture, scale, [(0, 0, *sides_of(size)) for size in laid + wanted])
     pictures.check_rulers(picture, scale, rows)
     pictures.check_rim(picture, scale, bare)
@@ -200,6 +236,17 @@ posts = grid(246, 187, lambda x, y: "T" if (x // 5, y // 5) in [(13, 11), (34, 2
 assert check("a circle", 72, 1, pack(12, 30), circle)[1].startswith("Complete")
 assert check("two posts", 72, 3, pack(12, 32), posts)[1].startswith("Complete")
 assert "More slabs" in check("too little stock", 72, 4, pack(12, 15), with_pit)[1]
+
+# Pieces that are far too small for their labels, on every side and in a crowd.
+stairs = grid(60, 60, lambda x, y: "#" if x // 3 == y // 3 else ".")
+tabs = grid(102, 102, lambda x, y: "#" if (x < 2 or x > 99) and (y < 2 or y > 99) or min(x, y, 101 - x, 101 - y) > 1 else ".")
+for name, stock, rows, tag_count in [
+    ("tiny steps", {"30x30": 20}, stairs, 20),
+    ("tiny steps, and some to buy", {"30x30": 12}, stairs, 20),
+    ("tiny corners", {"98x98": 5}, tabs, 4),
+]:
+    picture, _ = check(name, 99, 2, stock, rows)
+    assert len(with_class(picture, "tag")) == tag_count
 
 rng = random.Random(1)
 for i in range(30):
