@@ -7,43 +7,60 @@ import ./site { Length, Line, Site }
 
 // A lattice is refined more than once only if that leaves the patio at most this many cells.
 const max_fine_cells = 10_000
+const max_other_scales = 3
 
 // The sizes of cell to try, in order. The first suits all the slabs in stock, except perhaps a few
 // odd ones. Finer ones let slabs of one size be staggered, and the rest suit more sizes or fewer.
 pub fn scales(site: Site) -> List<Length> {
-  (area, steps) = (site.area(), common_steps(site))
-  usual = steps.first_where(step => step.left_out <= area / 10) else panic("the last suits all")
+  (area, steps) = (site.area(), workable_steps(site))
+  usual = steps.last_where(step => step.left_out <= area / 10) else panic("the finest suits all")
   var scale = usual.length, found: List<Length> = [scale]
   while scale > 1 {
     scale /= least_factor(scale)
     if found.size == 1 or area / (scale * scale) <= max_fine_cells { found.push(scale) }
   }
 
-  for step in reverse steps { found.push_unique(step.length) }
+  for step in steps.first_items(max_other_scales) { found.push_unique(step.length) }
   found
 }
 
-// A length that divides the sides of some of the slabs, and the area of the others.
-data Step { length: Length, left_out: i128 }
+// A length that divides both sides of some slabs, with their area, and that of the others that fit
+// in the grid.
+data Step { length: Length, in_step: i128 = 0, left_out: i128 = 0 }
 
-// Takes the sizes from the most stone to the least, and lists what divides all their sides, from
-// when there's enough for the patio.
-fn common_steps(site: Site) -> List<Step> {
+// The step that suits every slab, and then each coarser one whose slabs are enough for the patio.
+fn workable_steps(site: Site) -> List<Step> {
+  (area, lengths) = (site.area(), common_divisors(site))
+  lengths
+    .map(length => weigh(site, length))
+    .filter(step => step.length == lengths[0] or step.in_step >= area)
+}
+
+// The greatest divisors of every set of sizes in stock, or if there's no stock, of those listed.
+fn common_divisors(site: Site) -> List<Int> {
   has_stock = site.stock.any((_, count) => count > 0)
-  pallets = site.stock
-    .map((size, count) => (size, i128(count) * size.area()))
-    .filter(((_, stone)) => stone > 0 or not has_stock)
-    .sorted_by(((_, stone)) => -stone)
-  var steps = List<Step>(), length = 0, left_out: i128 = 0, lacking = i128(site.area())
-  for (_, stone) in pallets { left_out += stone }
-  for (size, stone) in pallets {
-    length = length.gcd(size.long).gcd(size.short)
-    left_out -= stone
-    lacking -= stone
-    if lacking <= 0 or left_out == 0 { steps.push(Step { length, left_out }) }
+  var divisors = Set<Int>()
+  for size, count in site.stock {
+    if count == 0 and has_stock { continue }
+    own = size.long.gcd(size.short)
+    divisors.extend([own] + divisors.keys().map(other => other.gcd(own)))
   }
 
-  steps
+  divisors.keys().sorted()
+}
+
+fn weigh(site: Site, length: Length) -> Step {
+  var step = Step { length }
+  for size, count in site.stock {
+    area = i128(count) * size.area()
+    if size.long % length == 0 and size.short % length == 0 {
+      step.in_step += area
+    } else if site.has_room_for(size) {
+      step.left_out += area
+    }
+  }
+
+  step
 }
 
 fn least_factor(number: Int) -> Int {

@@ -16,6 +16,10 @@ test "odd slabs are left out if the rest are enough, and at first only if they'r
   expect scales_of("1x1 5, 24x12 3", 30) == [1]
 }
 
+test "one slab that's too large for the grid doesn't spoil the lattice for the rest" {
+  expect scales_of("1000x1000 1, 24x12 999", 320) == [12, 6, 4, 1000]
+}
+
 test "a lattice starts from the longest edge, unless that would put a post in mid-slab" {
   expect origins(garden(9, "6x6 1", "..###########\n..#########"), 6, :row)[0] == -4
   expect origins(garden(9, "6x6 1", "..##T########\n..#########"), 6, :row)[0] == -1
