@@ -16,9 +16,16 @@ fn needs_cuts(site: Site) -> Bool {
   by_counting(uncut) is not none or by_measuring(uncut) is not none
 }
 
-fn has_slab_to_cut(site: Site) -> Bool {
-  narrowest = site.narrowest_cut else return false
-  site.stock.any((size, count) => count > 0 and size.short >= narrowest and size.long > narrowest)
+// Whether the patio has a sliver that no slab or piece is narrow enough for, or needs cuts and has
+// no slab that's large enough to cut. On a large patio, a search would only give up on either.
+fn is_ruled_out(site: Site) -> Bool {
+  narrowest = site.narrowest_cut else panic("this search is for a site with a `cut` line")
+  sizes = site.stock.keys().filter(size => site.stock[size] > 0)
+  var least_width = narrowest
+  for size in sizes { least_width = min(least_width, size.short) }
+
+  can_cut = sizes.any(size => size.short >= narrowest and size.long > narrowest)
+  stretches.has_shorter_than(site, least_width) or (not can_cut and needs_cuts(site))
 }
 
 // The layout that the site would get without its `cut` line, if that finishes the patio.
@@ -30,7 +37,7 @@ fn finished_without_cuts(site: Site, seed: Int, restart_steps: Int) -> Layout? {
 
 fn cut_layout(site: Site, seed: Int, restart_steps: Int) -> Layout {
   var board = Board(site), backtracker = Backtracker(board, seed)
-  outcome: Outcome = if not has_slab_to_cut(site) and needs_cuts(site) {
+  outcome: Outcome = if is_ruled_out(site) {
     :impossible
   } else {
     try_every_layout(edit board, edit backtracker)

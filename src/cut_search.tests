@@ -69,3 +69,10 @@ test "there's no layout if the patio needs cuts and every slab is too small to c
   site = with_cuts(12, garden(99, "12x12 99", rectangle(49, 48)))
   expect design(site, 1).verdict == :impossible
 }
+
+test "a sliver beside a pit rules out every layout, unless a piece or a whole slab is as narrow" {
+  outline = rectangle(12, 4) + "##TTTT######\n".repeat(4) + rectangle(12, 4)
+  expect is_ruled_out(with_cuts(3, garden(9, "4x4 9, 4x2 0", outline)))
+  expect not is_ruled_out(with_cuts(2, garden(9, "4x4 9, 4x2 0", outline)))
+  expect not is_ruled_out(with_cuts(3, garden(9, "4x4 9, 4x2 1", outline)))
+}

@@ -10,6 +10,7 @@ import ./plan { Plan }
 import ./rules
 import ./settling
 import ./site { Site, Slab }
+import ./stretches
 import ./sweep
 import ./trade
 import ./verdict { Verdict, by_counting, by_measuring, has_true_figures }

@@ -71,6 +71,17 @@ fn first_along(site: Site, step: Int, line: Line) -> Stretch? {
   none
 }
 
+pub fn has_shorter_than(site: Site, length: Int) -> Bool {
+  for y, row in site.rows {
+    for x in 0..row.size {
+      if starting_at(site, :row, y, x) is some(across) and across.length < length { return true }
+      if starting_at(site, :column, x, y) is some(down) and down.length < length { return true }
+    }
+  }
+
+  false
+}
+
 fn starting_at(site: Site, line: Line, index: Int, start: Int) -> Stretch? {
   claim every stretch: Stretch {
     (result == stretch)
