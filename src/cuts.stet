@@ -1,13 +1,26 @@
 // Measures a slab's piece, which is the paving beneath it. A slab can be far larger than the grid,
 // so nothing here visits all of its overhang.
+part proofs/cuts
+
 import ./rules { covers, lies_along, lies_on }
-import ./site { Length, Line, Site, Slab }
+import ./site { Length, Line, Site, Slab, Square }
+
+spec fn comes_before(column: Int, row: Int, x: Int, y: Int) -> Bool {
+  row < y or (row == y and column < x)
+}
 
 pub fn is_whole(site: Site, slab: Slab) -> Bool {
   claim result == rules.is_whole(site, slab)
 
   for y in slab.y..slab.y + slab.height {
     for x in slab.x..slab.x + slab.width {
+      invariant every column: Int, row: Int {
+        if covers(slab, column, row) and comes_before(column, row, x, y) {
+          rules.is_paving(site, column, row)
+        }
+      }
+
+      prove covers(slab, x, y) and rules.is_paving(site, x, y) == (site.ground(x, y) is :paving)
       if site.ground(x, y) is not :paving { return false }
     }
   }
@@ -23,6 +36,18 @@ pub fn bounds(site: Site, slab: Slab) -> Slab? {
   var left = Int.max_value(), top = Int.max_value(), right = 0, bottom = 0
   for y in max(slab.y, 0)..min(slab.y + slab.height, site.height()) {
     for x in max(slab.x, 0)..min(slab.x + slab.width, site.rows[y].size) {
+      invariant every column: Int, row: Int {
+        if lies_on(site, slab, column, row) and comes_before(column, row, x, y) {
+          left <= column < right and top <= row < bottom
+        }
+      }
+
+      invariant if right == 0 {
+        left == Int.max_value() and top == Int.max_value()
+      } else {
+        rules.reaches_sides(site, slab, left, top, right, bottom)
+      }
+
       if site.rows[y][x] is not :paving { continue }
       (left, right) = (min(left, x), max(right, x + 1))
       (top, bottom) = (min(top, y), y + 1)
@@ -36,11 +61,15 @@ pub fn bounds(site: Site, slab: Slab) -> Slab? {
 pub fn area(site: Site, slab: Slab) -> Int {
   claim result == rules.piece_in_rows(site, slab, site.rows.size)
 
+  proof other_rows_add_nothing(site, slab, max(slab.y, 0))
   var count = 0
   for y in max(slab.y, 0)..min(slab.y + slab.height, site.height()) {
+    invariant count == rules.piece_in_rows(site, slab, y)
+
     count += area_in_row(site, slab, y)
   }
 
+  proof other_rows_add_nothing(site, slab, site.rows.size)
   count
 }
 
@@ -115,6 +144,9 @@ fn is_sound_line(
     length += 1
   }
 
+  prove not lies_along(site, slab, line, index, end - length - 1)
+  prove not lies_along(site, slab, line, index, end)
+  prove length == 0 or lies_along(site, slab, line, index, end - 1)
   length == 0 or length >= narrowest
 }
 

@@ -49,11 +49,21 @@ pub spec fn waste(site: Site, slab: Slab) -> Int {
 pub spec fn is_tight_around(site: Site, slab: Slab, box: Slab) -> Bool {
   (every x: Int, y: Int {
     if lies_on(site, slab, x, y) { covers(box, x, y) }
-  })
-    and (any x: Int { lies_on(site, slab, x, box.y) })
-    and (any x: Int { lies_on(site, slab, x, box.y + box.height - 1) })
-    and (any y: Int { lies_on(site, slab, box.x, y) })
-    and (any y: Int { lies_on(site, slab, box.x + box.width - 1, y) })
+  }) and reaches_sides(site, slab, box.x, box.y, box.x + box.width, box.y + box.height)
+}
+
+pub spec fn reaches_sides(
+  site: Site,
+  slab: Slab,
+  left: Int,
+  top: Int,
+  right: Int,
+  bottom: Int,
+) -> Bool {
+  (any x: Int { lies_on(site, slab, x, top) })
+    and (any x: Int { lies_on(site, slab, x, bottom - 1) })
+    and (any y: Int { lies_on(site, slab, left, y) })
+    and (any y: Int { lies_on(site, slab, right - 1, y) })
 }
 
 pub spec fn is_cut_to_rectangle(site: Site, slab: Slab, box: Slab) -> Bool {

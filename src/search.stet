@@ -1,5 +1,5 @@
 // Finds a laying plan for a site.
-part cut_search
+part cut_search, proofs/search
 
 import ./backtrack { Backtracker, Limits, Outcome }
 import ./board { Board }
@@ -9,7 +9,7 @@ import ./lattice { Lattices }
 import ./plan { Plan }
 import ./rules
 import ./settling
-import ./site { Site, Slab }
+import ./site { Line, Site, Slab }
 import ./stretches
 import ./sweep
 import ./trade
@@ -171,6 +171,8 @@ fn check_missing(plan: Plan, missing: [Slab]) {
   if not checked(restocked, plan.slabs + missing).is_complete() {
     panic("the missing slabs don't finish the plan")
   }
+
+  proof laying_ignores_stock(plan.site, restocked, plan.slabs + missing)
 }
 
 fn check_cuts_are_needed(plan: Plan) {
