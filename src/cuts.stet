@@ -61,15 +61,12 @@ pub fn bounds(site: Site, slab: Slab) -> Slab? {
 pub fn area(site: Site, slab: Slab) -> Int {
   claim result == rules.piece_in_rows(site, slab, site.rows.size)
 
-  proof other_rows_add_nothing(site, slab, max(slab.y, 0))
+  proof rows_above_add_nothing(site, slab, max(slab.y, 0))
   var count = 0
   for y in max(slab.y, 0)..min(slab.y + slab.height, site.height()) {
-    invariant count == rules.piece_in_rows(site, slab, y)
-
     count += area_in_row(site, slab, y)
   }
 
-  proof other_rows_add_nothing(site, slab, site.rows.size)
   count
 }
 

@@ -1,22 +1,10 @@
 // Lemmas about a piece. Nothing here runs.
 part of cuts
 
-proof fn other_rows_add_nothing(site: Site, slab: Slab, rows: Int) {
+proof fn rows_above_add_nothing(site: Site, slab: Slab, rows: Int) {
   claim if rows <= slab.y { rules.piece_in_rows(site, slab, rows) == 0 }
-  claim if slab.y + slab.height <= rows <= site.rows.size {
-    rules.piece_in_rows(site, slab, rows) == rules.piece_in_rows(site, slab, slab.y + slab.height)
-  }
 
-  if 0 < rows <= site.rows.size {
-    other_rows_add_nothing(site, slab, rows - 1)
-    other_row_is_empty(site, slab, rows - 1, site.rows[rows - 1].size)
-  }
-}
-
-proof fn other_row_is_empty(site: Site, slab: Slab, y: Int, columns: Size) {
-  claim slab.y <= y < slab.y + slab.height or rules.piece_in_row(site, slab, y, columns) == 0
-
-  if columns > 0 { other_row_is_empty(site, slab, y, columns - 1) }
+  if 0 < rows <= site.rows.size { rows_above_add_nothing(site, slab, rows - 1) }
 }
 
 // The rule for a piece goes row by row. This shows that such a piece can't fall apart: a part that

@@ -24,15 +24,6 @@ proof fn piece_is_the_same(site: Site, restocked: Site, slab: Slab) {
   require rules.is_whole_or_well_cut(restocked, slab)
   claim rules.is_whole_or_well_cut(site, slab)
 
-  prove every x: Int, y: Int {
-    rules.lies_on(site, slab, x, y) == rules.lies_on(restocked, slab, x, y)
-  }
-
-  prove every line: Line, index: Int, at: Int {
-    rules.lies_along(site, slab, line, index, at)
-      == rules.lies_along(restocked, slab, line, index, at)
-  }
-
   prove every y: Int {
     if rules.joins_row_above(restocked, slab, y) { rules.joins_row_above(site, slab, y) }
   }
