@@ -11,7 +11,7 @@ pub type Cell = Int
 
 // A kind is an index into `pallets`, and `at` is the slab's top left cell. For a cut piece, `at`
 // and the sides are those of the smallest rectangle around it, and it has all the paving in there.
-pub data Piece { at: Cell, kind: Size, width: Length, height: Length, is_cut: Bool = false }
+pub data Piece { at: Cell, kind: u32, width: Length, height: Length, is_cut: Bool = false }
 
 // The area is that of one slab, or of the whole grid if the slab is larger.
 pub data Pallet { size: SlabSize, area: Int, count: Int, laid: Int = 0 }
@@ -202,7 +202,7 @@ pub fn Board.twins_of(self, piece: Piece) -> Int {
 }
 
 // Counts the slabs of one kind on a line of cells, where there's paving on its inward side.
-fn Board.count_kind(self, kind: Size, first: Cell, length: Int, along: Int, inward: Int) -> Int {
+fn Board.count_kind(self, kind: u32, first: Cell, length: Int, along: Int, inward: Int) -> Int {
   var count = 0, previous = bare
   for i in 0..length {
     cell = first + i * along
@@ -253,7 +253,7 @@ pub fn Board.pieces_to_try(self, cell: Cell) -> List<Piece> {
     for (width, height) in [(size.long, size.short), (size.short, size.long)][..turns] {
       for above in max(height - 1 - down, 0)..=min(height - 1, up) {
         for before in max(width - 1 - right, 0)..=min(width - 1, left) {
-          pieces.push(Piece { at: cell - above * @stride - before, kind, width, height })
+          pieces.push(Piece { at: cell - above * @stride - before, kind: u32(kind), width, height })
         }
       }
     }

@@ -8,7 +8,7 @@ fn Board.piece_for(self, slab: Slab) -> Piece {
   (width, height) = (slab.width / scale, slab.height / scale)
   size = SlabSize.of(width, height)
   kind = @pallets.find_where(pallet => pallet.size == size) else panic("a size was left out")
-  Piece { at: (y + 1) * @stride + x + 1, kind, width, height }
+  Piece { at: (y + 1) * @stride + x + 1, kind: u32(kind), width, height }
 }
 
 fn expect_layout_is_offered(seed: u32) {

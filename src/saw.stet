@@ -40,7 +40,7 @@ pub fn Board.offer(edit self, cell: Cell, max_cells_per_shape: Int) -> Offer {
       for top in tops {
         for start in lefts {
           place = Slab { x: start, y: top, width, height }
-          if @piece_under(kind, place) is some(piece) { offer.pieces.push(piece) }
+          if @piece_under(u32(kind), place) is some(piece) { offer.pieces.push(piece) }
         }
       }
     }
@@ -81,7 +81,7 @@ fn flush_starts(all: [Int], flush_behind: Int, flush_ahead: Int) -> List<Int> {
 }
 
 // The place is in columns and rows of cells. It's none if a slab can't lie there.
-fn Board.piece_under(edit self, kind: Size, place: Slab) -> Piece? {
+fn Board.piece_under(edit self, kind: u32, place: Slab) -> Piece? {
   paving = @paving_by_cell()
   var left = @stride, top = @row_count(), right = 0, bottom = 0, count = 0
   for row in max(place.y, 0)..min(place.y + place.height, @row_count()) {
