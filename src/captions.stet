@@ -38,7 +38,8 @@ fn captions(design: Design, scale: Scale) -> List<Caption> {
     if not cuts.is_whole(site, slab) { found.push(caption) }
   }
 
-  var sheet = Sheet(site, scale, taken)
+  too_small = found.filter(caption => not caption.fits).map(caption => caption.room)
+  var sheet = Sheet(site, scale, too_small, taken)
   for edit caption in found {
     if not caption.fits {
       caption.tag = sheet.place(caption.room, F64(caption.width + padding))

@@ -49,7 +49,7 @@ fn Shape.corners(self) -> List<Square> {
 // An SVG path that runs `gap` pixels inside the edge, or less if the piece is too thin for that.
 pub fn Shape.outline(self, gap: F64) -> Text {
   widest = @largest_room()
-  inset = min(gap, min(widest.width, widest.height) / 4.0)
+  inset = min(gap, min(widest.width, widest.height) / 8.0)
   corners = @corners()
   var points = List<Text>()
   for i, corner in corners {

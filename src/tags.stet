@@ -11,41 +11,55 @@ const clearance = 3.0
 const leftmost = -54.0
 const topmost = -32.0
 
-// Places are tried on wider and wider rings around the piece.
+// Places are tried on wider and wider rings around the piece. In a crowd they start further out, or
+// the first tags would wall in the other pieces.
 const first_radius = 20.0
+const crowd_radius = 40.0
 const ring_growth = 1.15
 const places_per_ring = 48
 
 // Each of these is as bad as a line that's so much longer.
 const slanted_cost = 8.0
 const on_paving_cost = 50.0
-const crossing_cost = 200.0
+const crossing_cost = 100.0
+const mix_up_cost = 2000.0  // for a line that meets two tags
 
 pub type Sheet {
   site: read Site,
   scale: Scale,
+  targets: List<Frame>,  // all the pieces that need tags
+  tags: List<Frame> = [],
   taken: List<Frame>,       // Neither a tag nor its line should cover these.
   lines: List<Frame> = [],  // points along the lines so far
 }
 
-pub fn Sheet.new(site: Site, scale: Scale, take taken: List<Frame>) -> Sheet {
-  Sheet { site, scale, taken }
+pub fn Sheet.new(
+  site: Site,
+  scale: Scale,
+  take targets: List<Frame>,
+  take taken: List<Frame>,
+) -> Sheet {
+  Sheet { site, scale, targets, taken }
 }
 
 // Takes a clear place for a tag that points to the middle of the target.
 pub fn Sheet.place(edit self, target: Frame, width: F64) -> Frame {
   tag = @best_place(target, width)
   @taken.push(tag)
+  @tags.push(tag)
   @lines.append(points_between(target, tag))
   tag
 }
 
 fn Sheet.best_place(self, target: Frame, width: F64) -> Frame {
   (x, y) = target.middle()
-  var best: Frame? = none, least_cost = F64.infinity(), radius = first_radius
+  crowd = @targets.count(other => other != target and other.overlaps(target.grown(crowd_radius)))
+  var best: Frame? = none, least_cost = F64.infinity()
+  var radius = first_radius + F64(crowd) * width / 3.0
   while radius < least_cost {
     reach = Frame.around(x, y, width, tag_height).grown(radius + clearance)
     taken = @taken.filter(frame => frame.overlaps(reach))
+    tags = @tags.filter(frame => frame.overlaps(reach))
     lines = @lines.filter(point => point.overlaps(reach))
     for i in 0..places_per_ring {
       angle = tau * F64(i) / F64(places_per_ring)
@@ -59,8 +73,9 @@ fn Sheet.best_place(self, target: Frame, width: F64) -> Frame {
       if @is_on_paving(tag) { cost += on_paving_cost }
       if cost >= least_cost { continue }
 
-      if lines.any(point => point.overlaps(tag)) or crosses(target, tag, taken) {
-        cost += crossing_cost
+      if crosses(target, tag, taken) { cost += crossing_cost }
+      if lines.any(point => point.overlaps(tag)) or crosses(target, tag, tags) {
+        cost += mix_up_cost
       }
 
       if cost < least_cost { (best, least_cost) = (tag, cost) }

@@ -156,6 +156,10 @@ def check_labels(picture, scale, pieces, sizes, missing):
     assert not any(overlap(*pair) for boxes in (inks, tags) for pair in combinations(boxes, 2))
     assert all(sum(overlap(tag, each) for each in inks) == 1 for tag in tags)
     assert not any(overlap(tag, tip * 2) for tag in tags for tip in tags.values()), "a tag hides a piece"
+    for leader, own in zip(with_class(patio, "leader"), tags):
+        (x, y), (end_x, end_y) = points(leader)
+        line = [(x + (end_x - x) * i / 50, y + (end_y - y) * i / 50) for i in range(50)]
+        assert not any(overlap(tag, at * 2) for tag in tags if tag != own for at in line), "a line meets two tags"
 
     def owner(text):
         left, top, right, bottom = box = ink(text)
