@@ -9,10 +9,10 @@ import subprocess
 PATIENCE = 30  # seconds, which is three times what README.md says is usual
 
 
-def bare_squares(seam, stock, width, height):
-    print(seam, stock, width, height, flush=True)
+def bare_squares(seam, stock, width, height, cut_line=""):
+    print(seam, stock, width, height, cut_line, flush=True)
     pallets = [f"slab {size} {count}" for size, count in stock.items()]
-    patio = "\n".join([f"seam {seam}", *pallets, "outline", *["#" * width] * height])
+    patio = "\n".join([f"seam {seam}", cut_line, *pallets, "outline", *["#" * width] * height])
     command = [os.environ["PROGRAM"], "/dev/stdin", "/dev/null"]
     run = subprocess.run(command, input=patio, capture_output=True, text=True, timeout=PATIENCE)
     assert (run.returncode, run.stderr) == (1, "") and run.stdout.startswith("UNFINISHED"), run
@@ -32,3 +32,7 @@ for seam_in_units, count in [(6, 40), (6, 5), (2, 40), (0.5, 40)]:
     for unit in [rng.randint(20, 30), rng.randint(4, 19)]:
         width, height = 20 * unit + rng.randrange(1, unit), 16 * unit + rng.randrange(unit)
         bare_squares(int(seam_in_units * unit), pack(unit, count), width, height)
+
+# With cuts: too little stock, no stock to waste, seams too short, and slabs too small to cut.
+for seam, count, narrowest in [(72, 5, 4), (72, 25, 4), (24, 30, 4), (6, 30, 4), (72, 30, 99)]:
+    bare_squares(seam, pack(12, count), 246, 190, f"cut {narrowest}")
