@@ -1,7 +1,10 @@
 # Notes
 
 ## Open questions about the spec
-None.
+- Should a slab that's far larger than the patio really set the scale? It does, since a piece counts
+  at its uncut size. If no smaller slab is laid, the patio is drawn tiny, with its numbers on tags.
+- Is one cut fewer worth more waste? It's taken to be, so a 36x24 may be cut to a strip of 36x6 where
+  two or three smaller slabs would waste less.
 
 ## Rules that must always hold
 1. A completed plan covers every square of my patio exactly once, and nothing is laid on a tree pit
@@ -29,13 +32,17 @@ None.
 - No slab is cut to a plain rectangle of a size that's left spare.
 - A piece counts as one slab of its uncut size in the headline, spare list, touching pairs, colors
   and scale. A suggested piece is listed by that size too, and isn't on the cutting list.
-- There are eight colors, so a ninth size shares one. Each slab is also labeled with its size.
+- A cut slab lies flush with a side of its piece where it can, so that fewer edges are sawn.
+- There are eight colors, so a ninth size shares one. Each slab is also labeled with its size, unless
+  it's a piece that has no room for that.
+- The key explains the mark for a sawn edge only if a laid slab is cut. Suggested pieces have no marks.
 - On a scaled picture, the lines on the lawn are as far apart as the rulers' numbers, and a tree
   shrinks to fit its pit. The red rim lies just outside the bare squares, and never hides a thin pit.
 - The spare list's columns are 5, 7, 7 and 7 wide, with a space between. One with a longer entry
   widens to it in every line.
 - The relaying line is printed only for a complete plan, and only if relaying removed a pair.
-- The search aims for equal numbers of each size, as far as the stock allows.
+- The search aims for equal numbers of each size, as far as the stock allows. With cuts, it may leave
+  out sizes that are out of step with the rest.
 - Of two unfinished layouts, one that more slabs would finish is shown, even if it has more bare
   squares. Only sizes that the file lists are suggested.
 - Without a `cut` line, a slab that's too large for the outline's grid is left out of "can cover at

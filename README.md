@@ -2,7 +2,8 @@
 
 Arranges rectangular paving slabs into a random-looking patio with no four-corner joints and no long
 straight seams. It fills the outline by backtracking, relays small patches to break up clusters of
-one size, saves a numbered SVG laying plan, and prints the list of spare slabs.
+one size, saves a numbered SVG laying plan, and prints the list of spare slabs. If you allow it, slabs
+are cut to fit the edges and the tree pits.
 
 ## Running it
     stet build -o tmp/patio
@@ -40,8 +41,8 @@ small slabs, a patio of 500 by 500 squares takes about a minute. Memory goes by 
 the outline, at about 55 bytes a square.
 
 A fine grid, such as inches, gives the same plan as a coarse one, if every listed size and every edge
-of the outline is in step with the coarse one. Otherwise the search is slower, and breaks up fewer
-clusters.
+of the outline is in step with the coarse one, and no slab is cut. Otherwise the search for whole slabs
+is slower, and breaks up fewer clusters.
 
 ## The patio file
     seam 6         // the longest straight seam, in grid squares
@@ -55,32 +56,58 @@ clusters.
 
 After `outline`, each line is a row of the grid: `#` is a square to pave, `T` is a tree pit, and `.`
 or a space is outside the patio. A row that's all outside needs a dot, since a blank line between two
-rows is refused. `//` begins a comment. Slabs may be turned, and are never cut. A seam runs between
-slabs, so the edge of the patio or of a pit isn't one.
+rows is refused. `//` begins a comment. Slabs may be turned. A seam runs between slabs, so the edge of
+the patio or of a pit isn't one.
+
+## Cutting slabs
+A line such as `cut 4`, before `outline`, lets a slab overhang a pit or the outline. Its piece is all
+the paving beneath it, and the rest is waste. A piece is in one part, and each of its rows and columns
+is one stretch of at least 4. So it may be notched, but has no slivers, slots or holes.
+
+If the same file and seed finish the patio without that line, you get that plan. Otherwise few slabs
+are cut, though not always the fewest, and they're listed after the spare list and under the key:
+
+    Cut 2 slabs, wasting 398 squares:
+    Slab 11: 36x24 to 36x18
+    Slab 37: 24x24 to 24x17, notched
+
+The second size is the smallest rectangle around the piece. In the picture, sawn edges are dashed in
+blue, and a piece that's too small for its number has it on a tag, with a line to the piece.
+
+A patio of 246 by 187 inches takes about half a second, and one of 17,000 small slabs about 40. But
+unless its area or a stretch rules out whole slabs, the search for those runs to its end first. With a
+tiny or odd size on a fine grid, that can take minutes.
 
 ## What's proved, and what's tested
 **Proved,** for every call that returns. Nothing is proved about panics or running time.
 - **The file** (src/file_rules.stet). If it's accepted, the patio has just the squares and pits that
   it draws, the stock of each size is the total of its `slab` lines, and the limit is its `seam`
-  line's. No line between two rows is dropped, unless it starts with `//`. That a good file is
-  accepted, and a bad one refused with the right message, is only tested.
+  line's. There's a narrowest cut just when it has a `cut` line, and it's that line's. No line between
+  two rows is dropped, unless it starts with `//`. That a good file is accepted, and a bad one refused
+  with the right message, is only tested.
 - **The check** (src/plan.stet) passes a layout if, and only if, it keeps these rules
   (src/rules.stet):
-  - No slab overlaps another, lies on a tree pit or leaves the outline.
+  - No square is paved twice.
+  - Without a `cut` line, no slab lies on a tree pit or leaves the outline. With one, a slab that does
+    has a piece whose rows and columns are each one stretch, no shorter than the narrowest cut, and
+    each row joins the next. It's also proved that such a piece is in one part.
   - No size is laid more often than it's in stock.
   - Four slabs never share a corner.
   - No seam is longer than the limit.
 - **The bare squares** are exactly those without a slab, and a plan is complete just when there are
   none.
 - **The spare list** has each size once, with its stock, the number laid and the difference.
-- **"Your slabs can cover at most N"** is the reason just when the slabs that fit in the grid have
-  less area than the patio. N is that area, no layout covers more, and so none finishes the patio.
+- **The cutting list** has each cut slab that's laid and no other, once and in number order, with its
+  true sizes, whether it's notched, and the total waste.
+- **"Your slabs can cover at most N"** is the reason just when the slabs that fit in the grid, or with
+  a `cut` line all of them, have less area than the patio. N is that area, no layout covers more, and
+  so none finishes the patio. The next two reasons are never given with a `cut` line.
 - **"Every slab covers a multiple of N"** is true of the slabs in stock that fit and not of the
   patio, and then no layout finishes it. That this reason is found when it applies is only tested.
 - **"The slabs that fit go in steps of N"** gives the largest number that divides both sides of every
   slab in stock that fits. The stretch that it names, an unbroken run of `#`, is the first that isn't
   a multiple of N, trying rows and then columns, and no layout finishes the patio. "No layout" and
-  "gave up" are never the reason if there's such a stretch.
+  "gave up" are never the reason if there's such a stretch and no `cut` line.
 - **The shopping list** has each size of the missing slabs once, with their number, and no other.
 - **The scale** that's chosen for some slabs makes their shortest side 40 to 80 pixels long, and is
   40 pixels a square just when that side is 1 or 2, or there are none.
@@ -89,13 +116,17 @@ These proofs stop at the figures. Putting them into words and drawing them is on
 
 **Checked on every run.** The search itself isn't proved. Its layout goes through the check before
 anything is drawn or printed. So does the plan with any suggested extra slabs, which have to finish
-it, and be of listed sizes that have run out. A failure would stop the program.
+it, and be of listed sizes that have run out. It's checked too that no laid slab is cut to a plain
+rectangle of a size that's left spare. A failure would stop the program.
 
 **Only tested:**
 - That the search finds a layout, and that "No layout" is true. It's compared with a separate model
   that tries every layout, on patios of up to 7 by 6. On patios of up to 12 by 12 that are made from
   a known layout, the search has to be offered each of that layout's slabs. On a hard patio it can
   miss a layout that exists, and then says that it gave up.
+- The same with cuts, on patios of up to 5 by 4, and that the pieces on offer are just those that the
+  model allows. Also that few slabs are cut, that they're numbered in reading order, and that a patio
+  that whole slabs finish gets the same plan.
 - Breaking up clusters, the figures in the relaying line, the mix of sizes, and which unfinished
   layout is shown.
 - That a fine grid gives the same plan, and that a failing search ends in good time. The second is
@@ -103,4 +134,5 @@ it, and be of listed sizes that have run out. A failure would stop the program.
 - The printed text, the exit codes, and that a seed repeats its plan.
 - The picture. test/pictures.py reads the slabs, pits, hatching, outlines, rulers, colors and key
   back out of the SVG, at many scales, and holds them to the rules, to the patio file and to what was
-  printed.
+  printed. test/cut_pictures.py does the same for pieces, sawn edges, tags and the cutting list, and
+  times two patios in inches.
