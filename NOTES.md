@@ -1,10 +1,9 @@
 # Notes
 
 ## Open questions about the spec
-- Should a slab that's far larger than the patio really set the scale? It does, since a piece counts
-  at its uncut size. If no smaller slab is laid, the patio is drawn tiny, with its numbers on tags.
-- Is one cut fewer worth more waste? It's taken to be, so a 36x24 may be cut to a strip of 36x6 where
-  two or three smaller slabs would waste less.
+- Is a `lay` line bad input if its slab can lie there, but nothing could then be laid beside it, as
+  when its side is longer than the seam limit? It's taken not to be: the plan is unfinished, has that
+  slab, and says "No layout".
 
 ## Rules that must always hold
 1. A completed plan covers every square of my patio exactly once, and nothing is laid on a tree pit
@@ -20,18 +19,28 @@
    with no slot or hole, and no stretch shorter than my narrowest cut.
 9. The cutting list has every cut slab that's laid and no other, with true sizes and waste.
 10. Rules 1 to 6 hold with cuts too, judged on the pieces as they lie.
+11. Every plan, finished or not, has each of my fixed slabs laid whole, just where I put it and turned
+    as I gave it. No other slab overhangs it.
+12. Without a `lay` line, every plan and report is as it was before slabs could be fixed.
 
 ## Other rules
 - `slab` lines of the same size add up, and 1x2 is the same size as 2x1. A count may be 0.
 - A number in the patio file is at most a billion, so that areas can't overflow.
 - Blank lines are skipped, except between two rows. A comment on a line of its own there can't be
   indented, since it would look like a blank row.
+- A `lay` line can't be followed if its slab isn't all on paving, or if with those of the `lay` lines
+  above it, it overlaps, exceeds the stock, or makes four corners meet or a seam too long. The first
+  such line is reported, once the rest of the file is found to be good.
+- Fixed slabs come out of the stock, so they're never the ones that I'm told to buy. They count in the
+  touching pairs, even where both are fixed.
 - Three slabs may meet at the corner of a tree pit.
 - Slabs are numbered in reading order of their first paved squares.
 - If the same file and seed finish the patio without the `cut` line, that's the plan.
 - No slab is cut to a plain rectangle of a size that's left spare.
 - A piece counts as one slab of its uncut size in the headline, spare list, touching pairs, colors
-  and scale. A suggested piece is listed by that size too, and isn't on the cutting list.
+  and scale, however large that is. A suggested piece is listed by that size too, and isn't on the
+  cutting list.
+- One cut fewer is worth more waste, so a 36x24 may be cut to a strip of 36x6.
 - A cut slab lies flush with a side of its piece where it can, so that fewer edges are sawn.
 - There are eight colors, so a ninth size shares one. Each slab is also labeled with its size, unless
   it's a piece that has no room for that.
@@ -54,5 +63,6 @@
   "go in steps of", "No layout" and "gave up".
 - A stretch's row or column is numbered as on the rulers, and its figures have no commas. Rows are
   tried from the top, each from the left, and then columns from the left, each from the top.
-- "No layout" is said only when every layout was ruled out, including any with cuts that I allow.
+- "No layout" is said only when every layout that has my fixed slabs was ruled out, including any with
+  cuts that I allow. The three reasons before it go by the whole patio and the whole stock.
 - The plan replaces any file of that name, except the patio file itself.
