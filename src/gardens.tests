@@ -1,5 +1,5 @@
 // Sites for the tests.
-import ./site { Site }
+import ./site { Site, Slab }
 import ./site_file
 
 pub fn rectangle(width: Int, height: Int) -> Text { "{"#".repeat(width)}\n".repeat(height) }
@@ -11,3 +11,7 @@ pub fn garden(seam: Int, slabs: Str, outline: Str) -> Site {
 }
 
 pub fn with_cuts(narrowest: Int, site: Site) -> Site { Site { ..site, narrowest_cut: narrowest } }
+
+pub fn slab(x: Int, y: Int, width: Int, height: Int) -> Slab { Slab { x, y, width, height } }
+
+pub fn with_fixed(fixed: [Slab], site: Site) -> Site { Site { ..site, fixed } }

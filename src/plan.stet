@@ -5,7 +5,14 @@ import ./cuts
 import ./rules
 import ./site { Count, Length, Site, Slab, SlabSize, Square }
 
-pub type Violation = off_paving | bad_cut | overlap | over_stock | four_corners | long_seam
+pub type Violation =
+  | off_paving
+  | bad_cut
+  | overlap
+  | over_stock
+  | four_corners
+  | long_seam
+  | fixed_slab_moved
 
 pub type Plan {
   pub readonly site: Site,
@@ -25,12 +32,15 @@ pub type Plan {
   claim every size: SlabSize { @spares.has(size) == @site.stock.has(size) }
   claim rules.four_never_meet(@site, @slabs)
   claim rules.has_no_long_seam(@site, @slabs, @site.seam_limit)
+  claim rules.keeps_fixed(@site, @slabs)
 
 // Fails with the first rule that the slabs break. They needn't cover the whole patio.
 pub fn check(site: Site, slabs: [Slab]) -> Plan {
-  claim succeeds == rules.is_allowed(site, slabs)
+  claim succeeds == (rules.is_allowed(site, slabs) and rules.keeps_fixed(site, slabs))
   claim if succeeds { identical(result.site, site) and result.slabs == slabs }
 
+  check_whole(site, site.fixed)
+  check_unmoved(site.fixed, slabs)
   for slab in slabs { check_piece(site, slab) }
   owners = find_owners(site, slabs)
   spares = count_spares(site.stock, slabs)
@@ -43,6 +53,21 @@ pub fn Plan.is_complete(self) -> Bool {
   claim result == rules.covers_patio(@site, @slabs)
 
   @bare.is_empty()
+}
+
+fn check_whole(site: Site, slabs: [Slab]) {
+  claim succeeds == rules.are_whole(site, slabs)
+
+  for slab in slabs {
+    if not cuts.is_whole(site, slab) { fail Violation.off_paving }
+  }
+}
+
+fn check_unmoved(fixed: [Slab], slabs: [Slab]) {
+  claim succeeds == every slab in fixed { slabs.has(slab) }
+
+  laid = Set.of(slabs)
+  if not fixed.all(slab => laid.has(slab)) { fail Violation.fixed_slab_moved }
 }
 
 fn check_piece(site: Site, slab: Slab) {

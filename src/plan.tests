@@ -1,11 +1,9 @@
-import ./gardens { with_cuts }
+import ./gardens { slab, with_cuts, with_fixed }
 import ./site_file
 
 fn garden(outline: Str, seam: Int = 9) -> Site {
   site_file.parse("seam {seam}\nslab 1x1 4\nslab 2x1 4\nslab 3x1 2\noutline\n{outline}")
 }
-
-fn slab(x: Int, y: Int, width: Int, height: Int) -> Slab { Slab { x, y, width, height } }
 
 test "a pinwheel is a complete plan, and the rest of the stock is spare" {
   pinwheel = [
@@ -77,4 +75,19 @@ test "an overhang makes no seam and no corner" {
   four = [slab(0, 0, 1, 1), slab(1, 0, 2, 1), slab(0, 1, 1, 1), slab(1, 1, 2, 1)]
   expect check(with_cuts(1, garden("##.\n#T#")), four).is_complete()
   expect check(with_cuts(1, garden("##\n##")), four) fails :four_corners
+}
+
+test "a fixed slab may not be left out, moved, turned or swapped for another size" {
+  site = with_fixed([slab(0, 0, 2, 1)], garden("###\n###"))
+  expect check(site, [slab(2, 0, 1, 2), slab(0, 0, 2, 1)]).spares.values() == [4, 2, 2]
+  expect check(site, []) fails :fixed_slab_moved
+  other = each(slab(1, 0, 2, 1), slab(0, 0, 1, 2), slab(0, 0, 3, 1))
+  expect check(site, [other]) fails :fixed_slab_moved
+}
+
+test "a fixed slab is never cut, and no other is cut to fit around it" {
+  site = with_cuts(1, garden("###T"))
+  expect check(with_fixed([slab(2, 0, 2, 1)], site), [slab(2, 0, 2, 1)]) fails :off_paving
+  slabs = [slab(0, 0, 2, 1), slab(1, 0, 3, 1)]
+  expect check(with_fixed(slabs[..1], site), slabs) fails :overlap
 }

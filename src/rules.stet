@@ -181,9 +181,17 @@ pub spec fn is_well_laid(site: Site, slabs: [Slab]) -> Bool {
     and has_no_long_seam(site, slabs, site.seam_limit)
 }
 
-// Every rule for a layout, whether or not it's finished.
+// Every rule for a layout, whether or not it's finished, apart from keeping the fixed slabs.
 pub spec fn is_allowed(site: Site, slabs: [Slab]) -> Bool {
   is_well_laid(site, slabs) and is_in_stock(site.stock, slabs)
+}
+
+pub spec fn are_whole(site: Site, slabs: [Slab]) -> Bool {
+  every slab in slabs { is_whole(site, slab) }
+}
+
+pub spec fn keeps_fixed(site: Site, slabs: [Slab]) -> Bool {
+  are_whole(site, site.fixed) and every slab in site.fixed { slabs.has(slab) }
 }
 
 pub spec fn covers_patio(site: Site, slabs: [Slab]) -> Bool {

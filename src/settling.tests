@@ -1,6 +1,4 @@
-import ./gardens { garden }
-
-fn slab(x: Int, y: Int, width: Int, height: Int) -> Slab { Slab { x, y, width, height } }
+import ./gardens { garden, slab }
 
 test "slabs are numbered by their first paved squares, and not by their overhangs" {
   site = garden(9, "2x1 1, 3x3 1", "##\n..\n...##\n...##")

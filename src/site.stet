@@ -1,5 +1,5 @@
-// What the homeowner gives us: the ground, the slabs on her pallets and her seam limit. Lengths are
-// in grid squares, x runs to the right and y runs down.
+// What the homeowner gives us: the ground, the slabs on her pallets, any that she has fixed and her
+// seam limit. Lengths are in grid squares, x runs to the right and y runs down.
 import ./rules
 
 // This is far beyond any garden. It keeps areas and totals from overflowing.
@@ -45,6 +45,7 @@ pub data Site {
   stock: Map<SlabSize, Count>,
   seam_limit: Length,
   narrowest_cut: Length? = none,  // It's none if slabs may not be cut.
+  fixed: List<Slab> = [],         // These come out of the stock.
 }
 
 pub fn Site.ground(self, x: Int, y: Int) -> Ground {
