@@ -11,7 +11,14 @@ pub type Cell = Int
 
 // A kind is an index into `pallets`, and `at` is the slab's top left cell. For a cut piece, `at`
 // and the sides are those of the smallest rectangle around it, and it has all the paving in there.
-pub data Piece { at: Cell, kind: u32, width: Length, height: Length, is_cut: Bool = false }
+pub data Piece {
+  at: Cell,
+  kind: u32,
+  width: Length,
+  height: Length,
+  is_cut: Bool = false,
+  is_fixed: Bool = false,
+}
 
 // The area is that of one slab, or of the whole grid if the slab is larger.
 pub data Pallet { size: SlabSize, area: Int, count: Int, laid: Int = 0 }
@@ -27,6 +34,7 @@ pub type Board {
   owners: List<Int>,
   pieces_by_cell: List<Piece?>,
   saw: Saw?,
+  fixed: List<Slab>,
   pub readonly pallets: List<Pallet>,  // only the sizes that can be laid on this grid
   pub readonly shortest_side: Length,
   pub readonly longest_side: Length,  // as far as it could lie on the grid
@@ -38,6 +46,7 @@ pub type Board {
   pub readonly cuts: Int = 0,       // the pieces that are cut
 }
 
+// A new board has the site's fixed slabs on it.
 pub fn Board.new(site: Site) -> Board { Board.on(site, Grid(site)) }
 
 // If the site's slabs may be cut, any grid will do, and a cell with any paving has to be covered.
@@ -69,13 +78,14 @@ pub fn Board.on(site: Site, grid: Grid) -> Board {
 
   area = owners.count(owner => owner == bare)
   usable_area = pallets.sum(pallet => min(pallet.count, area) * pallet.area)
-  Board {
+  var board = Board {
     grid,
     stride,
     seam_limit: site.seam_limit / scale,
     pieces_by_cell: List.filled(owners.size, none),
     owners,
     saw,
+    fixed: site.fixed,
     shortest_side: pallets.map(pallet => pallet.size.short).min() else 1,
     longest_side: min(pallets.map(pallet => pallet.size.long).max() else 1, max(width, height) + 2),
     pallets,
@@ -83,6 +93,18 @@ pub fn Board.on(site: Site, grid: Grid) -> Board {
     usable_area,
     bare_area: area,
   }
+
+  for slab in site.fixed { board.lay_fixed(slab) }
+  board
+}
+
+fn Board.lay_fixed(edit self, slab: Slab) {
+  Grid { scale, left, top } = @grid
+  at = ((slab.y - top) / scale + 1) * @stride + (slab.x - left) / scale + 1
+  (width, height) = (slab.width / scale, slab.height / scale)
+  kind = @pallets.find_where(pallet => pallet.size == SlabSize.of(width, height))
+    else panic("a fixed slab is in stock, and fits")
+  @lay(Piece { at, kind: u32(kind), width, height, is_fixed: true })
 }
 
 pub fn Board.may_cut(self) -> Bool { @saw is not none }
@@ -102,10 +124,12 @@ pub fn Board.bare_cells(self) -> List<Cell> {
   cells
 }
 
-// The pieces in reading order of their top left squares.
-pub fn Board.pieces(self) -> List<Piece> { @pieces_by_cell.filter_map(piece => piece) }
+// The pieces that may be lifted, in reading order of their top left squares.
+pub fn Board.pieces(self) -> List<Piece> {
+  @pieces_by_cell.filter_map(piece => piece).filter(piece => not piece.is_fixed)
+}
 
-// The pieces that reach within `radius` rows and columns of the center.
+// Those of them that reach within `radius` rows and columns of the center.
 pub fn Board.pieces_near(self, center: Cell, radius: Int) -> List<Piece> {
   (x, y) = (center % @stride, center / @stride)
   (left, top) = (max(x - radius, 0), max(y - radius, 0))
@@ -116,7 +140,7 @@ pub fn Board.pieces_near(self, center: Cell, radius: Int) -> List<Piece> {
       piece = @piece_on(cell) else continue
       is_first_row = row == top or @owners[cell - @stride] != piece.at
       is_first_column = column == left or @owners[cell - 1] != piece.at
-      if not (is_first_row and is_first_column) { continue }
+      if not (is_first_row and is_first_column) or piece.is_fixed { continue }
 
       // A notched piece can have several such corners.
       if not (piece.is_cut and pieces.has(piece)) { pieces.push(piece) }
@@ -156,7 +180,9 @@ pub fn Board.slab(self, piece: Piece) -> Slab {
   @in_squares(Slab { x, y, width: piece.width, height: piece.height })
 }
 
-pub fn Board.slabs(self) -> List<Slab> { @pieces().map(piece => @slab(piece)) }
+pub fn Board.slabs(self) -> List<Slab> {
+  (@fixed + @pieces().map(piece => @slab(piece))).sorted_by(slab => (slab.y, slab.x))
+}
 
 fn Board.in_squares(self, place: Slab) -> Slab {
   Grid { scale, left, top } = @grid

@@ -30,5 +30,8 @@ pub fn Grid.new(site: Site) -> Grid {
     }
   }
 
+  // So does each fixed slab, whose size is already counted.
+  for slab in site.fixed { scale = scale.gcd(slab.x - first_x).gcd(slab.y - first_y) }
+
   Grid { scale, left: first_x % scale, top: first_y % scale }
 }

@@ -1,4 +1,4 @@
-import ./gardens { garden, rectangle }
+import ./gardens { garden, rectangle, slab, with_fixed }
 
 fn scale_of(slabs: Str, outline: Str) -> Int { Grid(garden(9, slabs, outline)).scale }
 
@@ -16,4 +16,11 @@ test "the cells start from the paving, wherever it's drawn" {
 test "one edge that's out of step, on any side, keeps the grid as it's drawn" {
   outline = each("##.#\n##.#", "###\n###", "##\n##\n..\n##", "##\n##\n##")
   expect scale_of("2x2 9", outline) == 1
+}
+
+test "a fixed slab starts at the corner of a cell" {
+  site = garden(9, "4x4 9", rectangle(12, 12))
+  for (x, y, scale) in [(4, 8, 4), (2, 8, 2), (4, 7, 1)] {
+    expect Grid(with_fixed([slab(x, y, 4, 4)], site)).scale == scale
+  }
 }

@@ -126,20 +126,55 @@ fn can_be_finished(site: Site, grid: Grid, slabs: List<Slab>) -> Bool {
   false
 }
 
-// Whether one more slab can be laid, whatever the stock. The ground that's still bare counts as
-// another slab, since some slab has to go there.
-pub fn can_add(site: Site, slabs: [Slab], slab: Slab) -> Bool {
+fn grid_with(site: Site, slabs: [Slab]) -> Grid {
   var grid = empty_grid(site)
   for index, laid in slabs {
     for square in piece(site, laid) { grid[square.y][square.x] = index }
   }
 
-  next = with_slab(site, grid, slab, slabs.size) else return false
+  grid
+}
+
+// Whether one more slab can be laid, whatever the stock. The ground that's still bare counts as
+// another slab, since some slab has to go there.
+pub fn can_add(site: Site, slabs: [Slab], slab: Slab) -> Bool {
+  next = with_slab(site, grid_with(site, slabs), slab, slabs.size) else return false
   filled = next.map(row => row.map(index => if index == bare { slabs.size + 1 } else { index }))
   not has_fault(filled, site.seam_limit)
 }
 
-pub fn has_layout(site: Site) -> Bool { can_be_finished(site, empty_grid(site), []) }
+pub fn has_layout(site: Site) -> Bool {
+  can_be_finished(site, grid_with(site, site.fixed), site.fixed)
+}
+
+// Whether this slab can be fixed as well as those that are.
+pub fn can_fix(site: Site, slab: Slab) -> Bool {
+  in_use = site.fixed.count(other => other.size() == slab.size())
+  piece(site, slab).size == slab.width * slab.height
+    and in_use < (site.stock.get(slab.size()) else 0)
+    and with_slab(site, grid_with(site, site.fixed), slab, site.fixed.size) is not none
+}
+
+// It's of a listed size, and starts somewhere on the grid.
+pub fn random_slab(site: Site, edit rng: Rng) -> Slab {
+  size = site.stock.keys()[rng.below(site.stock.size)]
+  (width, height) = if rng.below(2) == 0 {
+    (size.long, size.short)
+  } else {
+    (size.short, size.long)
+  }
+
+  Slab { x: rng.below(site.width()), y: rng.below(site.height()), width, height }
+}
+
+// Fixes up to three slabs, with no thought for whether the patio can then be finished.
+pub fn fix_at_random(edit site: Site, edit rng: Rng) {
+  wanted = rng.between(1, 3)
+  for _ in 0..20 {
+    slab = random_slab(site, edit rng)
+    if site.fixed.size < wanted and can_fix(site, slab) { site.fixed.push(slab) }
+  }
+}
 
 // A patio that's made from its layout, so it's known to have one.
 pub data Planted { site: Site, slabs: List<Slab> }
@@ -202,7 +237,7 @@ pub fn Zoom.site(self, site: Site) -> Site {
     stock[SlabSize.of(size.long * @scale, size.short * @scale)] = count
   }
 
-  Site { rows, stock, seam_limit: site.seam_limit * @scale }
+  Site { rows, stock, seam_limit: site.seam_limit * @scale, fixed: @slabs(site.fixed) }
 }
 
 pub fn Zoom.slabs(self, slabs: [Slab]) -> List<Slab> {

@@ -1,6 +1,6 @@
 import random
 import ./board { Piece }
-import ./gardens { garden, rectangle }
+import ./gardens { garden, rectangle, with_fixed }
 import ./model
 import ./site { Ground, Slab, SlabSize }
 
@@ -193,4 +193,46 @@ test "a patio gets the same plan, however fine its grid is" {
 test "paves a patio whose slabs can't all be in step with each other" {
   expect design(garden(1, "2x2 2", each("##\n##\n.##\n.##", "##\n####\n..##")), 1).verdict
     == :complete
+}
+
+test "with fixed slabs, a reason is given just when the model finds no layout that has them" {
+  set_time_limit(120s)
+  var rng = random.new(each(1..=3)), finished = 0, spoiled = 0
+  for seed in 0..80 {
+    free = model.random_site(rng.between(4, 6), rng.between(4, 5), edit rng)
+    var site = copy free
+    model.fix_at_random(edit site, edit rng)
+    found = design(site, seed)
+    expect found.verdict != :gave_up and found.plan.is_complete() == model.has_layout(site)
+    expect site.fixed.all(slab => found.plan.slabs.has(slab))
+    expect found.plan.slabs.map(slab => (slab.y, slab.x)).is_sorted()
+    expect found.twins_after == model.count_twins(found.plan.slabs)
+    finished += Int(found.plan.is_complete())
+    spoiled += Int(found.verdict is :impossible and model.has_layout(free))
+  }
+
+  // The sample has to have patios that only their fixed slabs rule out.
+  expect finished >= 8 and spoiled >= 8
+}
+
+test "once the suggested slabs are bought, a plan carries on from those that were laid" {
+  var site = garden(6, "1x1 18, 2x1 30, 2x2 22, 3x2 18", rectangle(20, 16))
+  first = design(site, each(1..=3))
+  expect not first.missing.is_empty()
+  for slab in first.missing { site.stock[slab.size()] += 1 }
+  expect design(with_fixed(first.plan.slabs, site), 1).verdict == :complete
+}
+
+test "a fixed slab isn't the one to buy, even if it's the last of its size" {
+  last = Slab { x: 2, y: 0, width: 2, height: 1 }
+  found = design(with_fixed([last], garden(9, "2x1 1", "####")), 1)
+  expect found.plan.slabs == [last] and found.missing == [Slab { ..last, x: 0 }]
+}
+
+test "a patio with fixed slabs gets the same plan, however fine its grid is" {
+  var rng = random.new(each(1..=10))
+  var site = model.random_site(6, 5, edit rng)
+  model.fix_at_random(edit site, edit rng)
+  zoom = model.Zoom.random(edit rng)
+  expect design(zoom.site(site), 1).plan.slabs == zoom.slabs(design(site, 1).plan.slabs)
 }
