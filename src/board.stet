@@ -49,7 +49,8 @@ pub type Board {
 // A new board has the site's fixed slabs on it.
 pub fn Board.new(site: Site) -> Board { Board.on(site, Grid(site)) }
 
-// If the site's slabs may be cut, any grid will do, and a cell with any paving has to be covered.
+// If the site's slabs may be cut, any grid will do that keeps to its Anchor, and a cell with any
+// paving has to be covered.
 pub fn Board.on(site: Site, grid: Grid) -> Board {
   Grid { scale, left, top } = grid
   (width, height) = ((site.width() - left).ceil_div(scale), (site.height() - top).ceil_div(scale))
@@ -71,8 +72,7 @@ pub fn Board.on(site: Site, grid: Grid) -> Board {
   var pallets = List<Pallet>()
   for size, count in site.stock {
     if not (site.may_cut() or site.has_room_for(size)) { continue }
-    if size.long % scale != 0 or size.short % scale != 0 { continue }
-    in_cells = SlabSize.of(size.long / scale, size.short / scale)
+    in_cells = grid.in_cells(size) else continue
     pallets.push(Pallet { size: in_cells, area: min(in_cells.area(), owners.size), count })
   }
 
@@ -98,13 +98,20 @@ pub fn Board.on(site: Site, grid: Grid) -> Board {
   board
 }
 
+// On a lattice, its outer cells may reach beyond the paving, and its size may have no pallet.
 fn Board.lay_fixed(edit self, slab: Slab) {
   Grid { scale, left, top } = @grid
-  at = ((slab.y - top) / scale + 1) * @stride + (slab.x - left) / scale + 1
-  (width, height) = (slab.width / scale, slab.height / scale)
-  kind = @pallets.find_where(pallet => pallet.size == SlabSize.of(width, height))
-    else panic("a fixed slab is in stock, and fits")
-  @lay(Piece { at, kind: u32(kind), width, height, is_fixed: true })
+  (x, y) = (slab.x - left, slab.y - top)
+  at = (y / scale + 1) * @stride + x / scale + 1
+  width = (x % scale + slab.width).ceil_div(scale)
+  height = (y % scale + slab.height).ceil_div(scale)
+  piece = Piece { at, kind: 0, width, height, is_fixed: true }
+  size = @grid.in_cells(slab.size())
+  if @pallets.find_where(pallet => size == pallet.size) is some(kind) {
+    @lay(Piece { ..piece, kind: u32(kind) })
+  } else {
+    @bare_area -= @paint(piece, at)
+  }
 }
 
 pub fn Board.may_cut(self) -> Bool { @saw is not none }

@@ -1,5 +1,5 @@
 import random
-import ./gardens { garden, rectangle, with_cuts }
+import ./gardens { garden, rectangle, with_cuts, with_fixed }
 import ./model
 import ./site { SlabSize }
 
@@ -75,4 +75,34 @@ test "a sliver beside a pit rules out every layout, unless a piece or a whole sl
   expect is_ruled_out(with_cuts(3, garden(9, "4x4 9, 4x2 0", outline)))
   expect not is_ruled_out(with_cuts(2, garden(9, "4x4 9, 4x2 0", outline)))
   expect not is_ruled_out(with_cuts(3, garden(9, "4x4 9, 4x2 1", outline)))
+}
+
+test "with cuts and fixed slabs, a small patio is finished just when the model finds a layout" {
+  set_time_limit(120s)
+  var rng = random.new(each(1..=3)), cut_plans = 0, ruled_out = 0
+  for seed in 0..50 {
+    var site = with_cuts(rng.between(1, 2), model.random_site(rng.between(3, 5), 4, edit rng))
+    site.stock = Map()
+    for _ in 0..3 {
+      site.stock[SlabSize.of(rng.between(2, 4), rng.between(1, 3))] = rng.between(1, 4)
+    }
+
+    model.fix_at_random(edit site, edit rng)
+    found = design(site, seed, restart_steps: 0)
+    expect found.verdict != :gave_up and found.plan.is_complete() == model.has_layout(site)
+    expect site.fixed.all(slab => found.plan.slabs.has(slab))
+    expect found.twins_after == model.count_cut_twins(site, found.plan.slabs)
+    cut_plans += Int(found.plan.is_complete() and cut_count(found) > 0)
+    ruled_out += Int(found.verdict is :impossible)
+  }
+
+  expect cut_plans >= 8 and ruled_out >= 8
+}
+
+test "a patio in inches is laid out from its doorstep, even one of an odd depth" {
+  set_time_limit(120s)
+  doorstep = Slab { x: 53, y: 0, width: 36, height: each(24, 19) }
+  var site = with_fixed([doorstep], in_inches(rectangle(143, 111)))
+  site.stock[SlabSize.of(36, 19)] = 1
+  expect design(site, 1).verdict == :complete
 }

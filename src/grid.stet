@@ -1,7 +1,7 @@
 // The coarsest grid that a site can be drawn on. If a patio is measured in inches, but its slabs
 // and edges are all whole feet, the search works in feet. That loses no finished layout, since in
 // reading order each slab has to start at the corner of a cell. A cut slab doesn't have to.
-import ./site { Length, Site }
+import ./site { Length, Site, SlabSize }
 
 // A cell is `scale` squares each way, and the first one has its top left at `left` and `top`.
 pub data Grid { scale: Length, left: Int, top: Int }
@@ -34,4 +34,10 @@ pub fn Grid.new(site: Site) -> Grid {
   for slab in site.fixed { scale = scale.gcd(slab.x - first_x).gcd(slab.y - first_y) }
 
   Grid { scale, left: first_x % scale, top: first_y % scale }
+}
+
+// It's none if the size is out of step with the cells.
+pub fn Grid.in_cells(self, size: SlabSize) -> SlabSize? {
+  if size.long % @scale != 0 or size.short % @scale != 0 { return none }
+  SlabSize.of(size.long / @scale, size.short / @scale)
 }

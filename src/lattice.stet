@@ -2,6 +2,7 @@
 // with cuts works on a lattice: a Grid that's in step with the slabs, though not with the outline.
 // That's far quicker than working in squares, but it can lose layouts.
 import ./backtrack { Backtracker }
+import ./fixing { Anchor }
 import ./grid { Grid }
 import ./site { Length, Line, Site }
 
@@ -9,9 +10,15 @@ import ./site { Length, Line, Site }
 const max_fine_cells = 10_000
 const max_other_scales = 3
 
-// The sizes of cell to try, in order. The first suits all the slabs in stock, except perhaps a few
-// odd ones. Finer ones let slabs of one size be staggered, and the rest suit more sizes or fewer.
+// The sizes of cell to try, in order.
 pub fn scales(site: Site) -> List<Length> {
+  wanted = scales_for_stock(fixing.remainder(site))
+  Set.of(wanted.map(scale => Anchor(site, scale).scale)).keys()
+}
+
+// The first suits all the slabs in stock, except perhaps a few odd ones. Finer ones let slabs of
+// one size be staggered, and the rest suit more sizes or fewer.
+fn scales_for_stock(site: Site) -> List<Length> {
   (area, steps) = (site.area(), workable_steps(site))
   usual = steps.last_where(step => step.left_out <= area / 10) else panic("the finest suits all")
   var scale = usual.length, found: List<Length> = [scale]
@@ -74,8 +81,13 @@ fn least_factor(number: Int) -> Int {
 // The places where a lattice of one scale could start, with the most promising first.
 pub type Lattices { scale: Length, lefts: List<Int>, tops: List<Int> }
 
-pub fn Lattices.new(site: Site, scale: Length) -> Lattices {
-  Lattices { scale, lefts: origins(site, scale, :row), tops: origins(site, scale, :column) }
+pub fn Lattices.new(site: Site, wanted: Length) -> Lattices {
+  Anchor { scale, x, y } = Anchor(site, wanted)
+  Lattices {
+    scale,
+    lefts: if x is some(joint) { [origin_for(joint, scale)] } else { origins(site, scale, :row) },
+    tops: if y is some(joint) { [origin_for(joint, scale)] } else { origins(site, scale, :column) },
+  }
 }
 
 // The first attempt gets the best one, and later attempts stray further.
@@ -118,5 +130,8 @@ fn origins(site: Site, scale: Length, line: Line) -> List<Int> {
   }
 
   fits.sort_by(fit => (-fit.gaps, -fit.edges))
-  fits.map(fit => if fit.offset == 0 { 0 } else { fit.offset - scale })
+  fits.map(fit => origin_for(fit.offset, scale))
 }
+
+// The first cell starts at the edge of the grid, or just before it.
+fn origin_for(joint: Int, scale: Length) -> Int { joint - joint.round_up(scale) }

@@ -63,12 +63,15 @@ fn use_spares(site: Site, edit slabs: List<Slab>) -> Bool {
   has_swapped
 }
 
-// Returns the slabs that are in stock, and the last ones of each size that's overdrawn.
+// Returns the slabs that are in stock, and the last ones of each size that's overdrawn. The
+// fixed slabs have first call on the stock.
 pub fn split_off_missing(site: Site, slabs: [Slab]) -> (List<Slab>, List<Slab>) {
-  var left = left_over(site, []), laid = List<Slab>(), missing = List<Slab>()
+  fixed = Set.of(site.fixed)
+  var left = left_over(site, site.fixed), laid = List<Slab>(), missing = List<Slab>()
   for slab in slabs {
-    left[slab.size()] -= 1
-    if left[slab.size()] >= 0 { laid.push(slab) } else { missing.push(slab) }
+    is_fixed = fixed.has(slab)
+    if not is_fixed { left[slab.size()] -= 1 }
+    if is_fixed or left[slab.size()] >= 0 { laid.push(slab) } else { missing.push(slab) }
   }
 
   (laid, missing)

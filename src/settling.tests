@@ -1,4 +1,4 @@
-import ./gardens { garden, slab }
+import ./gardens { garden, slab, with_fixed }
 
 test "slabs are numbered by their first paved squares, and not by their overhangs" {
   site = garden(9, "2x1 1, 3x3 1", "##\n..\n...##\n...##")
@@ -20,4 +20,10 @@ test "slabs that touch only where they overhang aren't twins" {
   slabs = [slab(0, 0, 2, 2), slab(2, 0, 2, 2)]
   expect count_twins(garden(9, "2x2 2", "####\n#TT#"), slabs) == 1
   expect count_twins(garden(9, "2x2 2", "##T#\n#T##"), slabs) == 0
+}
+
+test "a fixed slab isn't the one to buy, even if it's the last of its size" {
+  (first, last) = (slab(0, 0, 2, 1), slab(2, 0, 2, 1))
+  (laid, missing) = split_off_missing(with_fixed([last], garden(9, "2x1 1", "####")), [first, last])
+  expect laid == [last] and missing == [first]
 }
