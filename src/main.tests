@@ -240,3 +240,100 @@ test "a second `cut` line is refused" with scenarios {
     }
   })
 }
+
+test "the rest is laid around a fixed slab" with scenarios {
+  stock = "slab 2x1 1\nslab 2x2 2\nslab 3x2 1"
+  expect_report("seam 6\n{stock}\nlay 3x2 at 2,1\noutline\n####\n####\n", 0, """
+    Complete: 8 squares paved with 2 slabs
+
+    Size    Stock    Laid   Spare
+    2x1         1       1       0
+    2x2         2       0       2
+    3x2         1       1       0
+    """)
+}
+
+test "a fixed slab's place is as on the rulers, which count the lawn too" with scenarios {
+  rows = ".....\n.####\n.####\n"
+  expect_report("seam 6\nslab 2x1 2\nslab 2x2 2\nlay 1x2 at 3,2\noutline\n{rows}", 0, """
+    Complete: 8 squares paved with 3 slabs
+
+    Size    Stock    Laid   Spare
+    2x1         2       2       0
+    2x2         2       1       1
+    """)
+}
+
+test "every slab may be fixed" with scenarios {
+  first = "lay 1x2 at 3,1\nlay 2x1 at 1,1 // the doorstep"
+  stock = "slab 1x1 3\nslab 2x1 4\nslab 3x3 1"
+  last = "lay 1x1 at 2,2\nlay 1x2 at 1,2\nlay 2x1 at 2,3"
+  expect_report("{first}\nseam 4\n{stock}\n{last}\noutline\n###\n###\n###\n", 0, """
+    Complete: 9 squares paved with 5 slabs
+
+    Size    Stock    Laid   Spare
+    1x1         3       1       2
+    2x1         4       4       0
+    3x3         1       0       1
+    """)
+}
+
+test "there's no layout if none has the fixed slab, which is still laid" with scenarios {
+  expect_report("seam 6\nslab 2x2 3\nlay 2x2 at 2,1\noutline\n####\n####\n", 1, """
+    UNFINISHED: 4 of 8 squares left bare
+    No layout of these slabs keeps the rules. Try longer seams, or more sizes.
+
+    Size    Stock    Laid   Spare
+    2x2         3       1       2
+    """)
+}
+
+test "a fixed slab stays whole, and is numbered among the cut ones" with scenarios {
+  expect_report("seam 6\nslab 2x2 3\ncut 1\nlay 2x2 at 2,1\noutline\n####\n####\n", 0, """
+    Complete: 8 squares paved with 3 slabs
+
+    Size    Stock    Laid   Spare
+    2x2         3       3       0
+
+    Cut 2 slabs, wasting 4 squares:
+    Slab 1: 2x2 to 2x1
+    Slab 3: 2x2 to 2x1
+    """)
+}
+
+test "what the slabs can cover includes the fixed ones" with scenarios {
+  expect_report("seam 6\nslab 3x2 1\ncut 2\nlay 3x2 at 3,1\noutline\n#####\n#####\n", 1, """
+    UNFINISHED: 4 of 10 squares left bare
+    Your slabs can cover at most 6 squares.
+    More slabs would finish this plan: 1 of 3x2.
+
+    Size    Stock    Laid   Spare
+    3x2         1       1       0
+    """)
+}
+
+fn expect_refusal(patio: Str, message: Str) {
+  with_tool(() => {
+    write_file("patio.txt", patio)
+    expect run_command("patio.txt plan.svg")
+      == CommandResult { exit_code: 2, stderr: "patio: patio.txt: {message}\n" }
+  })
+}
+
+test "a slab can't be fixed on a pit, even with a `cut` line" with scenarios {
+  expect_refusal(
+    "seam 6\nslab 2x2 4\ncut 1\nlay 2x2 at 1,1\nlay 2x2 at 3,1\noutline\n###T\n####\n",
+    "line 5: this slab would lie on a tree pit or outside the outline",
+  )
+}
+
+test "there's no column 0" with scenarios {
+  expect_refusal(
+    "seam 6\nslab 2x2 2\nlay 2x2 at 0,1\noutline\n####\n####\n",
+    "line 3: expected a column and a row such as 4,1, each from 1 to a billion",
+  )
+}
+
+test "the message for an unknown line names every kind of line" with scenarios {
+  expect_refusal("put 2x2\n", "line 1: expected `seam`, `slab`, `cut`, `lay` or `outline`")
+}

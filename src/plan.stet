@@ -41,12 +41,25 @@ pub fn check(site: Site, slabs: [Slab]) -> Plan {
 
   check_whole(site, site.fixed)
   check_unmoved(site.fixed, slabs)
+  (owners, spares) = check_rules(site, slabs)
+  Plan { site, slabs: copy slabs, spares, bare: find_bare(site, owners) }
+}
+
+// Fails with the first rule that stops these slabs from being fixed together.
+pub fn check_fixable(site: Site, slabs: [Slab]) {
+  claim succeeds == rules.are_fixable(site, slabs)
+
+  check_whole(site, slabs)
+  _ = check_rules(site, slabs)
+}
+
+fn check_rules(site: Site, slabs: [Slab]) -> (Owners, Map<SlabSize, Count>) {
   for slab in slabs { check_piece(site, slab) }
   owners = find_owners(site, slabs)
   spares = count_spares(site.stock, slabs)
   if has_cross(owners, site, slabs) { fail Violation.four_corners }
   if has_long_seam(owners, site, slabs, site.seam_limit) { fail Violation.long_seam }
-  Plan { site, slabs: copy slabs, spares, bare: find_bare(site, owners) }
+  (owners, spares)
 }
 
 pub fn Plan.is_complete(self) -> Bool {

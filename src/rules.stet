@@ -190,6 +190,10 @@ pub spec fn are_whole(site: Site, slabs: [Slab]) -> Bool {
   every slab in slabs { is_whole(site, slab) }
 }
 
+pub spec fn are_fixable(site: Site, slabs: [Slab]) -> Bool {
+  are_whole(site, slabs) and is_allowed(site, slabs)
+}
+
 pub spec fn keeps_fixed(site: Site, slabs: [Slab]) -> Bool {
   are_whole(site, site.fixed) and every slab in site.fixed { slabs.has(slab) }
 }

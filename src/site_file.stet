@@ -1,9 +1,11 @@
 // Reads the file that describes a patio. README.md has the format.
 import ./file_rules
-import ./site { Count, Ground, Length, Site, SlabSize, max_number }
+import ./plan { Violation }
+import ./rules
+import ./site { Count, Ground, Length, Site, Slab, SlabSize, max_number }
 
 pub table Problem | message: Str {
-  unknown_line    | "expected `seam`, `slab` or `outline`"
+  unknown_line    | "expected `seam`, `slab`, `cut`, `lay` or `outline`"
   bad_seam        | "expected a limit from 1 to a billion, as in `seam 6`"
   second_seam     | "the seam limit was already given"
   bad_cut         | "expected a narrowest cut from 1 to a billion, as in `cut 4`"
@@ -11,6 +13,13 @@ pub table Problem | message: Str {
   bad_slab        | "expected a size and a count, as in `slab 3x2 40`"
   bad_size        | "expected a size such as 3x2, with sides from 1 to a billion"
   bad_count       | "expected a count from 0 to a billion, over all pallets of this size"
+  bad_lay         | "expected a size and a place, as in `lay 3x2 at 4,1`"
+  bad_place       | "expected a column and a row such as 4,1, each from 1 to a billion"
+  lay_off_paving  | "this slab would lie on a tree pit or outside the outline"
+  lay_overlaps    | "this slab would overlap one that's already fixed"
+  lay_over_stock  | "the `slab` lines leave no slab of this size to lay"
+  lay_makes_cross | "this slab would share a corner with three that are already fixed"
+  lay_makes_seam  | "this slab would make a seam longer than the limit"
   bad_ground      | "draw the outline with # for paving, T for a tree pit and . for outside"
   blank_row       | "a row of the outline is blank, so draw it with dots or remove it"
   no_seam         | "there's no seam limit, such as `seam 6`"
@@ -32,6 +41,8 @@ type Draft {
   seam_limit: Length? = none,
   narrowest_cut: Length? = none,
   stock: Map<SlabSize, Count> = Map(),
+  fixed: List<Slab> = [],
+  lay_lines: List<Int> = [],  // the number of each fixed slab's line
   rows: List<List<Ground>> = [],
   is_in_outline: Bool = false,
 }
@@ -40,6 +51,8 @@ pub fn parse(text: Str) -> Site {
   claim if succeeds {
     file_rules.describes(text.trim_prefix("\u{feff}").lines(), result)
   }
+
+  claim if succeeds { rules.are_fixable(result, result.fixed) }
 
   lines = text.trim_prefix("\u{feff}").lines()
   var draft = Draft {}
@@ -65,7 +78,7 @@ pub fn parse(text: Str) -> Site {
     }
 
     content = line.cut_text("//").0.trim_end()
-    draft.read_line(content) catch problem { fail Invalid { problem, line: index + 1 } }
+    draft.read_line(content, index + 1) catch problem { fail Invalid { problem, line: index + 1 } }
 
     // Between two rows, a blank line could be a strip of lawn or just spacing, so don't guess.
     if first_blank is some(blank) {
@@ -75,10 +88,42 @@ pub fn parse(text: Str) -> Site {
     }
   }
 
-  draft.finish() catch problem { fail Invalid { problem } }
+  lay_lines = copy draft.lay_lines
+  site = draft.finish() catch problem { fail Invalid { problem } }
+  check_lay_lines(site, lay_lines)
+  site
 }
 
-fn Draft.read_line(edit self, line: Str) {
+// Blames the first line that can't be followed along with those above it.
+fn check_lay_lines(site: Site, numbers: [Int]) {
+  claim succeeds == rules.are_fixable(site, site.fixed)
+
+  if site.fixed.is_empty() or fault_in(site, site.fixed) is none { return }
+
+  // Another slab never mends a fault, so a binary search finds the first.
+  counts = List.filled_by(site.fixed.size, i => i + 1)
+  good = counts.partition_point(count => fault_in(site, site.fixed[..count]) is none)
+  problem = fault_in(site, site.fixed[..good + 1]) else panic("the search stops at a fault")
+  fail Invalid { problem, line: numbers[good] }
+}
+
+fn fault_in(site: Site, fixed: [Slab]) -> Problem? {
+  plan.check_fixable(site, fixed) catch violation { return lay_problem(violation) }
+  none
+}
+
+fn lay_problem(violation: Violation) -> Problem {
+  match violation {
+    :off_paving => :lay_off_paving
+    :overlap => :lay_overlaps
+    :over_stock => :lay_over_stock
+    :four_corners => :lay_makes_cross
+    :long_seam => :lay_makes_seam
+    :bad_cut | :fixed_slab_moved => panic("only the search cuts or moves slabs")
+  }
+}
+
+fn Draft.read_line(edit self, line: Str, number: Int) {
   claim if succeeds {
     @is_in_outline == (old @is_in_outline or file_rules.begins_outline(line.bytes))
   }
@@ -134,6 +179,11 @@ fn Draft.read_line(edit self, line: Str) {
     ["cut", ..] => fail Problem.bad_cut
     ["slab", size, count] => @add_pallet(size, count)
     ["slab", ..] => fail Problem.bad_slab
+    ["lay", sides, "at", place] => {
+      @fixed.push(parse_fixed(sides, place))
+      @lay_lines.push(number)
+    }
+    ["lay", ..] => fail Problem.bad_lay
     ["outline"] => @is_in_outline = true
     else => fail Problem.unknown_line
   }
@@ -150,7 +200,7 @@ fn Draft.finish(take self) -> Site {
   seam_limit = @seam_limit else fail Problem.no_seam
   if @stock.is_empty() { fail Problem.no_slabs }
   if not @rows.any(row => row.has(:paving)) { fail Problem.no_paving }
-  Site { rows: @rows, stock: @stock, seam_limit, narrowest_cut: @narrowest_cut }
+  Site { rows: @rows, stock: @stock, seam_limit, narrowest_cut: @narrowest_cut, fixed: @fixed }
 }
 
 fn parse_length(text: Str) -> Length? { Length.of(try text.parse_digits(10)) }
@@ -161,8 +211,18 @@ fn parse_size(text: Str) -> SlabSize? {
     every size: SlabSize { file_rules.spells_size(text.bytes, size) == (size == found) }
   }
 
-  (width, height) = text.cut('x')
-  SlabSize.of(try parse_length(width), try parse_length(try height))
+  (width, height) = try parse_pair(text.cut('x'))
+  SlabSize.of(width, height)
+}
+
+fn parse_pair(halves: (Str, Str?)) -> (Length, Length)? {
+  (try parse_length(halves.0), try parse_length(try halves.1))
+}
+
+fn parse_fixed(sides: Str, place: Str) -> Slab {
+  (width, height) = parse_pair(sides.cut('x')) else fail Problem.bad_size
+  (column, row) = parse_pair(place.cut(',')) else fail Problem.bad_place
+  Slab { x: column - 1, y: row - 1, width, height }
 }
 
 fn parse_row(line: Str) -> List<Ground> {

@@ -1,4 +1,6 @@
 import random { Rng }
+import ./gardens { slab }
+import ./model
 
 const sample = """
   // By the back door
@@ -143,4 +145,77 @@ test "a damaged file is read or refused, without a panic" (position: u16, new_by
   if new_byte is some(byte) { bytes[index] = byte } else { bytes.truncate(index) }
   site = parse(bytes.utf8_lossy()) catch _ { return }
   expect site.area() > 0
+}
+
+test "`lay` lines come anywhere before the outline, count from 1, and keep their turn" {
+  site = parse("lay 1x2 at 3,1\nseam 4\nslab 2x1 2\n lay  2x1 at 1,2 // step\noutline\n..#\n###")
+  expect site.fixed == [slab(2, 0, 1, 2), slab(0, 1, 2, 1)]
+}
+
+// The lines start at line 3.
+fn with_lines(lines: Str) -> Text {
+  "seam 2\nslab 1x1 4\n{lines}\nslab 3x1 2\ncut 1\noutline\n###T\n####\n.###"
+}
+
+test "a `lay` line that's badly formed is refused" {
+  for line in ["lay", "lay 1x1", "lay 1x1 1,1", "lay 1x1 on 1,1", "lay 1x1 at 1, 1"] {
+    expect parse(with_lines(line)) fails Invalid { problem: :bad_lay, line: 3 }
+  }
+
+  for sides in ["1", "0x1", "1x", "1x1x1", "1x1000000001"] {
+    expect parse(with_lines("lay {sides} at 1,1")) fails Invalid { problem: :bad_size, line: 3 }
+  }
+
+  for place in ["1", "0,1", "1,0", "-1,1", "1,", "1,1,1", "1000000001,1"] {
+    expect parse(with_lines("lay 1x1 at {place}")) fails Invalid { problem: :bad_place, line: 3 }
+  }
+}
+
+expect parse("outline\n#\nlay 1x1 at 1,1") fails Invalid { problem: :bad_ground, line: 3 }
+
+fn refusal(lines: Str) -> Invalid? {
+  _ = parse(with_lines(lines)) catch invalid { return invalid }
+  none
+}
+
+test "a `lay` line that can't be followed is refused, with the reason" {
+  largest = "lay {max_number}x{max_number} at {max_number},{max_number}"
+  for line in [
+    "lay 3x1 at 2,1",
+    "lay 1x3 at 1,1",
+    "lay 3x1 at 3,2",
+    "lay 1x1 at 1,4",
+    largest[..],
+  ] {
+    expect refusal(line) == Invalid { problem: :lay_off_paving, line: 3 }
+  }
+
+  expect refusal("lay 1x1 at 1,1\n\nlay 1x1 at 1,1") == Invalid { problem: :lay_overlaps, line: 5 }
+  expect refusal("lay 2x1 at 1,1") == Invalid { problem: :lay_over_stock, line: 3 }
+  expect refusal("lay 2x1 at 1,1\nlay 1x2 at 4,2\nslab 2x1 1")
+    == Invalid { problem: :lay_over_stock, line: 4 }
+  expect refusal("lay 3x1 at 1,1\nlay 3x1 at 1,2") == Invalid { problem: :lay_makes_seam, line: 4 }
+  expect refusal("lay 1x1 at 1,1\nlay 1x1 at 2,2\nlay 1x1 at 1,2\nlay 1x1 at 2,1")
+    == Invalid { problem: :lay_makes_cross, line: 6 }
+}
+
+test "the line that's blamed is the first that the model can't follow" {
+  var rng = random.new(1), blamed = Set<Int?>()
+  for _ in 0..1000 {
+    var site = parse(with_lines("")), lines = "", first_bad: Int? = none
+    for number in 3..rng.between(4, 9) {
+      next = model.random_slab(site, edit rng)
+      lines.add("lay {next.width}x{next.height} at {next.x + 1},{next.y + 1}\n")
+      if model.can_fix(site, next) {
+        site.fixed.push(next)
+      } else {
+        first_bad = first_bad else number
+      }
+    }
+
+    expect refusal(lines)?.line == first_bad
+    _ = blamed.add(first_bad)
+  }
+
+  expect blamed.size >= 5
 }
