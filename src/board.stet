@@ -44,6 +44,9 @@ pub type Board {
   pub readonly shortfall: Int = 0,  // the area of the slabs that are laid but aren't in stock
   pub readonly twins: Int = 0,      // the pairs of slabs of one size that share a joint
   pub readonly cuts: Int = 0,       // the pieces that are cut
+
+  // Whether paving all around the fixed slabs is bound to make a cross or a long seam.
+  pub readonly has_forced_fault: Bool = false,
 }
 
 // A new board has the site's fixed slabs on it.
@@ -106,6 +109,8 @@ fn Board.lay_fixed(edit self, slab: Slab) {
   width = (x % scale + slab.width).ceil_div(scale)
   height = (y % scale + slab.height).ceil_div(scale)
   piece = Piece { at, kind: 0, width, height, is_fixed: true }
+  if not @keeps_joints(piece) { @has_forced_fault = true }
+
   size = @grid.in_cells(slab.size())
   if @pallets.find_where(pallet => size == pallet.size) is some(kind) {
     @lay(Piece { ..piece, kind: u32(kind) })

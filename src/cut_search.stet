@@ -10,9 +10,9 @@ const restart_step_cost = 4
 
 fn without_cuts(site: Site) -> Site { Site { ..site, narrowest_cut: none } }
 
-// Whether counting or measuring shows that whole slabs can't finish the patio.
+// Whether counting or measuring shows that whole slabs can't finish what the fixed ones leave.
 fn needs_cuts(site: Site) -> Bool {
-  uncut = without_cuts(site)
+  uncut = without_cuts(fixing.remainder(site))
   by_counting(uncut) is not none or by_measuring(uncut) is not none
 }
 
@@ -37,7 +37,7 @@ fn finished_without_cuts(site: Site, seed: Int, restart_steps: Int) -> Layout? {
 
 fn cut_layout(site: Site, seed: Int, restart_steps: Int) -> Layout {
   var board = Board(site), backtracker = Backtracker(board, seed)
-  outcome: Outcome = if is_ruled_out(site) {
+  outcome: Outcome = if is_ruled_out(fixing.remainder(site)) {
     :impossible
   } else {
     try_every_layout(edit board, edit backtracker)

@@ -106,3 +106,9 @@ test "a patio in inches is laid out from its doorstep, even one of an odd depth"
   site.stock[SlabSize.of(36, 19)] = 1
   expect design(site, 1).verdict == :complete
 }
+
+test "there's no layout if a fixed slab leaves a sliver against the edge" {
+  set_time_limit(120s)
+  doorstep = Slab { x: 53, y: 2, width: 36, height: 24 }
+  expect design(with_fixed([doorstep], in_inches(rectangle(143, 111))), 1).verdict == :impossible
+}

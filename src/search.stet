@@ -5,6 +5,7 @@ import ./backtrack { Backtracker, Limits, Outcome }
 import ./board { Board }
 import ./clusters
 import ./cuts
+import ./fixing
 import ./lattice { Lattices }
 import ./plan { Plan }
 import ./rules
@@ -72,14 +73,22 @@ pub fn design(site: Site, seed: Int, restart_steps: Int = steps_for_restarts) ->
   check_cuts_are_needed(plan)
 
   area_reason = by_counting(site)
-  search_reason: Verdict = if outcome is :impossible { :impossible } else { :gave_up }
   verdict: Verdict = if plan.is_complete() {
     :complete
   } else {
-    area_reason else by_measuring(site) else search_reason
+    area_reason else by_measuring(site) else search_reason(site, outcome)
   }
 
   Design { plan, verdict, missing, twins_before, twins_after }
+}
+
+// The figures for what the fixed slabs leave aren't the whole patio's, so they aren't given.
+fn search_reason(site: Site, outcome: Outcome) -> Verdict {
+  if outcome is :impossible or (not site.may_cut() and needs_cuts(site)) {
+    :impossible
+  } else {
+    :gave_up
+  }
 }
 
 // What a search proposes, before it's checked. The outcome is that of trying every layout.
@@ -109,6 +118,7 @@ fn whole_layout(site: Site, seed: Int, restart_steps: Int) -> Layout {
 
 // A small patio is settled here, one way or the other.
 fn try_every_layout(edit board: Board, edit backtracker: Backtracker) -> Outcome {
+  if board.has_forced_fault { return :impossible }
   limits = Limits { steps: allowance(board, exhaustive_steps), shortfall: 0 }
   backtracker.fill(edit board, board.bare_cells(), limits)
 }

@@ -236,3 +236,30 @@ test "a patio with fixed slabs gets the same plan, however fine its grid is" {
   zoom = model.Zoom.random(edit rng)
   expect design(zoom.site(site), 1).plan.slabs == zoom.slabs(design(site, 1).plan.slabs)
 }
+
+// These patios are too large to try every layout.
+test "there's no layout if a fixed slab is out of step with the edge" {
+  site = garden(10, "2x2 32, 4x2 32, 4x4 32, 6x4 32", rectangle(40, 32))
+  doorstep = Slab { x: 17, y: 14, width: 6, height: 4 }
+  expect design(with_fixed([doorstep], site), 1, restart_steps: 0).verdict == :impossible
+}
+
+test "there's no layout if a fixed slab's own side would be too long a seam" {
+  sill = Slab { x: 7, y: 8, width: 6, height: 1 }
+  (seam, verdict) = each((5, Verdict.impossible), (6, Verdict.complete))
+  site = garden(seam, "1x1 50, 2x1 50, 2x2 50, 3x2 50, 6x1 1", rectangle(20, 16))
+  expect design(with_fixed([sill], site), 1).verdict == verdict
+}
+
+test "the other reasons go by the whole patio and the whole stock" {
+  corner = [Slab { x: 0, y: 0, width: 2, height: 2 }]
+  (site, verdict) = each(
+    (garden(9, "2x2 1, 1x1 1", rectangle(3, 2)), Verdict.too_little_stock(5)),
+    (garden(9, "2x2 9", rectangle(5, 2)), Verdict.uneven_area(4)),
+    (garden(9, "2x2 1, 3x1 9", rectangle(3, 3)), Verdict.impossible),
+  )
+  expect design(with_fixed(corner, site), 1).verdict == verdict
+
+  odd = garden(9, "2x2 9", rectangle(5, 4))
+  expect design(with_fixed(corner, odd), 1).verdict == design(odd, 1).verdict
+}
