@@ -127,6 +127,11 @@ fn Board.has_paving(self, cell: Cell) -> Bool { @owners[cell] != no_paving }
 
 pub fn Board.is_bare(self, cell: Cell) -> Bool { @owners[cell] == bare }
 
+// A fixed slab that has no pallet has no piece either.
+pub fn Board.is_fixed(self, cell: Cell) -> Bool {
+  @piece_on(cell)?.is_fixed else (@has_paving(cell) and not @is_bare(cell))
+}
+
 pub fn Board.bare_cells(self) -> List<Cell> {
   var cells = List<Cell>()
   for cell, owner in @owners {

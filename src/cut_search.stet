@@ -80,11 +80,14 @@ fn best_on_lattices(
     for count in 0..=max_restarts {
       empty = Board.on(site, lattices.pick(count, edit backtracker))
       backtracker.move_to(empty)
-      board = attempt(empty, edit backtracker)
+      board = attempt(empty, edit backtracker, from_fixed: count % 2 == 1)
       if board.bare_area == 0 and (is_hopeless or board.shortfall == 0) { return board }
 
       is_nearer = best.map(miss => board.faults_in_squares() < miss.faults_in_squares()) else true
       if is_nearer { best = board }
+
+      // Neither order of laying is always the better, so around fixed slabs both get a try.
+      if count == 0 and not site.fixed.is_empty() { continue }
       spent = backtracker.steps - first_step + count * setting_out
       if spent >= allowance(empty, restart_steps) / scales.size { break }
     }

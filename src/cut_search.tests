@@ -112,3 +112,11 @@ test "there's no layout if a fixed slab leaves a sliver against the edge" {
   doorstep = Slab { x: 53, y: 2, width: 36, height: 24 }
   expect design(with_fixed([doorstep], in_inches(rectangle(143, 111))), 1).verdict == :impossible
 }
+
+test "a path is laid both ways from a fixed slab, though its two ends are out of step" {
+  set_time_limit(120s)
+  across = Slab { x: 105, y: 0, width: 37, height: 36 }
+  var site = with_fixed([across], in_inches(rectangle(246, 36)))
+  site.stock[across.size()] = 1
+  expect design(site, 1).verdict == :complete
+}

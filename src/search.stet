@@ -146,9 +146,9 @@ fn best_attempt(empty: Board, edit backtracker: Backtracker, restart_steps: Int)
 // A hole is worse than a borrowed slab, because a slab can be bought.
 fn faults(board: Board) -> (Int, Int) { (board.bare_area, board.shortfall) }
 
-fn attempt(empty: Board, edit backtracker: Backtracker) -> Board {
+fn attempt(empty: Board, edit backtracker: Backtracker, from_fixed: Bool = false) -> Board {
   var board = copy empty
-  sweep.fill(edit board, edit backtracker, stage_steps(empty))
+  sweep.fill(edit board, edit backtracker, stage_steps(empty), from_fixed: from_fixed)
   trade.repay(edit board, edit backtracker, stage_steps(empty))
   board
 }

@@ -15,6 +15,7 @@ pub fn fill(
   edit backtracker: Backtracker,
   max_steps: Int,
   may_borrow: Bool = true,
+  from_fixed: Bool = false,
 ) {
   each_try = Limits {
     steps: steps_per_try,
@@ -24,7 +25,7 @@ pub fn fill(
   one_slab = Limits { ..each_try, steps: max_steps }
   last_step = backtracker.steps + max_steps
   var has_hole = false
-  for cell in laying_order(board) {
+  for cell in laying_order(board, from_fixed) {
     if has_hole and is_passed_over(board, cell) { continue }
     if backtracker.steps > last_step + max_steps and not board.is_nook(cell) { continue }
     if backtracker.fill(edit board, [cell], one_slab) is :filled { continue }
@@ -46,22 +47,34 @@ fn is_passed_over(board: Board, cell: Cell) -> Bool {
 
 // Works from the far ends of the patio back toward its last cell, as a paver works toward the gate.
 // The bare ground stays in one piece, so no wing is cut off with an area that can't be paved.
-fn laying_order(board: Board) -> List<Cell> {
+//
+// `from_fixed` first works outward from the fixed slabs, so that the pattern is in step with them.
+fn laying_order(board: Board, from_fixed: Bool = false) -> List<Cell> {
   var order = List<Cell>(), seen = Set<Cell>()
   cells = board.bare_cells()
-  for gate in reverse cells {
-    if not seen.add(gate) { continue }
-    var next = order.size
-    order.push(gate)
-    while next < order.size {
-      for neighbor in board.neighbors(order[next]) {
-        if board.is_bare(neighbor) and seen.add(neighbor) { order.push(neighbor) }
-      }
-
-      next += 1
+  if from_fixed {
+    starts = cells.filter(cell => board.neighbors(cell).any(other => board.is_fixed(other)))
+    for start in starts.sorted_by(cell => not board.is_nook(cell)) {
+      spread(board, start, edit order, edit seen)
     }
   }
 
-  order.reverse()
+  outward = order.size
+  for gate in reverse cells { spread(board, gate, edit order, edit seen) }
+  order[outward..].reverse()
   order
+}
+
+// Adds the bare cells that can be reached from the start and haven't been seen, nearest first.
+fn spread(board: Board, start: Cell, edit order: List<Cell>, edit seen: Set<Cell>) {
+  if not seen.add(start) { return }
+  var next = order.size
+  order.push(start)
+  while next < order.size {
+    for neighbor in board.neighbors(order[next]) {
+      if board.is_bare(neighbor) and seen.add(neighbor) { order.push(neighbor) }
+    }
+
+    next += 1
+  }
 }
