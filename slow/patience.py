@@ -9,10 +9,10 @@ import subprocess
 PATIENCE = 30  # seconds, which is three times what README.md says is usual
 
 
-def bare_squares(seam, stock, width, height, cut_line=""):
-    print(seam, stock, width, height, cut_line, flush=True)
+def bare_squares(seam, stock, width, height, more_lines=""):
+    print(seam, stock, width, height, more_lines, flush=True)
     pallets = [f"slab {size} {count}" for size, count in stock.items()]
-    patio = "\n".join([f"seam {seam}", cut_line, *pallets, "outline", *["#" * width] * height])
+    patio = "\n".join([f"seam {seam}", more_lines, *pallets, "outline", *["#" * width] * height])
     command = [os.environ["PROGRAM"], "/dev/stdin", "/dev/null"]
     run = subprocess.run(command, input=patio, capture_output=True, text=True, timeout=PATIENCE)
     assert (run.returncode, run.stderr) == (1, "") and run.stdout.startswith("UNFINISHED"), run
@@ -36,3 +36,7 @@ for seam_in_units, count in [(6, 40), (6, 5), (2, 40), (0.5, 40)]:
 # With cuts: too little stock, no stock to waste, seams too short, and slabs too small to cut.
 for seam, count, narrowest in [(72, 5, 4), (72, 25, 4), (24, 30, 4), (6, 30, 4), (72, 30, 99)]:
     bare_squares(seam, pack(12, count), 246, 190, f"cut {narrowest}")
+
+# With fixed slabs that are out of step with the edge, and with each other.
+bare_squares(72, pack(12, 30), 240, 192, "lay 36x24 at 104,1")
+bare_squares(72, pack(12, 30), 246, 190, "cut 4\nlay 36x24 at 106,1\nlay 24x24 at 191,1")

@@ -173,12 +173,12 @@ def check_labels(picture, scale, pieces, sizes, missing):
     assert all(text.text == sizes[owner(text)] for text in with_class(patio, "size"))
 
 
-def check(name, seam, narrowest, stock, rows, seed=1, seconds=None):
+def check(name, seam, narrowest, stock, rows, seed=1, seconds=None, fixed=()):
     """Returns the picture, and what was printed."""
     print(name, flush=True)
     with open("patio.txt", "w") as file:
         pallets = [f"slab {size} {count}" for size, count in stock.items()]
-        file.write("\n".join([f"seam {seam}", f"cut {narrowest}", *pallets, "outline", *rows]))
+        file.write("\n".join([f"seam {seam}", f"cut {narrowest}", *pallets, *pictures.lay_lines(fixed), "outline", *rows]))
 
     command = [os.environ["PROGRAM"], "patio.txt", "plan.svg", "--seed", str(seed)]
     run = subprocess.run(command, capture_output=True, text=True, timeout=seconds)
@@ -196,6 +196,7 @@ def check(name, seam, narrowest, stock, rows, seed=1, seconds=None):
     assert Counter(square for piece in pieces for square in piece.squares) + bare_squares == paving
     assert bool(bare) == bool(run.returncode)
     assert not missing or Counter(square for piece in missing for square in piece.squares) == bare_squares
+    assert set(fixed) <= set(pictures.rectangles(picture, scale, "mortar", gap=0)), "a fixed slab was moved"
     firsts = [min((y, x) for x, y in piece.squares) for piece in pieces]
     assert firsts == sorted(firsts)
     check_joints(pieces + missing, seam)
@@ -240,6 +241,23 @@ posts = grid(246, 187, lambda x, y: "T" if (x // 5, y // 5) in [(13, 11), (34, 2
 assert check("a circle", 72, 1, pack(12, 30), circle)[1].startswith("Complete")
 assert check("two posts", 72, 3, pack(12, 32), posts)[1].startswith("Complete")
 assert "More slabs" in check("too little stock", 72, 4, pack(12, 15), with_pit)[1]
+
+doorstep = (105, 0, 36, 24)
+for seed in (1, 2, 3):
+    _, report = check("a doorstep", 72, 4, pack(12, 30), with_pit, seed, seconds=10, fixed=[doorstep])
+    assert report.startswith("Complete") and "Relaying" in report and report.count("\nSlab ") <= 40
+
+_, report = check("two doorsteps out of step", 72, 4, pack(12, 30), with_pit, fixed=[doorstep, (195, 0, 24, 24)])
+assert report.startswith("UNFINISHED")
+
+# She beds down the whole slabs of an unfinished plan, buys what it suggests, and runs it again.
+stock = pack(12, 22)
+picture, report = check("before buying", 72, 4, stock, with_pit, fixed=[doorstep])
+assert "More slabs" in report
+for size in labels(picture, "wanted"):
+    stock[size] += 1
+bedded = pictures.rectangles(picture, pictures.read_scale(picture, with_pit), "mortar", gap=0)
+assert check("after buying", 72, 4, stock, with_pit, fixed=bedded)[1].startswith("Complete")
 
 # Pieces that are far too small for their labels, on every side and in a crowd.
 stairs = grid(60, 60, lambda x, y: "#" if x // 3 == y // 3 else ".")

@@ -234,11 +234,15 @@ def check_relaying(line, slabs):
     assert after <= before * 2 / 3, "the clusters weren't broken up"
 
 
-def check(name, seam, stock, rows, exit_code, is_relaid=True):
+def lay_lines(fixed):
+    return [f"lay {width}x{height} at {x + 1},{y + 1}" for x, y, width, height in fixed]
+
+
+def check(name, seam, stock, rows, exit_code, is_relaid=True, fixed=()):
     print(name, flush=True)
     with open("patio.txt", "w") as file:
         pallets = [f"slab {size} {count}" for size, count in stock.items()]
-        file.write("\n".join([f"seam {seam}", *pallets, "outline", *rows]))
+        file.write("\n".join([f"seam {seam}", *pallets, *lay_lines(fixed), "outline", *rows]))
 
     run = subprocess.run([os.environ["PROGRAM"], "patio.txt", "plan.svg"], capture_output=True, text=True)
     assert (run.returncode, run.stderr) == (exit_code, ""), run
@@ -248,6 +252,7 @@ def check(name, seam, stock, rows, exit_code, is_relaid=True):
     bare = rectangles(picture, scale, "bare", gap=0)
     missing = rectangles(picture, scale, "missing", gap=3)
     assert rectangles(picture, scale, "mortar", gap=0) == slabs
+    assert set(fixed) <= set(slabs), "a fixed slab was moved"
 
     paving = marked(rows, "#")
     assert Counter(square for each in slabs + bare for square in squares(*each)) == paving
@@ -315,6 +320,11 @@ if __name__ == "__main__":
     assert len({size_of(slab) for slab in missing}) >= 3
     check("seams too short", 2, pack(30, 40, 30, 30), grid(20, 16), 1)
     check("a town square", 6, pack(1600, 2400, 1900, 1600), grid(150, 150), 0)
+
+    fixed = [(8, 0, 3, 2), (3, 7, 2, 3), (18, 14, 2, 2)]
+    check("fixed slabs", 6, pack(30, 40, 30, 30), grid(20, 16), 0, fixed=fixed)
+    assert check("fixed slabs, and some to buy", 6, pack(10, 12, 1, 8), grid(20, 16), 1, fixed=fixed)
+    check("fixed slabs, and seams too short", 2, pack(30, 40, 30, 30), grid(20, 16), 1, fixed=fixed)
 
     inches = dict.fromkeys(["12x12", "24x12", "24x24", "36x24"], 30)
     check("a bare strip of one inch", 72, inches, grid(241, 192), 1)
