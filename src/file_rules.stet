@@ -1,5 +1,5 @@
 // What a patio file says, stated on its lines. It's only used in claims.
-import ./site { Ground, Length, Site, SlabSize }
+import ./site { Ground, Length, Site, Slab, SlabSize }
 
 // A line without its comment or the blanks at its end.
 spec fn content(line: Str) -> Str { line.cut_text("//").0.trim_end() }
@@ -25,6 +25,25 @@ pub spec fn is_about_cuts(line: [u8]) -> Bool {
 pub spec fn sets_cut(line: [u8], narrowest: Int) -> Bool {
   words = line.word_list()
   words.size == 2 and words[0] == "cut".bytes and spells(words[1], narrowest)
+}
+
+pub spec fn is_about_laying(line: [u8]) -> Bool {
+  words = line.word_list()
+  words.size > 0 and words[0] == "lay".bytes
+}
+
+pub spec fn spells_slab(sides: [u8], place: [u8], slab: Slab) -> Bool {
+  sides.cut('x') is (width, some(height))
+    and spells(width, slab.width)
+    and spells(height, slab.height)
+    and place.cut(',') is (column, some(row))
+    and spells(column, slab.x + 1)
+    and spells(row, slab.y + 1)
+}
+
+pub spec fn lays(line: [u8], slab: Slab) -> Bool {
+  words = line.word_list()
+  words.size == 4 and words[2] == "at".bytes and spells_slab(words[1], words[3], slab)
 }
 
 // How many slabs of this size the line lists.
@@ -104,9 +123,23 @@ pub spec fn has_cut(lines: [Str], count: Int, cut: Length?) -> Bool {
   }
 }
 
+// Of the first `count` lines, those that are `lay` lines.
+spec fn lay_lines(lines: [Str], count: Int) -> List<List<u8>> {
+  if count <= 0 or count > lines.size { return [] }
+  line = content(lines[count - 1]).bytes
+  lay_lines(lines, count - 1)
+    + if not has_begun(lines, count - 1) and is_about_laying(line) { [line] } else { [] }
+}
+
+pub spec fn has_fixed(lines: [Str], count: Int, fixed: [Slab]) -> Bool {
+  given = lay_lines(lines, count)
+  fixed.size == given.size and every i, slab in fixed { lays(given[i], slab) }
+}
+
 pub spec fn describes(lines: [Str], site: Site) -> Bool {
   has_limit(lines, site.seam_limit)
     and has_cut(lines, lines.size, site.narrowest_cut)
+    and has_fixed(lines, lines.size, site.fixed)
     and has_rows(lines, lines.size, site.rows)
     and drops_no_row(lines, lines.size)
     and every size: SlabSize {

@@ -66,6 +66,7 @@ pub fn parse(text: Str) -> Site {
 
     invariant if draft.seam_limit is some(limit) { file_rules.has_limit(lines, limit) }
     invariant file_rules.has_cut(lines, index, draft.narrowest_cut)
+    invariant file_rules.has_fixed(lines, index, draft.fixed)
     invariant file_rules.drops_no_row(lines, index)
     invariant every above in 0..index {
       if file_rules.is_row(lines, above) { draft.rows.size > 0 }
@@ -160,6 +161,16 @@ fn Draft.read_line(edit self, line: Str, number: Int) {
     }
   }
 
+  claim if succeeds {
+    if not old @is_in_outline and file_rules.is_about_laying(line.bytes) {
+      @fixed.last() is some(slab)
+        and file_rules.lays(line.bytes, slab)
+        and identical(@fixed, old @fixed + [slab])
+    } else {
+      identical(@fixed, old @fixed)
+    }
+  }
+
   if line.is_empty() { return }
   if @is_in_outline {
     @rows.push(parse_row(line))
@@ -220,6 +231,8 @@ fn parse_pair(halves: (Str, Str?)) -> (Length, Length)? {
 }
 
 fn parse_fixed(sides: Str, place: Str) -> Slab {
+  claim if succeeds { file_rules.spells_slab(sides.bytes, place.bytes, result) }
+
   (width, height) = parse_pair(sides.cut('x')) else fail Problem.bad_size
   (column, row) = parse_pair(place.cut(',')) else fail Problem.bad_place
   Slab { x: column - 1, y: row - 1, width, height }
