@@ -3,7 +3,7 @@
 Arranges rectangular paving slabs into a random-looking patio with no four-corner joints and no long
 straight seams. It fills the outline by backtracking, relays small patches to break up clusters of
 one size, saves a numbered SVG laying plan, and prints the list of spare slabs. If you allow it, slabs
-are cut to fit the edges and the tree pits.
+are cut to fit the edges and the tree pits. You can fix slabs in place, and have the rest laid around them.
 
 ## Running it
     stet build -o tmp/patio
@@ -40,9 +40,9 @@ ten 1x1 and 40 each of 30x30, 60x30, 60x60 and 90x60, a patio of 601 by 480 took
 small slabs, a patio of 500 by 500 squares takes about a minute. Memory goes by the rectangle around
 the outline, at about 55 bytes a square.
 
-A fine grid, such as inches, gives the same plan as a coarse one, if every listed size and every edge
-of the outline is in step with the coarse one, and no slab is cut. Otherwise the search for whole slabs
-is slower, and breaks up fewer clusters.
+A fine grid, such as inches, gives the same plan as a coarse one, if every listed size, fixed slab and
+edge of the outline is in step with the coarse one, and no slab is cut. Otherwise the search for whole
+slabs is slower, and breaks up fewer clusters.
 
 ## The patio file
     seam 6         // the longest straight seam, in grid squares
@@ -78,13 +78,32 @@ A patio of 246 by 187 inches takes about half a second, and one of 17,000 small 
 unless its area or a stretch rules out whole slabs, the search for those runs to its end first. With a
 tiny or odd size on a fine grid, that can take minutes.
 
+## Fixing slabs
+    lay 3x2 at 4,1
+
+Such a line, before `outline`, fixes a slab that's 3 columns wide and 2 rows deep, with its top left
+square in column 4 and row 1, as on the rulers. `lay 2x3` is the same size, turned. Give as many as you
+like: one for a doorstep, say, or one for each slab that's already bedded down.
+
+Every plan has them, finished or not. They come out of the stock on the `slab` lines, and are numbered,
+drawn and counted like the rest. A fixed slab is never cut, and nothing is cut to fit around it. A `lay`
+line is refused if its slab isn't all on paving or isn't in stock, or if with the earlier ones it
+overlaps, makes four corners meet or makes a seam too long.
+
+"No layout" means none that has your fixed slabs. The other reasons go by the whole patio.
+
+Keep fixed slabs in step with each other: if your sizes go in steps of 12, put their sides a multiple of
+12 apart, except for a side that's against the edge. Otherwise there's seldom a layout, and the search
+may give up even if there is one, as on two separate areas with a doorstep each.
+
 ## What's proved, and what's tested
 **Proved,** for every call that returns. Nothing is proved about panics or running time.
 - **The file** (src/file_rules.stet). If it's accepted, the patio has just the squares and pits that
   it draws, the stock of each size is the total of its `slab` lines, and the limit is its `seam`
-  line's. There's a narrowest cut just when it has a `cut` line, and it's that line's. No line between
-  two rows is dropped, unless it starts with `//`. That a good file is accepted, and a bad one refused
-  with the right message, is only tested.
+  line's. There's a narrowest cut just when it has a `cut` line, and it's that line's. The fixed slabs
+  are just those of its `lay` lines, placed and turned as they say. They're whole, and together keep
+  the rules below. No line between two rows is dropped, unless it starts with `//`. That a good file is
+  accepted, and a bad one refused with the right message and line, is only tested.
 - **The check** (src/plan.stet) passes a layout if, and only if, it keeps these rules
   (src/rules.stet):
   - No square is paved twice.
@@ -94,6 +113,7 @@ tiny or odd size on a fine grid, that can take minutes.
   - No size is laid more often than it's in stock.
   - Four slabs never share a corner.
   - No seam is longer than the limit.
+  - Each fixed slab is in the layout, whole, in its place and turned as it was given.
 - **The bare squares** are exactly those without a slab, and a plan is complete just when there are
   none.
 - **The spare list** has each size once, with its stock, the number laid and the difference.
@@ -127,6 +147,8 @@ rectangle of a size that's left spare. A failure would stop the program.
 - The same with cuts, on patios of up to 5 by 4, and that the pieces on offer are just those that the
   model allows. Also that few slabs are cut, that they're numbered in reading order, and that a patio
   that whole slabs finish gets the same plan.
+- The same comparison with up to three fixed slabs, on patios of up to 6 by 5, or 5 by 4 with cuts. Also
+  that a plan carries on from its laid slabs once the suggested ones are bought.
 - Breaking up clusters, the figures in the relaying line, the mix of sizes, and which unfinished
   layout is shown.
 - That a fine grid gives the same plan, and that a failing search ends in good time. The second is
@@ -135,4 +157,4 @@ rectangle of a size that's left spare. A failure would stop the program.
 - The picture. test/pictures.py reads the slabs, pits, hatching, outlines, rulers, colors and key
   back out of the SVG, at many scales, and holds them to the rules, to the patio file and to what was
   printed. test/cut_pictures.py does the same for pieces, sawn edges, tags and the cutting list, and
-  times two patios in inches.
+  times two patios in inches, and one with a doorstep. Both look for each fixed slab.
