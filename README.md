@@ -102,14 +102,14 @@ may give up even if there is one, as on two separate areas with a doorstep each.
   it draws, the stock of each size is the total of its `slab` lines, and the limit is its `seam`
   line's. There's a narrowest cut just when it has a `cut` line, and it's that line's. The fixed slabs
   are just those of its `lay` lines, placed and turned as they say. They're whole, and together keep
-  the rules below. No line between two rows is dropped, unless it starts with `//`. That a good file is
+  the check's rules. No line between two rows is dropped, unless it starts with `//`. That a good file is
   accepted, and a bad one refused with the right message and line, is only tested.
 - **The check** (src/plan.stet) passes a layout if, and only if, it keeps these rules
   (src/rules.stet):
   - No square is paved twice.
   - Without a `cut` line, no slab lies on a tree pit or leaves the outline. With one, a slab that does
-    has a piece whose rows and columns are each one stretch, no shorter than the narrowest cut, and
-    each row joins the next. It's also proved that such a piece is in one part.
+    leaves a piece that's in one part. Each of its rows and columns is unbroken, and no shorter than
+    the narrowest cut.
   - No size is laid more often than it's in stock.
   - Four slabs never share a corner.
   - No seam is longer than the limit.
@@ -128,9 +128,12 @@ may give up even if there is one, as on two separate areas with a doorstep each.
   slab in stock that fits. The stretch that it names, an unbroken run of `#`, is the first that isn't
   a multiple of N, trying rows and then columns, and no layout finishes the patio. "No layout" and
   "gave up" are never the reason if there's such a stretch and no `cut` line.
-- **The shopping list** has each size of the missing slabs once, with their number, and no other.
-- **The scale** that's chosen for some slabs makes their shortest side 40 to 80 pixels long, and is
-  40 pixels a square just when that side is 1 or 2, or there are none.
+- **The shopping list** has each size of the suggested slabs once, with their number, and no other.
+  It isn't proved or checked that you need them all. After "The search gave up", the slabs that you
+  have may be enough.
+- **The scale** makes the shortest side of any slab 40 to 80 pixels long. It's 40 pixels a square just
+  when that side is 1 or 2, or there are no slabs. That it goes by the laid and suggested slabs is only
+  tested.
 
 These proofs stop at the figures. Putting them into words and drawing them is only tested.
 
@@ -142,13 +145,15 @@ rectangle of a size that's left spare. A failure would stop the program.
 **Only tested:**
 - That the search finds a layout, and that "No layout" is true. It's compared with a separate model
   that tries every layout, on patios of up to 7 by 6. On patios of up to 12 by 12 that are made from
-  a known layout, the search has to be offered each of that layout's slabs. On a hard patio it can
-  miss a layout that exists, and then says that it gave up.
+  a known layout, the search has to be offered each of that layout's slabs. It can miss a layout
+  that exists, and then says that it gave up. That happens on hard patios, and on some easy ones whose
+  file lists a scarce large size among small ones.
 - The same with cuts, on patios of up to 5 by 4, and that the pieces on offer are just those that the
   model allows. Also that few slabs are cut, that they're numbered in reading order, and that a patio
   that whole slabs finish gets the same plan.
 - The same comparison with up to three fixed slabs, on patios of up to 6 by 5, or 5 by 4 with cuts. Also
-  that a plan carries on from its laid slabs once the suggested ones are bought.
+  that a plan carries on from its laid slabs once the suggested ones are bought. With cuts, it now and
+  then doesn't, and asks for more.
 - Breaking up clusters, the figures in the relaying line, the mix of sizes, and which unfinished
   layout is shown.
 - That a fine grid gives the same plan, and that a failing search ends in good time. The second is
