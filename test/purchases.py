@@ -2,6 +2,7 @@
 """Runs the built program, $PROGRAM, on patios that are too large for the tests in src/, and judges
 what it tells the homeowner to buy."""
 import os
+import random
 import subprocess
 from collections import namedtuple
 from concurrent.futures import ThreadPoolExecutor
@@ -12,13 +13,14 @@ Patio = namedtuple("Patio", "seam narrowest stock rows fixed seed", defaults=[()
 
 
 def report(patio):
+    """What is printed, as far as the cutting list."""
     lines = [f"seam {patio.seam}", *([f"cut {patio.narrowest}"] if patio.narrowest else [])]
     lines += [f"slab {size} {count}" for size, count in patio.stock.items()]
     lines += [*lay_lines(patio.fixed), "outline", *patio.rows]
     command = [os.environ["PROGRAM"], "/dev/stdin", "/dev/null", "--seed", str(patio.seed)]
     run = subprocess.run(command, input="\n".join(lines), capture_output=True, text=True)
     assert (run.returncode, run.stderr) == (int(run.stdout.startswith("UNFINISHED")), ""), run
-    return run.stdout
+    return run.stdout.split("\n\nCut ")[0]
 
 
 def expect(name, words, patios):
@@ -44,3 +46,20 @@ expect("one large slab among small ones", "Complete", on_five_seeds(
     Patio(48, 2, sixes | {"36x24": 0}, terrace),
     Patio(48, 2, {"6x6": 5000, "9x6": 5000, "36x24": 1}, terrace, [(105, 0, 36, 24)]),
 ))
+
+# An easy patio stays easy, whatever large slabs are listed beside its small ones.
+rng = random.Random(1)
+easy, with_large = [], []
+for i in range(12):
+    unit, narrowest = [(1, None), (6, 2)][i % 2]
+    seam, sizes = rng.randint(7, 12), rng.choice([[(1, 1), (2, 1), (2, 2)], [(2, 1), (2, 2), (3, 2)]])
+    stock = {f"{long * unit}x{short * unit}": 1000 for long, short in sizes}
+    rows = grid(2 * rng.randint(20 * unit, 30 * unit), rng.randint(32 * unit, 45 * unit))
+    easy.append(Patio(seam * unit, narrowest, stock, rows, seed=i))
+
+    large = [(rng.randint(6, seam) * unit, rng.randint(3, 6) * unit, rng.randint(0, 3)) for _ in range(1 + i % 3)]
+    long, short, count = large[-1]
+    fixed = [(10 * unit, 0, long, short)] if count and rng.random() < 0.5 else []
+    with_large.append(easy[-1]._replace(stock=stock | {f"{a}x{b}": n for a, b, n in large}, fixed=fixed))
+expect("easy patios", "Complete", easy)
+expect("the same, with a few large slabs", "Complete", with_large)
