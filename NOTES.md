@@ -21,7 +21,6 @@
 10. Rules 1 to 6 hold with cuts too, judged on the pieces as they lie.
 11. Every plan, finished or not, has each of my fixed slabs laid whole, just where I put it and turned
     as I gave it. No other slab overhangs it.
-12. Without a `lay` line, every plan and report is as it was before slabs could be fixed.
 
 ## Other rules
 - `slab` lines of the same size add up, and 1x2 is the same size as 2x1. A count may be 0.
@@ -54,6 +53,8 @@
   out sizes that are out of step with the rest.
 - Of two unfinished layouts, one that more slabs would finish is shown, even if it has more bare
   squares. Only sizes that the file lists are suggested.
+- A scarce size that's far larger than the rest is laid while it lasts. If the rest could do most of the
+  paving, more of it is suggested only when no plan is found that more of the rest would finish.
 - Without a `cut` line, a slab that's too large for the outline's grid is left out of "can cover at
   most" and of "covers a multiple of". If it's an exception to the second, that says "Every slab that
   fits".

@@ -146,8 +146,8 @@ rectangle of a size that's left spare. A failure would stop the program.
 - That the search finds a layout, and that "No layout" is true. It's compared with a separate model
   that tries every layout, on patios of up to 7 by 6. On patios of up to 12 by 12 that are made from
   a known layout, the search has to be offered each of that layout's slabs. It can miss a layout
-  that exists, and then says that it gave up. That happens on hard patios, and on some easy ones whose
-  file lists a scarce large size among small ones.
+  that exists, and then says that it gave up. That happens on hard patios. test/purchases.py
+  checks that easy ones are still finished when a few large slabs are listed too.
 - The same with cuts, on patios of up to 5 by 4, and that the pieces on offer are just those that the
   model allows. Also that few slabs are cut, that they're numbered in reading order, and that a patio
   that whole slabs finish gets the same plan.

@@ -20,8 +20,11 @@ pub data Piece {
   is_fixed: Bool = false,
 }
 
-// The area is that of one slab, or of the whole grid if the slab is larger.
-pub data Pallet { size: SlabSize, area: Int, count: Int, laid: Int = 0 }
+// The area is that of one slab, or of the whole grid if the slab is larger. A size that's rationed
+// is laid while it lasts, but is never borrowed.
+pub data Pallet { size: SlabSize, area: Int, count: Int, laid: Int = 0, is_rationed: Bool = false }
+
+fn Pallet.can_supply(self) -> Bool { @laid < @count or not @is_rationed }
 
 // A covered cell holds its piece's `at`, which is never one of these.
 const no_paving = -1
@@ -35,9 +38,9 @@ pub type Board {
   pieces_by_cell: List<Piece?>,
   saw: Saw?,
   fixed: List<Slab>,
+  longest_side: Length,                // as far as it could lie on the grid
   pub readonly pallets: List<Pallet>,  // only the sizes that can be laid on this grid
   pub readonly shortest_side: Length,
-  pub readonly longest_side: Length,  // as far as it could lie on the grid
   pub readonly area: Int,
   pub readonly usable_area: Int,
   pub readonly bare_area: Int,
@@ -117,6 +120,16 @@ fn Board.lay_fixed(edit self, slab: Slab) {
   } else {
     @bare_area -= @paint(piece, at)
   }
+}
+
+pub fn Board.ration(edit self, kinds: [Size]) {
+  for kind in 0..@pallets.size { @pallets[kind].is_rationed = kinds.has(kind) }
+}
+
+// The longest side of the sizes that aren't rationed. Patches are kept in proportion to it.
+pub fn Board.usual_side(self) -> Length {
+  sides = @pallets.filter(pallet => not pallet.is_rationed).map(pallet => pallet.size.long)
+  min(sides.max() else 1, @longest_side)
 }
 
 pub fn Board.may_cut(self) -> Bool { @saw is not none }
@@ -291,6 +304,7 @@ pub fn Board.pieces_to_try(self, cell: Cell) -> List<Piece> {
   (up, down) = (@room(cell, -@stride), @room(cell, @stride))
   var pieces = List<Piece>()
   for kind, pallet in @pallets {
+    if not pallet.can_supply() { continue }
     size = pallet.size
     turns = if size.long == size.short { 1 } else { 2 }
     for (width, height) in [(size.long, size.short), (size.short, size.long)][..turns] {

@@ -50,6 +50,7 @@ fn cut_layout(site: Site, seed: Int, restart_steps: Int) -> Layout {
   steps = if is_hopeless or outcome is :filled { 0 } else { restart_steps / restart_step_cost }
   var on_lattice = best_on_lattices(site, edit backtracker, steps, is_hopeless)
   backtracker.move_to(on_lattice)
+  try_without_rations(edit on_lattice, edit backtracker)
   use_own_stock(edit on_lattice, edit backtracker)
   clusters.reduce_cuts(edit on_lattice, edit backtracker)
   if outcome is not :filled or (faults(on_lattice) == (0, 0) and on_lattice.cuts <= board.cuts) {

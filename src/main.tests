@@ -337,3 +337,24 @@ test "there's no column 0" with scenarios {
 test "the message for an unknown line names every kind of line" with scenarios {
   expect_refusal("put 2x2\n", "line 1: expected `seam`, `slab`, `cut`, `lay` or `outline`")
 }
+
+test "a large size that's out of stock isn't asked for" with scenarios {
+  expect_report("seam 12\nslab 2x2 4\nslab 9x6 0\noutline\n{rectangle(6, 2)}", 0, """
+    Complete: 12 squares paved with 3 slabs
+
+    Size    Stock    Laid   Spare
+    2x2         4       3       1
+    9x6         0       0       0
+    """)
+}
+
+test "small slabs are laid beside a large fixed one" with scenarios {
+  stock = "slab 6x2 5\nslab 9x6 1"
+  expect_report("seam 12\n{stock}\nlay 9x6 at 3,1\noutline\n{rectangle(13, 6)}", 0, """
+    Complete: 78 squares paved with 3 slabs
+
+    Size    Stock    Laid   Spare
+    6x2         5       2       3
+    9x6         1       1       0
+    """)
+}

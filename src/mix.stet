@@ -34,3 +34,24 @@ pub fn Mix.weight(self, board: Board, kind: Size) -> F64 {
   behind = due - F64(board.pallets[kind].laid)
   @per_square[kind] * (behind / 2.0).clamp(-2.0, 2.0).exp()
 }
+
+// An outsize slab has over this many times the area of the mix's average one.
+const outsize_ratio = 3
+
+// The sizes that are far larger than the rest, and in short supply. There are none unless the rest
+// could do most of the paving.
+pub fn outsize_kinds(board: Board) -> List<Size> {
+  level = even_level(board.pallets, board.area)
+  mix_count = board.pallets.sum(pallet => min(pallet.count, level))
+  mix_area = board.pallets.sum(pallet => min(pallet.count, level) * pallet.area)
+  var kinds = List<Size>(), other_area = 0
+  for kind, pallet in board.pallets {
+    if pallet.count < 2 * level and pallet.area * mix_count > outsize_ratio * mix_area {
+      kinds.push(kind)
+    } else {
+      other_area += min(pallet.count, board.area) * pallet.area
+    }
+  }
+
+  if 2 * other_area > board.bare_area { kinds } else { [] }
+}

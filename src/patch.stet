@@ -5,7 +5,7 @@ import ./board { Board, Cell, Piece }
 // A radius for a patch around this piece. It's kept in proportion to the piece, or one long size on
 // the pallets would make every patch too large to relay.
 pub fn random_radius(board: Board, edit backtracker: Backtracker, piece: Piece) -> Int {
-  backtracker.between(1, min(board.longest_side, 3 * max(piece.width, piece.height)))
+  backtracker.between(1, min(board.usual_side(), 3 * max(piece.width, piece.height)))
 }
 
 // Lifts the slabs within `radius` of the center, and tries to cover their cells and the center.

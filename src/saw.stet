@@ -24,6 +24,7 @@ pub fn Board.offer(edit self, cell: Cell, max_cells_per_shape: Int) -> Offer {
   (up, down) = (@reach(cell, -@stride, y), @reach(cell, @stride, @row_count() - 1 - y))
   var offer = Offer {}
   for kind in 0..@pallets.size {
+    if not @pallets[kind].can_supply() { continue }
     size = @pallets[kind].size
     turns = if size.long == size.short { 1 } else { 2 }
     for (width, height) in [(size.long, size.short), (size.short, size.long)][..turns] {

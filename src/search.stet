@@ -7,6 +7,7 @@ import ./clusters
 import ./cuts
 import ./fixing
 import ./lattice { Lattices }
+import ./mix
 import ./plan { Plan }
 import ./rules
 import ./settling
@@ -109,6 +110,7 @@ fn whole_layout(site: Site, seed: Int, restart_steps: Int) -> Layout {
     board = best_attempt(board, edit backtracker, if may_restart { restart_steps } else { 0 })
   }
 
+  try_without_rations(edit board, edit backtracker)
   use_own_stock(edit board, edit backtracker)
   twins_before = board.twins
   clusters.break_up(edit board, edit backtracker)
@@ -146,11 +148,27 @@ fn best_attempt(empty: Board, edit backtracker: Backtracker, restart_steps: Int)
 // A hole is worse than a borrowed slab, because a slab can be bought.
 fn faults(board: Board) -> (Int, Int) { (board.bare_area, board.shortfall) }
 
+// An outsize slab that's borrowed leaves too large a patch to trade back, so those are rationed.
 fn attempt(empty: Board, edit backtracker: Backtracker, from_fixed: Bool = false) -> Board {
   var board = copy empty
-  sweep.fill(edit board, edit backtracker, stage_steps(empty), from_fixed: from_fixed)
-  trade.repay(edit board, edit backtracker, stage_steps(empty))
+  board.ration(mix.outsize_kinds(empty))
+  pave(edit board, edit backtracker, from_fixed)
   board
+}
+
+// If every attempt has left a hole, it may be that outsize slabs are needed after all.
+fn try_without_rations(edit best: Board, edit backtracker: Backtracker) {
+  if best.bare_area == 0 or not best.pallets.any(pallet => pallet.is_rationed) { return }
+  var board = copy best
+  for piece in best.pieces() { board.lift(piece) }
+  board.ration([])
+  pave(edit board, edit backtracker, from_fixed: false)
+  if board.bare_area == 0 { best = board }
+}
+
+fn pave(edit board: Board, edit backtracker: Backtracker, from_fixed: Bool) {
+  sweep.fill(edit board, edit backtracker, stage_steps(board), from_fixed: from_fixed)
+  trade.repay(edit board, edit backtracker, stage_steps(board))
 }
 
 // Large slabs cover an area with fewer choices, so they get fewer steps for it.

@@ -263,3 +263,9 @@ test "the other reasons go by the whole patio and the whole stock" {
   odd = garden(9, "2x2 9", rectangle(5, 4))
   expect design(with_fixed(corner, odd), 1).verdict == design(odd, 1).verdict
 }
+
+test "a large slab among small ones is still laid, and suggested if nothing else will do" {
+  found = design(garden(4, "1x1 99, 4x2 1", rectangle(6, 2)), 1)
+  expect found.verdict == :complete and found.plan.spares.values() == [95, 0]
+  expect design(garden(1, "1x1 99, 4x2 0", rectangle(4, 2)), 1).missing.size == 1
+}

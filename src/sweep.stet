@@ -31,7 +31,7 @@ pub fn fill(
     if backtracker.fill(edit board, [cell], one_slab) is :filled { continue }
     for attempt in 0..tries_per_cell {
       if backtracker.steps > last_step { break }
-      radius = 1 + attempt * 2 * board.longest_side / tries_per_cell
+      radius = 1 + attempt * 2 * board.usual_side() / tries_per_cell
       if patch.relay(edit board, edit backtracker, cell, radius, each_try) { break }
     }
 
