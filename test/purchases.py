@@ -63,3 +63,15 @@ for i in range(12):
     with_large.append(easy[-1]._replace(stock=stock | {f"{a}x{b}": n for a, b, n in large}, fixed=fixed))
 expect("easy patios", "Complete", easy)
 expect("the same, with a few large slabs", "Complete", with_large)
+
+
+def pack(count):
+    return dict.fromkeys(["12x12", "24x12", "24x24", "36x24"], count)
+
+
+shopping_list = "More slabs would finish this plan"
+expect("one odd slab, and too few of the rest", shopping_list, on_five_seeds(
+    Patio(72, 4, pack(20) | {"17x17": 1}, terrace),
+    Patio(72, 4, pack(20) | {"30x20": 1}, terrace),
+    Patio(72, None, pack(20) | {"23x11": 1}, grid(240, 192)),
+))
