@@ -75,3 +75,15 @@ expect("one odd slab, and too few of the rest", shopping_list, on_five_seeds(
     Patio(72, 4, pack(20) | {"30x20": 1}, terrace),
     Patio(72, None, pack(20) | {"23x11": 1}, grid(240, 192)),
 ))
+
+# A patio that gets a shopping list still gets one, whatever odd slabs are listed too.
+rng = random.Random(2)
+short, with_odd = [], []
+for i in range(12):
+    narrowest, step = [(None, 12), (4, 1)][i % 2]
+    rows = grid(rng.randrange(144, 217, step), rng.randrange(120, 169, step))
+    short.append(Patio(72, narrowest, pack(rng.randint(1, 6)), rows, seed=i))
+    odd = {f"{rng.randint(15, 31)}x{rng.choice([7, 10, 11, 14, 15])}": rng.randint(0, 3) for _ in range(1 + i % 3)}
+    with_odd.append(short[-1]._replace(stock=short[-1].stock | odd))
+expect("too few slabs", shopping_list, short)
+expect("the same, with a few odd slabs", shopping_list, with_odd)
