@@ -49,8 +49,8 @@
 - The spare list's columns are 5, 7, 7 and 7 wide, with a space between. One with a longer entry
   widens to it in every line.
 - The relaying line is printed only for a complete plan, and only if relaying removed a pair.
-- The search aims for equal numbers of each size, as far as the stock allows. With cuts, it may leave
-  out sizes that are out of step with the rest.
+- The search aims for equal numbers of each size, as far as the stock allows. It may leave out
+  sizes that are out of step with the rest.
 - Of two unfinished layouts, one that more slabs would finish is shown, even if it has more bare
   squares. Only sizes that the file lists are suggested.
 - A scarce size that's far larger than the rest is laid while it lasts. If the rest could do most of the

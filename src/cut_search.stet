@@ -31,13 +31,13 @@ fn is_ruled_out(site: Site) -> Bool {
 // The layout that the site would get without its `cut` line, if that finishes the patio.
 fn finished_without_cuts(site: Site, seed: Int, restart_steps: Int) -> Layout? {
   if needs_cuts(site) { return none }
-  layout = whole_layout(without_cuts(site), seed, restart_steps)
-  if layout.slabs.sum(slab => slab.size().area()) == site.area() { layout } else { none }
+  layout = best_layout(without_cuts(site), seed, restart_steps)
+  if layout.is_finished() { layout } else { none }
 }
 
-fn cut_layout(site: Site, seed: Int, restart_steps: Int) -> Layout {
-  var board = Board(site), backtracker = Backtracker(board, seed)
-  outcome: Outcome = if is_ruled_out(fixing.remainder(site)) {
+fn cut_layout(site: Site, searched: Site, seed: Int, restart_steps: Int) -> Layout {
+  var board = Board(searched), backtracker = Backtracker(board, seed)
+  outcome: Outcome = if is_ruled_out(fixing.remainder(searched)) {
     :impossible
   } else {
     try_every_layout(edit board, edit backtracker)
@@ -46,9 +46,9 @@ fn cut_layout(site: Site, seed: Int, restart_steps: Int) -> Layout {
   clusters.reduce_cuts(edit board, edit backtracker)
 
   // Even if that finished the patio, a lattice may do it with fewer cuts.
-  is_hopeless = by_counting(site) is not none or outcome is :impossible
+  is_hopeless = by_counting(searched) is not none or outcome is :impossible
   steps = if is_hopeless or outcome is :filled { 0 } else { restart_steps / restart_step_cost }
-  var on_lattice = best_on_lattices(site, edit backtracker, steps, is_hopeless)
+  var on_lattice = best_on_lattices(searched, edit backtracker, steps, is_hopeless)
   backtracker.move_to(on_lattice)
   try_without_rations(edit on_lattice, edit backtracker)
   use_own_stock(edit on_lattice, edit backtracker)
@@ -61,7 +61,8 @@ fn cut_layout(site: Site, seed: Int, restart_steps: Int) -> Layout {
   twins_before = settling.count_twins(site, settling.tidy(site, board.slabs()))
   clusters.break_up(edit board, edit backtracker)
   (slabs, missing) = settling.split_off_missing(site, settling.tidy(site, board.slabs()))
-  Layout { slabs, missing, outcome, twins_before, twins_after: settling.count_twins(site, slabs) }
+  twins_after = settling.count_twins(site, slabs)
+  Layout { slabs, missing, has_hole: board.bare_area > 0, outcome, twins_before, twins_after }
 }
 
 // Tries one lattice after another until the patio is finished, and otherwise keeps the nearest

@@ -38,6 +38,6 @@ pub fn Grid.new(site: Site) -> Grid {
 
 // It's none if the size is out of step with the cells.
 pub fn Grid.in_cells(self, size: SlabSize) -> SlabSize? {
-  if size.long % @scale != 0 or size.short % @scale != 0 { return none }
+  if not size.is_in_step(@scale) { return none }
   SlabSize.of(size.long / @scale, size.short / @scale)
 }

@@ -4,7 +4,7 @@
 import ./backtrack { Backtracker }
 import ./fixing { Anchor }
 import ./grid { Grid }
-import ./site { Length, Line, Site }
+import ./site { Length, Line, Site, common_steps }
 
 // A lattice is refined more than once only if that leaves the patio at most this many cells.
 const max_fine_cells = 10_000
@@ -46,21 +46,14 @@ fn workable_steps(site: Site) -> List<Step> {
 // The greatest divisors of every set of sizes in stock, or if there's no stock, of those listed.
 fn common_divisors(site: Site) -> List<Int> {
   has_stock = site.stock.any((_, count) => count > 0)
-  var divisors = Set<Int>()
-  for size, count in site.stock {
-    if count == 0 and has_stock { continue }
-    own = size.long.gcd(size.short)
-    divisors.extend([own] + divisors.keys().map(other => other.gcd(own)))
-  }
-
-  divisors.keys().sorted()
+  common_steps(site.stock.keys().filter(size => site.stock[size] > 0 or not has_stock))
 }
 
 fn weigh(site: Site, length: Length) -> Step {
   var step = Step { length }
   for size, count in site.stock {
     area = i128(count) * size.area()
-    if size.long % length == 0 and size.short % length == 0 {
+    if size.is_in_step(length) {
       step.in_step += area
     } else if site.has_room_for(size) {
       step.left_out += area

@@ -358,3 +358,15 @@ test "small slabs are laid beside a large fixed one" with scenarios {
     9x6         1       1       0
     """)
 }
+
+test "an odd slab stays spare, and the others are suggested" with scenarios {
+  expect_report("seam 72\nslab 12x12 2\nslab 7x7 1\noutline\n{rectangle(36, 12)}", 1, """
+    UNFINISHED: 144 of 432 squares left bare
+    Your slabs can cover at most 337 squares.
+    More slabs would finish this plan: 1 of 12x12.
+
+    Size    Stock    Laid   Spare
+    7x7         1       0       1
+    12x12       2       2       0
+    """)
+}

@@ -8,6 +8,7 @@ import ./cuts
 import ./fixing
 import ./lattice { Lattices }
 import ./mix
+import ./odd_sizes
 import ./plan { Plan }
 import ./rules
 import ./settling
@@ -63,11 +64,9 @@ const max_restarts = 100
 pub fn design(site: Site, seed: Int, restart_steps: Int = steps_for_restarts) -> Design {
   claim identical(result.plan.site, site)
 
-  Layout { slabs, missing, outcome, twins_before, twins_after } = if site.may_cut() {
-    finished_without_cuts(site, seed, restart_steps) else cut_layout(site, seed, restart_steps)
-  } else {
-    whole_layout(site, seed, restart_steps)
-  }
+  uncut = if site.may_cut() { finished_without_cuts(site, seed, restart_steps) } else { none }
+  layout = uncut else best_layout(site, seed, restart_steps)
+  Layout { slabs, missing, outcome, twins_before, twins_after, .. } = layout
 
   plan = checked(site, slabs)
   if not missing.is_empty() { check_missing(plan, missing) }
@@ -96,9 +95,41 @@ fn search_reason(site: Site, outcome: Outcome) -> Verdict {
 data Layout {
   slabs: List<Slab>,
   missing: List<Slab>,
+  has_hole: Bool,  // If so, no slabs are known that would finish it.
   outcome: Outcome,
   twins_before: Int,
   twins_after: Int,
+}
+
+fn Layout.is_finished(self) -> Bool { not @has_hole and @missing.is_empty() }
+
+// Searches again without the odd sizes, while that could finish the patio or do away with a hole.
+fn best_layout(site: Site, seed: Int, restart_steps: Int) -> Layout {
+  if odd_sizes.set_aside_at_once(site) is some(usual) {
+    layout = layout_with(site, usual, seed, restart_steps)
+    if not layout.has_hole { return layout }
+  }
+
+  var best = layout_with(site, site, seed, restart_steps), plainer = copy site
+  while not best.is_finished() {
+    plainer = odd_sizes.set_aside(plainer) else break
+    if not best.has_hole and by_counting(plainer) is not none { break }
+    other = layout_with(site, plainer, seed, restart_steps)
+    if other.is_finished() or (best.has_hole and not other.has_hole) {
+      best = Layout { ..other, outcome: best.outcome }
+    }
+  }
+
+  best
+}
+
+// `searched` is the site with just the stock that the search may use.
+fn layout_with(site: Site, searched: Site, seed: Int, restart_steps: Int) -> Layout {
+  if site.may_cut() {
+    cut_layout(site, searched, seed, restart_steps)
+  } else {
+    whole_layout(searched, seed, restart_steps)
+  }
 }
 
 fn whole_layout(site: Site, seed: Int, restart_steps: Int) -> Layout {
@@ -114,8 +145,16 @@ fn whole_layout(site: Site, seed: Int, restart_steps: Int) -> Layout {
   use_own_stock(edit board, edit backtracker)
   twins_before = board.twins
   clusters.break_up(edit board, edit backtracker)
+  has_hole = board.bare_area > 0
   missing = lift_borrowed(edit board)
-  Layout { slabs: board.slabs(), missing, outcome, twins_before, twins_after: board.twins }
+  Layout {
+    slabs: board.slabs(),
+    missing,
+    has_hole,
+    outcome,
+    twins_before,
+    twins_after: board.twins,
+  }
 }
 
 // A small patio is settled here, one way or the other.
@@ -149,14 +188,15 @@ fn best_attempt(empty: Board, edit backtracker: Backtracker, restart_steps: Int)
 fn faults(board: Board) -> (Int, Int) { (board.bare_area, board.shortfall) }
 
 // An outsize slab that's borrowed leaves too large a patch to trade back, so those are rationed.
+// So is an odd size that's only in the stock because it's fixed.
 fn attempt(empty: Board, edit backtracker: Backtracker, from_fixed: Bool = false) -> Board {
   var board = copy empty
-  board.ration(mix.outsize_kinds(empty))
+  board.ration(mix.outsize_kinds(empty) + odd_sizes.fixed_kinds(empty))
   pave(edit board, edit backtracker, from_fixed)
   board
 }
 
-// If every attempt has left a hole, it may be that outsize slabs are needed after all.
+// If every attempt has left a hole, it may be that the rationed sizes are needed after all.
 fn try_without_rations(edit best: Board, edit backtracker: Backtracker) {
   if best.bare_area == 0 or not best.pallets.any(pallet => pallet.is_rationed) { return }
   var board = copy best

@@ -18,6 +18,19 @@ pub fn SlabSize.of(width: Length, height: Length) -> SlabSize {
 
 pub fn SlabSize.area(self) -> Int { @long * @short }
 
+pub fn SlabSize.is_in_step(self, step: Length) -> Bool { @long % step == 0 and @short % step == 0 }
+
+// The largest step that suits each set of these sizes, finest first.
+pub fn common_steps(sizes: [SlabSize]) -> List<Int> {
+  var steps = Set<Int>()
+  for size in sizes {
+    own = size.long.gcd(size.short)
+    steps.extend([own] + steps.keys().map(other => other.gcd(own)))
+  }
+
+  steps.keys().sorted()
+}
+
 pub SlabSize is Shown {
   fn text(self) -> Text { "{@long}x{@short}" }
 }

@@ -87,3 +87,7 @@ for i in range(12):
     with_odd.append(short[-1]._replace(stock=short[-1].stock | odd))
 expect("too few slabs", shopping_list, short)
 expect("the same, with a few odd slabs", shopping_list, with_odd)
+
+recessed = ["." * 96 + "#" * 36] * 7 + grid(240, 192)
+doorstep = Patio(72, None, pack(10) | {"36x19": 1}, recessed, [(96, 0, 36, 19)])
+expect("an odd doorstep, and too few of the rest", shopping_list, on_five_seeds(doorstep))
