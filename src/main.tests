@@ -370,3 +370,62 @@ test "an odd slab stays spare, and the others are suggested" with scenarios {
     12x12       2       2       0
     """)
 }
+
+const two_fixed = "cut 2\nlay 2x2 at 3,1\nlay 2x2 at 7,1\noutline"
+
+test "a spare is cut for the piece at the edge, and the one between slabs is bought"
+    with scenarios {
+  expect_report("seam 7\nslab 2x2 2\nslab 3x3 1\n{two_fixed}\n{rectangle(8, 2)}", 1, """
+    UNFINISHED: 4 of 16 squares left bare
+    No layout of these slabs keeps the rules. Try longer seams, narrower cuts, or more sizes.
+    More slabs would finish this plan: 1 of 2x2.
+
+    Size    Stock    Laid   Spare
+    2x2         2       2       0
+    3x3         1       1       0
+
+    Cut 1 slab, wasting 5 squares:
+    Slab 1: 3x3 to 2x2
+    """)
+}
+
+test "a spare is cut for each piece that it would make" with scenarios {
+  expect_report("seam 7\nslab 2x2 2\nslab 3x3 2\n{two_fixed}\n{rectangle(10, 2)}", 1, """
+    UNFINISHED: 4 of 20 squares left bare
+    No layout of these slabs keeps the rules. Try longer seams, narrower cuts, or more sizes.
+    More slabs would finish this plan: 1 of 2x2.
+
+    Size    Stock    Laid   Spare
+    2x2         2       2       0
+    3x3         2       2       0
+
+    Cut 2 slabs, wasting 10 squares:
+    Slab 1: 3x3 to 2x2
+    Slab 4: 3x3 to 2x2
+    """)
+}
+
+test "a spare isn't cut to fit between two slabs" with scenarios {
+  fixed = "cut 2\nlay 2x2 at 1,1\nlay 2x2 at 5,1\noutline"
+  expect_report("seam 7\nslab 2x2 2\nslab 3x3 1\n{fixed}\n{rectangle(6, 2)}", 1, """
+    UNFINISHED: 4 of 12 squares left bare
+    No layout of these slabs keeps the rules. Try longer seams, narrower cuts, or more sizes.
+    More slabs would finish this plan: 1 of 2x2.
+
+    Size    Stock    Laid   Spare
+    2x2         2       2       0
+    3x3         1       0       1
+    """)
+}
+
+test "a spare isn't cut without a `cut` line" with scenarios {
+  expect_report("seam 7\nslab 2x2 1\nslab 3x3 1\noutline\n{rectangle(4, 2)}", 1, """
+    UNFINISHED: 4 of 8 squares left bare
+    Your slabs can cover at most 4 squares.
+    More slabs would finish this plan: 1 of 2x2.
+
+    Size    Stock    Laid   Spare
+    2x2         1       1       0
+    3x3         1       0       1
+    """)
+}

@@ -91,3 +91,8 @@ expect("the same, with a few odd slabs", shopping_list, with_odd)
 recessed = ["." * 96 + "#" * 36] * 7 + grid(240, 192)
 doorstep = Patio(72, None, pack(10) | {"36x19": 1}, recessed, [(96, 0, 36, 19)])
 expect("an odd doorstep, and too few of the rest", shopping_list, on_five_seeds(doorstep))
+
+expect("a spare that makes the last piece", "Complete", [Patio(72, 4, pack(10) | {"24x8": 4}, grid(144, 127))])
+print("spares that make the strips along an edge", flush=True)
+strips = report(Patio(72, 4, pack(14) | {"24x11": 10}, grid(249, 103)))
+assert ["24x11", "10", "0", "10"] not in map(str.split, strips.splitlines()), strips
