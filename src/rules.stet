@@ -108,6 +108,15 @@ pub spec fn is_whole_or_well_cut(site: Site, slab: Slab) -> Bool {
     or (site.narrowest_cut is some(narrowest) and is_sound(site, slab, narrowest))
 }
 
+// Whether the other slab could be laid in this one's stead, to pave just the same squares.
+pub spec fn would_make_piece(site: Site, other: Slab, slab: Slab) -> Bool {
+  have_same_piece(site, other, slab) and is_whole_or_well_cut(site, other)
+}
+
+pub spec fn have_same_piece(site: Site, a: Slab, b: Slab) -> Bool {
+  every x: Int, y: Int { lies_on(site, a, x, y) == lies_on(site, b, x, y) }
+}
+
 pub spec fn has_good_pieces(site: Site, slabs: [Slab]) -> Bool {
   every i in 0..slabs.size { is_whole_or_well_cut(site, slabs[i]) }
 }

@@ -37,6 +37,7 @@ pub type Design {
     @plan.site.may_cut() or rules.is_all_in_step(@plan.site)
   }
   claim @missing.is_empty() or is_worth_buying(@plan, @missing)
+  claim has_no_needless_purchase(@plan, @missing)
   claim has_no_needless_cut(@plan)
 
 // The extra slabs finish the plan by the rules, and each is of a listed size that has run out.
@@ -44,6 +45,15 @@ spec fn is_worth_buying(plan: Plan, extra: [Slab]) -> Bool {
   rules.is_well_laid(plan.site, plan.slabs + extra)
     and rules.covers_patio(plan.site, plan.slabs + extra)
     and every slab in extra { plan.spares.get(slab.size()) == 0 }
+}
+
+// No spare would make the piece of an extra slab, however it was turned or placed.
+spec fn has_no_needless_purchase(plan: Plan, extra: [Slab]) -> Bool {
+  every slab in extra, other: Slab {
+    if rules.would_make_piece(plan.site, other, slab) {
+      (plan.spares.get(other.size()) else 0) == 0
+    }
+  }
 }
 
 // No slab is cut to a plain rectangle of a size that's left spare.
