@@ -21,6 +21,7 @@
 10. Rules 1 to 6 hold with cuts too, judged on the pieces as they lie.
 11. Every plan, finished or not, has each of my fixed slabs laid whole, just where I put it and turned
     as I gave it. No other slab overhangs it.
+12. I'm never told to buy a slab for a piece that one of my spares would make in the same place.
 
 ## Other rules
 - `slab` lines of the same size add up, and 1x2 is the same size as 2x1. A count may be 0.
@@ -39,6 +40,8 @@
 - A piece counts as one slab of its uncut size in the headline, spare list, touching pairs, colors
   and scale, however large that is. A suggested piece is listed by that size too, and isn't on the
   cutting list.
+- A spare is cut for any piece of a size that has run short, whatever the waste, if that saves buying a
+  slab. The smallest spare that would do is used.
 - One cut fewer is worth more waste, so a 36x24 may be cut to a strip of 36x6.
 - A cut slab lies flush with a side of its piece where it can, so that fewer edges are sawn.
 - There are eight colors, so a ninth size shares one. Each slab is also labeled with its size, unless

@@ -13,6 +13,7 @@ import ./plan { Plan }
 import ./rules
 import ./settling
 import ./site { Line, Site, Slab }
+import ./stand_ins
 import ./stretches
 import ./sweep
 import ./trade
@@ -80,6 +81,7 @@ pub fn design(site: Site, seed: Int, restart_steps: Int = steps_for_restarts) ->
 
   plan = checked(site, slabs)
   if not missing.is_empty() { check_missing(plan, missing) }
+  check_purchases_are_needed(plan, missing)
   check_cuts_are_needed(plan)
 
   area_reason = by_counting(site)
@@ -251,6 +253,18 @@ fn check_missing(plan: Plan, missing: [Slab]) {
   }
 
   proof laying_ignores_stock(plan.site, restocked, plan.slabs + missing)
+}
+
+fn check_purchases_are_needed(plan: Plan, missing: [Slab]) {
+  claim has_no_needless_purchase(plan, missing)
+
+  for slab in missing {
+    for size, spare in plan.spares {
+      if spare > 0 and stand_ins.find(plan.site, slab, size) is not none {
+        panic("a spare would make a missing slab's piece")
+      }
+    }
+  }
 }
 
 fn check_cuts_are_needed(plan: Plan) {

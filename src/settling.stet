@@ -1,14 +1,16 @@
 // The last touches to a layout with cuts. They go by the pieces' true shapes, in squares.
 import ./cuts
 import ./site { Site, Slab, SlabSize }
+import ./stand_ins
 
 // Every piece keeps its squares. They're put in reading order, and none is sawn more than it need
-// be.
+// be, or made from a borrowed slab if a spare would do.
 pub fn tidy(site: Site, laid: [Slab]) -> List<Slab> {
   var slabs = laid.map(slab => flush(site, slab)).sorted_by(slab => first_square(site, slab))
 
   // A slab that's saved from the saw is spare in its turn, and may save another.
   while use_spares(site, edit slabs) {}
+  use_stand_ins(site, edit slabs)
   slabs
 }
 
@@ -61,6 +63,21 @@ fn use_spares(site: Site, edit slabs: List<Slab>) -> Bool {
   }
 
   has_swapped
+}
+
+// While a size is overdrawn, makes its pieces from the smallest spares that would do.
+fn use_stand_ins(site: Site, edit slabs: List<Slab>) {
+  (fixed, sizes) = (Set.of(site.fixed), site.stock.keys().sorted_by(size => size.area()))
+  var left = left_over(site, slabs)
+  for edit slab in reverse slabs {
+    for size in sizes {
+      if left[slab.size()] >= 0 or left[size] <= 0 or fixed.has(slab) { continue }
+      spare = stand_ins.find(site, slab, size) else continue
+      left[size] -= 1
+      left[slab.size()] += 1
+      slab = flush(site, spare)
+    }
+  }
 }
 
 // Returns the slabs that are in stock, and the last ones of each size that's overdrawn. The

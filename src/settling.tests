@@ -1,4 +1,4 @@
-import ./gardens { garden, slab, with_fixed }
+import ./gardens { garden, slab, with_cuts, with_fixed }
 
 test "slabs are numbered by their first paved squares, and not by their overhangs" {
   site = garden(9, "2x1 1, 3x3 1", "##\n..\n...##\n...##")
@@ -26,4 +26,16 @@ test "a fixed slab isn't the one to buy, even if it's the last of its size" {
   (first, last) = (slab(0, 0, 2, 1), slab(2, 0, 2, 1))
   (laid, missing) = split_off_missing(with_fixed([last], garden(9, "2x1 1", "####")), [first, last])
   expect laid == [last] and missing == [first]
+}
+
+test "a spare makes any piece of a size that's overdrawn, so that a slab is freed for the rest" {
+  site = with_cuts(1, garden(9, "2x2 1, 3x3 1, 9x9 1", "..##\n####\n####\n..##"))
+  expect tidy(site, [slab(0, 1, 2, 2), slab(2, 1, 2, 2)]) == [slab(-1, 1, 3, 3), slab(2, 1, 2, 2)]
+}
+
+test "a spare isn't cut for a fixed slab, or for one that's in stock" {
+  (first, last) = (slab(0, 0, 2, 2), slab(2, 0, 2, 2))
+  site = with_cuts(1, garden(9, "2x2 1, 3x3 2", "####\n####"))
+  expect tidy(with_fixed([last], site), [first, last]) == [slab(-1, 0, 3, 3), last]
+  expect tidy(site, [first]) == [first]
 }
