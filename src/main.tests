@@ -429,3 +429,14 @@ test "a spare isn't cut without a `cut` line" with scenarios {
     3x3         1       0       1
     """)
 }
+
+test "a patio of large slabs is half bare" with scenarios {
+  expect_report("seam 180\nslab 60x60 1\noutline\n{rectangle(120, 60)}", 1, """
+    UNFINISHED: 3,600 of 7,200 squares left bare
+    Your slabs can cover at most 3,600 squares.
+    More slabs would finish this plan: 1 of 60x60.
+
+    Size    Stock    Laid   Spare
+    60x60       1       1       0
+    """)
+}

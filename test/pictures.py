@@ -333,6 +333,13 @@ if __name__ == "__main__":
     assert check("small slabs that are only suggested", 72, {"12x3": 0, "12x12": 2}, grid(27, 12), 1)
     check("no slab is shown", 72, {"12x12": 2}, grid(11, 11), 1)
 
+    print("an unfinished plan in millimeters", flush=True)
+    pallets = [f"slab {size} 3" for size in ["300x300", "600x300", "600x600", "900x600"]]
+    patio = "\n".join(["seam 1800", "cut 100", *pallets, "outline", *["#" * 3130] * 2470])
+    run = subprocess.run([os.environ["PROGRAM"], "/dev/stdin", "plan.svg"], input=patio, capture_output=True, text=True)
+    assert (run.returncode, run.stderr) == (1, ""), run
+    assert os.path.getsize("plan.svg") < 1_000_000, f"the picture has {os.path.getsize('plan.svg'):,} bytes"
+
     # Slabs of any size, beside a bare strip, with a pit of one square and one of any shape.
     rng = random.Random(1)
     for side in [2, 3, 40, 41, 80, 81, 301] + [rng.randint(4, 150) for _ in range(8)]:
