@@ -11,7 +11,7 @@
 2. A plan never uses a slab that I don't have, and the spare list is exactly what's left over.
 3. Four slabs never share a corner.
 4. No straight seam is longer than my limit.
-5. If the patio isn't finished, I'm told so, and every bare square is marked on the plan.
+5. If the patio isn't finished, I'm told so, and exactly the bare squares are marked on the plan.
 6. At any scale, the picture shows every slab, pit and bare square in its true place and proportion.
 7. When I'm told that a stretch is out of step, the figures are true, and no layout of my slabs
    finishes the patio.

@@ -2,6 +2,7 @@
 part captions
 
 import markup
+import ./blocks
 import ./cuts
 import ./cutting_list
 import ./plan { Plan }
@@ -124,7 +125,7 @@ fn patio(plan: Plan, tallies: [Tally], scale: Scale) -> List<Html> {
     + pits.filter(pit => not is_thin(pit)).map(pit => tree_pit(pit))
     + slabs(plan, tallies, scale)
     + [rim(plan.bare, scale)]
-    + bare_squares(plan, scale)
+    + frames_of(plan.bare, scale).map(frame => hatching(frame))
     + pits.filter(pit => is_thin(pit)).map(pit => tree_pit(pit))
 }
 
@@ -245,15 +246,14 @@ fn rim(bare: Set<Square>, scale: Scale) -> Html {
   if scale == full_size or bare.is_empty() { return "" }
 
   var path = ""
-  for square in bare {
-    Square { x, y } = square
-    (left, right) = (scale.length(x), scale.length(x + 1))
-    (top, bottom) = (scale.length(y), scale.length(y + 1))
-    side = scale.length(1)
-    if not bare.has(Square { x, y: y - 1 }) { path.add("M{left} {top}h{side}") }
-    if not bare.has(Square { x, y: y + 1 }) { path.add("M{left} {bottom}h{side}") }
-    if not bare.has(Square { x: x - 1, y }) { path.add("M{left} {top}v{side}") }
-    if not bare.has(Square { x: x + 1, y }) { path.add("M{right} {top}v{side}") }
+  for side in edge_frames(bare, 0, -1, scale) { path.add("M{side.x} {side.y}h{side.width}") }
+  for side in edge_frames(bare, -1, 0, scale) { path.add("M{side.x} {side.y}v{side.height}") }
+  for side in edge_frames(bare, 0, 1, scale) {
+    path.add("M{side.x} {side.y + side.height}h{side.width}")
+  }
+
+  for side in edge_frames(bare, 1, 0, scale) {
+    path.add("M{side.x + side.width} {side.y}v{side.height}")
   }
 
   """
@@ -262,14 +262,23 @@ fn rim(bare: Set<Square>, scale: Scale) -> Html {
     """
 }
 
-fn bare_squares(plan: Plan, scale: Scale) -> List<Html> {
-  var parts = List<Html>()
-  for square in plan.bare {
-    Frame { x, y, width, height } = scale.frame(square.x, square.y, 1, 1)
-    parts.push("<rect class='bare' x='{x}' y='{y}' width='{width}' height='{height}'/>\n")
+// The straight lines of bare squares that have none beside them in this direction.
+fn edge_frames(bare: Set<Square>, across: Int, down: Int, scale: Scale) -> List<Frame> {
+  var edge = Set<Square>()
+  for square in bare {
+    if not bare.has(Square { x: square.x + across, y: square.y + down }) { _ = edge.add(square) }
   }
 
-  parts
+  frames_of(edge, scale)
+}
+
+fn frames_of(squares: Set<Square>, scale: Scale) -> List<Frame> {
+  blocks.of(squares).map(block => scale.frame(block.x, block.y, block.width, block.height))
+}
+
+fn hatching(frame: Frame) -> Html {
+  Frame { x, y, width, height } = frame
+  "<rect class='bare' x='{x}' y='{y}' width='{width}' height='{height}'/>\n"
 }
 
 fn missing_slab(site: Site, slab: Slab, scale: Scale) -> Html {

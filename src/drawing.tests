@@ -53,7 +53,8 @@ test "an unfinished plan says so, and hatches the bare squares" {
 test "the slabs that would finish a plan are outlined in their places" {
   picture = drawn("######")
   expect picture.contains("More slabs would finish this plan: 1 of 2x1.")
-  expect picture.count(`class="missing"`) == 1 and picture.count("class='bare'") == 2
+  expect picture.count(`class="missing"`) == 1 and picture.count("class='bare'") == 1
+  expect picture.contains("<rect class='bare' x='160' y='0' width='80' height='40'/>")
   expect picture.contains(`<rect class="missing" x="163" y="3" width="74" height="34" rx="3"/>`)
 }
 

@@ -188,11 +188,11 @@ def check(name, seam, narrowest, stock, rows, seed=1, seconds=None, fixed=()):
     scale, paving = pictures.read_scale(picture, rows), marked(rows, "#")
     pieces = [read_piece(element, scale, 0) for element in with_class(patio, "mortar")]
     missing = [read_piece(element, scale, 3) for element in with_class(patio, "missing")]
-    bare = pictures.rectangles(picture, scale, "bare", gap=0)
+    bare = pictures.read_bare(picture, scale)
     by_color = dict(zip((swatch.get("fill") for swatch in key.iter(SVG + "rect")), stock))
     sizes = [by_color[element.get("fill")] for element in with_class(patio, "slab")]
 
-    bare_squares = Counter(square[:2] for square in bare)
+    bare_squares = Counter(bare)
     assert Counter(square for piece in pieces for square in piece.squares) + bare_squares == paving
     assert bool(bare) == bool(run.returncode)
     assert not missing or Counter(square for piece in missing for square in piece.squares) == bare_squares

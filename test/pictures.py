@@ -34,6 +34,11 @@ def rectangles(picture, scale, css_class, gap):
     ]
 
 
+def read_bare(picture, scale):
+    """The hatched squares. One that's hatched twice is listed twice."""
+    return [square for block in rectangles(picture, scale, "bare", gap=0) for square in squares(*block)]
+
+
 def labels(picture, css_class):
     return [text.text for text in picture.iter(SVG + "text") if text.get("class") == css_class]
 
@@ -98,14 +103,15 @@ def check_rim(picture, scale, bare):
         assert picture.find(f".//{SVG}rect[@fill='url(#hatch)']").get("stroke") == "#b3160f"
         sides = Counter(
             side
-            for x, y, _, _ in bare
+            for x, y in bare
             for side in [(x, y, "h"), (x, y + 1, "h"), (x, y, "v"), (x + 1, y, "v")]
         )
         drawn = []
         for stroke in rim.get("d").split("M")[1:]:
             x, y, direction, length = re.fullmatch(r"([\d.]+) ([\d.]+)([hv])([\d.]+)", stroke).groups()
-            assert in_squares([float(length)], scale) == (1,)
-            drawn.append((*in_squares([float(x), float(y)], scale), direction))
+            x, y, length = in_squares([float(x), float(y), float(length)], scale)
+            along = squares(x, y, length, 1) if direction == "h" else squares(x, y, 1, length)
+            drawn += [(*start, direction) for start in along]
         assert sorted(drawn) == sorted(side for side, count in sides.items() if count == 1)
 
         # The line mustn't hide a thin pit, and a wide pit mustn't hide the line.
@@ -249,13 +255,13 @@ def check(name, seam, stock, rows, exit_code, is_relaid=True, fixed=()):
     picture = ElementTree.parse("plan.svg")
     scale = read_scale(picture, rows)
     slabs = rectangles(picture, scale, "slab", gap=2)
-    bare = rectangles(picture, scale, "bare", gap=0)
+    bare = read_bare(picture, scale)
     missing = rectangles(picture, scale, "missing", gap=3)
     assert rectangles(picture, scale, "mortar", gap=0) == slabs
     assert set(fixed) <= set(slabs), "a fixed slab was moved"
 
     paving = marked(rows, "#")
-    assert Counter(square for each in slabs + bare for square in squares(*each)) == paving
+    assert Counter(square for each in slabs for square in squares(*each)) + Counter(bare) == paving
     assert bool(bare) == bool(exit_code) == run.stdout.startswith("UNFINISHED")
     assert labels(picture, "number") == [str(i + 1) for i in range(len(slabs))]
     assert labels(picture, "size") == [size_of(slab) for slab in slabs]
@@ -339,6 +345,9 @@ if __name__ == "__main__":
     run = subprocess.run([os.environ["PROGRAM"], "/dev/stdin", "plan.svg"], input=patio, capture_output=True, text=True)
     assert (run.returncode, run.stderr) == (1, ""), run
     assert os.path.getsize("plan.svg") < 1_000_000, f"the picture has {os.path.getsize('plan.svg'):,} bytes"
+    picture = ElementTree.parse("plan.svg")
+    blocks = rectangles(picture, read_scale(picture, ["#" * 3130] * 2470), "bare", gap=0)
+    assert run.stdout.startswith(f"UNFINISHED: {sum(width * height for _, _, width, height in blocks):,} of")
 
     # Slabs of any size, beside a bare strip, with a pit of one square and one of any shape.
     rng = random.Random(1)
