@@ -1,39 +1,9 @@
 #!/usr/bin/env python3
-"""Runs the built program, $PROGRAM, on patios that are too large for the tests in src/, and judges
-what it tells the homeowner to buy."""
-import os
+"""What the homeowner is told to buy, on patios that are too large for the tests in src/."""
 import random
-import subprocess
-from collections import namedtuple
-from concurrent.futures import ThreadPoolExecutor
 
-from pictures import grid, lay_lines
-
-Patio = namedtuple("Patio", "seam narrowest stock rows fixed seed", defaults=[(), 1])
-
-
-def report(patio):
-    """What is printed, as far as the cutting list."""
-    lines = [f"seam {patio.seam}", *([f"cut {patio.narrowest}"] if patio.narrowest else [])]
-    lines += [f"slab {size} {count}" for size, count in patio.stock.items()]
-    lines += [*lay_lines(patio.fixed), "outline", *patio.rows]
-    command = [os.environ["PROGRAM"], "/dev/stdin", "/dev/null", "--seed", str(patio.seed)]
-    run = subprocess.run(command, input="\n".join(lines), capture_output=True, text=True)
-    assert (run.returncode, run.stderr) == (int(run.stdout.startswith("UNFINISHED")), ""), run
-    return run.stdout.split("\n\nCut ")[0]
-
-
-def expect(name, words, patios):
-    """The report on each patio has these words."""
-    print(name, flush=True)
-    with ThreadPoolExecutor(4) as pool:
-        for patio, text in zip(patios, pool.map(report, patios)):
-            assert words in text, f"{patio._replace(rows=(len(patio.rows[0]), len(patio.rows)))}\n{text}"
-
-
-def on_five_seeds(*patios):
-    return [patio._replace(seed=seed) for patio in patios for seed in range(1, 6)]
-
+from pictures import grid
+from reports import Patio, expect, on_five_seeds, pack, report
 
 pavers = dict.fromkeys(["1x1", "2x1", "2x2"], 1000)
 sixes = dict.fromkeys(["6x6", "12x6", "12x12"], 400)
@@ -63,11 +33,6 @@ for i in range(12):
     with_large.append(easy[-1]._replace(stock=stock | {f"{a}x{b}": n for a, b, n in large}, fixed=fixed))
 expect("easy patios", "Complete", easy)
 expect("the same, with a few large slabs", "Complete", with_large)
-
-
-def pack(count):
-    return dict.fromkeys(["12x12", "24x12", "24x24", "36x24"], count)
-
 
 shopping_list = "More slabs would finish this plan"
 expect("one odd slab, and too few of the rest", shopping_list, on_five_seeds(
