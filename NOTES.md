@@ -56,6 +56,7 @@
   sizes that are out of step with the rest.
 - Of two unfinished layouts, one that more slabs would finish is shown, even if it has more bare
   squares. Only sizes that the file lists are suggested.
+- A shopping list finishes the plan that it comes with, but may not be the shortest that would do.
 - A scarce size that's far larger than the rest is laid while it lasts. If the rest could do most of the
   paving, more of it is suggested only when no plan is found that more of the rest would finish.
 - Without a `cut` line, a slab that's too large for the outline's grid is left out of "can cover at

@@ -11,6 +11,9 @@ pub data Limits {
   shortfall: Int = Int.max_value(),
   twins: Int = Int.max_value(),
   cuts: Int = Int.max_value(),
+
+  // If every bare cell is a target, this drops a cut piece at once if it wastes too much.
+  counts_waste: Bool = false,
 }
 
 // Effort is counted in steps and not in seconds, so that a seed gives the same plan on any machine.
@@ -138,6 +141,7 @@ fn Backtracker.choices_with_cuts(
   offer.pieces.filter(piece => {
     board.cuts + Int(piece.is_cut) <= limits.cuts
       and board.shortfall + board.shortfall_from(piece) <= limits.shortfall
+      and not (limits.counts_waste and board.final_shortfall_with(piece) > limits.shortfall)
       and board.fits(piece)
       and board.twins + board.twins_of(piece) <= limits.twins
   })

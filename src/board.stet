@@ -31,14 +31,14 @@ const no_paving = -1
 const bare = 0
 
 pub type Board {
-  grid: Grid,
   stride: Int,
   seam_limit: Int,
   owners: List<Int>,
   pieces_by_cell: List<Piece?>,
   saw: Saw?,
   fixed: List<Slab>,
-  longest_side: Length,                // as far as it could lie on the grid
+  longest_side: Length,  // as far as it could lie on the grid
+  pub readonly grid: Grid,
   pub readonly pallets: List<Pallet>,  // only the sizes that can be laid on this grid
   pub readonly shortest_side: Length,
   pub readonly area: Int,
@@ -246,6 +246,12 @@ pub fn Board.lift(edit self, piece: Piece) {
 pub fn Board.shortfall_from(self, piece: Piece) -> Int {
   pallet = @pallets[piece.kind]
   if pallet.laid < pallet.count { 0 } else { pallet.area }
+}
+
+// The shortfall can't be less than this once the piece is laid and every bare cell is covered.
+pub fn Board.final_shortfall_with(self, piece: Piece) -> Int {
+  waste = if piece.is_cut { @pallets[piece.kind].area - @cells_of(piece).size } else { 0 }
+  @pallets.sum(pallet => pallet.laid * pallet.area) + waste + @bare_area - @usable_area
 }
 
 // How many slabs of the same size share a joint with this piece, whether or not it's laid yet.

@@ -74,3 +74,11 @@ test "the pieces that are offered and fit are just those that the model allows" 
     expect board.bare_area == board.bare_cells().size
   }
 }
+
+test "a piece's waste counts against the stock before the rest is laid" {
+  var board = Board(with_cuts(1, garden(9, "2x2 3", rectangle(5, 2))))
+  pieces = board.offer(board.bare_cells()[0], 1000).pieces
+  expect Set.of(
+    pieces.map(piece => (piece.width * piece.height, board.final_shortfall_with(piece)))
+  ) == Set.of([(4, -2), (2, 0), (1, 1)])
+}

@@ -1,9 +1,8 @@
 // The search for a layout in which slabs may be cut.
 part of search
 
-// Each new lattice has to look at the squares again, to find its cells and the shapes of its
-// pieces.
-const steps_to_set_out_a_square = 10
+// A plan that lacks more slabs than this is too far off for a last push.
+const max_missing_for_push = 8
 
 // A step takes longer with cuts, and may follow a whole search without them.
 const restart_step_cost = 4
@@ -48,7 +47,8 @@ fn cut_layout(site: Site, searched: Site, seed: Int, restart_steps: Int) -> Layo
   // Even if that finished the patio, a lattice may do it with fewer cuts.
   is_hopeless = by_counting(searched) is not none or outcome is :impossible
   steps = if is_hopeless or outcome is :filled { 0 } else { restart_steps / restart_step_cost }
-  var on_lattice = best_on_lattices(searched, edit backtracker, steps, is_hopeless)
+  var misses = Misses()
+  var on_lattice = best_on_lattices(searched, edit backtracker, steps, is_hopeless, edit misses)
   backtracker.move_to(on_lattice)
   try_without_rations(edit on_lattice, edit backtracker)
   use_own_stock(edit on_lattice, edit backtracker)
@@ -57,12 +57,40 @@ fn cut_layout(site: Site, searched: Site, seed: Int, restart_steps: Int) -> Layo
     board = on_lattice
   }
 
+  layout = relaid_layout(site, edit board, edit backtracker, outcome)
+  if not (1 <= layout.missing.size <= max_missing_for_push) { return layout }
+
+  var found = last_push.finish(searched, edit misses, edit backtracker, allowance(board, steps))
+    else return layout
+  if found.shortfall == 0 { clusters.reduce_cuts(edit found, edit backtracker) }
+  relaid_layout(site, edit found, edit backtracker, outcome)
+}
+
+// Breaks up the clusters, unless that moves a borrowed slab to where no spare can stand in for it.
+fn relaid_layout(
+  site: Site,
+  edit board: Board,
+  edit backtracker: Backtracker,
+  outcome: Outcome,
+) -> Layout {
   backtracker.move_to(board)
-  twins_before = settling.count_twins(site, settling.tidy(site, board.slabs()))
+  before = settled_layout(site, board, outcome)
   clusters.break_up(edit board, edit backtracker)
+  after = Layout { ..settled_layout(site, board, outcome), twins_before: before.twins_after }
+  if before.is_finished() and not after.is_finished() { before } else { after }
+}
+
+fn settled_layout(site: Site, board: Board, outcome: Outcome) -> Layout {
   (slabs, missing) = settling.split_off_missing(site, settling.tidy(site, board.slabs()))
-  twins_after = settling.count_twins(site, slabs)
-  Layout { slabs, missing, has_hole: board.bare_area > 0, outcome, twins_before, twins_after }
+  twins = settling.count_twins(site, slabs)
+  Layout {
+    slabs,
+    missing,
+    has_hole: board.bare_area > 0,
+    outcome,
+    twins_before: twins,
+    twins_after: twins,
+  }
 }
 
 // Tries one lattice after another until the patio is finished, and otherwise keeps the nearest
@@ -72,9 +100,10 @@ fn best_on_lattices(
   edit backtracker: Backtracker,
   restart_steps: Int,
   is_hopeless: Bool,
+  edit misses: Misses,
 ) -> Board {
   scales = lattice.scales(site)
-  setting_out = steps_to_set_out_a_square * site.area()
+  setting_out = lattice.setting_out_steps(site)
   var best: Board? = none
   for scale in scales {
     lattices = Lattices(site, scale)
@@ -85,6 +114,7 @@ fn best_on_lattices(
       board = attempt(empty, edit backtracker, from_fixed: count % 2 == 1)
       if board.bare_area == 0 and (is_hopeless or board.shortfall == 0) { return board }
 
+      misses.note(site, board)
       is_nearer = best.map(miss => board.faults_in_squares() < miss.faults_in_squares()) else true
       if is_nearer { best = board }
 

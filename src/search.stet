@@ -6,6 +6,7 @@ import ./board { Board }
 import ./clusters
 import ./cuts
 import ./fixing
+import ./last_push { Misses }
 import ./lattice { Lattices }
 import ./mix
 import ./odd_sizes
@@ -125,7 +126,9 @@ fn best_layout(site: Site, seed: Int, restart_steps: Int) -> Layout {
   var best = layout_with(site, site, seed, restart_steps), plainer = copy site
   while not best.is_finished() {
     plainer = odd_sizes.set_aside(plainer) else break
-    if not best.has_hole and by_counting(plainer) is not none { break }
+
+    // With cuts, the lattices have already left them out if the rest are enough.
+    if not best.has_hole and (site.may_cut() or by_counting(plainer) is not none) { break }
     other = layout_with(site, plainer, seed, restart_steps)
     if other.is_finished() or (best.has_hole and not other.has_hole) {
       best = Layout { ..other, outcome: best.outcome }

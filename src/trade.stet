@@ -6,7 +6,9 @@ import ./board { Board }
 import ./patch
 
 const steps_per_try = 20_000
+const steps_per_hard_try = 100_000
 const max_idle_passes = 50
+const max_idle_steps = 15_000_000
 
 pub fn repay(edit board: Board, edit backtracker: Backtracker, max_steps: Int) {
   last_step = backtracker.steps + max_steps
@@ -28,3 +30,34 @@ pub fn repay(edit board: Board, edit backtracker: Backtracker, max_steps: Int) {
 
 // What would still be owed if every slab in stock were laid.
 fn least_shortfall(board: Board) -> Int { max(board.area - board.bare_area - board.usable_area, 0) }
+
+// A slower way to repay, for a board with no hole. It leaves the board that owed least, once
+// it has gone a while without finding a better one.
+pub fn haggle(edit best: Board, edit backtracker: Backtracker, max_steps: Int) {
+  areas = best.pallets.map(pallet => pallet.area).sorted()
+  leeway = areas.first_items(2).last() else return
+  last_step = backtracker.steps + max_steps
+  var board = copy best, last_gain = backtracker.steps
+  while best.shortfall > 0 {
+    for piece in backtracker.shuffled(board.pieces()) {
+      if best.shortfall == 0 or backtracker.steps >= min(last_gain + max_idle_steps, last_step) {
+        return
+      }
+
+      // Half of the tries insist on a gain. A few may borrow a small slab, to get out of a rut.
+      shortfall = match backtracker.between(1, 10) {
+        1 => best.shortfall + leeway
+        2..=6 => board.shortfall - 1
+        else => board.shortfall
+      }
+
+      limits = Limits { steps: steps_per_hard_try, shortfall, counts_waste: true }
+      radius = backtracker.between(1, board.usual_side())
+      _ = patch.relay(edit board, edit backtracker, piece.at, radius, limits)
+      if board.shortfall < best.shortfall {
+        best = copy board
+        last_gain = backtracker.steps
+      }
+    }
+  }
+}
