@@ -205,25 +205,36 @@ fn faults(board: Board) -> (Int, Int) { (board.bare_area, board.shortfall) }
 // An outsize slab that's borrowed leaves too large a patch to trade back, so those are rationed.
 // So is an odd size that's only in the stock because it's fixed.
 fn attempt(empty: Board, edit backtracker: Backtracker, from_fixed: Bool = false) -> Board {
+  first_step = backtracker.steps
   var board = copy empty
   board.ration(mix.outsize_kinds(empty) + odd_sizes.fixed_kinds(empty))
-  pave(edit board, edit backtracker, from_fixed)
-  board
+  pave(edit board, edit backtracker, stage_steps(empty), from_fixed)
+  if not has_hole_on_rations(board) { return board }
+
+  // The ration may have run out before an awkward spot that needed it. Trying without one takes
+  // about as long again, and isn't charged to the restarts.
+  var unrationed = copy empty, uncharged = copy backtracker
+  pave(edit unrationed, edit uncharged, (backtracker.steps - first_step) / 2, from_fixed)
+  if faults(unrationed) == (0, 0) { unrationed } else { board }
 }
 
-// If every attempt has left a hole, it may be that the rationed sizes are needed after all.
+fn has_hole_on_rations(board: Board) -> Bool {
+  board.bare_area > 0 and board.pallets.any(pallet => pallet.is_rationed)
+}
+
+// If every attempt has left a hole, it may be that more of the rationed sizes have to be bought.
 fn try_without_rations(edit best: Board, edit backtracker: Backtracker) {
-  if best.bare_area == 0 or not best.pallets.any(pallet => pallet.is_rationed) { return }
+  if not has_hole_on_rations(best) { return }
   var board = copy best
   for piece in best.pieces() { board.lift(piece) }
   board.ration([])
-  pave(edit board, edit backtracker, from_fixed: false)
+  pave(edit board, edit backtracker, stage_steps(board), from_fixed: false)
   if board.bare_area == 0 { best = board }
 }
 
-fn pave(edit board: Board, edit backtracker: Backtracker, from_fixed: Bool) {
-  sweep.fill(edit board, edit backtracker, stage_steps(board), from_fixed: from_fixed)
-  trade.repay(edit board, edit backtracker, stage_steps(board))
+fn pave(edit board: Board, edit backtracker: Backtracker, steps_each: Int, from_fixed: Bool) {
+  sweep.fill(edit board, edit backtracker, steps_each, from_fixed: from_fixed)
+  trade.repay(edit board, edit backtracker, steps_each)
 }
 
 // Large slabs cover an area with fewer choices, so they get fewer steps for it.

@@ -34,6 +34,10 @@ for i in range(12):
 expect("easy patios", "Complete", easy)
 expect("the same, with a few large slabs", "Complete", with_large)
 
+stock = {"12x12": 213, "24x12": 152, "24x24": 163, "72x36": 2}
+awkward = [Patio(72, 4, stock, grid(202, 181), [(36, 0, 24, 24)], seed) for seed in (1, 12)]
+expect("large slabs that an awkward edge needs", "Complete", awkward)
+
 shopping_list = "More slabs would finish this plan"
 expect("one odd slab, and too few of the rest", shopping_list, on_five_seeds(
     Patio(72, 4, pack(20) | {"17x17": 1}, terrace),
