@@ -5,7 +5,7 @@ import ./fixing
 import ./site { Count, Length, Site, SlabSize, common_steps }
 import ./stretches
 
-const max_quick_area = 10_000
+const max_quick_cells = 10_000
 
 // The site without its oddest sizes, apart from any slabs of theirs that are fixed. It's none if no
 // size is odd, or if the rest couldn't finish the patio however many were bought.
@@ -26,12 +26,13 @@ pub fn set_aside(site: Site) -> Site? {
 }
 
 // The same, but only if the search may as well begin without them: they'd pave little of a patio
-// that the stock can't finish anyway, and that's large enough for a fine grid to be slow.
+// that the stock can't finish anyway, and that has so many cells with them that it's slow.
 pub fn set_aside_at_once(site: Site) -> Site? {
   (area, usable_area) = (site.area(), site.usable_area())
-  if area <= max_quick_area or usable_area >= area { return none }
+  cell = try common_steps(site.stock.keys()).first()
+  if area <= max_quick_cells * i128(cell * cell) or usable_area >= area { return none }
   plainer = try set_aside(site)
-  if usable_area - plainer.usable_area() <= area / 20 { plainer } else { none }
+  if 20 * i128(usable_area - plainer.usable_area()) <= area { plainer } else { none }
 }
 
 // A step that suits most of the sizes or most of the stock, but not every size. It's the coarsest
@@ -46,7 +47,7 @@ fn usual_step(site: Site) -> Length? {
       and (site.may_cut() or stretches.first_out_of_step(site, step) is none)
   })
 
-  steps.min_by(step => (max(area_of(site, out_of_step(sizes, step)), total / 10), -step))
+  steps.min_by(step => (max(10 * area_of(site, out_of_step(sizes, step)), total), -step))
 }
 
 fn out_of_step(sizes: [SlabSize], step: Length) -> List<SlabSize> {

@@ -34,3 +34,7 @@ test "the search begins without a few odd slabs, if a large patio is short of st
   expect set_aside_at_once(garden(72, "{usual}, 12x12 99, 17x17 1", large)) is none
   expect set_aside_at_once(patio("12x12 5, 24x12 5, 7x7 1")) is none
 }
+
+test "a few small slabs aren't set aside just because the patio is drawn in inches" {
+  expect set_aside_at_once(garden(72, "12x12 5, 24x24 20, 48x24 20", rectangle(240, 192))) is none
+}
