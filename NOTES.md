@@ -40,8 +40,8 @@
 - A piece counts as one slab of its uncut size in the headline, spare list, touching pairs, colors
   and scale, however large that is. A suggested piece is listed by that size too, and isn't on the
   cutting list.
-- A spare is cut for any piece of a size that has run short, whatever the waste, if that saves buying a
-  slab. The smallest spare that would do is used.
+- With a `cut` line, a spare is cut for any piece of a size that has run short, whatever the waste, if that saves buying a
+  slab.
 - One cut fewer is worth more waste, so a 36x24 may be cut to a strip of 36x6.
 - A cut slab lies flush with a side of its piece where it can, so that fewer edges are sawn.
 - There are eight colors, so a ninth size shares one. Each slab is also labeled with its size, unless

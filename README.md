@@ -25,7 +25,12 @@ To print the plan, name `/dev/stdout` for it. The spare list then goes to standa
 
 If the search fails, you still get a plan. It's headed UNFINISHED, with the reason, and the bare
 squares are hatched in red. When more slabs would finish it, they're listed, and outlined where they
-would go.
+would go. You're never told to buy a slab for a piece that one of your spares would make in the same
+place. A size that's out of step with the rest may be left spare, so that the plan can be finished.
+
+**Keep that plan if you buy the slabs.** It shows how they finish the patio. A new run starts afresh, and
+can still ask for more, even if you fix the first plan's whole slabs. That's rare, and has only been seen
+with cuts. If it happens, buy nothing more, and lay the first plan.
 
 A square is drawn 40 pixels wide. But if every slab that's laid or suggested is over 2 squares each
 way, the patio is scaled so that the shortest side is 60 pixels. The rulers then count in steps of
@@ -35,7 +40,8 @@ The exit code is 0 for a complete plan, 1 for an unfinished one, 2 for bad input
 output couldn't be written.
 
 A garden patio usually takes under a second, and a search that fails usually gives up after about
-ten. On a fine grid with a tiny size among large ones, that can take over a minute: with `seam 180`,
+ten, or twice that if a size is out of step, or if it's only a few slabs short with cuts.
+On a fine grid with a tiny size among large ones, that can take over a minute: with `seam 180`,
 ten 1x1 and 40 each of 30x30, 60x30, 60x60 and 90x60, a patio of 601 by 480 took 70 seconds. With
 small slabs, a patio of 500 by 500 squares takes about a minute. Memory goes by the rectangle around
 the outline, at about 55 bytes a square.
@@ -129,8 +135,12 @@ may give up even if there is one, as on two separate areas with a doorstep each.
   a multiple of N, trying rows and then columns, and no layout finishes the patio. "No layout" and
   "gave up" are never the reason if there's such a stretch and no `cut` line.
 - **The shopping list** has each size of the suggested slabs once, with their number, and no other.
-  It isn't proved or checked that you need them all. After "The search gave up", the slabs that you
-  have may be enough.
+  It isn't proved or checked that no other layout needs fewer. After "The search gave up", the slabs
+  that you have may be enough.
+- **Whether a spare would make a piece** (src/stand_ins.stet). If a slab of some size could be turned
+  and placed to pave just the same squares, whole or as a cut that's allowed, that's found.
+- **The rectangles that bare ground is drawn with** (src/blocks.stet) hold exactly the squares that
+  they're made from. That those are the bare ones, and that there are few rectangles, is only tested.
 - **The scale** makes the shortest side of any slab 40 to 80 pixels long. It's 40 pixels a square just
   when that side is 1 or 2, or there are no slabs. That it goes by the laid and suggested slabs is only
   tested.
@@ -139,8 +149,9 @@ These proofs stop at the figures. Putting them into words and drawing them is on
 
 **Checked on every run.** The search itself isn't proved. Its layout goes through the check before
 anything is drawn or printed. So does the plan with any suggested extra slabs, which have to finish
-it, and be of listed sizes that have run out. It's checked too that no laid slab is cut to a plain
-rectangle of a size that's left spare. A failure would stop the program.
+it, and be of listed sizes that have run out. It's checked too that no spare would make a
+suggested piece, and that no laid slab is cut to a plain rectangle of a size that's left spare. A
+failure would stop the program.
 
 **Only tested:**
 - That the search finds a layout, and that "No layout" is true. It's compared with a separate model
@@ -151,9 +162,10 @@ rectangle of a size that's left spare. A failure would stop the program.
 - The same with cuts, on patios of up to 5 by 4, and that the pieces on offer are just those that the
   model allows. Also that few slabs are cut, that they're numbered in reading order, and that a patio
   that whole slabs finish gets the same plan.
-- The same comparison with up to three fixed slabs, on patios of up to 6 by 5, or 5 by 4 with cuts. Also
-  that a plan carries on from its laid slabs once the suggested ones are bought. With cuts, it now and
-  then doesn't, and asks for more.
+- The same comparison with up to three fixed slabs, on patios of up to 6 by 5, or 5 by 4 with cuts.
+- That a few odd slabs don't lose the shopping list, in test/purchases.py.
+- That a patio is finished once the suggested slabs are bought, with the laid ones fixed or not. That's
+  in test/after_buying.py, and in slow/buying.py, which is run by hand. It isn't always so.
 - Breaking up clusters, the figures in the relaying line, the mix of sizes, and which unfinished
   layout is shown.
 - That a fine grid gives the same plan, and that a failing search ends in good time. The second is
@@ -162,4 +174,5 @@ rectangle of a size that's left spare. A failure would stop the program.
 - The picture. test/pictures.py reads the slabs, pits, hatching, outlines, rulers, colors and key
   back out of the SVG, at many scales, and holds them to the rules, to the patio file and to what was
   printed. test/cut_pictures.py does the same for pieces, sawn edges, tags and the cutting list, and
-  times two patios in inches, and one with a doorstep. Both look for each fixed slab.
+  times two patios in inches, and one with a doorstep. Both look for each fixed slab. An unfinished plan
+  in millimeters has to be under 1 MB.
