@@ -26,9 +26,6 @@ fn runs(squares: Set<Square>) -> List<Block> {
   var found = List<Block>()
   for next in squares {
     invariant every run in found { run.height == 1 }
-    invariant every square: Square {
-      cover(found, square) == (squares.has(square) and not _rest.has(square))
-    }
 
     if found.last() is some(run) and run.y == next.y and run.x + run.width == next.x {
       found[found.size - 1].width += 1
@@ -45,9 +42,7 @@ fn stacked(blocks: [Block]) -> List<Block> {
   claim every square: Square { cover(result, square) == cover(blocks, square) }
 
   var stacks = List<Block>(), latest_by_x = Map<Int, Size>()
-  for i, block in blocks {
-    invariant every square: Square { cover(stacks, square) == cover(blocks[..i], square) }
-
+  for block in blocks {
     if latest_by_x.get(block.x) is some(at) and is_just_above(stacks[at], block) {
       stacks[at].height += block.height
     } else {

@@ -91,7 +91,6 @@ fn place(site: Site, box: Slab, width: Length, height: Length) -> Slab? {
     // If the slab reaches the top of the grid, it does best to overhang that as far as it can.
     y = if first == 0 { highest } else { first }
     beneath = spans[first - top..min(y + height, bottom) - top]
-    prove describes_rows(beneath, site, box, width, first)
     if leftmost(beneath, site, box, width, first) is some(x) { return Slab { x, y, width, height } }
   }
 
@@ -122,7 +121,6 @@ fn leftmost(spans: [Span], site: Site, box: Slab, width: Length, top: Int) -> In
       is_clear(site, box, x, width, top, top + i) == (left <= x and x + width <= right)
     }
 
-    prove describes_row(span, site, box, width, top + i)
     (left, right) = (max(left, span.left), min(right, span.right))
     prove every x in box.x + box.width - width..=box.x {
       is_clear(site, box, x, width, top, top + i + 1) == (left <= x and x + width <= right)

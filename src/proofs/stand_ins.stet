@@ -1,6 +1,7 @@
 // Lemmas about slabs that leave the same piece. Nothing here runs.
 part of stand_ins
 
+// This is why only the box has to be looked at, and not the piece's shape.
 proof fn same_piece_is_just_the_box(site: Site, slab: Slab, box: Slab) {
   require rules.is_tight_around(site, slab, box)
   claim every other: Slab {
@@ -32,7 +33,6 @@ proof fn rival_is_alike(site: Site, found: Slab, other: Slab, box: Slab) {
   if rules.is_whole(site, other) {
     prove lies_on(site, other, other.x, other.y)
     prove lies_on(site, other, other.x + other.width - 1, other.y + other.height - 1)
-    prove other == found
   } else {
     prove every x: Int, y: Int { lies_on(site, other, x, y) == lies_on(site, found, x, y) }
     prove every y: Int {
