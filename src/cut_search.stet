@@ -7,30 +7,10 @@ const max_missing_for_push = 8
 // A step takes longer with cuts, and may follow a whole search without them.
 const restart_step_cost = 4
 
-fn without_cuts(site: Site) -> Site { Site { ..site, narrowest_cut: none } }
-
-// Whether counting or measuring shows that whole slabs can't finish what the fixed ones leave.
-fn needs_cuts(site: Site) -> Bool {
-  uncut = without_cuts(fixing.remainder(site))
-  by_counting(uncut) is not none or by_measuring(uncut) is not none
-}
-
-// Whether the patio has a sliver that no slab or piece is narrow enough for, or needs cuts and has
-// no slab that's large enough to cut. On a large patio, a search would only give up on either.
-fn is_ruled_out(site: Site) -> Bool {
-  narrowest = site.narrowest_cut else panic("this search is for a site with a `cut` line")
-  sizes = site.stock.keys().filter(size => site.stock[size] > 0)
-  var least_width = narrowest
-  for size in sizes { least_width = min(least_width, size.short) }
-
-  can_cut = sizes.any(size => size.short >= narrowest and size.long > narrowest)
-  stretches.has_shorter_than(site, least_width) or (not can_cut and needs_cuts(site))
-}
-
 // The layout that the site would get without its `cut` line, if that finishes the patio.
 fn finished_without_cuts(site: Site, seed: Int, restart_steps: Int) -> Layout? {
   if needs_cuts(site) { return none }
-  layout = best_layout(without_cuts(site), seed, restart_steps)
+  layout = best_layout(site.without_cuts(), seed, restart_steps)
   if layout.is_finished() { layout } else { none }
 }
 

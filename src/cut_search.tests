@@ -70,13 +70,6 @@ test "there's no layout if the patio needs cuts and every slab is too small to c
   expect design(site, 1).verdict == :impossible
 }
 
-test "a sliver beside a pit rules out every layout, unless a piece or a whole slab is as narrow" {
-  outline = rectangle(12, 4) + "##TTTT######\n".repeat(4) + rectangle(12, 4)
-  expect is_ruled_out(with_cuts(3, garden(9, "4x4 9, 4x2 0", outline)))
-  expect not is_ruled_out(with_cuts(2, garden(9, "4x4 9, 4x2 0", outline)))
-  expect not is_ruled_out(with_cuts(3, garden(9, "4x4 9, 4x2 1", outline)))
-}
-
 test "with cuts and fixed slabs, a small patio is finished just when the model finds a layout" {
   set_time_limit(120s)
   var rng = random.new(each(1..=3)), cut_plans = 0, ruled_out = 0

@@ -5,10 +5,10 @@ import markup
 import ./blocks
 import ./cuts
 import ./cutting_list
+import ./design { Design }
 import ./plan { Plan }
 import ./report { Tally }
 import ./scale { Frame, Scale, full_size }
-import ./search { Design }
 import ./shape { Shape }
 import ./site { Site, Slab, SlabSize, Square }
 import ./tags { Sheet }

@@ -1,6 +1,7 @@
 import random
 import ./gardens { garden, rectangle }
 import ./model
+import ./search
 import ./site_file
 
 fn drawn(outline: Str) -> Text {

@@ -2,10 +2,11 @@
 import cli
 import io
 import system
+import ./design { Design }
 import ./drawing
 import ./report
 import ./rules
-import ./search { Design }
+import ./search
 import ./site { Site }
 import ./site_file
 

@@ -1,8 +1,8 @@
 // What the homeowner reads about a design.
 import ./cutting_list
+import ./design { Design }
 import ./plan { Plan }
 import ./rules
-import ./search { Design }
 import ./site { Site, SlabSize }
 import ./verdict { Verdict }
 

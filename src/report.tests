@@ -3,6 +3,7 @@ import ./backtrack { Backtracker, Limits }
 import ./board { Board }
 import ./gardens { garden, rectangle, with_cuts }
 import ./model
+import ./search
 
 fn designed(seam: Int, slabs: Str, outline: Str) -> Design {
   search.design(garden(seam, slabs, outline), 1, restart_steps: 0)

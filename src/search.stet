@@ -1,69 +1,21 @@
 // Finds a laying plan for a site.
-part cut_search, proofs/search
+part cut_search
 
 import ./backtrack { Backtracker, Limits, Outcome }
 import ./board { Board }
 import ./clusters
-import ./cuts
+import ./design { Design }
 import ./fixing
 import ./last_push { Misses }
 import ./lattice { Lattices }
+import ./layout { Layout }
 import ./mix
 import ./odd_sizes
-import ./plan { Plan }
-import ./rules
 import ./settling
-import ./site { Line, Site, Slab }
-import ./stand_ins
-import ./stretches
+import ./site { Site, Slab }
 import ./sweep
 import ./trade
-import ./verdict { Verdict, by_counting, by_measuring, has_true_figures }
-
-pub type Design {
-  pub readonly plan: Plan,
-  pub readonly verdict: Verdict,
-
-  // Slabs that aren't in stock but would finish the plan, if any are known.
-  pub readonly missing: List<Slab>,
-
-  // The pairs of slabs of one size that share a joint, before and after clusters were broken up.
-  pub readonly twins_before: Int,
-  pub readonly twins_after: Int,
-}
-  claim (@verdict is :complete) == rules.covers_patio(@plan.site, @plan.slabs)
-  claim has_true_figures(@verdict, @plan.site)
-  claim (@verdict is :too_little_stock(_))
-    == (rules.stock_area(@plan.site) < rules.paving_area(@plan.site))
-  claim if @verdict is :impossible | :gave_up {
-    @plan.site.may_cut() or rules.is_all_in_step(@plan.site)
-  }
-  claim @missing.is_empty() or is_worth_buying(@plan, @missing)
-  claim has_no_needless_purchase(@plan, @missing)
-  claim has_no_needless_cut(@plan)
-
-// The extra slabs finish the plan by the rules, and each is of a listed size that has run out.
-spec fn is_worth_buying(plan: Plan, extra: [Slab]) -> Bool {
-  rules.is_well_laid(plan.site, plan.slabs + extra)
-    and rules.covers_patio(plan.site, plan.slabs + extra)
-    and every slab in extra { plan.spares.get(slab.size()) == 0 }
-}
-
-// No spare would make the piece of an extra slab, however it was turned or placed.
-spec fn has_no_needless_purchase(plan: Plan, extra: [Slab]) -> Bool {
-  every slab in extra, other: Slab {
-    if rules.would_make_piece(plan.site, other, slab) {
-      (plan.spares.get(other.size()) else 0) == 0
-    }
-  }
-}
-
-// No slab is cut to a plain rectangle of a size that's left spare.
-spec fn has_no_needless_cut(plan: Plan) -> Bool {
-  every slab in plan.slabs, box: Slab {
-    if rules.is_cut_to_rectangle(plan.site, slab, box) { (plan.spares.get(box.size()) else 0) == 0 }
-  }
-}
+import ./verdict { by_counting, is_ruled_out, needs_cuts }
 
 // With the usual number of sizes, a few hundred million steps take a second.
 const usual_size_count = 4
@@ -77,44 +29,8 @@ pub fn design(site: Site, seed: Int, restart_steps: Int = steps_for_restarts) ->
   claim identical(result.plan.site, site)
 
   uncut = if site.may_cut() { finished_without_cuts(site, seed, restart_steps) } else { none }
-  layout = uncut else best_layout(site, seed, restart_steps)
-  Layout { slabs, missing, outcome, twins_before, twins_after, .. } = layout
-
-  plan = checked(site, slabs)
-  if not missing.is_empty() { check_missing(plan, missing) }
-  check_purchases_are_needed(plan, missing)
-  check_cuts_are_needed(plan)
-
-  area_reason = by_counting(site)
-  verdict: Verdict = if plan.is_complete() {
-    :complete
-  } else {
-    area_reason else by_measuring(site) else search_reason(site, outcome)
-  }
-
-  Design { plan, verdict, missing, twins_before, twins_after }
+  Design(site, uncut else best_layout(site, seed, restart_steps))
 }
-
-// The figures for what the fixed slabs leave aren't the whole patio's, so they aren't given.
-fn search_reason(site: Site, outcome: Outcome) -> Verdict {
-  if outcome is :impossible or (not site.may_cut() and needs_cuts(site)) {
-    :impossible
-  } else {
-    :gave_up
-  }
-}
-
-// What a search proposes, before it's checked. The outcome is that of trying every layout.
-data Layout {
-  slabs: List<Slab>,
-  missing: List<Slab>,
-  has_hole: Bool,  // If so, no slabs are known that would finish it.
-  outcome: Outcome,
-  twins_before: Int,
-  twins_after: Int,
-}
-
-fn Layout.is_finished(self) -> Bool { not @has_hole and @missing.is_empty() }
 
 // Searches again without the odd sizes, while that could finish the patio or do away with a hole.
 fn best_layout(site: Site, seed: Int, restart_steps: Int) -> Layout {
@@ -245,51 +161,6 @@ fn stage_steps(board: Board) -> Int {
 // A step takes longer when there are many sizes to try, so fewer steps are allowed.
 fn allowance(board: Board, steps: Int) -> Int {
   steps * usual_size_count / max(board.pallets.size, usual_size_count)
-}
-
-fn checked(site: Site, slabs: [Slab]) -> Plan {
-  plan.check(site, slabs) catch violation { panic("the search broke a rule: {violation}") }
-}
-
-// The homeowner may spend money on the missing slabs, so the plan that they'd make is checked too.
-fn check_missing(plan: Plan, missing: [Slab]) {
-  claim is_worth_buying(plan, missing)
-
-  if not missing.all(slab => plan.spares.get(slab.size()) == 0) {
-    panic("a missing slab is of a size that hasn't run out")
-  }
-
-  var stock = copy plan.site.stock
-  for slab in missing { stock[slab.size()] += 1 }
-  restocked = Site { ..plan.site, stock }
-  if not checked(restocked, plan.slabs + missing).is_complete() {
-    panic("the missing slabs don't finish the plan")
-  }
-
-  proof laying_ignores_stock(plan.site, restocked, plan.slabs + missing)
-}
-
-fn check_purchases_are_needed(plan: Plan, missing: [Slab]) {
-  claim has_no_needless_purchase(plan, missing)
-
-  for slab in missing {
-    for size, spare in plan.spares {
-      if spare > 0 and stand_ins.find(plan.site, slab, size) is not none {
-        panic("a spare would make a missing slab's piece")
-      }
-    }
-  }
-}
-
-fn check_cuts_are_needed(plan: Plan) {
-  claim has_no_needless_cut(plan)
-
-  for slab in plan.slabs {
-    plain = cuts.plain_rectangle(plan.site, slab) else continue
-    if plan.spares.get(plain.size()) is some(spare) and spare > 0 {
-      panic("a slab was cut to a size that's spare")
-    }
-  }
 }
 
 // Takes the last slabs of each size that's overdrawn, so the gaps gather at the bottom of the plan.

@@ -3,6 +3,7 @@ import ./board { Piece }
 import ./gardens { garden, rectangle, with_fixed }
 import ./model
 import ./site { Ground, Slab, SlabSize }
+import ./verdict { Verdict }
 
 test "finds the pinwheel, the only way to pave 3 by 3 with these slabs" {
   found = design(garden(2, "2x1 4, 1x1 1", rectangle(3, 3)), each(1..5))

@@ -67,6 +67,8 @@ pub fn Site.ground(self, x: Int, y: Int) -> Ground {
 
 pub fn Site.may_cut(self) -> Bool { @narrowest_cut is not none }
 
+pub fn Site.without_cuts(self) -> Site { Site { ..self, narrowest_cut: none } }
+
 pub fn Site.width(self) -> Int { @rows.map(row => row.size).max() else 0 }
 pub fn Site.height(self) -> Int { @rows.size }
 

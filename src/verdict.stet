@@ -1,5 +1,6 @@
-// How a search ended, and the three reasons for failure that counting alone can give.
+// How a search ended, and the reasons for failure that counting or measuring alone can give.
 import ./counting
+import ./fixing
 import ./rules
 import ./site { Site, Slab, Stretch }
 import ./stretches
@@ -12,7 +13,7 @@ pub type Verdict =
   | impossible  // Every layout was ruled out.
   | gave_up
 
-// What the three reasons tell the homeowner. Nothing is claimed here of the other verdicts.
+// What the three reasons with figures tell the homeowner. Nothing is claimed here of the others.
 pub spec fn has_true_figures(verdict: Verdict, site: Site) -> Bool {
   match verdict {
     :too_little_stock(area) => area == rules.stock_area(site)
@@ -85,4 +86,22 @@ fn common_divisor(site: Site) -> Int {
   }
 
   divisor
+}
+
+// Whether counting or measuring shows that whole slabs can't finish what the fixed ones leave.
+pub fn needs_cuts(site: Site) -> Bool {
+  uncut = fixing.remainder(site).without_cuts()
+  by_counting(uncut) is not none or by_measuring(uncut) is not none
+}
+
+// Whether the patio has a sliver that no slab or piece is narrow enough for, or needs cuts and has
+// no slab that's large enough to cut. On a large patio, a search would only give up on either.
+pub fn is_ruled_out(site: Site) -> Bool {
+  narrowest = site.narrowest_cut else panic("this search is for a site with a `cut` line")
+  sizes = site.stock.keys().filter(size => site.stock[size] > 0)
+  var least_width = narrowest
+  for size in sizes { least_width = min(least_width, size.short) }
+
+  can_cut = sizes.any(size => size.short >= narrowest and size.long > narrowest)
+  stretches.has_shorter_than(site, least_width) or (not can_cut and needs_cuts(site))
 }

@@ -46,3 +46,10 @@ test "with cuts, neither the area nor a stretch has to be in step" {
   site = with_cuts(1, garden(9, "2x2 9", rectangle(3, 3)))
   expect by_counting(site) is none and by_measuring(site) is none
 }
+
+test "a sliver beside a pit rules out every layout, unless a piece or a whole slab is as narrow" {
+  outline = rectangle(12, 4) + "##TTTT######\n".repeat(4) + rectangle(12, 4)
+  expect is_ruled_out(with_cuts(3, garden(9, "4x4 9, 4x2 0", outline)))
+  expect not is_ruled_out(with_cuts(2, garden(9, "4x4 9, 4x2 0", outline)))
+  expect not is_ruled_out(with_cuts(3, garden(9, "4x4 9, 4x2 1", outline)))
+}

@@ -1,5 +1,5 @@
 // The rules for laying slabs don't depend on the stock. Nothing here runs.
-part of search
+part of design
 
 proof fn laying_ignores_stock(site: Site, restocked: Site, slabs: [Slab]) {
   require identical(restocked, Site { ..site, stock: restocked.stock })
