@@ -7,7 +7,7 @@ pub type Outcome = filled | impossible | out_of_steps
 
 // The board's shortfall, twins and cuts may not go above these. Laying a slab never lowers them.
 pub data Limits {
-  steps: Int,
+  effort: Int,
   shortfall: Int = Int.max_value(),
   twins: Int = Int.max_value(),
   cuts: Int = Int.max_value(),
@@ -16,18 +16,17 @@ pub data Limits {
   counts_waste: Bool = false,
 }
 
-// Effort is counted in steps and not in seconds, so that a seed gives the same plan on any machine.
 pub type Backtracker {
   rng: Rng,
   mix: Mix,
   has_skipped_pieces: Bool = false,  // If so, a dead end rules nothing out.
-  pub readonly steps: Int = 0,
+  pub readonly effort: Int = 0,      // what has been spent so far, in the units of budget.stet
 }
 
 // Trying small slabs at one cell takes about as long as looking at this many cells. Large ones pay
 // for the cells that they'd cover.
-const steps_per_fit = 40
-const steps_per_offer = 100
+const effort_per_fit = 40
+const effort_per_offer = 100
 const max_cells_per_shape = 1_000_000
 
 pub fn Backtracker.new(board: Board, seed: Int) -> Backtracker {
@@ -49,26 +48,26 @@ pub fn Backtracker.shuffled(edit self, take pieces: List<Piece>) -> List<Piece> 
 // board is left as it was.
 pub fn Backtracker.fill(edit self, edit board: Board, targets: [Cell], limits: Limits) -> Outcome {
   @has_skipped_pieces = false
-  outcome = @descend(edit board, targets, limits, @steps + limits.steps)
+  outcome = @descend(edit board, targets, limits, @effort + limits.effort)
   if outcome is :impossible and @has_skipped_pieces { :out_of_steps } else { outcome }
 }
 
-// Each level covers a target and pays a step for every target, so the depth is at most the square
-// root of the steps allowed.
+// Each level covers a target and pays for every target, so the depth is at most the square root
+// of the effort allowed.
 fn Backtracker.descend(
   edit self,
   edit board: Board,
   targets: [Cell],
   limits: Limits,
-  last_step: Int,
+  effort_limit: Int,
 ) -> Outcome {
-  var choices = @fewest_choices(edit board, targets, limits, last_step) else return :filled
-  if not choices.is_empty() and @steps > last_step { return :out_of_steps }
+  var choices = @fewest_choices(edit board, targets, limits, effort_limit) else return :filled
+  if not choices.is_empty() and @effort > effort_limit { return :out_of_steps }
 
   while not choices.is_empty() {
     piece = @draw(board, edit choices)
     board.lay(piece)
-    outcome = @descend(edit board, targets, limits, last_step)
+    outcome = @descend(edit board, targets, limits, effort_limit)
     if outcome is :filled { return outcome }
     board.lift(piece)
     if outcome is :out_of_steps { return outcome }
@@ -97,17 +96,17 @@ fn Backtracker.fewest_choices(
   edit board: Board,
   targets: [Cell],
   limits: Limits,
-  last_step: Int,
+  effort_limit: Int,
 ) -> List<Piece>? {
-  @steps += targets.size
+  @effort += targets.size
   var fewest: List<Piece>? = none
   for cell in targets {
     if not board.is_nook(cell) { continue }
     choices = @choices_at(edit board, cell, limits)
     if choices.size <= 1 { return choices }
 
-    // With cuts, looking at all the nooks of a curved edge could take far more steps than are left.
-    if @steps > last_step and board.may_cut() { return choices }
+    // With cuts, looking at all the nooks of a curved edge could take far more effort than is left.
+    if @effort > effort_limit and board.may_cut() { return choices }
     if fewest is some(best) and best.size <= choices.size { continue }
     fewest = choices
   }
@@ -123,7 +122,7 @@ fn Backtracker.choices_at(edit self, edit board: Board, cell: Cell, limits: Limi
   var pieces = board.pieces_to_try(cell)
   pieces.retain(piece => board.shortfall + board.shortfall_from(piece) <= limits.shortfall)
   cells_per_size = pieces.sum(piece => piece.width * piece.height) / max(board.pallets.size, 1)
-  @steps += max(cells_per_size, steps_per_fit)
+  @effort += max(cells_per_size, effort_per_fit)
   pieces.retain(piece => board.fits(piece) and board.twins + board.twins_of(piece) <= limits.twins)
   pieces
 }
@@ -134,9 +133,9 @@ fn Backtracker.choices_with_cuts(
   cell: Cell,
   limits: Limits,
 ) -> List<Piece> {
-  // One offer mustn't use up the steps for a whole patch.
-  offer = board.offer(cell, min(limits.steps / 20, max_cells_per_shape))
-  @steps += steps_per_offer + offer.cells_seen / max(board.pallets.size, 1)
+  // One offer mustn't use up the effort for a whole patch.
+  offer = board.offer(cell, min(limits.effort / 20, max_cells_per_shape))
+  @effort += effort_per_offer + offer.cells_seen / max(board.pallets.size, 1)
   if not offer.has_every_piece { @has_skipped_pieces = true }
   offer.pieces.filter(piece => {
     board.cuts + Int(piece.is_cut) <= limits.cuts

@@ -1,12 +1,12 @@
 import ./gardens { garden, rectangle, with_cuts }
 import ./model
 
-test "a patio that has a layout is never ruled out, however few steps are allowed" (seed: u32) {
+test "a patio that has a layout is never ruled out, however little effort is allowed" (seed: u32) {
   var rng = random.new(seed)
   site = model.planted(rng.between(3, 9), rng.between(3, 9), edit rng).site
-  for steps in [0, 100, 1000, 10_000, 100_000] {
+  for effort in [0, 100, 1000, 10_000, 100_000] {
     var board = Board(site), backtracker = Backtracker(board, seed)
-    outcome = backtracker.fill(edit board, board.bare_cells(), Limits { steps, shortfall: 0 })
+    outcome = backtracker.fill(edit board, board.bare_cells(), Limits { effort, shortfall: 0 })
     expect outcome != :impossible
     expect board.bare_area == if outcome is :filled { 0 } else { board.area }
   }
@@ -15,14 +15,14 @@ test "a patio that has a layout is never ruled out, however few steps are allowe
 test "trying a large slab in the open pays for each way that it could lie" {
   var board = Board(garden(12, "12x12 1", rectangle(25, 25))), backtracker = Backtracker(board, 1)
   middle = board.bare_cells()[25 * 25 / 2]
-  expect backtracker.fill(edit board, [middle], Limits { steps: 100_000 }) == :filled
-  expect backtracker.steps >= 144 * 144
+  expect backtracker.fill(edit board, [middle], Limits { effort: 100_000 }) == :filled
+  expect backtracker.effort >= 144 * 144
 }
 
 test "nothing is ruled out if a slab could overhang in too many ways to try them all" {
   for (side, outcome) in [(10, Outcome.impossible), (40, :out_of_steps)] {
     var board = Board(with_cuts(99, garden(9, "{side + 1}x{side + 1} 1", rectangle(side, side))))
     var backtracker = Backtracker(board, 1)
-    expect backtracker.fill(edit board, board.bare_cells(), Limits { steps: 1_000_000 }) == outcome
+    expect backtracker.fill(edit board, board.bare_cells(), Limits { effort: 1_000_000 }) == outcome
   }
 }

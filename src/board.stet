@@ -332,9 +332,9 @@ pub fn Board.fits(self, piece: Piece) -> Bool {
 }
 
 // How many bare cells follow this one in a direction, as far as a slab could reach.
-fn Board.room(self, cell: Cell, step: Int) -> Int {
+fn Board.room(self, cell: Cell, along: Int) -> Int {
   var count = 0
-  while count < @longest_side - 1 and @is_bare(cell + (count + 1) * step) { count += 1 }
+  while count < @longest_side - 1 and @is_bare(cell + (count + 1) * along) { count += 1 }
   count
 }
 

@@ -6,7 +6,7 @@ import ./patch
 
 const passes = 40
 const passes_over_cuts = 20
-const steps_per_try = 20_000
+const effort_per_try = 20_000
 
 // Never adds a pair of twins or a cut, uncovers a square or borrows another slab.
 pub fn break_up(edit board: Board, edit backtracker: Backtracker) {
@@ -17,7 +17,13 @@ pub fn break_up(edit board: Board, edit backtracker: Backtracker) {
 
       // Half of the tries accept a patch that's merely as good, which keeps the layout moving.
       twins = board.twins - backtracker.between(0, 1)
-      limits = Limits { steps: steps_per_try, shortfall: board.shortfall, twins, cuts: board.cuts }
+      limits = Limits {
+        effort: effort_per_try,
+        shortfall: board.shortfall,
+        twins,
+        cuts: board.cuts,
+      }
+
       radius = patch.random_radius(board, edit backtracker, piece)
       _ = patch.relay(edit board, edit backtracker, piece.at, radius, limits)
     }
@@ -32,7 +38,7 @@ pub fn reduce_cuts(edit board: Board, edit backtracker: Backtracker) {
       if not piece.is_cut { continue }
 
       cuts = board.cuts - backtracker.between(0, 1)
-      limits = Limits { steps: steps_per_try, shortfall: board.shortfall, cuts }
+      limits = Limits { effort: effort_per_try, shortfall: board.shortfall, cuts }
       radius = patch.random_radius(board, edit backtracker, piece)
       _ = patch.relay(edit board, edit backtracker, piece.at, radius, limits)
     }

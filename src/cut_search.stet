@@ -4,17 +4,14 @@ part of search
 // A plan that lacks more slabs than this is too far off for a last push.
 const max_missing_for_push = 8
 
-// A step takes longer with cuts, and may follow a whole search without them.
-const restart_step_cost = 4
-
 // The layout that the site would get without its `cut` line, if that finishes the patio.
-fn finished_without_cuts(site: Site, seed: Int, restart_steps: Int) -> Layout? {
+fn finished_without_cuts(site: Site, seed: Int, restart_effort: Int) -> Layout? {
   if needs_cuts(site) { return none }
-  layout = best_layout(site.without_cuts(), seed, restart_steps)
+  layout = best_layout(site.without_cuts(), seed, restart_effort)
   if layout.is_finished() { layout } else { none }
 }
 
-fn cut_layout(site: Site, searched: Site, seed: Int, restart_steps: Int) -> Layout {
+fn cut_layout(site: Site, searched: Site, seed: Int, restart_effort: Int) -> Layout {
   var board = Board(searched), backtracker = Backtracker(board, seed)
   outcome: Outcome = if is_ruled_out(fixing.remainder(searched)) {
     :impossible
@@ -26,9 +23,9 @@ fn cut_layout(site: Site, searched: Site, seed: Int, restart_steps: Int) -> Layo
 
   // Even if that finished the patio, a lattice may do it with fewer cuts.
   is_hopeless = by_counting(searched) is not none or outcome is :impossible
-  steps = if is_hopeless or outcome is :filled { 0 } else { restart_steps / restart_step_cost }
+  effort = if is_hopeless or outcome is :filled { 0 } else { budget.with_cuts(restart_effort) }
   var misses = Misses()
-  var on_lattice = best_on_lattices(searched, edit backtracker, steps, is_hopeless, edit misses)
+  var on_lattice = best_on_lattices(searched, edit backtracker, effort, is_hopeless, edit misses)
   backtracker.move_to(on_lattice)
   try_without_rations(edit on_lattice, edit backtracker)
   use_own_stock(edit on_lattice, edit backtracker)
@@ -40,8 +37,12 @@ fn cut_layout(site: Site, searched: Site, seed: Int, restart_steps: Int) -> Layo
   layout = relaid_layout(site, edit board, edit backtracker, outcome)
   if not (1 <= layout.missing.size <= max_missing_for_push) { return layout }
 
-  var found = last_push.finish(searched, edit misses, edit backtracker, allowance(board, steps))
-    else return layout
+  var found = last_push.finish(
+    searched,
+    edit misses,
+    edit backtracker,
+    budget.allowance(board, effort),
+  ) else return layout
   if found.shortfall == 0 { clusters.reduce_cuts(edit found, edit backtracker) }
   relaid_layout(site, edit found, edit backtracker, outcome)
 }
@@ -78,17 +79,17 @@ fn settled_layout(site: Site, board: Board, outcome: Outcome) -> Layout {
 fn best_on_lattices(
   site: Site,
   edit backtracker: Backtracker,
-  restart_steps: Int,
+  restart_effort: Int,
   is_hopeless: Bool,
   edit misses: Misses,
 ) -> Board {
   scales = lattice.scales(site)
-  setting_out = lattice.setting_out_steps(site)
+  setting_out = budget.cost_of_lattice(site)
   var best: Board? = none
   for scale in scales {
     lattices = Lattices(site, scale)
-    first_step = backtracker.steps
-    for count in 0..=max_restarts {
+    effort_before = backtracker.effort
+    for count in 0..=budget.max_restarts {
       empty = Board.on(site, lattices.pick(count, edit backtracker))
       backtracker.move_to(empty)
       board = attempt(empty, edit backtracker, from_fixed: count % 2 == 1)
@@ -100,8 +101,8 @@ fn best_on_lattices(
 
       // Neither order of laying is always the better, so around fixed slabs both get a try.
       if count == 0 and not site.fixed.is_empty() { continue }
-      spent = backtracker.steps - first_step + count * setting_out
-      if spent >= allowance(empty, restart_steps) / scales.size { break }
+      spent = backtracker.effort - effort_before + count * setting_out
+      if spent >= budget.allowance(empty, restart_effort) / scales.size { break }
     }
   }
 

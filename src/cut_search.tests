@@ -24,7 +24,7 @@ test "with cuts, a small patio is finished just when the model finds a layout" {
       site.stock[SlabSize.of(rng.between(2, 5), rng.between(1, 4))] = rng.between(1, 4)
     }
 
-    found = design(site, seed, restart_steps: 0)
+    found = design(site, seed, restart_effort: 0)
     expect found.verdict != :gave_up and found.plan.is_complete() == model.has_layout(site)
     expect found.twins_after == model.count_cut_twins(site, found.plan.slabs)
     cut_plans += Int(found.plan.is_complete() and cut_count(found) > 0)
@@ -62,7 +62,7 @@ test "a patio in inches is finished with few cuts, and its clusters are broken u
 test "slabs of one size are staggered, though that's out of step with them" {
   set_time_limit(120s)
   site = with_cuts(2, garden(99, "4x4 99", rectangle(26, 22)))
-  expect design(site, 1, restart_steps: 0).verdict == :complete
+  expect design(site, 1, restart_effort: 0).verdict == :complete
 }
 
 test "there's no layout if the patio needs cuts and every slab is too small to cut" {
@@ -81,7 +81,7 @@ test "with cuts and fixed slabs, a small patio is finished just when the model f
     }
 
     model.fix_at_random(edit site, edit rng)
-    found = design(site, seed, restart_steps: 0)
+    found = design(site, seed, restart_effort: 0)
     expect found.verdict != :gave_up and found.plan.is_complete() == model.has_layout(site)
     expect site.fixed.all(slab => found.plan.slabs.has(slab))
     expect found.twins_after == model.count_cut_twins(site, found.plan.slabs)

@@ -6,6 +6,7 @@
 // It's all or nothing. If its luck could shorten a list, she'd need the same luck after buying.
 import ./backtrack { Backtracker }
 import ./board { Board }
+import ./budget
 import ./grid { Grid }
 import ./lattice { Lattices }
 import ./settling
@@ -14,7 +15,7 @@ import ./sweep
 import ./trade
 
 const max_rounds = 100
-const steps_per_sweep = 20_000_000
+const effort_per_sweep = 20_000_000
 const shortlist_size = 3
 
 // An attempt that left no hole, and the area of the slabs that she'd have to buy for it.
@@ -55,21 +56,21 @@ pub fn finish(
   site: Site,
   edit misses: Misses,
   edit backtracker: Backtracker,
-  max_steps: Int,
+  max_effort: Int,
 ) -> Board? {
-  first_step = backtracker.steps
+  effort_before = backtracker.effort
   for round in 0..max_rounds {
-    spent = backtracker.steps - first_step + round * lattice.setting_out_steps(site)
-    if spent >= max_steps { break }
+    spent = backtracker.effort - effort_before + round * budget.cost_of_lattice(site)
+    if spent >= max_effort { break }
 
     var board = Board.on(site, try misses.pick(site, edit backtracker))
     if not has_enough_stock(site, board) { continue }
 
     backtracker.move_to(board)
-    sweep.fill(edit board, edit backtracker, steps_per_sweep, from_fixed: round % 2 == 1)
+    sweep.fill(edit board, edit backtracker, effort_per_sweep, from_fixed: round % 2 == 1)
     if board.bare_area > 0 { continue }
 
-    trade.haggle(edit board, edit backtracker, max_steps - spent)
+    trade.haggle(edit board, edit backtracker, max_effort - spent)
     if area_to_buy(site, board) == 0 { return board }
     misses.note(site, board)
   }

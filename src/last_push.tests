@@ -4,7 +4,7 @@ import ./gardens { garden, rectangle, with_cuts }
 fn pushed(site: Site, scale: Int) -> Board? {
   var board = Board.on(site, Grid { scale, left: 0, top: 0 }), misses = Misses()
   var backtracker = Backtracker(board, 1)
-  sweep.fill(edit board, edit backtracker, steps_per_sweep)
+  sweep.fill(edit board, edit backtracker, effort_per_sweep)
   misses.note(site, board)
   finish(site, edit misses, edit backtracker, 1_000_000)
 }

@@ -10,10 +10,6 @@ import ./site { Length, Line, Site, common_steps }
 const max_fine_cells = 10_000
 const max_other_scales = 3
 
-// Each new lattice has to look at the squares again, to find its cells and the shapes of its
-// pieces.
-pub fn setting_out_steps(site: Site) -> Int { 10 * site.area() }
-
 // The sizes of cell to try, in order.
 pub fn scales(site: Site) -> List<Length> {
   wanted = scales_for_stock(fixing.remainder(site))

@@ -6,7 +6,7 @@ import ./model
 import ./search
 
 fn designed(seam: Int, slabs: Str, outline: Str) -> Design {
-  search.design(garden(seam, slabs, outline), 1, restart_steps: 0)
+  search.design(garden(seam, slabs, outline), 1, restart_effort: 0)
 }
 
 fn reason_for(seam: Int, slabs: Str, outline: Str) -> Text {
@@ -102,7 +102,7 @@ test "the relaying line counts the touching pairs in the first layout and in the
 
   // A patio this small is first laid in one go, so the same seed repeats that layout here.
   var board = Board(site), backtracker = Backtracker(board, seed)
-  limits = Limits { steps: 20_000_000, shortfall: 0 }
+  limits = Limits { effort: 20_000_000, shortfall: 0 }
   expect backtracker.fill(edit board, board.bare_cells(), limits) == :filled
   before = model.count_twins(board.pieces().map(piece => board.slab(piece)))
 

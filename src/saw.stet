@@ -53,10 +53,10 @@ pub fn Board.offer(edit self, cell: Cell, max_cells_per_shape: Int) -> Offer {
 }
 
 // A slab stops short of any paving beyond a gap, since its piece's row or column would be broken.
-fn Board.reach(self, cell: Cell, step: Int, to_border: Int) -> Reach {
-  bare_cells = @room(cell, step)
+fn Board.reach(self, cell: Cell, along: Int, to_border: Int) -> Reach {
+  bare_cells = @room(cell, along)
   for count in bare_cells..min(to_border, @longest_side) {
-    if @has_paving(cell + (count + 1) * step) { return Reach { bare: bare_cells, slab: count } }
+    if @has_paving(cell + (count + 1) * along) { return Reach { bare: bare_cells, slab: count } }
   }
 
   Reach { bare: bare_cells, slab: max_number }

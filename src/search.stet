@@ -3,6 +3,7 @@ part cut_search
 
 import ./backtrack { Backtracker, Limits, Outcome }
 import ./board { Board }
+import ./budget
 import ./clusters
 import ./design { Design }
 import ./fixing
@@ -17,35 +18,27 @@ import ./sweep
 import ./trade
 import ./verdict { by_counting, is_ruled_out, needs_cuts }
 
-// With the usual number of sizes, a few hundred million steps take a second.
-const usual_size_count = 4
-const exhaustive_steps = 20_000_000
-const steps_per_stage = 100_000_000
-const steps_per_stage_per_square = 50_000
-const steps_for_restarts = 2_000_000_000
-const max_restarts = 100
-
-pub fn design(site: Site, seed: Int, restart_steps: Int = steps_for_restarts) -> Design {
+pub fn design(site: Site, seed: Int, restart_effort: Int = budget.for_restarts) -> Design {
   claim identical(result.plan.site, site)
 
-  uncut = if site.may_cut() { finished_without_cuts(site, seed, restart_steps) } else { none }
-  Design(site, uncut else best_layout(site, seed, restart_steps))
+  uncut = if site.may_cut() { finished_without_cuts(site, seed, restart_effort) } else { none }
+  Design(site, uncut else best_layout(site, seed, restart_effort))
 }
 
 // Searches again without the odd sizes, while that could finish the patio or do away with a hole.
-fn best_layout(site: Site, seed: Int, restart_steps: Int) -> Layout {
+fn best_layout(site: Site, seed: Int, restart_effort: Int) -> Layout {
   if odd_sizes.set_aside_at_once(site) is some(usual) {
-    layout = layout_with(site, usual, seed, restart_steps)
+    layout = layout_with(site, usual, seed, restart_effort)
     if not layout.has_hole { return layout }
   }
 
-  var best = layout_with(site, site, seed, restart_steps), plainer = copy site
+  var best = layout_with(site, site, seed, restart_effort), plainer = copy site
   while not best.is_finished() {
     plainer = odd_sizes.set_aside(plainer) else break
 
     // With cuts, the lattices have already left them out if the rest are enough.
     if not best.has_hole and (site.may_cut() or by_counting(plainer) is not none) { break }
-    other = layout_with(site, plainer, seed, restart_steps)
+    other = layout_with(site, plainer, seed, restart_effort)
     if other.is_finished() or (best.has_hole and not other.has_hole) {
       best = Layout { ..other, outcome: best.outcome }
     }
@@ -55,21 +48,21 @@ fn best_layout(site: Site, seed: Int, restart_steps: Int) -> Layout {
 }
 
 // `searched` is the site with just the stock that the search may use.
-fn layout_with(site: Site, searched: Site, seed: Int, restart_steps: Int) -> Layout {
+fn layout_with(site: Site, searched: Site, seed: Int, restart_effort: Int) -> Layout {
   if site.may_cut() {
-    cut_layout(site, searched, seed, restart_steps)
+    cut_layout(site, searched, seed, restart_effort)
   } else {
-    whole_layout(searched, seed, restart_steps)
+    whole_layout(searched, seed, restart_effort)
   }
 }
 
-fn whole_layout(site: Site, seed: Int, restart_steps: Int) -> Layout {
+fn whole_layout(site: Site, seed: Int, restart_effort: Int) -> Layout {
   var board = Board(site), backtracker = Backtracker(board, seed)
   outcome = try_every_layout(edit board, edit backtracker)
   if outcome is not :filled {
     // A stretch that's out of step doesn't call off the restarts, which can leave less ground bare.
     may_restart = by_counting(site) is none and outcome is not :impossible
-    board = best_attempt(board, edit backtracker, if may_restart { restart_steps } else { 0 })
+    board = best_attempt(board, edit backtracker, if may_restart { restart_effort } else { 0 })
   }
 
   try_without_rations(edit board, edit backtracker)
@@ -91,7 +84,7 @@ fn whole_layout(site: Site, seed: Int, restart_steps: Int) -> Layout {
 // A small patio is settled here, one way or the other.
 fn try_every_layout(edit board: Board, edit backtracker: Backtracker) -> Outcome {
   if board.has_forced_fault { return :impossible }
-  limits = Limits { steps: allowance(board, exhaustive_steps), shortfall: 0 }
+  limits = Limits { effort: budget.for_every_layout(board), shortfall: 0 }
   backtracker.fill(edit board, board.bare_cells(), limits)
 }
 
@@ -99,15 +92,15 @@ fn try_every_layout(edit board: Board, edit backtracker: Backtracker) -> Outcome
 fn use_own_stock(edit board: Board, edit backtracker: Backtracker) {
   if board.bare_area == 0 { return }
   _ = lift_borrowed(edit board)
-  sweep.fill(edit board, edit backtracker, stage_steps(board), may_borrow: false)
+  sweep.fill(edit board, edit backtracker, budget.for_stage(board), may_borrow: false)
 }
 
 // Starts again from bare ground until the patio is finished, and otherwise keeps the nearest miss.
-fn best_attempt(empty: Board, edit backtracker: Backtracker, restart_steps: Int) -> Board {
-  last_step = backtracker.steps + allowance(empty, restart_steps)
+fn best_attempt(empty: Board, edit backtracker: Backtracker, restart_effort: Int) -> Board {
+  effort_limit = backtracker.effort + budget.allowance(empty, restart_effort)
   var best = attempt(empty, edit backtracker)
-  for _ in 0..max_restarts {
-    if faults(best) == (0, 0) or backtracker.steps >= last_step { break }
+  for _ in 0..budget.max_restarts {
+    if faults(best) == (0, 0) or backtracker.effort >= effort_limit { break }
     board = attempt(empty, edit backtracker)
     if faults(board) < faults(best) { best = board }
   }
@@ -121,16 +114,16 @@ fn faults(board: Board) -> (Int, Int) { (board.bare_area, board.shortfall) }
 // An outsize slab that's borrowed leaves too large a patch to trade back, so those are rationed.
 // So is an odd size that's only in the stock because it's fixed.
 fn attempt(empty: Board, edit backtracker: Backtracker, from_fixed: Bool = false) -> Board {
-  first_step = backtracker.steps
+  effort_before = backtracker.effort
   var board = copy empty
   board.ration(mix.outsize_kinds(empty) + odd_sizes.fixed_kinds(empty))
-  pave(edit board, edit backtracker, stage_steps(empty), from_fixed)
+  pave(edit board, edit backtracker, budget.for_stage(empty), from_fixed)
   if not has_hole_on_rations(board) { return board }
 
   // The ration may have run out before an awkward spot that needed it. Trying without one takes
   // about as long again, and isn't charged to the restarts.
   var unrationed = copy empty, uncharged = copy backtracker
-  pave(edit unrationed, edit uncharged, (backtracker.steps - first_step) / 2, from_fixed)
+  pave(edit unrationed, edit uncharged, (backtracker.effort - effort_before) / 2, from_fixed)
   if faults(unrationed) == (0, 0) { unrationed } else { board }
 }
 
@@ -144,23 +137,13 @@ fn try_without_rations(edit best: Board, edit backtracker: Backtracker) {
   var board = copy best
   for piece in best.pieces() { board.lift(piece) }
   board.ration([])
-  pave(edit board, edit backtracker, stage_steps(board), from_fixed: false)
+  pave(edit board, edit backtracker, budget.for_stage(board), from_fixed: false)
   if board.bare_area == 0 { best = board }
 }
 
-fn pave(edit board: Board, edit backtracker: Backtracker, steps_each: Int, from_fixed: Bool) {
-  sweep.fill(edit board, edit backtracker, steps_each, from_fixed: from_fixed)
-  trade.repay(edit board, edit backtracker, steps_each)
-}
-
-// Large slabs cover an area with fewer choices, so they get fewer steps for it.
-fn stage_steps(board: Board) -> Int {
-  allowance(board, steps_per_stage + steps_per_stage_per_square * board.area / board.shortest_side)
-}
-
-// A step takes longer when there are many sizes to try, so fewer steps are allowed.
-fn allowance(board: Board, steps: Int) -> Int {
-  steps * usual_size_count / max(board.pallets.size, usual_size_count)
+fn pave(edit board: Board, edit backtracker: Backtracker, effort_each: Int, from_fixed: Bool) {
+  sweep.fill(edit board, edit backtracker, effort_each, from_fixed: from_fixed)
+  trade.repay(edit board, edit backtracker, effort_each)
 }
 
 // Takes the last slabs of each size that's overdrawn, so the gaps gather at the bottom of the plan.

@@ -24,7 +24,7 @@ test "names the obstacle, if it's a simple one" {
 
 test "doesn't call a patio impossible when it has only given up" {
   site = garden(5, "2x1 32, 2x2 32, 3x2 32", rectangle(20, 16))
-  found = design(site, 1, restart_steps: 0)
+  found = design(site, 1, restart_effort: 0)
   expect found.verdict == :gave_up and not found.plan.is_complete()
 }
 
@@ -104,12 +104,6 @@ test "no slabs are suggested if buying them wouldn't finish the plan" {
   expect found.missing == [] and found.plan.slabs.size == 1
 }
 
-test "many sizes get fewer steps, and a few sizes don't get more" {
-  eight = "1x1 1, 2x1 1, 3x1 1, 4x1 1, 2x2 1, 3x2 1, 4x2 1, 3x3 1"
-  expect allowance(Board(garden(9, eight, rectangle(4, 4))), 1000) == 500
-  expect allowance(Board(garden(9, "1x1 1", rectangle(4, 4))), 1000) == 1000
-}
-
 // No attempt finishes this, and most leave holes as well as borrowing slabs.
 fn tight_site() -> Site {
   garden(4, "2x1 10, 2x2 7, 3x2 4", "#\n.\n" + rectangle(9, 8))
@@ -133,7 +127,7 @@ test "restarts keep the nearest miss" {
 test "a patio that's out of step still gets its restarts" {
   set_time_limit(120s)
   site = garden(10, "4x2 32, 4x4 32, 6x4 32", rectangle(41, 32))
-  (once, again) = (design(site, 3, restart_steps: 0), design(site, 3, restart_steps: 250_000_000))
+  (once, again) = (design(site, 3, restart_effort: 0), design(site, 3, restart_effort: 250_000_000))
   expect again.verdict is :out_of_step(2, _)
   expect again.plan.bare.size < once.plan.bare.size
 }
@@ -152,7 +146,7 @@ test "if borrowed slabs wouldn't finish the plan, spare ones are laid in their p
 
   // This repeats the search as far as its first attempt.
   var board = Board(tight_site()), backtracker = Backtracker(board, 1)
-  limits = Limits { steps: exhaustive_steps, shortfall: 0 }
+  limits = Limits { effort: budget.for_every_layout(board), shortfall: 0 }
   expect backtracker.fill(edit board, board.bare_cells(), limits) == :impossible
   first = attempt(board, edit backtracker)
 
@@ -242,7 +236,7 @@ test "a patio with fixed slabs gets the same plan, however fine its grid is" {
 test "there's no layout if a fixed slab is out of step with the edge" {
   site = garden(10, "2x2 32, 4x2 32, 4x4 32, 6x4 32", rectangle(40, 32))
   doorstep = Slab { x: 17, y: 14, width: 6, height: 4 }
-  expect design(with_fixed([doorstep], site), 1, restart_steps: 0).verdict == :impossible
+  expect design(with_fixed([doorstep], site), 1, restart_effort: 0).verdict == :impossible
 }
 
 test "there's no layout if a fixed slab's own side would be too long a seam" {

@@ -6,31 +6,31 @@ import ./board { Board, Cell }
 import ./patch
 
 const tries_per_cell = 40
-const steps_per_try = 100_000
+const effort_per_try = 100_000
 
-// Leaves bare the cells that it can't cover. Once `max_steps` are spent it stops lifting slabs,
+// Leaves bare the cells that it can't cover. Once `max_effort` are spent it stops lifting slabs,
 // but still lays one wherever one fits. After as many again, it only lays them in nooks.
 pub fn fill(
   edit board: Board,
   edit backtracker: Backtracker,
-  max_steps: Int,
+  max_effort: Int,
   may_borrow: Bool = true,
   from_fixed: Bool = false,
 ) {
   each_try = Limits {
-    steps: steps_per_try,
+    effort: effort_per_try,
     shortfall: if may_borrow { Int.max_value() } else { 0 },
   }
 
-  one_slab = Limits { ..each_try, steps: max_steps }
-  last_step = backtracker.steps + max_steps
+  one_slab = Limits { ..each_try, effort: max_effort }
+  effort_limit = backtracker.effort + max_effort
   var has_hole = false
   for cell in laying_order(board, from_fixed) {
     if has_hole and is_passed_over(board, cell) { continue }
-    if backtracker.steps > last_step + max_steps and not board.is_nook(cell) { continue }
+    if backtracker.effort > effort_limit + max_effort and not board.is_nook(cell) { continue }
     if backtracker.fill(edit board, [cell], one_slab) is :filled { continue }
     for attempt in 0..tries_per_cell {
-      if backtracker.steps > last_step { break }
+      if backtracker.effort > effort_limit { break }
       radius = 1 + attempt * 2 * board.usual_side() / tries_per_cell
       if patch.relay(edit board, edit backtracker, cell, radius, each_try) { break }
     }

@@ -19,5 +19,5 @@ test "a sweep that can lay nothing soon stops paying for cells in the open" {
   var board = Board(garden(3, "12x12 9, 20x1 9", rectangle(61, 60)))
   var backtracker = Backtracker(board, 1)
   fill(edit board, edit backtracker, 1_000_000)
-  expect board.bare_area == board.area and backtracker.steps <= 2_100_000
+  expect board.bare_area == board.area and backtracker.effort <= 2_100_000
 }

@@ -5,21 +5,21 @@ import ./backtrack { Backtracker, Limits }
 import ./board { Board }
 import ./patch
 
-const steps_per_try = 20_000
-const steps_per_hard_try = 100_000
+const effort_per_try = 20_000
+const effort_per_hard_try = 100_000
 const max_idle_passes = 50
-const max_idle_steps = 15_000_000
+const max_idle_effort = 15_000_000
 
-pub fn repay(edit board: Board, edit backtracker: Backtracker, max_steps: Int) {
-  last_step = backtracker.steps + max_steps
+pub fn repay(edit board: Board, edit backtracker: Backtracker, max_effort: Int) {
+  effort_limit = backtracker.effort + max_effort
   var idle_passes = 0
   while idle_passes < max_idle_passes {
     owed = board.shortfall
     for piece in backtracker.shuffled(board.pieces()) {
-      if board.shortfall <= least_shortfall(board) or backtracker.steps >= last_step { return }
+      if board.shortfall <= least_shortfall(board) or backtracker.effort >= effort_limit { return }
 
       // An even trade is accepted too, since it can open the way to a better one.
-      limits = Limits { steps: steps_per_try, shortfall: board.shortfall }
+      limits = Limits { effort: effort_per_try, shortfall: board.shortfall }
       radius = patch.random_radius(board, edit backtracker, piece)
       _ = patch.relay(edit board, edit backtracker, piece.at, radius, limits)
     }
@@ -33,14 +33,15 @@ fn least_shortfall(board: Board) -> Int { max(board.area - board.bare_area - boa
 
 // A slower way to repay, for a board with no hole. It leaves the board that owed least, once
 // it has gone a while without finding a better one.
-pub fn haggle(edit best: Board, edit backtracker: Backtracker, max_steps: Int) {
+pub fn haggle(edit best: Board, edit backtracker: Backtracker, max_effort: Int) {
   areas = best.pallets.map(pallet => pallet.area).sorted()
   leeway = areas.first_items(2).last() else return
-  last_step = backtracker.steps + max_steps
-  var board = copy best, last_gain = backtracker.steps
+  effort_limit = backtracker.effort + max_effort
+  var board = copy best, last_gain = backtracker.effort
   while best.shortfall > 0 {
     for piece in backtracker.shuffled(board.pieces()) {
-      if best.shortfall == 0 or backtracker.steps >= min(last_gain + max_idle_steps, last_step) {
+      if best.shortfall == 0
+          or backtracker.effort >= min(last_gain + max_idle_effort, effort_limit) {
         return
       }
 
@@ -51,12 +52,12 @@ pub fn haggle(edit best: Board, edit backtracker: Backtracker, max_steps: Int) {
         else => board.shortfall
       }
 
-      limits = Limits { steps: steps_per_hard_try, shortfall, counts_waste: true }
+      limits = Limits { effort: effort_per_hard_try, shortfall, counts_waste: true }
       radius = backtracker.between(1, board.usual_side())
       _ = patch.relay(edit board, edit backtracker, piece.at, radius, limits)
       if board.shortfall < best.shortfall {
         best = copy board
-        last_gain = backtracker.steps
+        last_gain = backtracker.effort
       }
     }
   }
