@@ -4,7 +4,7 @@ part of drawing
 // The room that lettering takes, in a wide font.
 const digit_width = 11
 const size_letter_width = 7
-const wanted_letter_width = 10
+const suggested_letter_width = 10
 const padding = 4
 const one_line_height = 18
 const two_line_height = 34
@@ -13,7 +13,7 @@ const two_line_height = 34
 // tag.
 data Caption {
   text: Text,
-  is_wanted: Bool,
+  is_suggested: Bool,
   width: Int,
   size: Text? = none,  // a second line, for a laid piece that has room for it
   room: Frame,
@@ -26,12 +26,12 @@ fn captions(design: Design, scale: Scale) -> List<Caption> {
   if not site.may_cut() { return [] }
 
   var found = List<Caption>(), taken = ruler_frames(site, scale)
-  for i, slab in design.plan.slabs + design.missing {
+  for i, slab in design.plan.slabs + design.suggested {
     (shape, size) = (Shape(site, slab, scale), slab.size().text())
     caption = if i < design.plan.slabs.size {
       number_caption(shape, "{i + 1}", size)
     } else {
-      one_line_caption(shape, size, is_wanted: true)
+      one_line_caption(shape, size, is_suggested: true)
     }
 
     taken.push(caption.space())
@@ -52,16 +52,22 @@ fn captions(design: Design, scale: Scale) -> List<Caption> {
 fn number_caption(shape: Shape, number: Str, size: Str) -> Caption {
   width = max(number.size * digit_width, size.size * size_letter_width) + padding
   if shape.room_for(width, two_line_height) is some(room) {
-    Caption { text: number, is_wanted: false, width, size, room }
+    Caption { text: number, is_suggested: false, width, size, room }
   } else {
-    one_line_caption(shape, number, is_wanted: false)
+    one_line_caption(shape, number, is_suggested: false)
   }
 }
 
-fn one_line_caption(shape: Shape, text: Str, is_wanted: Bool) -> Caption {
-  width = text.size * (if is_wanted { wanted_letter_width } else { digit_width }) + padding
+fn one_line_caption(shape: Shape, text: Str, is_suggested: Bool) -> Caption {
+  width = text.size * (if is_suggested { suggested_letter_width } else { digit_width }) + padding
   room = shape.room_for(width, one_line_height)
-  Caption { text, is_wanted, width, room: room else shape.largest_room(), fits: room is not none }
+  Caption {
+    text,
+    is_suggested,
+    width,
+    room: room else shape.largest_room(),
+    fits: room is not none,
+  }
 }
 
 // What a tag mustn't hide: the lettering, or the piece itself if it's too small for any.
@@ -129,7 +135,7 @@ fn tag_box(tag: Frame) -> Html {
 
 fn lettering(caption: Caption) -> Html {
   place = caption.tag else caption.room
-  if caption.is_wanted { return wanted_size(place, caption.text) }
+  if caption.is_suggested { return suggested_size(place, caption.text) }
   if caption.size is some(size) { return number_and_size(place, caption.text, size) }
 
   (x, y) = place.middle()

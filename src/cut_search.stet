@@ -2,7 +2,7 @@
 part of search
 
 // A plan that lacks more slabs than this is too far off for a last push.
-const max_missing_for_push = 8
+const max_suggested_for_push = 8
 
 // The layout that the site would get without its `cut` line, if that finishes the patio.
 fn finished_without_cuts(site: Site, seed: Int, restart_effort: Int) -> Layout? {
@@ -35,7 +35,7 @@ fn cut_layout(site: Site, searched: Site, seed: Int, restart_effort: Int) -> Lay
   }
 
   layout = relaid_layout(site, edit board, edit backtracker, outcome)
-  if not (1 <= layout.missing.size <= max_missing_for_push) { return layout }
+  if not (1 <= layout.suggested.size <= max_suggested_for_push) { return layout }
 
   var found = last_push.finish(
     searched,
@@ -62,11 +62,11 @@ fn relaid_layout(
 }
 
 fn settled_layout(site: Site, board: Board, outcome: Outcome) -> Layout {
-  (slabs, missing) = settling.split_off_missing(site, settling.tidy(site, board.slabs()))
+  (slabs, suggested) = settling.split_off_suggested(site, settling.tidy(site, board.slabs()))
   twins = settling.count_twins(site, slabs)
   Layout {
     slabs,
-    missing,
+    suggested,
     has_hole: board.bare_area > 0,
     outcome,
     twins_before: twins,

@@ -16,7 +16,7 @@ pub type Design {
   pub readonly verdict: Verdict,
 
   // Slabs that aren't in stock but would finish the plan, if any are known.
-  pub readonly missing: List<Slab>,
+  pub readonly suggested: List<Slab>,
 
   // The pairs of slabs of one size that share a joint, before and after clusters were broken up.
   pub readonly twins_before: Int,
@@ -29,20 +29,20 @@ pub type Design {
   claim if @verdict is :impossible | :gave_up {
     @plan.site.may_cut() or rules.is_all_in_step(@plan.site)
   }
-  claim @missing.is_empty() or is_worth_buying(@plan, @missing)
-  claim has_no_needless_purchase(@plan, @missing)
+  claim @suggested.is_empty() or is_worth_buying(@plan, @suggested)
+  claim has_no_needless_purchase(@plan, @suggested)
   claim has_no_needless_cut(@plan)
 
-// The extra slabs finish the plan by the rules, and each is of a listed size that has run out.
-spec fn is_worth_buying(plan: Plan, extra: [Slab]) -> Bool {
-  rules.is_well_laid(plan.site, plan.slabs + extra)
-    and rules.covers_patio(plan.site, plan.slabs + extra)
-    and every slab in extra { plan.spares.get(slab.size()) == 0 }
+// The suggested slabs finish the plan by the rules, and each is of a listed size that has run out.
+spec fn is_worth_buying(plan: Plan, suggested: [Slab]) -> Bool {
+  rules.is_well_laid(plan.site, plan.slabs + suggested)
+    and rules.covers_patio(plan.site, plan.slabs + suggested)
+    and every slab in suggested { plan.spares.get(slab.size()) == 0 }
 }
 
-// No spare would make the piece of an extra slab, however it was turned or placed.
-spec fn has_no_needless_purchase(plan: Plan, extra: [Slab]) -> Bool {
-  every slab in extra, other: Slab {
+// No spare would make the piece of a suggested slab, however it was turned or placed.
+spec fn has_no_needless_purchase(plan: Plan, suggested: [Slab]) -> Bool {
+  every slab in suggested, other: Slab {
     if rules.would_make_piece(plan.site, other, slab) {
       (plan.spares.get(other.size()) else 0) == 0
     }
@@ -59,10 +59,10 @@ spec fn has_no_needless_cut(plan: Plan) -> Bool {
 pub fn Design.new(site: Site, layout: Layout) -> Design {
   claim identical(result.plan.site, site)
 
-  Layout { slabs, missing, outcome, twins_before, twins_after, .. } = layout
+  Layout { slabs, suggested, outcome, twins_before, twins_after, .. } = layout
   plan = checked(site, slabs)
-  if not missing.is_empty() { check_missing(plan, missing) }
-  check_purchases_are_needed(plan, missing)
+  if not suggested.is_empty() { check_suggested(plan, suggested) }
+  check_purchases_are_needed(plan, suggested)
   check_cuts_are_needed(plan)
 
   area_reason = by_counting(site)
@@ -72,7 +72,7 @@ pub fn Design.new(site: Site, layout: Layout) -> Design {
     area_reason else by_measuring(site) else search_reason(site, outcome)
   }
 
-  Design { plan, verdict, missing, twins_before, twins_after }
+  Design { plan, verdict, suggested, twins_before, twins_after }
 }
 
 // The figures for what the fixed slabs leave aren't the whole patio's, so they aren't given.
@@ -88,31 +88,32 @@ fn checked(site: Site, slabs: [Slab]) -> Plan {
   plan.check(site, slabs) catch violation { panic("the search broke a rule: {violation}") }
 }
 
-// The homeowner may spend money on the missing slabs, so the plan that they'd make is checked too.
-fn check_missing(plan: Plan, missing: [Slab]) {
-  claim is_worth_buying(plan, missing)
+// The homeowner may spend money on the suggested slabs, so the plan that they'd make is checked
+// too.
+fn check_suggested(plan: Plan, suggested: [Slab]) {
+  claim is_worth_buying(plan, suggested)
 
-  if not missing.all(slab => plan.spares.get(slab.size()) == 0) {
-    panic("a missing slab is of a size that hasn't run out")
+  if not suggested.all(slab => plan.spares.get(slab.size()) == 0) {
+    panic("a suggested slab is of a size that hasn't run out")
   }
 
   var stock = copy plan.site.stock
-  for slab in missing { stock[slab.size()] += 1 }
+  for slab in suggested { stock[slab.size()] += 1 }
   restocked = Site { ..plan.site, stock }
-  if not checked(restocked, plan.slabs + missing).is_complete() {
-    panic("the missing slabs don't finish the plan")
+  if not checked(restocked, plan.slabs + suggested).is_complete() {
+    panic("the suggested slabs don't finish the plan")
   }
 
-  proof laying_ignores_stock(plan.site, restocked, plan.slabs + missing)
+  proof laying_ignores_stock(plan.site, restocked, plan.slabs + suggested)
 }
 
-fn check_purchases_are_needed(plan: Plan, missing: [Slab]) {
-  claim has_no_needless_purchase(plan, missing)
+fn check_purchases_are_needed(plan: Plan, suggested: [Slab]) {
+  claim has_no_needless_purchase(plan, suggested)
 
-  for slab in missing {
+  for slab in suggested {
     for size, spare in plan.spares {
       if spare > 0 and stand_ins.find(plan.site, slab, size) is not none {
-        panic("a spare would make a missing slab's piece")
+        panic("a spare would make a suggested slab's piece")
       }
     }
   }

@@ -29,6 +29,7 @@ const stone_colors: List<Text> = [
   "#d9a383", "#ecd9b0", "#a9b8c0", "#e6e2d8", "#b9bf9c", "#c9b2bd", "#d4b779", "#9fbdb4",
 ]
 
+// In the saved picture, a suggested slab has the class `missing`, and its label has `wanted`.
 const style: Html = """
   <style>
   text \{ font: 15px sans-serif; fill: #2e2a24 }
@@ -58,7 +59,7 @@ fn patterns(scale: Scale) -> Html {
 
 pub fn svg(design: Design) -> Text {
   plan = design.plan
-  scale = Scale(plan.slabs + design.missing)
+  scale = Scale(plan.slabs + design.suggested)
   tallies = report.tallies(plan)
   notes = [
     "No four-corner joints, and no seam longer than {plan.site.seam_limit.with_noun("square", "squares")}.",
@@ -85,7 +86,7 @@ pub fn svg(design: Design) -> Text {
     <g transform="translate({margin} {margin})">{heading(plan, notes)}</g>
     <g transform="translate({margin} {patio_top})">
     {rulers(plan.site, scale)}{patio(plan, tallies, scale)}
-    {design.missing.map(slab => missing_slab(plan.site, slab, scale))}{draw_captions(cut_captions)}</g>
+    {design.suggested.map(slab => suggested_slab(plan.site, slab, scale))}{draw_captions(cut_captions)}</g>
     <g transform="translate({margin} {key_top})">{key_lines}</g>{list}
     </svg>
 
@@ -281,7 +282,7 @@ fn hatching(frame: Frame) -> Html {
   "<rect class='bare' x='{x}' y='{y}' width='{width}' height='{height}'/>\n"
 }
 
-fn missing_slab(site: Site, slab: Slab, scale: Scale) -> Html {
+fn suggested_slab(site: Site, slab: Slab, scale: Scale) -> Html {
   if not cuts.is_whole(site, slab) {
     return "<path class='missing' d='{Shape(site, slab, scale).outline(3.0)}'/>\n"
   }
@@ -290,11 +291,11 @@ fn missing_slab(site: Site, slab: Slab, scale: Scale) -> Html {
   Frame { x, y, width, height } = frame
   """
     <rect class="missing" x="{x + 3.0}" y="{y + 3.0}" width="{width - 6.0}" height="{height - 6.0}" rx="3"/>
-    {wanted_size(frame, slab.size().text())}
+    {suggested_size(frame, slab.size().text())}
     """
 }
 
-fn wanted_size(room: Frame, size: Str) -> Html {
+fn suggested_size(room: Frame, size: Str) -> Html {
   (middle_x, middle_y) = room.middle()
   """
     <text class="wanted" x="{middle_x}" y="{middle_y + 4.0}">{size}</text>

@@ -20,9 +20,9 @@ pub fn remainder(site: Site) -> Site {
 // Either is none if any will do.
 pub data Anchor { scale: Length, x: Int? = none, y: Int? = none }
 
-// Its scale is the one that's wanted, or a divisor if the fixed slabs are out of step with that.
-pub fn Anchor.new(site: Site, wanted: Length) -> Anchor {
-  var anchor = Anchor { scale: wanted }
+// Its scale is the preferred one, or a divisor if the fixed slabs are out of step with that.
+pub fn Anchor.new(site: Site, preferred: Length) -> Anchor {
+  var anchor = Anchor { scale: preferred }
   for slab in site.fixed { anchor.tie_to(site, slab) }
   anchor
 }

@@ -19,7 +19,7 @@ const effort_per_sweep = 20_000_000
 const shortlist_size = 3
 
 // An attempt that left no hole, and the area of the slabs that she'd have to buy for it.
-data Miss { grid: Grid, to_buy: i128 }
+data Miss { grid: Grid, suggested_area: i128 }
 
 pub type Misses { all: List<Miss> }
 
@@ -27,14 +27,14 @@ pub fn Misses.new() -> Misses { Misses { all: [] } }
 
 pub fn Misses.note(edit self, site: Site, board: Board) {
   if board.bare_area > 0 or not has_enough_stock(site, board) { return }
-  @all.push(Miss { grid: board.grid, to_buy: area_to_buy(site, board) })
-  @all.sort_by(miss => miss.to_buy)
+  @all.push(Miss { grid: board.grid, suggested_area: suggested_area(site, board) })
+  @all.sort_by(miss => miss.suggested_area)
 }
 
 // Spares may stand in for some of the slabs that the board has borrowed.
-fn area_to_buy(site: Site, board: Board) -> i128 {
-  (_, missing) = settling.split_off_missing(site, settling.tidy(site, board.slabs()))
-  missing.sum(slab => i128(slab.size().area()))
+fn suggested_area(site: Site, board: Board) -> i128 {
+  (_, suggested) = settling.split_off_suggested(site, settling.tidy(site, board.slabs()))
+  suggested.sum(slab => i128(slab.size().area()))
 }
 
 // On a lattice, a cell with any paving takes a whole cell of slab.
@@ -45,7 +45,7 @@ fn has_enough_stock(site: Site, board: Board) -> Bool {
 // The lattice of one of the nearest misses, or now and then another of its scale.
 fn Misses.pick(self, site: Site, edit backtracker: Backtracker) -> Grid? {
   worst = try @all.first_items(shortlist_size).last()
-  count = @all.count(miss => miss.to_buy <= worst.to_buy)
+  count = @all.count(miss => miss.suggested_area <= worst.suggested_area)
   grid = @all[backtracker.between(0, count - 1)].grid
   if backtracker.between(1, 4) > 1 { return grid }
   Lattices(site, grid.scale).pick(grid.scale, edit backtracker)
@@ -71,7 +71,7 @@ pub fn finish(
     if board.bare_area > 0 { continue }
 
     trade.haggle(edit board, edit backtracker, max_effort - spent)
-    if area_to_buy(site, board) == 0 { return board }
+    if suggested_area(site, board) == 0 { return board }
     misses.note(site, board)
   }
 

@@ -12,8 +12,8 @@ const max_other_scales = 3
 
 // The sizes of cell to try, in order.
 pub fn scales(site: Site) -> List<Length> {
-  wanted = scales_for_stock(fixing.remainder(site))
-  Set.of(wanted.map(scale => Anchor(site, scale).scale)).keys()
+  preferred = scales_for_stock(fixing.remainder(site))
+  Set.of(preferred.map(scale => Anchor(site, scale).scale)).keys()
 }
 
 // The first suits all the slabs in stock, except perhaps a few odd ones. Finer ones let slabs of
@@ -74,8 +74,8 @@ fn least_factor(number: Int) -> Int {
 // The places where a lattice of one scale could start, with the most promising first.
 pub type Lattices { scale: Length, lefts: List<Int>, tops: List<Int> }
 
-pub fn Lattices.new(site: Site, wanted: Length) -> Lattices {
-  Anchor { scale, x, y } = Anchor(site, wanted)
+pub fn Lattices.new(site: Site, preferred: Length) -> Lattices {
+  Anchor { scale, x, y } = Anchor(site, preferred)
   Lattices {
     scale,
     lefts: if x is some(joint) { [origin_for(joint, scale)] } else { origins(site, scale, :row) },

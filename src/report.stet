@@ -75,43 +75,43 @@ fn reason(verdict: Verdict, site: Site) -> List<Text> {
 
 data Purchase { size: SlabSize, count: Int }
 
-// The missing slabs by size, smallest first.
+// The suggested slabs by size, smallest first.
 fn purchases(design: Design) -> List<Purchase> {
   claim every size: SlabSize {
     result.count(purchase => purchase.size == size)
-      == Int(rules.laid_count(design.missing, size) > 0)
+      == Int(rules.laid_count(design.suggested, size) > 0)
   }
 
   claim every purchase in result {
-    purchase.count == rules.laid_count(design.missing, purchase.size)
+    purchase.count == rules.laid_count(design.suggested, purchase.size)
   }
 
   stocked = tallies(design.plan)
-  var wanted = List<Purchase>()
+  var listed = List<Purchase>()
   for i, tally in stocked {
     invariant every size: SlabSize {
-      wanted.count(purchase => purchase.size == size)
-        == if rules.laid_count(design.missing, size) > 0 {
+      listed.count(purchase => purchase.size == size)
+        == if rules.laid_count(design.suggested, size) > 0 {
           stocked[..i].count(each => each.size == size)
         } else {
           0
         }
     }
 
-    count = design.missing.count(slab => slab.size() == tally.size)
-    prove count == rules.laid_count(design.missing, tally.size)
-    if count > 0 { wanted.push(Purchase { size: tally.size, count }) }
+    count = design.suggested.count(slab => slab.size() == tally.size)
+    prove count == rules.laid_count(design.suggested, tally.size)
+    if count > 0 { listed.push(Purchase { size: tally.size, count }) }
   }
 
   prove every size: SlabSize {
-    if rules.laid_count(design.missing, size) > 0 { design.plan.site.stock.has(size) }
+    if rules.laid_count(design.suggested, size) > 0 { design.plan.site.stock.has(size) }
   }
 
-  wanted
+  listed
 }
 
 fn shopping_list(design: Design) -> List<Text> {
-  if design.missing.is_empty() { return [] }
+  if design.suggested.is_empty() { return [] }
   items = purchases(design).map(purchase => "{purchase.count} of {purchase.size}")
   ["More slabs would finish this plan: {items.join(", ")}."]
 }

@@ -70,10 +70,10 @@ fn whole_layout(site: Site, seed: Int, restart_effort: Int) -> Layout {
   twins_before = board.twins
   clusters.break_up(edit board, edit backtracker)
   has_hole = board.bare_area > 0
-  missing = lift_borrowed(edit board)
+  suggested = lift_borrowed(edit board)
   Layout {
     slabs: board.slabs(),
-    missing,
+    suggested,
     has_hole,
     outcome,
     twins_before,

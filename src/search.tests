@@ -94,14 +94,14 @@ test "a site with no paving and no stock is complete" {
   expect design(Site { rows: [[:tree_pit]], stock: Map(), seam_limit: 1 }, 1).verdict == :complete
 }
 
-test "the missing slabs are just enough to cover the bare squares" {
+test "the suggested slabs are just enough to cover the bare squares" {
   found = design(garden(6, "1x1 10, 2x1 10, 2x2 10", rectangle(10, 8)), each(1..4))
-  expect found.missing.sum(slab => slab.width * slab.height) == 10
+  expect found.suggested.sum(slab => slab.width * slab.height) == 10
 }
 
 test "no slabs are suggested if buying them wouldn't finish the plan" {
   found = design(garden(9, "2x1 1", "#####"), each(1..4))
-  expect found.missing == [] and found.plan.slabs.size == 1
+  expect found.suggested == [] and found.plan.slabs.size == 1
 }
 
 // No attempt finishes this, and most leave holes as well as borrowing slabs.
@@ -151,7 +151,7 @@ test "if borrowed slabs wouldn't finish the plan, spare ones are laid in their p
   first = attempt(board, edit backtracker)
 
   found = design(tight_site(), 1)
-  expect found.missing == [] and found.plan.bare.size < first.bare_area + first.shortfall
+  expect found.suggested == [] and found.plan.bare.size < first.bare_area + first.shortfall
 }
 
 // An even mix is only an aim. Small slabs fit in more places, and end up about twice as common.
@@ -182,7 +182,7 @@ test "a patio gets the same plan, however fine its grid is" {
   fine_site.seam_limit += rng.below(zoom.scale)  // This is too little to allow another slab.
   (coarse, fine) = (design(site, seed), design(fine_site, seed))
   expect fine.plan.slabs == zoom.slabs(coarse.plan.slabs)
-  expect fine.missing == zoom.slabs(coarse.missing)
+  expect fine.suggested == zoom.slabs(coarse.suggested)
 }
 
 test "paves a patio whose slabs can't all be in step with each other" {
@@ -213,15 +213,15 @@ test "with fixed slabs, a reason is given just when the model finds no layout th
 test "once the suggested slabs are bought, a plan carries on from those that were laid" {
   var site = garden(6, "1x1 18, 2x1 30, 2x2 22, 3x2 18", rectangle(20, 16))
   first = design(site, each(1..=3))
-  expect not first.missing.is_empty()
-  for slab in first.missing { site.stock[slab.size()] += 1 }
+  expect not first.suggested.is_empty()
+  for slab in first.suggested { site.stock[slab.size()] += 1 }
   expect design(with_fixed(first.plan.slabs, site), 1).verdict == :complete
 }
 
 test "a fixed slab isn't the one to buy, even if it's the last of its size" {
   last = Slab { x: 2, y: 0, width: 2, height: 1 }
   found = design(with_fixed([last], garden(9, "2x1 1", "####")), 1)
-  expect found.plan.slabs == [last] and found.missing == [Slab { ..last, x: 0 }]
+  expect found.plan.slabs == [last] and found.suggested == [Slab { ..last, x: 0 }]
 }
 
 test "a patio with fixed slabs gets the same plan, however fine its grid is" {
@@ -262,5 +262,5 @@ test "the other reasons go by the whole patio and the whole stock" {
 test "a large slab among small ones is still laid, and suggested if nothing else will do" {
   found = design(garden(4, "1x1 99, 4x2 1", rectangle(6, 2)), 1)
   expect found.verdict == :complete and found.plan.spares.values() == [95, 0]
-  expect design(garden(1, "1x1 99, 4x2 0", rectangle(4, 2)), 1).missing.size == 1
+  expect design(garden(1, "1x1 99, 4x2 0", rectangle(4, 2)), 1).suggested.size == 1
 }

@@ -82,16 +82,16 @@ fn use_stand_ins(site: Site, edit slabs: List<Slab>) {
 
 // Returns the slabs that are in stock, and the last ones of each size that's overdrawn. The
 // fixed slabs have first call on the stock.
-pub fn split_off_missing(site: Site, slabs: [Slab]) -> (List<Slab>, List<Slab>) {
+pub fn split_off_suggested(site: Site, slabs: [Slab]) -> (List<Slab>, List<Slab>) {
   fixed = Set.of(site.fixed)
-  var left = left_over(site, site.fixed), laid = List<Slab>(), missing = List<Slab>()
+  var left = left_over(site, site.fixed), laid = List<Slab>(), suggested = List<Slab>()
   for slab in slabs {
     is_fixed = fixed.has(slab)
     if not is_fixed { left[slab.size()] -= 1 }
-    if is_fixed or left[slab.size()] >= 0 { laid.push(slab) } else { missing.push(slab) }
+    if is_fixed or left[slab.size()] >= 0 { laid.push(slab) } else { suggested.push(slab) }
   }
 
-  (laid, missing)
+  (laid, suggested)
 }
 
 // The pairs of pieces that share a joint, and are cut from slabs of one size.

@@ -24,8 +24,9 @@ test "slabs that touch only where they overhang aren't twins" {
 
 test "a fixed slab isn't the one to buy, even if it's the last of its size" {
   (first, last) = (slab(0, 0, 2, 1), slab(2, 0, 2, 1))
-  (laid, missing) = split_off_missing(with_fixed([last], garden(9, "2x1 1", "####")), [first, last])
-  expect laid == [last] and missing == [first]
+  (laid, suggested) =
+    split_off_suggested(with_fixed([last], garden(9, "2x1 1", "####")), [first, last])
+  expect laid == [last] and suggested == [first]
 }
 
 test "a spare makes any piece of a size that's overdrawn, so that a slab is freed for the rest" {
