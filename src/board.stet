@@ -1,12 +1,13 @@
 // The search's working copy of the patio, on which slabs are laid and lifted quickly. Its lengths
-// and areas are in the cells of its Grid, and only `slab` turns them back into squares.
+// and areas are in the cells of its Grid. The Slabs that it returns are in squares, and so are
+// its faults.
 part saw
 
 import ./cuts
 import ./grid { Grid }
 import ./site { Length, Site, Slab, SlabSize, max_number }
 
-// A position in the grid, which has a border one square wide so that neighbors always exist.
+// A position in the grid, which has a border one cell wide so that neighbors always exist.
 pub type Cell = Int
 
 // A kind is an index into `pallets`, and `at` is the slab's top left cell. For a cut piece, `at`
@@ -154,7 +155,7 @@ pub fn Board.bare_cells(self) -> List<Cell> {
   cells
 }
 
-// The pieces that may be lifted, in reading order of their top left squares.
+// The pieces that may be lifted, in reading order of their top left cells.
 pub fn Board.pieces(self) -> List<Piece> {
   @pieces_by_cell.filter_map(piece => piece).filter(piece => not piece.is_fixed)
 }

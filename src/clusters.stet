@@ -8,7 +8,7 @@ const passes = 40
 const passes_over_cuts = 20
 const effort_per_try = 20_000
 
-// Never adds a pair of twins or a cut, uncovers a square or borrows another slab.
+// Never adds a pair of twins or a cut, uncovers a cell or borrows another slab.
 pub fn break_up(edit board: Board, edit backtracker: Backtracker) {
   for _ in 0..passes {
     for listed in backtracker.shuffled(board.pieces()) {
@@ -30,7 +30,7 @@ pub fn break_up(edit board: Board, edit backtracker: Backtracker) {
   }
 }
 
-// Never uncovers a square or borrows another slab.
+// Never uncovers a cell or borrows another slab.
 pub fn reduce_cuts(edit board: Board, edit backtracker: Backtracker) {
   for _ in 0..passes_over_cuts {
     for listed in backtracker.shuffled(board.pieces()) {
@@ -47,5 +47,5 @@ pub fn reduce_cuts(edit board: Board, edit backtracker: Backtracker) {
 
 // An earlier patch may have replaced the slab that was listed.
 fn in_place_of(board: Board, listed: Piece) -> Piece {
-  board.piece_on(board.first_cell(listed)) else panic("relaying never uncovers a square")
+  board.piece_on(board.first_cell(listed)) else panic("relaying never uncovers a cell")
 }

@@ -1,11 +1,15 @@
-// The coarsest grid that a site can be drawn on. If a patio is measured in inches, but its slabs
-// and edges are all whole feet, the search works in feet. That loses no finished layout, since in
-// reading order each slab has to start at the corner of a cell. A cut slab doesn't have to.
+// The search works in cells, which may be larger than the squares that the patio is drawn in. For
+// whole slabs it takes the coarsest Grid that fits the outline exactly. With cuts, it also tries
+// Grids that don't fit the outline, which lattice.stet chooses.
 import ./site { Length, Site, SlabSize }
 
 // A cell is `scale` squares each way, and the first one has its top left at `left` and `top`.
+// On a lattice those may be negative, and a cell may be only partly paving.
 pub data Grid { scale: Length, left: Int, top: Int }
 
+// The coarsest grid that a site can be drawn on. If a patio is measured in inches, but its slabs
+// and edges are all whole feet, the search works in feet. That loses no finished layout, since in
+// reading order each slab has to start at the corner of a cell. A cut slab doesn't have to.
 pub fn Grid.new(site: Site) -> Grid {
   as_drawn = Grid { scale: 1, left: 0, top: 0 }
   if site.may_cut() { return as_drawn }

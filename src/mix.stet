@@ -3,7 +3,7 @@
 import ./board { Board, Pallet }
 
 pub type Mix {
-  per_square: List<F64>,  // for each pallet, the slabs that we aim to lay per square of patio
+  per_cell: List<F64>,  // for each pallet, the slabs that we aim to lay per cell of patio
 }
 
 // Aims for the same number of each size, as far as the stock allows.
@@ -14,7 +14,7 @@ pub fn Mix.new(board: Board) -> Mix {
   quotas = board.pallets.map(pallet => F64(min(pallet.count, level)) + 0.01)
   var total_area = 0.0
   for kind, pallet in board.pallets { total_area += quotas[kind] * F64(pallet.area) }
-  Mix { per_square: quotas.map(quota => quota / total_area) }
+  Mix { per_cell: quotas.map(quota => quota / total_area) }
 }
 
 // The least number of slabs to take from each pallet that would cover the area, or the area itself
@@ -30,9 +30,9 @@ fn even_level(pallets: [Pallet], area: Int) -> Int {
 // How likely this size is to be tried first. It's boosted while the size is behind its share, and
 // held back while it's ahead, but only so far, so that the order is always left to chance.
 pub fn Mix.weight(self, board: Board, kind: Size) -> F64 {
-  due = @per_square[kind] * F64(board.area - board.bare_area)
+  due = @per_cell[kind] * F64(board.area - board.bare_area)
   behind = due - F64(board.pallets[kind].laid)
-  @per_square[kind] * (behind / 2.0).clamp(-2.0, 2.0).exp()
+  @per_cell[kind] * (behind / 2.0).clamp(-2.0, 2.0).exp()
 }
 
 // An outsize slab has over this many times the area of the mix's average one.
