@@ -72,10 +72,10 @@ pub fn svg(design: Design) -> Text {
   text_width = width_of(notes + cut_lines)
   patio_width = max(scale.room_for(plan.site.width()), tags_right)
   width = max(patio_width, max(text_width, min_width)) + 2 * margin
-  key_lines = key(plan, tallies, scale, has_cuts: not cut_lines.is_empty())
-  list_top = key_top + key_lines.size * line_height
+  (key_lines, key_height) = key(plan, tallies, scale, has_cuts: not cut_lines.is_empty())
+  list_top = key_top + key_height
   (list, list_height) = columns_of(cut_lines, list_top, width - 2 * margin)
-  height = max(key_top + (tallies.size + 1) * line_height, list_top + list_height) + margin / 2
+  height = list_top + list_height + margin / 2
 
   picture: Html = """
     <svg xmlns="http://www.w3.org/2000/svg" width="{width}" height="{height}" viewBox="0 0 {width} {height}">
@@ -137,6 +137,8 @@ fn lawn(site: Site, scale: Scale) -> Html {
   "<rect width='{width}' height='{height}' fill='url(#lawn)'/>\n"
 }
 
+// Each frame gets a tree, so it goes on down through wider rows, to make a larger one. `blocks.of`
+// would start a new frame wherever the width changes, which suits only a plain fill like hatching.
 fn pit_frames(site: Site, scale: Scale) -> List<Frame> {
   var frames = List<Frame>(), drawn = Set<Square>()
   for y, row in site.rows {
@@ -303,7 +305,9 @@ fn suggested_size(room: Frame, size: Str) -> Html {
     """
 }
 
-fn key(plan: Plan, tallies: [Tally], scale: Scale, has_cuts: Bool) -> List<Html> {
+// It also returns the key's height, which has a blank line below the sizes if nothing else is
+// there.
+fn key(plan: Plan, tallies: [Tally], scale: Scale, has_cuts: Bool) -> (List<Html>, Int) {
   var parts = List<Html>()
   for i, tally in tallies {
     label = "{tally.size}: lay {tally.laid} of {tally.stock}, leaving {tally.spare} spare"
@@ -320,7 +324,7 @@ fn key(plan: Plan, tallies: [Tally], scale: Scale, has_cuts: Bool) -> List<Html>
     parts.push("{saw_mark("M1 {y + 9}h24")}\n<text x='36' y='{y + 14}'>sawn edge</text>\n")
   }
 
-  parts
+  (parts, max(parts.size, tallies.size + 1) * line_height)
 }
 
 fn key_line(index: Int, fill: Str, edge: Str, label: Str) -> Html {

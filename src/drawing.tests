@@ -28,6 +28,10 @@ test "an L-shaped pit is drawn as two rectangles, in their places" {
   expect picture.contains(`translate(80 80)">` + "\n" + `<rect width="40" height="40"`)
 }
 
+test "a pit's rectangle goes on down through a wider row" {
+  expect drawn("#.TT\n#.TTT").contains(`translate(80 0)">` + "\n" + `<rect width="80" height="80"`)
+}
+
 test "the key has a line for each size, in the color of its slabs" {
   site = site_file.parse("seam 1\nslab 2x2 3\nslab 2x1 4\nslab 1x1 0\noutline\n##.##\n##...")
   picture = svg(search.design(site, 1))
