@@ -78,7 +78,7 @@ pub fn Board.on(site: Site, grid: Grid) -> Board {
 
   var pallets = List<Pallet>()
   for size, count in site.stock {
-    if not (site.may_cut() or site.has_room_for(size)) { continue }
+    if not site.can_use(size) { continue }
     in_cells = grid.in_cells(size) else continue
     pallets.push(Pallet { size: in_cells, area: min(in_cells.area(), owners.size), count })
   }

@@ -4,7 +4,8 @@
 import ./backtrack { Backtracker }
 import ./fixing { Anchor }
 import ./grid { Grid }
-import ./site { Length, Line, Site, common_steps }
+import ./odd_sizes
+import ./site { Length, Line, Site }
 
 // A lattice is refined more than once only if that leaves the patio at most this many cells.
 const max_fine_cells = 10_000
@@ -19,48 +20,15 @@ pub fn scales(site: Site) -> List<Length> {
 // The first suits all the slabs in stock, except perhaps a few odd ones. Finer ones let slabs of
 // one size be staggered, and the rest suit more sizes or fewer.
 fn scales_for_stock(site: Site) -> List<Length> {
-  (area, steps) = (site.area(), workable_steps(site))
-  usual = steps.last_where(step => step.left_out <= area / 10) else panic("the finest suits all")
-  var scale = usual.length, found: List<Length> = [scale]
+  (area, steps) = (site.area(), odd_sizes.lattice_steps(site))
+  var scale = odd_sizes.first_lattice_step(site, steps), found: List<Length> = [scale]
   while scale > 1 {
     scale /= least_factor(scale)
     if found.size == 1 or area / (scale * scale) <= max_fine_cells { found.push(scale) }
   }
 
-  for step in steps.first_items(max_other_scales) { found.push_unique(step.length) }
+  for step in steps.first_items(max_other_scales) { found.push_unique(step) }
   found
-}
-
-// A length that divides both sides of some slabs, with their area, and that of the others that fit
-// in the grid.
-data Step { length: Length, in_step: i128 = 0, left_out: i128 = 0 }
-
-// The step that suits every slab, and then each coarser one whose slabs are enough for the patio.
-fn workable_steps(site: Site) -> List<Step> {
-  (area, lengths) = (site.area(), common_divisors(site))
-  lengths
-    .map(length => weigh(site, length))
-    .filter(step => step.length == lengths[0] or step.in_step >= area)
-}
-
-// The greatest divisors of every set of sizes in stock, or if there's no stock, of those listed.
-fn common_divisors(site: Site) -> List<Int> {
-  has_stock = site.stock.any((_, count) => count > 0)
-  common_steps(site.stock.keys().filter(size => site.stock[size] > 0 or not has_stock))
-}
-
-fn weigh(site: Site, length: Length) -> Step {
-  var step = Step { length }
-  for size, count in site.stock {
-    area = i128(count) * size.area()
-    if size.is_in_step(length) {
-      step.in_step += area
-    } else if site.has_room_for(size) {
-      step.left_out += area
-    }
-  }
-
-  step
 }
 
 fn least_factor(number: Int) -> Int {

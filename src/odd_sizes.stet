@@ -1,11 +1,73 @@
 // One size that's out of step with the rest makes the search work on a fine grid. There it lays
 // slabs out of step with each other, and leaves gaps that nothing could fill.
+//
+// The search avoids odd sizes in three ways. Each has its own aim, and so its own test:
+// - A lattice leaves them out, in the hope of finishing the patio from stock. So `lattice_steps`
+//   weighs the stock against the patio, and a size that's out of stock doesn't count.
+// - A pass sets them aside, in the hope of at least a shopping list. So `set_aside` weighs them
+//   against the rest of the stock, which needn't be enough, and a size that's out of stock counts.
+// - An attempt doesn't borrow one that's only there to be fixed. There's none of it left, so
+//   `fixed_kinds` weighs nothing.
 import ./board { Board }
 import ./fixing
-import ./site { Count, Length, Site, SlabSize, common_steps }
+import ./site { Count, Length, Site, SlabSize }
 import ./stretches
 
+// Odd slabs of up to this area are worth giving up for a coarser step.
+const percent_for_coarser_step = 10
+
+// This is stricter, since a search that begins without the odd slabs may never come back to them.
+const percent_to_set_aside_at_once = 5
 const max_quick_cells = 10_000
+
+// The largest step that suits each set of these sizes, finest first.
+fn common_steps(sizes: [SlabSize]) -> List<Int> {
+  var steps = Set<Int>()
+  for size in sizes {
+    own = size.long.gcd(size.short)
+    steps.extend([own] + steps.keys().map(other => other.gcd(own)))
+  }
+
+  steps.keys().sorted()
+}
+
+// Of some sizes, how many are out of step, and the area of their stock and of the others'.
+data Weights { odd_count: Int = 0, odd_area: i128 = 0, usual_area: i128 = 0 }
+
+fn weigh(site: Site, sizes: [SlabSize], step: Length) -> Weights {
+  var weights = Weights {}
+  for size in sizes {
+    area = i128(site.stock[size]) * size.area()
+    if size.is_in_step(step) {
+      weights.usual_area += area
+    } else {
+      weights.odd_count += 1
+      weights.odd_area += area
+    }
+  }
+
+  weights
+}
+
+fn is_within(percent: Int, part: i128, whole: i128) -> Bool { 100 * part <= percent * whole }
+
+// The step that suits every slab in stock, and then each coarser one whose slabs are enough for the
+// patio. If there's no stock, it goes by the sizes that are listed.
+pub fn lattice_steps(site: Site) -> List<Int> {
+  has_stock = site.stock.any((_, count) => count > 0)
+  sizes = site.stock.keys().filter(size => site.stock[size] > 0 or not has_stock)
+  (area, steps) = (site.area(), common_steps(sizes))
+  steps.filter(step => step == steps[0] or weigh(site, sizes, step).usual_area >= area)
+}
+
+// The coarsest of those that leaves out little. A slab that's too large for the grid isn't weighed,
+// though it may be cut, since just one would outweigh the patio.
+pub fn first_lattice_step(site: Site, steps: [Int]) -> Length {
+  (area, sizes) = (site.area(), site.stock.keys().filter(size => site.has_room_for(size)))
+  steps.last_where(step => {
+    is_within(percent_for_coarser_step, weigh(site, sizes, step).odd_area, area)
+  }) else panic("the finest suits all")
+}
 
 // The site without its oddest sizes, apart from any slabs of theirs that are fixed. It's none if no
 // size is odd, or if the rest couldn't finish the patio however many were bought.
@@ -32,30 +94,27 @@ pub fn set_aside_at_once(site: Site) -> Site? {
   cell = try common_steps(site.stock.keys()).first()
   if area <= max_quick_cells * i128(cell * cell) or usable_area >= area { return none }
   plainer = try set_aside(site)
-  if 20 * i128(usable_area - plainer.usable_area()) <= area { plainer } else { none }
+  odd_area = usable_area - plainer.usable_area()
+  if is_within(percent_to_set_aside_at_once, odd_area, area) { plainer } else { none }
 }
 
 // A step that suits most of the sizes or most of the stock, but not every size. It's the coarsest
-// that leaves out under a tenth of the stock, or else the one that leaves out least.
+// that leaves out little of the stock, or else the one that leaves out least.
 fn usual_step(site: Site) -> Length? {
-  sizes = site.stock.keys().filter(size => site.may_cut() or site.has_room_for(size))
-  total = area_of(site, sizes)
+  sizes = site.stock.keys().filter(size => site.can_use(size))
   steps = common_steps(sizes).filter(step => {
-    odd = out_of_step(sizes, step)
-    not odd.is_empty()
-      and (2 * odd.size <= sizes.size or 2 * area_of(site, odd) < total)
+    Weights { odd_count, odd_area, usual_area } = weigh(site, sizes, step)
+    suits_most = odd_count <= sizes.size - odd_count or odd_area < usual_area
+    odd_count > 0
+      and suits_most
       and (site.may_cut() or stretches.first_out_of_step(site, step) is none)
   })
 
-  steps.min_by(step => (max(10 * area_of(site, out_of_step(sizes, step)), total), -step))
-}
-
-fn out_of_step(sizes: [SlabSize], step: Length) -> List<SlabSize> {
-  sizes.filter(size => not size.is_in_step(step))
-}
-
-fn area_of(site: Site, sizes: [SlabSize]) -> i128 {
-  sizes.sum(size => i128(site.stock[size]) * size.area())
+  steps.min_by(step => {
+    Weights { odd_area, usual_area, .. } = weigh(site, sizes, step)
+    is_little = is_within(percent_for_coarser_step, odd_area, odd_area + usual_area)
+    (if is_little { 0 } else { odd_area }, -step)
+  })
 }
 
 // The sizes that the fixed slabs on a new board use up, and that are out of step with all the rest.

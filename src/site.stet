@@ -20,17 +20,6 @@ pub fn SlabSize.area(self) -> Int { @long * @short }
 
 pub fn SlabSize.is_in_step(self, step: Length) -> Bool { @long % step == 0 and @short % step == 0 }
 
-// The largest step that suits each set of these sizes, finest first.
-pub fn common_steps(sizes: [SlabSize]) -> List<Int> {
-  var steps = Set<Int>()
-  for size in sizes {
-    own = size.long.gcd(size.short)
-    steps.extend([own] + steps.keys().map(other => other.gcd(own)))
-  }
-
-  steps.keys().sorted()
-}
-
 pub SlabSize is Shown {
   fn text(self) -> Text { "{@long}x{@short}" }
 }
@@ -89,8 +78,11 @@ pub fn Site.has_room_for(self, size: SlabSize) -> Bool {
   size.long <= max(width, height) and size.short <= min(width, height)
 }
 
-// The area of the stock, leaving out any slabs that are too large or too many for this patio. A
-// slab that may be cut is never too large, but counts for no more than the whole patio.
+// A slab that may be cut is never too large.
+pub fn Site.can_use(self, size: SlabSize) -> Bool { @may_cut() or @has_room_for(size) }
+
+// The area of the stock, leaving out any slabs that are too large or too many for this patio. No
+// slab counts for more than the whole patio.
 pub fn Site.usable_area(self) -> Int {
   claim result <= rules.stock_area(self)
   claim result >= rules.paving_area(self) or result == rules.stock_area(self)
@@ -98,11 +90,7 @@ pub fn Site.usable_area(self) -> Int {
   area = @area()
   var usable = 0
   for size, count in @stock {
-    if @may_cut() {
-      usable += min(count, area) * min(size.area(), area)
-    } else if @has_room_for(size) {
-      usable += min(count, area) * size.area()
-    }
+    if @can_use(size) { usable += min(count, area) * min(size.area(), area) }
   }
 
   usable
