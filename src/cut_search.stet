@@ -19,7 +19,7 @@ fn cut_layout(site: Site, searched: Site, seed: Int, restart_effort: Int) -> Lay
     try_every_layout(edit board, edit backtracker)
   }
 
-  clusters.reduce_cuts(edit board, edit backtracker)
+  relaying.reduce_cuts(edit board, edit backtracker)
 
   // Even if that finished the patio, a lattice may do it with fewer cuts.
   is_hopeless = by_counting(searched) is not none or outcome is :impossible
@@ -29,7 +29,7 @@ fn cut_layout(site: Site, searched: Site, seed: Int, restart_effort: Int) -> Lay
   backtracker.move_to(on_lattice)
   try_without_rations(edit on_lattice, edit backtracker)
   use_own_stock(edit on_lattice, edit backtracker)
-  clusters.reduce_cuts(edit on_lattice, edit backtracker)
+  relaying.reduce_cuts(edit on_lattice, edit backtracker)
   if outcome is not :filled or (faults(on_lattice) == (0, 0) and on_lattice.cuts <= board.cuts) {
     board = on_lattice
   }
@@ -43,7 +43,7 @@ fn cut_layout(site: Site, searched: Site, seed: Int, restart_effort: Int) -> Lay
     edit backtracker,
     budget.allowance(board, effort),
   ) else return layout
-  if found.shortfall == 0 { clusters.reduce_cuts(edit found, edit backtracker) }
+  if found.shortfall == 0 { relaying.reduce_cuts(edit found, edit backtracker) }
   relaid_layout(site, edit found, edit backtracker, outcome)
 }
 
@@ -56,7 +56,7 @@ fn relaid_layout(
 ) -> Layout {
   backtracker.move_to(board)
   before = settled_layout(site, board, outcome)
-  clusters.break_up(edit board, edit backtracker)
+  relaying.break_up_clusters(edit board, edit backtracker)
   after = Layout { ..settled_layout(site, board, outcome), twins_before: before.twins_after }
   if before.is_finished() and not after.is_finished() { before } else { after }
 }

@@ -4,7 +4,6 @@ part cut_search
 import ./backtrack { Backtracker, Limits, Outcome }
 import ./board { Board }
 import ./budget
-import ./clusters
 import ./design { Design }
 import ./fixing
 import ./last_push { Misses }
@@ -12,6 +11,7 @@ import ./lattice { Lattices }
 import ./layout { Layout }
 import ./mix
 import ./odd_sizes
+import ./relaying
 import ./settling
 import ./site { Site, Slab }
 import ./sweep
@@ -68,7 +68,7 @@ fn whole_layout(site: Site, seed: Int, restart_effort: Int) -> Layout {
   try_without_rations(edit board, edit backtracker)
   use_own_stock(edit board, edit backtracker)
   twins_before = board.twins
-  clusters.break_up(edit board, edit backtracker)
+  relaying.break_up_clusters(edit board, edit backtracker)
   has_hole = board.bare_area > 0
   suggested = lift_borrowed(edit board)
   Layout {

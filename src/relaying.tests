@@ -14,7 +14,7 @@ test "at least halves the twins, and keeps the patio covered from stock" {
   before = count_twins(board)
   expect (board.twins, board.bare_area, board.shortfall) == (before, 0, 0)
 
-  break_up(edit board, edit backtracker)
+  break_up_clusters(edit board, edit backtracker)
   expect (board.twins, board.bare_area, board.shortfall) == (count_twins(board), 0, 0)
   expect board.twins <= before / 2
 }
@@ -25,7 +25,7 @@ fn percent_left(extra_pallet: Str, seed: Int) -> Int {
   var board = Board(garden(6, slabs, rectangle(100, 16))), backtracker = Backtracker(board, seed)
   sweep.fill(edit board, edit backtracker, 100_000_000)
   before = count_twins(board)
-  break_up(edit board, edit backtracker)
+  break_up_clusters(edit board, edit backtracker)
   100 * count_twins(board) / before
 }
 
