@@ -135,6 +135,23 @@ pub fn Board.usual_side(self) -> Length {
 
 pub fn Board.may_cut(self) -> Bool { @saw is not none }
 
+pub fn Board.has_hole(self) -> Bool { @bare_area > 0 }
+
+pub fn Board.is_finished(self) -> Bool { not @has_hole() and @shortfall == 0 }
+
+// Ranks a miss by its bare area and then its shortfall, since a borrowed slab can be bought. Both
+// are in squares, so that boards on different grids can be compared.
+pub fn Board.faults(self) -> (Int, i128) {
+  cell_area = @grid.scale * @grid.scale
+  bare_squares = if @saw is some(saw) {
+    @bare_cells().sum(cell => saw.paving[cell])
+  } else {
+    @bare_area * cell_area
+  }
+
+  (bare_squares, i128(@shortfall) * cell_area)
+}
+
 fn Board.row_count(self) -> Int { @owners.size / @stride }
 
 fn Board.has_paving(self, cell: Cell) -> Bool { @owners[cell] != no_paving }

@@ -30,7 +30,7 @@ fn cut_layout(site: Site, searched: Site, seed: Int, restart_effort: Int) -> Lay
   try_without_rations(edit on_lattice, edit backtracker)
   use_own_stock(edit on_lattice, edit backtracker)
   relaying.reduce_cuts(edit on_lattice, edit backtracker)
-  if outcome is not :filled or (faults(on_lattice) == (0, 0) and on_lattice.cuts <= board.cuts) {
+  if outcome is not :filled or (on_lattice.is_finished() and on_lattice.cuts <= board.cuts) {
     board = on_lattice
   }
 
@@ -67,7 +67,7 @@ fn settled_layout(site: Site, board: Board, outcome: Outcome) -> Layout {
   Layout {
     slabs,
     suggested,
-    has_hole: board.bare_area > 0,
+    has_hole: board.has_hole(),
     outcome,
     twins_before: twins,
     twins_after: twins,
@@ -93,10 +93,10 @@ fn best_on_lattices(
       empty = Board.on(site, lattices.pick(count, edit backtracker))
       backtracker.move_to(empty)
       board = attempt(empty, edit backtracker, from_fixed: count % 2 == 1)
-      if board.bare_area == 0 and (is_hopeless or board.shortfall == 0) { return board }
+      if not board.has_hole() and (is_hopeless or board.shortfall == 0) { return board }
 
       misses.note(site, board)
-      is_nearer = best.map(miss => board.faults_in_squares() < miss.faults_in_squares()) else true
+      is_nearer = best.map(miss => board.faults() < miss.faults()) else true
       if is_nearer { best = board }
 
       // Neither order of laying is always the better, so around fixed slabs both get a try.

@@ -26,7 +26,7 @@ pub type Misses { all: List<Miss> }
 pub fn Misses.new() -> Misses { Misses { all: [] } }
 
 pub fn Misses.note(edit self, site: Site, board: Board) {
-  if board.bare_area > 0 or not has_enough_stock(site, board) { return }
+  if board.has_hole() or not has_enough_stock(site, board) { return }
   @all.push(Miss { grid: board.grid, suggested_area: suggested_area(site, board) })
   @all.sort_by(miss => miss.suggested_area)
 }
@@ -68,7 +68,7 @@ pub fn finish(
 
     backtracker.move_to(board)
     sweep.fill(edit board, edit backtracker, effort_per_sweep, from_fixed: round % 2 == 1)
-    if board.bare_area > 0 { continue }
+    if board.has_hole() { continue }
 
     trade.haggle(edit board, edit backtracker, max_effort - spent)
     if suggested_area(site, board) == 0 { return board }

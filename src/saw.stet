@@ -122,12 +122,6 @@ fn Board.paving_by_cell(self) -> [Int] {
   saw.paving
 }
 
-// The bare area and the shortfall in squares, so that boards on different grids can be compared.
-pub fn Board.faults_in_squares(self) -> (Int, i128) {
-  paving = @paving_by_cell()
-  (@bare_cells().sum(cell => paving[cell]), i128(@shortfall) * @grid.scale * @grid.scale)
-}
-
 fn Board.source_of(self, piece: Piece) -> Slab {
   saw = @saw else panic("only a board with a saw has cut pieces")
   saw.sources[piece] else panic("a cut piece was offered before it was laid")

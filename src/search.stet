@@ -69,7 +69,7 @@ fn whole_layout(site: Site, seed: Int, restart_effort: Int) -> Layout {
   use_own_stock(edit board, edit backtracker)
   twins_before = board.twins
   relaying.break_up_clusters(edit board, edit backtracker)
-  has_hole = board.bare_area > 0
+  has_hole = board.has_hole()
   suggested = lift_borrowed(edit board)
   Layout {
     slabs: board.slabs(),
@@ -90,7 +90,7 @@ fn try_every_layout(edit board: Board, edit backtracker: Backtracker) -> Outcome
 
 // If buying the borrowed slabs wouldn't finish this layout, lays what we have in their place.
 fn use_own_stock(edit board: Board, edit backtracker: Backtracker) {
-  if board.bare_area == 0 { return }
+  if not board.has_hole() { return }
   _ = lift_borrowed(edit board)
   sweep.fill(edit board, edit backtracker, budget.for_stage(board), may_borrow: false)
 }
@@ -100,16 +100,13 @@ fn best_attempt(empty: Board, edit backtracker: Backtracker, restart_effort: Int
   effort_limit = backtracker.effort + budget.allowance(empty, restart_effort)
   var best = attempt(empty, edit backtracker)
   for _ in 0..budget.max_restarts {
-    if faults(best) == (0, 0) or backtracker.effort >= effort_limit { break }
+    if best.is_finished() or backtracker.effort >= effort_limit { break }
     board = attempt(empty, edit backtracker)
-    if faults(board) < faults(best) { best = board }
+    if board.faults() < best.faults() { best = board }
   }
 
   best
 }
-
-// A hole is worse than a borrowed slab, because a slab can be bought.
-fn faults(board: Board) -> (Int, Int) { (board.bare_area, board.shortfall) }
 
 // An outsize slab that's borrowed leaves too large a patch to trade back, so those are rationed.
 // So is an odd size that's only in the stock because it's fixed.
@@ -124,11 +121,11 @@ fn attempt(empty: Board, edit backtracker: Backtracker, from_fixed: Bool = false
   // about as long again, and isn't charged to the restarts.
   var unrationed = copy empty, uncharged = copy backtracker
   pave(edit unrationed, edit uncharged, (backtracker.effort - effort_before) / 2, from_fixed)
-  if faults(unrationed) == (0, 0) { unrationed } else { board }
+  if unrationed.is_finished() { unrationed } else { board }
 }
 
 fn has_hole_on_rations(board: Board) -> Bool {
-  board.bare_area > 0 and board.pallets.any(pallet => pallet.is_rationed)
+  board.has_hole() and board.pallets.any(pallet => pallet.is_rationed)
 }
 
 // If every attempt has left a hole, it may be that more of the rationed sizes have to be bought.
@@ -138,7 +135,7 @@ fn try_without_rations(edit best: Board, edit backtracker: Backtracker) {
   for piece in best.pieces() { board.lift(piece) }
   board.ration([])
   pave(edit board, edit backtracker, budget.for_stage(board), from_fixed: false)
-  if board.bare_area == 0 { best = board }
+  if not board.has_hole() { best = board }
 }
 
 fn pave(edit board: Board, edit backtracker: Backtracker, effort_each: Int, from_fixed: Bool) {

@@ -117,7 +117,7 @@ test "restarts keep the nearest miss" {
     var once = Backtracker(empty, seed), again = Backtracker(empty, seed)
     first = attempt(empty, edit once)
     best = best_attempt(empty, edit again, 20_000_000)
-    expect faults(best) <= faults(first)
+    expect best.faults() <= first.faults()
     if best.bare_area < first.bare_area { improved += 1 }
   }
 
@@ -138,7 +138,7 @@ test "a layout that more slabs would finish beats one with a hole, even if it ha
   cells = holed.bare_cells()
   for at in [cells[0], cells[2]] { borrowing.lay(Piece { at, kind: 0, width: 2, height: 1 }) }
   holed.lay(Piece { at: cells[0], kind: 1, width: 3, height: 1 })
-  expect faults(borrowing) < faults(holed)
+  expect borrowing.faults() < holed.faults()
 }
 
 test "if borrowed slabs wouldn't finish the plan, spare ones are laid in their place" {
