@@ -260,6 +260,15 @@ pub fn Board.lift(edit self, piece: Piece) {
   @cuts -= Int(piece.is_cut)
 }
 
+// Returns their pieces, so that they can be laid again.
+pub fn Board.lift_slabs(edit self, slabs: [Slab]) -> List<Piece> {
+  if slabs.is_empty() { return [] }
+  chosen = Set.of(slabs)
+  lifted = @pieces().filter(piece => chosen.has(@slab(piece)))
+  for piece in lifted { @lift(piece) }
+  lifted
+}
+
 // What laying this piece would add to the shortfall.
 pub fn Board.shortfall_from(self, piece: Piece) -> Int {
   pallet = @pallets[piece.kind]

@@ -5,13 +5,13 @@ part of search
 const max_suggested_for_push = 8
 
 // The layout that the site would get without its `cut` line, if that finishes the patio.
-fn finished_without_cuts(site: Site, seed: Int, restart_effort: Int) -> Layout? {
+fn finished_without_cuts(site: Site, seed: Int, restart_effort: Int) -> Proposal? {
   if needs_cuts(site) { return none }
-  layout = best_layout(site.without_cuts(), seed, restart_effort)
-  if layout.is_finished() { layout } else { none }
+  proposal = best_layout(site.without_cuts(), seed, restart_effort)
+  if proposal.layout.is_finished() { proposal } else { none }
 }
 
-fn cut_layout(site: Site, searched: Site, seed: Int, restart_effort: Int) -> Layout {
+fn cut_layout(site: Site, searched: Site, seed: Int, restart_effort: Int) -> Proposal {
   var board = Board(searched), backtracker = Backtracker(board, seed)
   outcome: Outcome = if is_ruled_out(fixing.remainder(searched)) {
     :impossible
@@ -28,50 +28,23 @@ fn cut_layout(site: Site, searched: Site, seed: Int, restart_effort: Int) -> Lay
   var on_lattice = best_on_lattices(searched, edit backtracker, effort, is_hopeless, edit misses)
   backtracker.move_to(on_lattice)
   try_without_rations(edit on_lattice, edit backtracker)
-  use_own_stock(edit on_lattice, edit backtracker)
+  use_own_stock(searched, edit on_lattice, edit backtracker)
   relaying.reduce_cuts(edit on_lattice, edit backtracker)
   if outcome is not :filled or (on_lattice.is_finished() and on_lattice.cuts <= board.cuts) {
     board = on_lattice
   }
 
-  layout = relaid_layout(site, edit board, edit backtracker, outcome)
-  if not (1 <= layout.suggested.size <= max_suggested_for_push) { return layout }
+  proposal = finish_off(site, edit board, edit backtracker, outcome)
+  if not (1 <= proposal.layout.suggested.size <= max_suggested_for_push) { return proposal }
 
   var found = last_push.finish(
     searched,
     edit misses,
     edit backtracker,
     budget.allowance(board, effort),
-  ) else return layout
+  ) else return proposal
   if found.shortfall == 0 { relaying.reduce_cuts(edit found, edit backtracker) }
-  relaid_layout(site, edit found, edit backtracker, outcome)
-}
-
-// Breaks up the clusters, unless that moves a borrowed slab to where no spare can stand in for it.
-fn relaid_layout(
-  site: Site,
-  edit board: Board,
-  edit backtracker: Backtracker,
-  outcome: Outcome,
-) -> Layout {
-  backtracker.move_to(board)
-  before = settled_layout(site, board, outcome)
-  relaying.break_up_clusters(edit board, edit backtracker)
-  after = Layout { ..settled_layout(site, board, outcome), twins_before: before.twins_after }
-  if before.is_finished() and not after.is_finished() { before } else { after }
-}
-
-fn settled_layout(site: Site, board: Board, outcome: Outcome) -> Layout {
-  (slabs, suggested) = settling.split_off_suggested(site, settling.tidy(site, board.slabs()))
-  twins = settling.count_twins(site, slabs)
-  Layout {
-    slabs,
-    suggested,
-    has_hole: board.has_hole(),
-    outcome,
-    twins_before: twins,
-    twins_after: twins,
-  }
+  finish_off(site, edit found, edit backtracker, outcome)
 }
 
 // Tries one lattice after another until the patio is finished, and otherwise keeps the nearest

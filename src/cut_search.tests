@@ -1,7 +1,7 @@
 import random
 import ./gardens { garden, rectangle, with_cuts, with_fixed }
 import ./model
-import ./site { SlabSize }
+import ./site { Slab, SlabSize }
 
 fn cut_count(found: Design) -> Int {
   found.plan.slabs.count(slab => model.piece(found.plan.site, slab).size < slab.size().area())

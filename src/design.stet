@@ -4,7 +4,7 @@ part proofs/design
 
 import ./backtrack { Outcome }
 import ./cuts
-import ./layout { Layout }
+import ./layout { Layout, Proposal }
 import ./plan { Plan }
 import ./rules
 import ./site { Line, Site, Slab }
@@ -56,11 +56,12 @@ spec fn has_no_needless_cut(plan: Plan) -> Bool {
   }
 }
 
-pub fn Design.new(site: Site, layout: Layout) -> Design {
+pub fn Design.new(site: Site, proposal: Proposal) -> Design {
   claim identical(result.plan.site, site)
 
-  Layout { slabs, suggested, outcome, twins_before, twins_after, .. } = layout
-  plan = checked(site, slabs)
+  Proposal { layout, outcome, twins_before, twins_after } = proposal
+  Layout { laid, suggested, .. } = layout
+  plan = checked(site, laid)
   if not suggested.is_empty() { check_suggested(plan, suggested) }
   check_purchases_are_needed(plan, suggested)
   check_cuts_are_needed(plan)

@@ -9,7 +9,7 @@ import ./board { Board }
 import ./budget
 import ./grid { Grid }
 import ./lattice { Lattices }
-import ./settling
+import ./layout { Layout }
 import ./site { Site }
 import ./sweep
 import ./trade
@@ -27,14 +27,8 @@ pub fn Misses.new() -> Misses { Misses { all: [] } }
 
 pub fn Misses.note(edit self, site: Site, board: Board) {
   if board.has_hole() or not has_enough_stock(site, board) { return }
-  @all.push(Miss { grid: board.grid, suggested_area: suggested_area(site, board) })
+  @all.push(Miss { grid: board.grid, suggested_area: Layout(site, board).suggested_area() })
   @all.sort_by(miss => miss.suggested_area)
-}
-
-// Spares may stand in for some of the slabs that the board has borrowed.
-fn suggested_area(site: Site, board: Board) -> i128 {
-  (_, suggested) = settling.split_off_suggested(site, settling.tidy(site, board.slabs()))
-  suggested.sum(slab => i128(slab.size().area()))
 }
 
 // On a lattice, a cell with any paving takes a whole cell of slab.
@@ -51,7 +45,7 @@ fn Misses.pick(self, site: Site, edit backtracker: Backtracker) -> Grid? {
   Lattices(site, grid.scale).pick(grid.scale, edit backtracker)
 }
 
-// A board that the stock finishes, if one is found.
+// A board that the stock finishes, if one is found. Spares may stand in for slabs that it borrows.
 pub fn finish(
   site: Site,
   edit misses: Misses,
@@ -71,7 +65,7 @@ pub fn finish(
     if board.has_hole() { continue }
 
     trade.haggle(edit board, edit backtracker, max_effort - spent)
-    if suggested_area(site, board) == 0 { return board }
+    if Layout(site, board).is_finished() { return board }
     misses.note(site, board)
   }
 

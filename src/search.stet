@@ -8,12 +8,11 @@ import ./design { Design }
 import ./fixing
 import ./last_push { Misses }
 import ./lattice { Lattices }
-import ./layout { Layout }
+import ./layout { Proposal, finish_off, split_off_suggested }
 import ./mix
 import ./odd_sizes
 import ./relaying
-import ./settling
-import ./site { Site, Slab }
+import ./site { Site }
 import ./sweep
 import ./trade
 import ./verdict { by_counting, is_ruled_out, needs_cuts }
@@ -26,21 +25,21 @@ pub fn design(site: Site, seed: Int, restart_effort: Int = budget.for_restarts) 
 }
 
 // Searches again without the odd sizes, while that could finish the patio or do away with a hole.
-fn best_layout(site: Site, seed: Int, restart_effort: Int) -> Layout {
+fn best_layout(site: Site, seed: Int, restart_effort: Int) -> Proposal {
   if odd_sizes.set_aside_at_once(site) is some(usual) {
-    layout = layout_with(site, usual, seed, restart_effort)
-    if not layout.has_hole { return layout }
+    found = layout_with(site, usual, seed, restart_effort)
+    if not found.layout.has_hole { return found }
   }
 
   var best = layout_with(site, site, seed, restart_effort), plainer = copy site
-  while not best.is_finished() {
+  while not best.layout.is_finished() {
     plainer = odd_sizes.set_aside(plainer) else break
 
     // With cuts, the lattices have already left them out if the rest are enough.
-    if not best.has_hole and (site.may_cut() or by_counting(plainer) is not none) { break }
+    if not best.layout.has_hole and (site.may_cut() or by_counting(plainer) is not none) { break }
     other = layout_with(site, plainer, seed, restart_effort)
-    if other.is_finished() or (best.has_hole and not other.has_hole) {
-      best = Layout { ..other, outcome: best.outcome }
+    if other.layout.is_finished() or (best.layout.has_hole and not other.layout.has_hole) {
+      best = Proposal { ..other, outcome: best.outcome }
     }
   }
 
@@ -48,7 +47,7 @@ fn best_layout(site: Site, seed: Int, restart_effort: Int) -> Layout {
 }
 
 // `searched` is the site with just the stock that the search may use.
-fn layout_with(site: Site, searched: Site, seed: Int, restart_effort: Int) -> Layout {
+fn layout_with(site: Site, searched: Site, seed: Int, restart_effort: Int) -> Proposal {
   if site.may_cut() {
     cut_layout(site, searched, seed, restart_effort)
   } else {
@@ -56,7 +55,7 @@ fn layout_with(site: Site, searched: Site, seed: Int, restart_effort: Int) -> La
   }
 }
 
-fn whole_layout(site: Site, seed: Int, restart_effort: Int) -> Layout {
+fn whole_layout(site: Site, seed: Int, restart_effort: Int) -> Proposal {
   var board = Board(site), backtracker = Backtracker(board, seed)
   outcome = try_every_layout(edit board, edit backtracker)
   if outcome is not :filled {
@@ -66,19 +65,8 @@ fn whole_layout(site: Site, seed: Int, restart_effort: Int) -> Layout {
   }
 
   try_without_rations(edit board, edit backtracker)
-  use_own_stock(edit board, edit backtracker)
-  twins_before = board.twins
-  relaying.break_up_clusters(edit board, edit backtracker)
-  has_hole = board.has_hole()
-  suggested = lift_borrowed(edit board)
-  Layout {
-    slabs: board.slabs(),
-    suggested,
-    has_hole,
-    outcome,
-    twins_before,
-    twins_after: board.twins,
-  }
+  use_own_stock(site, edit board, edit backtracker)
+  finish_off(site, edit board, edit backtracker, outcome)
 }
 
 // A small patio is settled here, one way or the other.
@@ -89,9 +77,10 @@ fn try_every_layout(edit board: Board, edit backtracker: Backtracker) -> Outcome
 }
 
 // If buying the borrowed slabs wouldn't finish this layout, lays what we have in their place.
-fn use_own_stock(edit board: Board, edit backtracker: Backtracker) {
+fn use_own_stock(site: Site, edit board: Board, edit backtracker: Backtracker) {
   if not board.has_hole() { return }
-  _ = lift_borrowed(edit board)
+  (_, borrowed) = split_off_suggested(site, board.pieces().map(piece => board.slab(piece)))
+  _ = board.lift_slabs(borrowed)
   sweep.fill(edit board, edit backtracker, budget.for_stage(board), may_borrow: false)
 }
 
@@ -141,18 +130,4 @@ fn try_without_rations(edit best: Board, edit backtracker: Backtracker) {
 fn pave(edit board: Board, edit backtracker: Backtracker, effort_each: Int, from_fixed: Bool) {
   sweep.fill(edit board, edit backtracker, effort_each, from_fixed: from_fixed)
   trade.repay(edit board, edit backtracker, effort_each)
-}
-
-// Takes the last slabs of each size that's overdrawn, so the gaps gather at the bottom of the plan.
-fn lift_borrowed(edit board: Board) -> List<Slab> {
-  var lifted = List<Slab>()
-  pieces = board.pieces()
-  for piece in reverse pieces {
-    if board.pallets[piece.kind].laid > board.pallets[piece.kind].count {
-      board.lift(piece)
-      lifted.push(board.slab(piece))
-    }
-  }
-
-  lifted.reversed()
 }

@@ -42,7 +42,7 @@ fn flush(site: Site, slab: Slab) -> Slab {
 }
 
 // A count is negative if slabs of that size were borrowed.
-fn left_over(site: Site, slabs: [Slab]) -> Map<SlabSize, Int> {
+pub fn left_over(site: Site, slabs: [Slab]) -> Map<SlabSize, Int> {
   var left = Map<SlabSize, Int>()
   for size, count in site.stock { left[size] = count }
   for slab in slabs { left[slab.size()] -= 1 }
@@ -78,20 +78,6 @@ fn use_stand_ins(site: Site, edit slabs: List<Slab>) {
       slab = flush(site, spare)
     }
   }
-}
-
-// Returns the slabs that are in stock, and the last ones of each size that's overdrawn. The
-// fixed slabs have first call on the stock.
-pub fn split_off_suggested(site: Site, slabs: [Slab]) -> (List<Slab>, List<Slab>) {
-  fixed = Set.of(site.fixed)
-  var left = left_over(site, site.fixed), laid = List<Slab>(), suggested = List<Slab>()
-  for slab in slabs {
-    is_fixed = fixed.has(slab)
-    if not is_fixed { left[slab.size()] -= 1 }
-    if is_fixed or left[slab.size()] >= 0 { laid.push(slab) } else { suggested.push(slab) }
-  }
-
-  (laid, suggested)
 }
 
 // The pairs of pieces that share a joint, and are cut from slabs of one size.

@@ -22,13 +22,6 @@ test "slabs that touch only where they overhang aren't twins" {
   expect count_twins(garden(9, "2x2 2", "##T#\n#T##"), slabs) == 0
 }
 
-test "a fixed slab isn't the one to buy, even if it's the last of its size" {
-  (first, last) = (slab(0, 0, 2, 1), slab(2, 0, 2, 1))
-  (laid, suggested) =
-    split_off_suggested(with_fixed([last], garden(9, "2x1 1", "####")), [first, last])
-  expect laid == [last] and suggested == [first]
-}
-
 test "a spare makes any piece of a size that's overdrawn, so that a slab is freed for the rest" {
   site = with_cuts(1, garden(9, "2x2 1, 3x3 1, 9x9 1", "..##\n####\n####\n..##"))
   expect tidy(site, [slab(0, 1, 2, 2), slab(2, 1, 2, 2)]) == [slab(-1, 1, 3, 3), slab(2, 1, 2, 2)]
