@@ -127,6 +127,8 @@ pub fn Board.ration(edit self, kinds: [Size]) {
   for kind in 0..@pallets.size { @pallets[kind].is_rationed = kinds.has(kind) }
 }
 
+pub fn Board.has_rations(self) -> Bool { @pallets.any(pallet => pallet.is_rationed) }
+
 // The longest side of the sizes that aren't rationed. Patches are kept in proportion to it.
 pub fn Board.usual_side(self) -> Length {
   sides = @pallets.filter(pallet => not pallet.is_rationed).map(pallet => pallet.size.long)

@@ -82,3 +82,12 @@ test "a piece's waste counts against the stock before the rest is laid" {
     pieces.map(piece => (piece.width * piece.height, board.final_shortfall_with(piece)))
   ) == Set.of([(4, -2), (2, 0), (1, 1)])
 }
+
+test "a layout that more slabs would finish beats one with a hole, even if it has more bare" {
+  var borrowing = Board(garden(9, "2x1 0, 3x1 1", "####"))
+  var holed = copy borrowing
+  cells = holed.bare_cells()
+  for at in [cells[0], cells[2]] { borrowing.lay(Piece { at, kind: 0, width: 2, height: 1 }) }
+  holed.lay(Piece { at: cells[0], kind: 1, width: 3, height: 1 })
+  expect borrowing.faults() < holed.faults()
+}

@@ -42,7 +42,7 @@ fn Misses.pick(self, site: Site, edit backtracker: Backtracker) -> Grid? {
   count = @all.count(miss => miss.suggested_area <= worst.suggested_area)
   grid = @all[backtracker.between(0, count - 1)].grid
   if backtracker.between(1, 4) > 1 { return grid }
-  Lattices(site, grid.scale).pick(grid.scale, edit backtracker)
+  Lattices(site, grid.scale).pick(edit backtracker)
 }
 
 // A board that the stock finishes, if one is found. Spares may stand in for slabs that it borrows.

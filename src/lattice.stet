@@ -51,10 +51,15 @@ pub fn Lattices.new(site: Site, preferred: Length) -> Lattices {
   }
 }
 
-// The first attempt gets the best one, and later attempts stray further.
-pub fn Lattices.pick(self, attempt: Size, edit backtracker: Backtracker) -> Grid {
-  left = early_item(@lefts.first_items(attempt + 1), edit backtracker)
-  top = early_item(@tops.first_items(attempt + 1), edit backtracker)
+// Just the most promising places each way.
+pub fn Lattices.best(self, count: Size) -> Lattices {
+  Lattices { scale: @scale, lefts: @lefts.first_items(count), tops: @tops.first_items(count) }
+}
+
+// Any of them, though the more promising are likelier.
+pub fn Lattices.pick(self, edit backtracker: Backtracker) -> Grid {
+  left = early_item(@lefts, edit backtracker)
+  top = early_item(@tops, edit backtracker)
   Grid { scale: @scale, left, top }
 }
 

@@ -1,20 +1,17 @@
 // Finds a laying plan for a site.
 part cut_search
 
+import ./attempts
 import ./backtrack { Backtracker, Limits, Outcome }
 import ./board { Board }
 import ./budget
 import ./design { Design }
 import ./fixing
 import ./last_push { Misses }
-import ./lattice { Lattices }
-import ./layout { Proposal, finish_off, split_off_suggested }
-import ./mix
+import ./layout { Proposal, finish_off }
 import ./odd_sizes
 import ./relaying
 import ./site { Site }
-import ./sweep
-import ./trade
 import ./verdict { by_counting, is_ruled_out, needs_cuts }
 
 pub fn design(site: Site, seed: Int, restart_effort: Int = budget.for_restarts) -> Design {
@@ -61,11 +58,11 @@ fn whole_layout(site: Site, seed: Int, restart_effort: Int) -> Proposal {
   if outcome is not :filled {
     // A stretch that's out of step doesn't call off the restarts, which can leave less ground bare.
     may_restart = by_counting(site) is none and outcome is not :impossible
-    board = best_attempt(board, edit backtracker, if may_restart { restart_effort } else { 0 })
+    board =
+      attempts.best_on_grid(board, edit backtracker, if may_restart { restart_effort } else { 0 })
   }
 
-  try_without_rations(edit board, edit backtracker)
-  use_own_stock(site, edit board, edit backtracker)
+  deal_with_hole(site, edit board, edit backtracker)
   finish_off(site, edit board, edit backtracker, outcome)
 }
 
@@ -76,58 +73,14 @@ fn try_every_layout(edit board: Board, edit backtracker: Backtracker) -> Outcome
   backtracker.fill(edit board, board.bare_cells(), limits)
 }
 
-// If buying the borrowed slabs wouldn't finish this layout, lays what we have in their place.
-fn use_own_stock(site: Site, edit board: Board, edit backtracker: Backtracker) {
-  if not board.has_hole() { return }
-  (_, borrowed) = split_off_suggested(site, board.pieces().map(piece => board.slab(piece)))
-  _ = board.lift_slabs(borrowed)
-  sweep.fill(edit board, edit backtracker, budget.for_stage(board), may_borrow: false)
-}
-
-// Starts again from bare ground until the patio is finished, and otherwise keeps the nearest miss.
-fn best_attempt(empty: Board, edit backtracker: Backtracker, restart_effort: Int) -> Board {
-  effort_limit = backtracker.effort + budget.allowance(empty, restart_effort)
-  var best = attempt(empty, edit backtracker)
-  for _ in 0..budget.max_restarts {
-    if best.is_finished() or backtracker.effort >= effort_limit { break }
-    board = attempt(empty, edit backtracker)
-    if board.faults() < best.faults() { best = board }
+// Buying slabs can't finish a board that has a hole. If it keeps one, it's laid from stock alone.
+fn deal_with_hole(searched: Site, edit board: Board, edit backtracker: Backtracker) {
+  backtracker.move_to(board)
+  if board.has_hole() and board.has_rations() {
+    attempts.retry_for_shopping_list(edit board, edit backtracker)
   }
 
-  best
-}
-
-// An outsize slab that's borrowed leaves too large a patch to trade back, so those are rationed.
-// So is an odd size that's only in the stock because it's fixed.
-fn attempt(empty: Board, edit backtracker: Backtracker, from_fixed: Bool = false) -> Board {
-  effort_before = backtracker.effort
-  var board = copy empty
-  board.ration(mix.outsize_kinds(empty) + odd_sizes.fixed_kinds(empty))
-  pave(edit board, edit backtracker, budget.for_stage(empty), from_fixed)
-  if not has_hole_on_rations(board) { return board }
-
-  // The ration may have run out before an awkward spot that needed it. Trying without one takes
-  // about as long again, and isn't charged to the restarts.
-  var unrationed = copy empty, uncharged = copy backtracker
-  pave(edit unrationed, edit uncharged, (backtracker.effort - effort_before) / 2, from_fixed)
-  if unrationed.is_finished() { unrationed } else { board }
-}
-
-fn has_hole_on_rations(board: Board) -> Bool {
-  board.has_hole() and board.pallets.any(pallet => pallet.is_rationed)
-}
-
-// If every attempt has left a hole, it may be that more of the rationed sizes have to be bought.
-fn try_without_rations(edit best: Board, edit backtracker: Backtracker) {
-  if not has_hole_on_rations(best) { return }
-  var board = copy best
-  for piece in best.pieces() { board.lift(piece) }
-  board.ration([])
-  pave(edit board, edit backtracker, budget.for_stage(board), from_fixed: false)
-  if not board.has_hole() { best = board }
-}
-
-fn pave(edit board: Board, edit backtracker: Backtracker, effort_each: Int, from_fixed: Bool) {
-  sweep.fill(edit board, edit backtracker, effort_each, from_fixed: from_fixed)
-  trade.repay(edit board, edit backtracker, effort_each)
+  if board.has_hole() {
+    attempts.use_own_stock(searched, edit board, edit backtracker)
+  }
 }

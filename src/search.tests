@@ -1,5 +1,4 @@
 import random
-import ./board { Piece }
 import ./gardens { garden, rectangle, with_fixed }
 import ./model
 import ./site { Ground, Slab, SlabSize }
@@ -104,54 +103,12 @@ test "no slabs are suggested if buying them wouldn't finish the plan" {
   expect found.suggested == [] and found.plan.slabs.size == 1
 }
 
-// No attempt finishes this, and most leave holes as well as borrowing slabs.
-fn tight_site() -> Site {
-  garden(4, "2x1 10, 2x2 7, 3x2 4", "#\n.\n" + rectangle(9, 8))
-}
-
-test "restarts keep the nearest miss" {
-  set_time_limit(120s)
-  empty = Board(tight_site())
-  var improved = 0
-  for seed in 1..=3 {
-    var once = Backtracker(empty, seed), again = Backtracker(empty, seed)
-    first = attempt(empty, edit once)
-    best = best_attempt(empty, edit again, 20_000_000)
-    expect best.faults() <= first.faults()
-    if best.bare_area < first.bare_area { improved += 1 }
-  }
-
-  expect improved > 0
-}
-
 test "a patio that's out of step still gets its restarts" {
   set_time_limit(120s)
   site = garden(10, "4x2 32, 4x4 32, 6x4 32", rectangle(41, 32))
   (once, again) = (design(site, 3, restart_effort: 0), design(site, 3, restart_effort: 250_000_000))
   expect again.verdict is :out_of_step(2, _)
   expect again.plan.bare.size < once.plan.bare.size
-}
-
-test "a layout that more slabs would finish beats one with a hole, even if it has more bare" {
-  var borrowing = Board(garden(9, "2x1 0, 3x1 1", "####"))
-  var holed = copy borrowing
-  cells = holed.bare_cells()
-  for at in [cells[0], cells[2]] { borrowing.lay(Piece { at, kind: 0, width: 2, height: 1 }) }
-  holed.lay(Piece { at: cells[0], kind: 1, width: 3, height: 1 })
-  expect borrowing.faults() < holed.faults()
-}
-
-test "if borrowed slabs wouldn't finish the plan, spare ones are laid in their place" {
-  set_time_limit(120s)
-
-  // This repeats the search as far as its first attempt.
-  var board = Board(tight_site()), backtracker = Backtracker(board, 1)
-  limits = Limits { effort: budget.for_every_layout(board), shortfall: 0 }
-  expect backtracker.fill(edit board, board.bare_cells(), limits) == :impossible
-  first = attempt(board, edit backtracker)
-
-  found = design(tight_site(), 1)
-  expect found.suggested == [] and found.plan.bare.size < first.bare_area + first.shortfall
 }
 
 // An even mix is only an aim. Small slabs fit in more places, and end up about twice as common.
