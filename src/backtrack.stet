@@ -3,7 +3,7 @@ import random { Rng }
 import ./board { Board, Cell, Piece }
 import ./mix { Mix }
 
-pub type Outcome = filled | impossible | out_of_steps
+pub type Outcome = filled | impossible | out_of_effort
 
 // The board's shortfall, twins and cuts may not go above these. Laying a slab never lowers them.
 pub data Limits {
@@ -49,7 +49,7 @@ pub fn Backtracker.shuffled(edit self, take pieces: List<Piece>) -> List<Piece> 
 pub fn Backtracker.fill(edit self, edit board: Board, targets: [Cell], limits: Limits) -> Outcome {
   @has_skipped_pieces = false
   outcome = @descend(edit board, targets, limits, @effort + limits.effort)
-  if outcome is :impossible and @has_skipped_pieces { :out_of_steps } else { outcome }
+  if outcome is :impossible and @has_skipped_pieces { :out_of_effort } else { outcome }
 }
 
 // Each level covers a target and pays for every target, so the depth is at most the square root
@@ -62,7 +62,7 @@ fn Backtracker.descend(
   effort_limit: Int,
 ) -> Outcome {
   var choices = @fewest_choices(edit board, targets, limits, effort_limit) else return :filled
-  if not choices.is_empty() and @effort > effort_limit { return :out_of_steps }
+  if not choices.is_empty() and @effort > effort_limit { return :out_of_effort }
 
   while not choices.is_empty() {
     piece = @draw(board, edit choices)
@@ -70,7 +70,7 @@ fn Backtracker.descend(
     outcome = @descend(edit board, targets, limits, effort_limit)
     if outcome is :filled { return outcome }
     board.lift(piece)
-    if outcome is :out_of_steps { return outcome }
+    if outcome is :out_of_effort { return outcome }
   }
 
   :impossible

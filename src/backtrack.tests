@@ -20,7 +20,7 @@ test "trying a large slab in the open pays for each way that it could lie" {
 }
 
 test "nothing is ruled out if a slab could overhang in too many ways to try them all" {
-  for (side, outcome) in [(10, Outcome.impossible), (40, :out_of_steps)] {
+  for (side, outcome) in [(10, Outcome.impossible), (40, :out_of_effort)] {
     var board = Board(with_cuts(99, garden(9, "{side + 1}x{side + 1} 1", rectangle(side, side))))
     var backtracker = Backtracker(board, 1)
     expect backtracker.fill(edit board, board.bare_cells(), Limits { effort: 1_000_000 }) == outcome

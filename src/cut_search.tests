@@ -1,7 +1,10 @@
+// The tests of search.stet on sites with a `cut` line.
 import random
+import ./design { Design }
 import ./gardens { garden, rectangle, with_cuts, with_fixed }
 import ./model
-import ./site { Slab, SlabSize }
+import ./search
+import ./site { Site, Slab, SlabSize }
 
 fn cut_count(found: Design) -> Int {
   found.plan.slabs.count(slab => model.piece(found.plan.site, slab).size < slab.size().area())
@@ -9,7 +12,7 @@ fn cut_count(found: Design) -> Int {
 
 test "a patio that whole slabs finish gets the same plan with a `cut` line" {
   (site, seed) = (garden(5, "1x1 20, 2x1 20, 2x2 20, 9x9 1", rectangle(7, 6)), each(1..=3))
-  (plain, found) = (design(site, seed), design(with_cuts(1, site), seed))
+  (plain, found) = (search.design(site, seed), search.design(with_cuts(1, site), seed))
   expect found.plan.slabs == plain.plan.slabs
   expect (found.twins_before, found.twins_after) == (plain.twins_before, plain.twins_after)
 }
@@ -24,7 +27,7 @@ test "with cuts, a small patio is finished just when the model finds a layout" {
       site.stock[SlabSize.of(rng.between(2, 5), rng.between(1, 4))] = rng.between(1, 4)
     }
 
-    found = design(site, seed, restart_effort: 0)
+    found = search.design(site, seed, restart_effort: 0)
     expect found.verdict != :gave_up and found.plan.is_complete() == model.has_layout(site)
     expect found.twins_after == model.count_cut_twins(site, found.plan.slabs)
     cut_plans += Int(found.plan.is_complete() and cut_count(found) > 0)
@@ -37,12 +40,13 @@ test "with cuts, a small patio is finished just when the model finds a layout" {
 
 test "few small slabs are cut, if whole ones miss by only a square" {
   set_time_limit(120s)
-  found = design(with_cuts(1, garden(7, "2x1 40, 2x2 40, 3x2 40", rectangle(15, 13))), each(1..=3))
+  found =
+    search.design(with_cuts(1, garden(7, "2x1 40, 2x2 40, 3x2 40", rectangle(15, 13))), each(1..=3))
   expect found.verdict == :complete and cut_count(found) <= 3
 }
 
 test "a slab that's far larger than the grid is cut to fit" {
-  found = design(with_cuts(2, garden(1, "1000000000x1000000000 1", "###.\n####\n####")), 1)
+  found = search.design(with_cuts(2, garden(1, "1000000000x1000000000 1", "###.\n####\n####")), 1)
   expect found.plan.slabs == [Slab { x: 0, y: 0, width: 1_000_000_000, height: 1_000_000_000 }]
 }
 
@@ -54,7 +58,7 @@ test "a patio in inches is finished with few cuts, and its clusters are broken u
   set_time_limit(120s)
   beside_pit = "{"#".repeat(65)}{"T".repeat(30)}{"#".repeat(151)}\n"
   with_pit = rectangle(246, 58) + beside_pit.repeat(30) + rectangle(246, 99)
-  found = design(in_inches(each(with_pit, rectangle(241, 192))), 1)
+  found = search.design(in_inches(each(with_pit, rectangle(241, 192))), 1)
   expect found.verdict == :complete and cut_count(found) <= 40
   expect found.twins_after <= found.twins_before / 2
 }
@@ -62,12 +66,12 @@ test "a patio in inches is finished with few cuts, and its clusters are broken u
 test "slabs of one size are staggered, though that's out of step with them" {
   set_time_limit(120s)
   site = with_cuts(2, garden(99, "4x4 99", rectangle(26, 22)))
-  expect design(site, 1, restart_effort: 0).verdict == :complete
+  expect search.design(site, 1, restart_effort: 0).verdict == :complete
 }
 
 test "there's no layout if the patio needs cuts and every slab is too small to cut" {
   site = with_cuts(12, garden(99, "12x12 99", rectangle(49, 48)))
-  expect design(site, 1).verdict == :impossible
+  expect search.design(site, 1).verdict == :impossible
 }
 
 test "with cuts and fixed slabs, a small patio is finished just when the model finds a layout" {
@@ -81,7 +85,7 @@ test "with cuts and fixed slabs, a small patio is finished just when the model f
     }
 
     model.fix_at_random(edit site, edit rng)
-    found = design(site, seed, restart_effort: 0)
+    found = search.design(site, seed, restart_effort: 0)
     expect found.verdict != :gave_up and found.plan.is_complete() == model.has_layout(site)
     expect site.fixed.all(slab => found.plan.slabs.has(slab))
     expect found.twins_after == model.count_cut_twins(site, found.plan.slabs)
@@ -97,13 +101,14 @@ test "a patio in inches is laid out from its doorstep, even one of an odd depth"
   doorstep = Slab { x: 53, y: 0, width: 36, height: each(24, 19) }
   var site = with_fixed([doorstep], in_inches(rectangle(143, 111)))
   site.stock[SlabSize.of(36, 19)] = 1
-  expect design(site, 1).verdict == :complete
+  expect search.design(site, 1).verdict == :complete
 }
 
 test "there's no layout if a fixed slab leaves a sliver against the edge" {
   set_time_limit(120s)
   doorstep = Slab { x: 53, y: 2, width: 36, height: 24 }
-  expect design(with_fixed([doorstep], in_inches(rectangle(143, 111))), 1).verdict == :impossible
+  expect search.design(with_fixed([doorstep], in_inches(rectangle(143, 111))), 1).verdict
+    == :impossible
 }
 
 test "a path is laid both ways from a fixed slab, though its two ends are out of step" {
@@ -111,5 +116,5 @@ test "a path is laid both ways from a fixed slab, though its two ends are out of
   across = Slab { x: 105, y: 0, width: 37, height: 36 }
   var site = with_fixed([across], in_inches(rectangle(246, 36)))
   site.stock[across.size()] = 1
-  expect design(site, 1).verdict == :complete
+  expect search.design(site, 1).verdict == :complete
 }

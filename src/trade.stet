@@ -7,13 +7,13 @@ import ./patch
 
 const effort_per_try = 20_000
 const effort_per_hard_try = 100_000
-const max_idle_passes = 50
+const max_idle_rounds = 50
 const max_idle_effort = 15_000_000
 
 pub fn repay(edit board: Board, edit backtracker: Backtracker, max_effort: Int) {
   effort_limit = backtracker.effort + max_effort
-  var idle_passes = 0
-  while idle_passes < max_idle_passes {
+  var idle_rounds = 0
+  while idle_rounds < max_idle_rounds {
     owed = board.shortfall
     for piece in backtracker.shuffled(board.pieces()) {
       if board.shortfall <= least_shortfall(board) or backtracker.effort >= effort_limit { return }
@@ -24,7 +24,7 @@ pub fn repay(edit board: Board, edit backtracker: Backtracker, max_effort: Int) 
       _ = patch.relay(edit board, edit backtracker, piece.at, radius, limits)
     }
 
-    idle_passes = if board.shortfall < owed { 0 } else { idle_passes + 1 }
+    idle_rounds = if board.shortfall < owed { 0 } else { idle_rounds + 1 }
   }
 }
 
