@@ -66,7 +66,7 @@ pub fn best_on_lattices(
 fn attempt(empty: Board, edit backtracker: Backtracker, from_fixed: Bool = false) -> Board {
   effort_before = backtracker.effort
   rationed = mix.outsize_kinds(empty) + odd_sizes.fixed_kinds(empty)
-  board = paved(empty, edit backtracker, rationed, budget.for_stage(empty), from_fixed)
+  board = paved(copy empty, edit backtracker, rationed, budget.for_stage(empty), from_fixed)
   if not (board.has_hole() and board.has_rations()) { return board }
 
   spent = backtracker.effort - effort_before
@@ -83,7 +83,7 @@ fn retry_to_finish(
   from_fixed: Bool,
 ) -> Board? {
   var uncharged = copy backtracker
-  board = paved(empty, edit uncharged, rationed: [], effort / 2, from_fixed)
+  board = paved(copy empty, edit uncharged, rationed: [], effort / 2, from_fixed)
   if board.is_finished() { board } else { none }
 }
 
