@@ -1,9 +1,8 @@
-import ./gardens { garden, rectangle, with_cuts }
-import ./model
+import ./gardens { garden, planted, rectangle, with_cuts }
 
 test "a patio that has a layout is never ruled out, however little effort is allowed" (seed: u32) {
   var rng = random.new(seed)
-  site = model.planted(rng.between(3, 9), rng.between(3, 9), edit rng).site
+  site = planted(rng.between(3, 9), rng.between(3, 9), edit rng).site
   for effort in [0, 100, 1000, 10_000, 100_000] {
     var board = Board(site), backtracker = Backtracker(board, seed)
     outcome = backtracker.fill(edit board, board.bare_cells(), Limits { effort, shortfall: 0 })

@@ -1,5 +1,5 @@
 import random
-import ./gardens { garden, rectangle, with_cuts }
+import ./gardens { garden, planted, random_site, rectangle, with_cuts }
 import ./model
 
 fn Board.piece_for(self, slab: Slab) -> Piece {
@@ -13,8 +13,8 @@ fn Board.piece_for(self, slab: Slab) -> Piece {
 
 fn expect_layout_is_offered(seed: u32) {
   var rng = random.new(seed)
-  planted = model.planted(rng.between(3, 12), rng.between(3, 12), edit rng)
-  var board = Board(planted.site), slabs = copy planted.slabs
+  known = planted(rng.between(3, 12), rng.between(3, 12), edit rng)
+  var board = Board(known.site), slabs = copy known.slabs
   rng.shuffle(edit slabs)
   for slab in slabs {
     piece = board.piece_for(slab)
@@ -35,7 +35,9 @@ test "each slab of a good layout is offered on each of its cells, in whatever or
   expect_layout_is_offered(seed)
 }
 
-test "that holds for a layout that has a coarser grid too" { expect_layout_is_offered(1977561528) }
+test "each slab of a good layout is offered, where a cell is larger than a square" {
+  expect_layout_is_offered(1977561528)
+}
 
 test "a slab covers a peg wherever it lies" {
   board = Board(garden(9, "4x3 1, 5x5 1", rectangle(9, 9)))
@@ -48,7 +50,7 @@ test "a slab covers a peg wherever it lies" {
 // With cuts, "No layout" rests on this.
 test "the pieces that are offered and fit are just those that the model allows" (seed: u32) {
   var rng = random.new(seed)
-  var site = with_cuts(rng.between(1, 2), model.random_site(6, 5, edit rng))
+  var site = with_cuts(rng.between(1, 2), random_site(6, 5, edit rng))
   site.stock[SlabSize.of(rng.between(6, 12), rng.between(1, 9))] = 1
   var board = Board(site), slabs = List<Slab>()
   for _ in 0..8 {

@@ -1,7 +1,7 @@
 // The tests of search.stet on sites with a `cut` line.
 import random
 import ./design { Design }
-import ./gardens { garden, rectangle, with_cuts, with_fixed }
+import ./gardens { fix_at_random, garden, random_site, rectangle, with_cuts, with_fixed }
 import ./model
 import ./search
 import ./site { Site, Slab, SlabSize }
@@ -21,7 +21,7 @@ test "with cuts, a small patio is finished just when the model finds a layout" {
   set_time_limit(120s)
   var rng = random.new(each(1..=3)), cut_plans = 0, ruled_out = 0
   for seed in 0..40 {
-    var site = with_cuts(rng.between(1, 2), model.random_site(rng.between(3, 5), 4, edit rng))
+    var site = with_cuts(rng.between(1, 2), random_site(rng.between(3, 5), 4, edit rng))
     site.stock = Map()
     for _ in 0..rng.between(1, 3) {
       site.stock[SlabSize.of(rng.between(2, 5), rng.between(1, 4))] = rng.between(1, 4)
@@ -78,13 +78,13 @@ test "with cuts and fixed slabs, a small patio is finished just when the model f
   set_time_limit(120s)
   var rng = random.new(each(1..=3)), cut_plans = 0, ruled_out = 0
   for seed in 0..50 {
-    var site = with_cuts(rng.between(1, 2), model.random_site(rng.between(3, 5), 4, edit rng))
+    var site = with_cuts(rng.between(1, 2), random_site(rng.between(3, 5), 4, edit rng))
     site.stock = Map()
     for _ in 0..3 {
       site.stock[SlabSize.of(rng.between(2, 4), rng.between(1, 3))] = rng.between(1, 4)
     }
 
-    model.fix_at_random(edit site, edit rng)
+    fix_at_random(edit site, edit rng)
     found = search.design(site, seed, restart_effort: 0)
     expect found.verdict != :gave_up and found.plan.is_complete() == model.has_layout(site)
     expect site.fixed.all(slab => found.plan.slabs.has(slab))

@@ -1,6 +1,5 @@
 import random
-import ./gardens { garden, rectangle }
-import ./model
+import ./gardens { Zoom, garden, random_site, rectangle }
 import ./search
 import ./site_file
 
@@ -73,12 +72,12 @@ test "a patio in inches is drawn small enough to read on one page" {
 }
 
 fn drawn_at(scale: Int, site: Site) -> Text {
-  svg(search.design(model.Zoom { scale, left: 0, top: 0 }.site(site), 1))
+  svg(search.design(Zoom { scale, left: 0, top: 0 }.site(site), 1))
 }
 
 test "a picture is hardly larger for being on a finer grid" {
   var rng = random.new(each(1..=8))
-  var site = model.random_site(rng.between(4, 7), rng.between(4, 6), edit rng)
+  var site = random_site(rng.between(4, 7), rng.between(4, 6), edit rng)
   site.stock = Map.of_pairs([(SlabSize.of(2, 1), rng.between(1, 6)), (SlabSize.of(1, 1), 1)])
   (coarse, fine) = (drawn_at(3, site), drawn_at(30, site))
   expect coarse.contains("UNFINISHED") and fine.size <= coarse.size * 11 / 10

@@ -1,5 +1,5 @@
 import random
-import ./gardens { garden, rectangle, slab, with_fixed }
+import ./gardens { fix_at_random, garden, random_site, rectangle, slab, with_fixed }
 import ./model
 
 test "the remainder has neither the fixed slabs nor the ground beneath them" {
@@ -25,9 +25,9 @@ test "a slab of an odd size needs no finer lattice, if its odd side is against t
 test "no cell holds part of a fixed slab along with other paving" {
   var rng = random.new(1)
   for _ in 0..2000 {
-    var site = model.random_site(rng.between(3, 5), rng.between(2, 4), edit rng)
+    var site = random_site(rng.between(3, 5), rng.between(2, 4), edit rng)
     if site.stock.is_empty() { continue }
-    model.fix_at_random(edit site, edit rng)
+    fix_at_random(edit site, edit rng)
     Anchor { scale, x, y } = Anchor(site, rng.between(2, 6))
     (left, top) = (x else rng.below(scale), y else rng.below(scale))
     for fixed in site.fixed {

@@ -34,7 +34,7 @@ test "a long size that's never laid doesn't spoil the relaying" {
   expect percent_left("100x1 0", 1) <= 25
 }
 
-test "nor does a long size of any shape or number" {
+test "a long size of any shape or number doesn't spoil the relaying" {
   set_time_limit(120s)
   seed = each(1..=4)
   var rng = random.new(seed)

@@ -1,5 +1,5 @@
 import random
-import ./gardens { garden, rectangle, with_fixed }
+import ./gardens { Zoom, fix_at_random, garden, random_site, rectangle, with_fixed }
 import ./model
 import ./site { Ground, Slab, SlabSize }
 import ./verdict { Verdict }
@@ -65,7 +65,7 @@ test "up to 7 by 6, a reason is given just when the model finds no layout" {
   set_time_limit(120s)
   var rng = random.new(each(1..=4)), verdicts = List<Verdict>()
   for seed in 0..100 {
-    site = model.random_site(rng.between(4, 7), rng.between(4, 6), edit rng)
+    site = random_site(rng.between(4, 7), rng.between(4, 6), edit rng)
     verdict = design(site, seed).verdict
     expect verdict != :gave_up and (verdict == :complete) == model.has_layout(site)
     verdicts.push(verdict)
@@ -133,8 +133,8 @@ test "a patio gets the same plan, however fine its grid is" {
   set_time_limit(120s)
   seed = each(1..=40)
   var rng = random.new(seed)
-  site = model.random_site(rng.between(4, 7), rng.between(4, 6), edit rng)
-  zoom = model.Zoom.random(edit rng)
+  site = random_site(rng.between(4, 7), rng.between(4, 6), edit rng)
+  zoom = Zoom.random(edit rng)
   var fine_site = zoom.site(site)
   fine_site.seam_limit += rng.below(zoom.scale)  // This is too little to allow another slab.
   (coarse, fine) = (design(site, seed), design(fine_site, seed))
@@ -151,9 +151,9 @@ test "with fixed slabs, a reason is given just when the model finds no layout th
   set_time_limit(120s)
   var rng = random.new(each(1..=3)), finished = 0, spoiled = 0
   for seed in 0..80 {
-    free = model.random_site(rng.between(4, 6), rng.between(4, 5), edit rng)
+    free = random_site(rng.between(4, 6), rng.between(4, 5), edit rng)
     var site = copy free
-    model.fix_at_random(edit site, edit rng)
+    fix_at_random(edit site, edit rng)
     found = design(site, seed)
     expect found.verdict != :gave_up and found.plan.is_complete() == model.has_layout(site)
     expect site.fixed.all(slab => found.plan.slabs.has(slab))
@@ -183,9 +183,9 @@ test "a fixed slab isn't the one to buy, even if it's the last of its size" {
 
 test "a patio with fixed slabs gets the same plan, however fine its grid is" {
   var rng = random.new(each(1..=10))
-  var site = model.random_site(6, 5, edit rng)
-  model.fix_at_random(edit site, edit rng)
-  zoom = model.Zoom.random(edit rng)
+  var site = random_site(6, 5, edit rng)
+  fix_at_random(edit site, edit rng)
+  zoom = Zoom.random(edit rng)
   expect design(zoom.site(site), 1).plan.slabs == zoom.slabs(design(site, 1).plan.slabs)
 }
 

@@ -1,5 +1,5 @@
 import random { Rng }
-import ./gardens { slab }
+import ./gardens { random_slab, slab }
 import ./model
 
 const sample = """
@@ -204,7 +204,7 @@ test "the line that's blamed is the first that the model can't follow" {
   for _ in 0..1000 {
     var site = parse(with_lines("")), lines = "", first_bad: Int? = none
     for number in 3..rng.between(4, 9) {
-      next = model.random_slab(site, edit rng)
+      next = random_slab(site, edit rng)
       lines.add("lay {next.width}x{next.height} at {next.x + 1},{next.y + 1}\n")
       if model.can_fix(site, next) {
         site.fixed.push(next)
