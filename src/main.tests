@@ -3,39 +3,49 @@ import server/scenarios { CommandResult, read_file, run_command, write_file }
 import ./gardens { rectangle }
 
 const courtyard: Str = embed "../examples/courtyard.txt"
+const doorstep: Text = "seam 2\nslab 3x3 1\nslab 2x1 3\noutline\n##\n"
 const terrace = "seam 5\nslab 1x1 20\nslab 2x1 20\nslab 2x2 20\noutline\n{rectangle(7, 6)}"
 
 fn with_tool(scene: fn()) {
-  files = [
-    ("step.txt", "seam 2\nslab 3x3 1\nslab 2x1 3\noutline\n##\n"),
-    ("odd.txt", "seam 2\nslab 2x1 3\noutline\n###\n"),
-    ("terrace.txt", terrace),
-    ("courtyard.txt", courtyard),
-    ("typo.txt", "seam 2\nslab 2by1 3\n"),
-  ]
+  files = [("step.txt", doorstep), ("terrace.txt", terrace)]
   scenarios.run(main, autostart: false, files: files.map(x => (x.0, x.1.bytes)), scene)
 }
 
 fn saved_plan() -> Text { read_file("plan.svg") else panic("no plan was saved") }
 
+// The saved plan has to have the report's headline.
+fn expect_report(patio: Str, exit_code: u8, report_text: Str, options: Str = "") {
+  with_tool(() => {
+    write_file("patio.txt", patio)
+    expect run_command("patio.txt plan.svg {options}")
+      == CommandResult { exit_code, stdout: "{report_text}\n" }
+    expect saved_plan().contains(report_text.lines()[0])
+  })
+}
+
+fn expect_refusal(patio: Str, message: Str) {
+  with_tool(() => {
+    write_file("patio.txt", patio)
+    expect run_command("patio.txt plan.svg")
+      == CommandResult { exit_code: 2, stderr: "patio: patio.txt: {message}\n" }
+  })
+}
+
+// Running the command
+
 test "saves the plan and prints the spare list" with scenarios {
-  expected = """
+  expect_report(doorstep, 0, """
     Complete: 2 squares paved with 1 slab
 
     Size    Stock    Laid   Spare
     2x1         3       1       2
     3x3         1       0       1
-
-    """
-  with_tool(() => {
-    expect run_command("step.txt plan.svg") == CommandResult { stdout: expected }
-    expect saved_plan().contains("Complete: 2 squares")
-  })
+    """)
 }
 
 // If the search is changed on purpose, change these figures and README.md's together.
 test "the example prints what README.md shows" with scenarios {
-  expected = """
+  expect_report(courtyard, 0, """
     Complete: 243 squares paved with 84 slabs
     Relaying cut touching pairs of one size from 48 to 2.
 
@@ -44,20 +54,7 @@ test "the example prints what README.md shows" with scenarios {
     2x1        36      27       9
     2x2        26      19       7
     3x2        20      15       5
-
-    """
-  with_tool(() => {
-    expect run_command("courtyard.txt plan.svg") == CommandResult { stdout: expected }
-  })
-}
-
-test "an unfinished patio is reported, and exits with 1" with scenarios {
-  with_tool(() => {
-    result = run_command("odd.txt plan.svg")
-    expect result.exit_code == 1
-    expect result.stdout.starts_with("UNFINISHED: 1 of 3 squares left bare\nEvery slab covers")
-    expect saved_plan().contains("UNFINISHED")
-  })
+    """)
 }
 
 test "--seed chooses the plan, and is 1 if it's left out" with scenarios {
@@ -91,32 +88,11 @@ test "a seed that isn't a number is refused, and the last plan is kept" with sce
   })
 }
 
-test "bad input is explained, and exits with 2" with scenarios {
-  with_tool(() => {
-    expect run_command("absent.txt plan.svg")
-      == CommandResult { exit_code: 2, stderr: "patio: absent.txt: no such file or folder\n" }
-    expect run_command("typo.txt plan.svg") == CommandResult {
-      exit_code: 2,
-      stderr: "patio: typo.txt: line 2: expected a size such as 3x2, with sides from 1 to a billion\n",
-    }
-  })
-}
-
-test "two patios aren't joined across a row of spaces" with scenarios {
-  with_tool(() => {
-    write_file("paths.txt", "seam 4\nslab 2x2 2\noutline\n####\n    \n####\n")
-    expect run_command("paths.txt plan.svg") == CommandResult {
-      exit_code: 2,
-      stderr: "patio: paths.txt: line 5: a row of the outline is blank, so draw it with dots or remove it\n",
-    }
-  })
-}
-
 test "the plan never overwrites the patio file" with scenarios {
   with_tool(() => {
     expect run_command("step.txt ./step.txt")
       == CommandResult { exit_code: 2, stderr: "patio: the plan would overwrite step.txt\n" }
-    expect read_file("step.txt") == "seam 2\nslab 3x3 1\nslab 2x1 3\noutline\n##\n"
+    expect read_file("step.txt") == doorstep
   })
 }
 
@@ -129,12 +105,63 @@ test "a plan that can't be saved exits with 3" with scenarios {
   })
 }
 
-fn expect_report(patio: Str, exit_code: u8, report_text: Str) {
+// Bad patio files
+
+test "bad input is explained, and exits with 2" with scenarios {
   with_tool(() => {
-    write_file("patio.txt", patio)
-    expect run_command("patio.txt plan.svg")
-      == CommandResult { exit_code, stdout: "{report_text}\n" }
+    expect run_command("absent.txt plan.svg")
+      == CommandResult { exit_code: 2, stderr: "patio: absent.txt: no such file or folder\n" }
   })
+
+  expect_refusal(
+    "seam 2\nslab 2by1 3\n",
+    "line 2: expected a size such as 3x2, with sides from 1 to a billion",
+  )
+}
+
+test "the message for an unknown line names every kind of line" with scenarios {
+  expect_refusal("put 2x2\n", "line 1: expected `seam`, `slab`, `cut`, `lay` or `outline`")
+}
+
+test "two patios aren't joined across a row of spaces" with scenarios {
+  expect_refusal(
+    "seam 4\nslab 2x2 2\noutline\n####\n    \n####\n",
+    "line 5: a row of the outline is blank, so draw it with dots or remove it",
+  )
+}
+
+test "a second `cut` line is refused" with scenarios {
+  expect_refusal(
+    "seam 6\nslab 2x2 4\ncut 1\ncut 2\noutline\n###\n###\n",
+    "line 4: the narrowest cut was already given",
+  )
+}
+
+test "there's no column 0" with scenarios {
+  expect_refusal(
+    "seam 6\nslab 2x2 2\nlay 2x2 at 0,1\noutline\n####\n####\n",
+    "line 3: expected a column and a row such as 4,1, each from 1 to a billion",
+  )
+}
+
+test "a slab can't be fixed on a pit, even with a `cut` line" with scenarios {
+  expect_refusal(
+    "seam 6\nslab 2x2 4\ncut 1\nlay 2x2 at 1,1\nlay 2x2 at 3,1\noutline\n###T\n####\n",
+    "line 5: this slab would lie on a tree pit or outside the outline",
+  )
+}
+
+// Cutting slabs
+
+test "nothing is cut if whole slabs finish the patio" with scenarios {
+  rows = "####\n####\n"
+  expect_report("seam 6\nslab 2x2 4\nslab 5x3 1\ncut 1\noutline\n{rows}", 0, """
+    Complete: 8 squares paved with 2 slabs
+
+    Size    Stock    Laid   Spare
+    2x2         4       2       2
+    5x3         1       0       1
+    """)
 }
 
 test "two slabs share the cutting, so that neither is a sliver" with scenarios {
@@ -194,52 +221,7 @@ test "no slab is cut to a size that's spare" with scenarios {
     """)
 }
 
-test "nothing is cut if whole slabs finish the patio" with scenarios {
-  rows = "####\n####\n"
-  expect_report("seam 6\nslab 2x2 4\nslab 5x3 1\ncut 1\noutline\n{rows}", 0, """
-    Complete: 8 squares paved with 2 slabs
-
-    Size    Stock    Laid   Spare
-    2x2         4       2       2
-    5x3         1       0       1
-    """)
-}
-
-test "a patio that's narrower than the narrowest cut has no layout" with scenarios {
-  rows = "####..###\n####..###\n####..###\n####..###\n"
-  expect_report("seam 6\nslab 4x4 2\ncut 4\noutline\n{rows}", 1, """
-    UNFINISHED: 12 of 28 squares left bare
-    No layout of these slabs keeps the rules. Try longer seams, narrower cuts, or more sizes.
-
-    Size    Stock    Laid   Spare
-    4x4         2       1       1
-    """)
-}
-
-test "a suggested slab may be cut, but isn't on the cutting list" with scenarios {
-  rows = "###..###\n###..###\n###..###\n"
-  expect_report("seam 6\nslab 4x4 1\ncut 3\noutline\n{rows}", 1, """
-    UNFINISHED: 9 of 18 squares left bare
-    Your slabs can cover at most 16 squares.
-    More slabs would finish this plan: 1 of 4x4.
-
-    Size    Stock    Laid   Spare
-    4x4         1       1       0
-
-    Cut 1 slab, wasting 7 squares:
-    Slab 1: 4x4 to 3x3
-    """)
-}
-
-test "a second `cut` line is refused" with scenarios {
-  with_tool(() => {
-    write_file("patio.txt", "seam 6\nslab 2x2 4\ncut 1\ncut 2\noutline\n###\n###\n")
-    expect run_command("patio.txt plan.svg") == CommandResult {
-      exit_code: 2,
-      stderr: "patio: patio.txt: line 4: the narrowest cut was already given\n",
-    }
-  })
-}
+// Fixing slabs
 
 test "the rest is laid around a fixed slab" with scenarios {
   stock = "slab 2x1 1\nslab 2x2 2\nslab 3x2 1"
@@ -278,16 +260,6 @@ test "every slab may be fixed" with scenarios {
     """)
 }
 
-test "there's no layout if none has the fixed slab, which is still laid" with scenarios {
-  expect_report("seam 6\nslab 2x2 3\nlay 2x2 at 2,1\noutline\n####\n####\n", 1, """
-    UNFINISHED: 4 of 8 squares left bare
-    No layout of these slabs keeps the rules. Try longer seams, or more sizes.
-
-    Size    Stock    Laid   Spare
-    2x2         3       1       2
-    """)
-}
-
 test "a fixed slab stays whole, and is numbered among the cut ones" with scenarios {
   expect_report("seam 6\nslab 2x2 3\ncut 1\nlay 2x2 at 2,1\noutline\n####\n####\n", 0, """
     Complete: 8 squares paved with 3 slabs
@@ -298,6 +270,40 @@ test "a fixed slab stays whole, and is numbered among the cut ones" with scenari
     Cut 2 slabs, wasting 4 squares:
     Slab 1: 2x2 to 2x1
     Slab 3: 2x2 to 2x1
+    """)
+}
+
+test "small slabs are laid beside a large fixed one" with scenarios {
+  stock = "slab 6x2 5\nslab 9x6 1"
+  expect_report("seam 12\n{stock}\nlay 9x6 at 3,1\noutline\n{rectangle(13, 6)}", 0, """
+    Complete: 78 squares paved with 3 slabs
+
+    Size    Stock    Laid   Spare
+    6x2         5       2       3
+    9x6         1       1       0
+    """)
+}
+
+// Why a plan is unfinished
+
+test "an unfinished patio is reported, and exits with 1" with scenarios {
+  expect_report("seam 2\nslab 2x1 3\noutline\n###\n", 1, """
+    UNFINISHED: 1 of 3 squares left bare
+    Every slab covers a multiple of 2 squares, and the patio doesn't.
+
+    Size    Stock    Laid   Spare
+    2x1         3       1       2
+    """)
+}
+
+test "a patio of large slabs is half bare" with scenarios {
+  expect_report("seam 180\nslab 60x60 1\noutline\n{rectangle(120, 60)}", 1, """
+    UNFINISHED: 3,600 of 7,200 squares left bare
+    Your slabs can cover at most 3,600 squares.
+    More slabs would finish this plan: 1 of 60x60.
+
+    Size    Stock    Laid   Spare
+    60x60       1       1       0
     """)
 }
 
@@ -312,30 +318,42 @@ test "what the slabs can cover includes the fixed ones" with scenarios {
     """)
 }
 
-fn expect_refusal(patio: Str, message: Str) {
-  with_tool(() => {
-    write_file("patio.txt", patio)
-    expect run_command("patio.txt plan.svg")
-      == CommandResult { exit_code: 2, stderr: "patio: patio.txt: {message}\n" }
-  })
+test "a patio that's narrower than the narrowest cut has no layout" with scenarios {
+  rows = "####..###\n####..###\n####..###\n####..###\n"
+  expect_report("seam 6\nslab 4x4 2\ncut 4\noutline\n{rows}", 1, """
+    UNFINISHED: 12 of 28 squares left bare
+    No layout of these slabs keeps the rules. Try longer seams, narrower cuts, or more sizes.
+
+    Size    Stock    Laid   Spare
+    4x4         2       1       1
+    """)
 }
 
-test "a slab can't be fixed on a pit, even with a `cut` line" with scenarios {
-  expect_refusal(
-    "seam 6\nslab 2x2 4\ncut 1\nlay 2x2 at 1,1\nlay 2x2 at 3,1\noutline\n###T\n####\n",
-    "line 5: this slab would lie on a tree pit or outside the outline",
-  )
+test "there's no layout if none has the fixed slab, which is still laid" with scenarios {
+  expect_report("seam 6\nslab 2x2 3\nlay 2x2 at 2,1\noutline\n####\n####\n", 1, """
+    UNFINISHED: 4 of 8 squares left bare
+    No layout of these slabs keeps the rules. Try longer seams, or more sizes.
+
+    Size    Stock    Laid   Spare
+    2x2         3       1       2
+    """)
 }
 
-test "there's no column 0" with scenarios {
-  expect_refusal(
-    "seam 6\nslab 2x2 2\nlay 2x2 at 0,1\noutline\n####\n####\n",
-    "line 3: expected a column and a row such as 4,1, each from 1 to a billion",
-  )
-}
+// Which slabs are suggested
 
-test "the message for an unknown line names every kind of line" with scenarios {
-  expect_refusal("put 2x2\n", "line 1: expected `seam`, `slab`, `cut`, `lay` or `outline`")
+test "a suggested slab may be cut, but isn't on the cutting list" with scenarios {
+  rows = "###..###\n###..###\n###..###\n"
+  expect_report("seam 6\nslab 4x4 1\ncut 3\noutline\n{rows}", 1, """
+    UNFINISHED: 9 of 18 squares left bare
+    Your slabs can cover at most 16 squares.
+    More slabs would finish this plan: 1 of 4x4.
+
+    Size    Stock    Laid   Spare
+    4x4         1       1       0
+
+    Cut 1 slab, wasting 7 squares:
+    Slab 1: 4x4 to 3x3
+    """)
 }
 
 test "a large size that's out of stock isn't asked for" with scenarios {
@@ -345,17 +363,6 @@ test "a large size that's out of stock isn't asked for" with scenarios {
     Size    Stock    Laid   Spare
     2x2         4       3       1
     9x6         0       0       0
-    """)
-}
-
-test "small slabs are laid beside a large fixed one" with scenarios {
-  stock = "slab 6x2 5\nslab 9x6 1"
-  expect_report("seam 12\n{stock}\nlay 9x6 at 3,1\noutline\n{rectangle(13, 6)}", 0, """
-    Complete: 78 squares paved with 3 slabs
-
-    Size    Stock    Laid   Spare
-    6x2         5       2       3
-    9x6         1       1       0
     """)
 }
 
@@ -427,16 +434,5 @@ test "a spare isn't cut without a `cut` line" with scenarios {
     Size    Stock    Laid   Spare
     2x2         1       1       0
     3x3         1       0       1
-    """)
-}
-
-test "a patio of large slabs is half bare" with scenarios {
-  expect_report("seam 180\nslab 60x60 1\noutline\n{rectangle(120, 60)}", 1, """
-    UNFINISHED: 3,600 of 7,200 squares left bare
-    Your slabs can cover at most 3,600 squares.
-    More slabs would finish this plan: 1 of 60x60.
-
-    Size    Stock    Laid   Spare
-    60x60       1       1       0
     """)
 }
