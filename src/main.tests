@@ -4,6 +4,7 @@ import ./gardens { rectangle }
 
 const courtyard: Str = embed "../examples/courtyard.txt"
 const doorstep: Text = "seam 2\nslab 3x3 1\nslab 2x1 3\noutline\n##\n"
+const one_slab: Text = "seam 2\nslab 2x1 1\noutline\n##\n"
 const terrace = "seam 5\nslab 1x1 20\nslab 2x1 20\nslab 2x2 20\noutline\n{rectangle(7, 6)}"
 
 fn with_tool(scene: fn()) {
@@ -79,6 +80,28 @@ test "--seed chooses the plan, and is 1 if it's left out" with scenarios {
   })
 }
 
+test "a file may have CR LF, comments, a size listed twice and a count of 0" with scenarios {
+  stock = "slab 2x1 3\r\n\r\nslab 1x2 1 // turned\r\nslab 1x1 0"
+  patio = "// by the shed\r\nseam 2\r\n{stock}\r\noutline\r\n###\r\n#T#\r\n###\r\n"
+  expected = """
+    Complete: 8 squares paved with 4 slabs
+
+    Size    Stock    Laid   Spare
+    1x1         0       0       0
+    2x1         4       4       0
+    """
+  expect_report(patio, 0, expected, options: "--seed -7")
+}
+
+test "three slabs may meet at the corner of a tree pit" with scenarios {
+  expect_report("seam 1\nslab 1x1 4\noutline\n##\n#T\n", 0, """
+    Complete: 3 squares paved with 3 slabs
+
+    Size    Stock    Laid   Spare
+    1x1         4       3       1
+    """)
+}
+
 test "a seed that isn't a number is refused, and the last plan is kept" with scenarios {
   with_tool(() => {
     write_file("plan.svg", "the last plan")
@@ -90,15 +113,17 @@ test "a seed that isn't a number is refused, and the last plan is kept" with sce
 
 test "the plan never overwrites the patio file" with scenarios {
   with_tool(() => {
-    expect run_command("step.txt ./step.txt")
-      == CommandResult { exit_code: 2, stderr: "patio: the plan would overwrite step.txt\n" }
-    expect read_file("step.txt") == doorstep
+    write_file("patio.txt", one_slab)
+    expect run_command("patio.txt ./patio.txt")
+      == CommandResult { exit_code: 2, stderr: "patio: the plan would overwrite patio.txt\n" }
+    expect read_file("patio.txt") == one_slab
   })
 }
 
 test "a plan that can't be saved exits with 3" with scenarios {
   with_tool(() => {
-    expect run_command("step.txt absent/plan.svg") == CommandResult {
+    write_file("patio.txt", one_slab)
+    expect run_command("patio.txt absent/plan.svg") == CommandResult {
       exit_code: 3,
       stderr: "patio: the plan wasn't saved: absent/plan.svg: no such file or folder\n",
     }
@@ -130,6 +155,13 @@ test "two patios aren't joined across a row of spaces" with scenarios {
   )
 }
 
+test "two patios aren't joined across an empty line" with scenarios {
+  expect_refusal(
+    "seam 4\nslab 2x2 4\noutline\n####\n####\n\n####\n####\n",
+    "line 6: a row of the outline is blank, so draw it with dots or remove it",
+  )
+}
+
 test "a second `cut` line is refused" with scenarios {
   expect_refusal(
     "seam 6\nslab 2x2 4\ncut 1\ncut 2\noutline\n###\n###\n",
@@ -148,6 +180,14 @@ test "a slab can't be fixed on a pit, even with a `cut` line" with scenarios {
   expect_refusal(
     "seam 6\nslab 2x2 4\ncut 1\nlay 2x2 at 1,1\nlay 2x2 at 3,1\noutline\n###T\n####\n",
     "line 5: this slab would lie on a tree pit or outside the outline",
+  )
+}
+
+test "the fixed slab that makes four corners meet is refused" with scenarios {
+  fixed = "lay 1x1 at 1,1\nlay 1x1 at 2,2\nlay 1x1 at 1,2\nlay 1x1 at 2,1"
+  expect_refusal(
+    "seam 6\nslab 1x1 6\n{fixed}\noutline\n###\n###\n",
+    "line 6: this slab would share a corner with three that are already fixed",
   )
 }
 
@@ -296,6 +336,17 @@ test "an unfinished patio is reported, and exits with 1" with scenarios {
     """)
 }
 
+test "an uneven area is blamed only on the slabs that fit" with scenarios {
+  expect_report("seam 6\nslab 2x1 2\nslab 5x5 1\noutline\n###\n", 1, """
+    UNFINISHED: 1 of 3 squares left bare
+    Every slab that fits covers a multiple of 2 squares, and the patio doesn't.
+
+    Size    Stock    Laid   Spare
+    2x1         2       1       1
+    5x5         1       0       1
+    """)
+}
+
 test "a patio of large slabs is half bare" with scenarios {
   expect_report("seam 180\nslab 60x60 1\noutline\n{rectangle(120, 60)}", 1, """
     UNFINISHED: 3,600 of 7,200 squares left bare
@@ -336,6 +387,16 @@ test "there's no layout if none has the fixed slab, which is still laid" with sc
 
     Size    Stock    Laid   Spare
     2x2         3       1       2
+    """)
+}
+
+test "a fixed slab that nothing could lie beside is accepted, and has no layout" with scenarios {
+  expect_report("seam 2\nslab 3x1 2\nlay 3x1 at 1,1\noutline\n###\n###\n", 1, """
+    UNFINISHED: 3 of 6 squares left bare
+    No layout of these slabs keeps the rules. Try longer seams, or more sizes.
+
+    Size    Stock    Laid   Spare
+    3x1         2       1       1
     """)
 }
 
