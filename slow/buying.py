@@ -11,7 +11,8 @@ import xml.etree.ElementTree as ElementTree
 from concurrent.futures import ThreadPoolExecutor
 
 sys.path.append(os.path.join(os.path.dirname(__file__), "..", "test"))
-from pictures import grid, marked, read_scale, rectangles
+from helpers.reading import marked, read_scale, rectangles
+from pictures import grid
 from reports import Patio, expect, report
 
 

@@ -9,8 +9,10 @@ import xml.etree.ElementTree as ElementTree
 from collections import Counter, namedtuple
 from itertools import combinations, product
 
-import pictures
-from pictures import SVG, grid, in_squares, labels, marked, offset, pixels, squares
+from helpers.judging import check_joints, check_pits, check_rim, check_rulers, check_scale, count_twins
+from helpers.reading import SVG, beside, in_squares, labels, marked, offset, pixels
+from helpers.reading import read_bare, read_scale, rectangles, size_of, squares, with_class
+from pictures import grid, lay_lines
 
 Piece = namedtuple("Piece", "squares is_cut element")
 
@@ -36,14 +38,6 @@ def read_piece(element, scale, gap):
     for (x, y), (_, next_y) in zip(corners, corners[1:] + corners):
         inside ^= set(squares(left, min(y, next_y), x - left, abs(next_y - y)))
     return Piece(inside, True, element)
-
-
-def with_class(picture, css_class):
-    return [element for element in picture.iter() if element.get("class") == css_class]
-
-
-def beside(x, y):
-    return [(x - 1, y), (x + 1, y), (x, y - 1), (x, y + 1)]
 
 
 def bounds(piece):
@@ -87,27 +81,11 @@ def check_sawing(piece, size, mark, scale, paving):
     ), "no slab leaves this piece"
 
 
-def check_joints(pieces, limit):
-    owners = {square: i for i, piece in enumerate(pieces) for square in piece.squares}
-    for x, y in owners:
-        assert len({owners.get(square) for square in squares(x, y, 2, 2)} - {None}) < 4, "four corners"
-    for dx, dy in [(1, 0), (0, 1)]:
-        joints = {(x, y) for (x, y), i in owners.items() if owners.get((x - dy, y - dx), i) != i}
-        for x, y in joints:
-            assert not all((x + i * dx, y + i * dy) in joints for i in range(limit + 1)), "a long seam"
-
-
-def count_twins(pieces, sizes):
-    owners = {square: i for i, piece in enumerate(pieces) for square in piece.squares}
-    pairs = {(i, owners.get(other, i)) for square, i in owners.items() for other in beside(*square)}
-    return sum(i < j and sizes[i] == sizes[j] for i, j in pairs)
-
-
 def cutting_list(pieces, sizes, spares):
     lines, waste = [], 0
     for number, (piece, size) in enumerate(zip(pieces, sizes), 1):
         box, (long, short) = bounds(piece), sides_of(size)
-        is_notched, cut_to = len(piece.squares) < box[2] * box[3], pictures.size_of(box)
+        is_notched, cut_to = len(piece.squares) < box[2] * box[3], size_of(box)
         assert piece.is_cut == (is_notched or cut_to != size)
         if piece.is_cut:
             assert is_notched or not spares.get(cut_to), "a slab is cut to a size that's spare"
@@ -178,17 +156,17 @@ def check(name, seam, narrowest, stock, rows, seed=1, seconds=None, fixed=()):
     print(name, flush=True)
     with open("patio.txt", "w") as file:
         pallets = [f"slab {size} {count}" for size, count in stock.items()]
-        file.write("\n".join([f"seam {seam}", f"cut {narrowest}", *pallets, *pictures.lay_lines(fixed), "outline", *rows]))
+        file.write("\n".join([f"seam {seam}", f"cut {narrowest}", *pallets, *lay_lines(fixed), "outline", *rows]))
 
     command = [os.environ["PROGRAM"], "patio.txt", "plan.svg", "--seed", str(seed)]
     run = subprocess.run(command, capture_output=True, text=True, timeout=seconds)
     assert (run.returncode, run.stderr) == (int(run.stdout.startswith("UNFINISHED")), ""), run
     picture = ElementTree.parse("plan.svg")
     _, patio, key, *_ = picture.findall(SVG + "g")
-    scale, paving = pictures.read_scale(picture, rows), marked(rows, "#")
+    scale, paving = read_scale(picture, rows), marked(rows, "#")
     pieces = [read_piece(element, scale, 0) for element in with_class(patio, "mortar")]
     missing = [read_piece(element, scale, 3) for element in with_class(patio, "missing")]
-    bare = pictures.read_bare(picture, scale)
+    bare = read_bare(picture, scale)
     by_color = dict(zip((swatch.get("fill") for swatch in key.iter(SVG + "rect")), stock))
     sizes = [by_color[element.get("fill")] for element in with_class(patio, "slab")]
 
@@ -196,10 +174,10 @@ def check(name, seam, narrowest, stock, rows, seed=1, seconds=None, fixed=()):
     assert Counter(square for piece in pieces for square in piece.squares) + bare_squares == paving
     assert bool(bare) == bool(run.returncode)
     assert not missing or Counter(square for piece in missing for square in piece.squares) == bare_squares
-    assert set(fixed) <= set(pictures.rectangles(picture, scale, "mortar", gap=0)), "a fixed slab was moved"
+    assert set(fixed) <= set(rectangles(picture, scale, "mortar", gap=0)), "a fixed slab was moved"
     firsts = [min((y, x) for x, y in piece.squares) for piece in pieces]
     assert firsts == sorted(firsts)
-    check_joints(pieces + missing, seam)
+    check_joints([piece.squares for piece in pieces + missing], seam)
     for piece in pieces + missing:
         check_shape(piece, narrowest if piece.is_cut else 1)
     cut = [(piece, size) for piece, size in zip(pieces, sizes) if piece.is_cut]
@@ -213,16 +191,17 @@ def check(name, seam, narrowest, stock, rows, seed=1, seconds=None, fixed=()):
     assert [line.split() for line in table[1:]] == [[s, str(n), str(laid[s]), str(spares[s])] for s, n in stock.items()]
     items = ", ".join(f"{wanted[size]} of {size}" for size in stock if wanted[size])
     assert (summary[-1] == f"More slabs would finish this plan: {items}.") == bool(missing)
-    assert not summary[-1].startswith("Relaying") or summary[-1].endswith(f" to {count_twins(pieces, sizes):,}.")
+    twins = count_twins([piece.squares for piece in pieces], sizes)
+    assert not summary[-1].startswith("Relaying") or summary[-1].endswith(f" to {twins:,}.")
     listed = cutting_list(pieces, sizes, spares)
     assert rest == ([listed] if listed else [])
 
     check_foot(picture, listed)
     check_labels(picture, scale, pieces, sizes, missing)
-    pictures.check_scale(picture, scale, [(0, 0, *sides_of(size)) for size in laid + wanted])
-    pictures.check_rulers(picture, scale, rows)
-    pictures.check_rim(picture, scale, bare)
-    pictures.check_pits(picture, scale, rows)
+    check_scale(picture, scale, [(0, 0, *sides_of(size)) for size in laid + wanted])
+    check_rulers(picture, scale, rows)
+    check_rim(picture, scale, bare)
+    check_pits(picture, scale, rows)
     return picture, run.stdout
 
 
@@ -256,7 +235,7 @@ picture, report = check("before buying", 72, 4, stock, with_pit, fixed=[doorstep
 assert "More slabs" in report
 for size in labels(picture, "wanted"):
     stock[size] += 1
-bedded = pictures.rectangles(picture, pictures.read_scale(picture, with_pit), "mortar", gap=0)
+bedded = rectangles(picture, read_scale(picture, with_pit), "mortar", gap=0)
 assert check("after buying", 72, 4, stock, with_pit, fixed=bedded)[1].startswith("Complete")
 
 # Pieces that are far too small for their labels, on every side and in a crowd.

@@ -8,132 +8,9 @@ import subprocess
 import xml.etree.ElementTree as ElementTree
 from collections import Counter
 
-DIGIT_WIDTH = 7  # pixels, on a ruler in a wide font
-SVG = "{http://www.w3.org/2000/svg}"
-
-
-def squares(x, y, width, height):
-    return [(x + i, y + j) for i in range(width) for j in range(height)]
-
-
-def size_of(slab):
-    return f"{max(slab[2:])}x{min(slab[2:])}"
-
-
-def in_squares(lengths, scale):
-    assert all(abs(n / scale - round(n / scale)) < 1e-6 for n in lengths), "a shape is off the grid"
-    return tuple(round(n / scale) for n in lengths)
-
-
-def rectangles(picture, scale, css_class, gap):
-    """Each one's x, y, width and height in squares. It's drawn `gap` pixels inside those squares."""
-    rects = [rect for rect in picture.iter(SVG + "rect") if rect.get("class") == css_class]
-    return [
-        in_squares((x - gap, y - gap, width + 2 * gap, height + 2 * gap), scale)
-        for x, y, width, height in (pixels(rect, "x", "y", "width", "height") for rect in rects)
-    ]
-
-
-def read_bare(picture, scale):
-    """The hatched squares. One that's hatched twice is listed twice."""
-    return [square for block in rectangles(picture, scale, "bare", gap=0) for square in squares(*block)]
-
-
-def labels(picture, css_class):
-    return [text.text for text in picture.iter(SVG + "text") if text.get("class") == css_class]
-
-
-def pixels(element, *names):
-    return tuple(float(element.get(name)) for name in names)
-
-
-def offset(group):
-    return tuple(map(float, re.fullmatch(r"translate\(([\d.]+) ([\d.]+)\)", group.get("transform")).groups()))
-
-
-def marked(rows, mark):
-    return Counter((x, y) for y, row in enumerate(rows) for x, each in enumerate(row) if each == mark)
-
-
-def read_scale(picture, rows):
-    """The pixels to a square, going by the lawn, which lies under the whole grid."""
-    width, height = pixels(picture.find(f".//{SVG}rect[@fill='url(#lawn)']"), "width", "height")
-    scale = height / len(rows)
-    assert in_squares([width], scale) == (max(map(len, rows)),)
-    return scale
-
-
-def label_places(picture, css_class):
-    return [pixels(text, "x", "y") for text in picture.iter(SVG + "text") if text.get("class") == css_class]
-
-
-def check_scale(picture, scale, shown):
-    """The patio is scaled to the slabs that are shown, and the lettering and hatching aren't."""
-    shortest = min((min(slab[2:]) for slab in shown), default=1)
-    assert 40 <= shortest * scale <= 80, f"the shortest side is {shortest * scale} pixels long"
-    assert shortest > 2 or scale == 40
-
-    root = picture.getroot()
-    assert root.get("viewBox") == f"0 0 {root.get('width')} {root.get('height')}"
-    assert all(offset(group) for group in picture.iter(SVG + "g"))
-    hatch = picture.find(f".//{SVG}pattern[@id='hatch']")
-    assert pixels(hatch, "width", "height") == (8, 8) and hatch.get("patternTransform") == "rotate(45)"
-
-
-def check_rulers(picture, scale, rows):
-    """They count evenly from 1, with each number at the middle of its square, and clear of the next."""
-    marks = list(zip(map(int, labels(picture, "ruler")), label_places(picture, "ruler")))
-    across = [(number, x) for number, (x, y) in marks if y == -8]
-    down = [(number, y - 4) for number, (x, y) in marks if x == -16]
-    assert len(across) + len(down) == len(marks)
-    for ruler, length in [(across, max(map(len, rows))), (down, len(rows))]:
-        step = ruler[1][0] - 1 if len(ruler) > 1 else length
-        assert [number for number, _ in ruler] == list(range(1, length + 1, step))
-        assert all(abs(at - (number - 0.5) * scale) < 1e-6 for number, at in ruler)
-        assert len(ruler) == 1 or step * scale > DIGIT_WIDTH * max(len(str(length)), 2), "numbers touch"
-        assert step == 1 if scale == 40 else step * scale <= 80
-
-
-def check_rim(picture, scale, bare):
-    """Where a square is drawn small, a bold red line runs along every edge of the bare ground."""
-    rims = picture.findall(f".//{SVG}path[@class='rim']")
-    assert len(rims) == int(bool(bare) and scale < 40)
-    for rim in rims:
-        assert (rim.get("stroke"), rim.get("stroke-width")) == ("#b3160f", "4")
-        assert picture.find(f".//{SVG}rect[@fill='url(#hatch)']").get("stroke") == "#b3160f"
-        sides = Counter(
-            side
-            for x, y in bare
-            for side in [(x, y, "h"), (x, y + 1, "h"), (x, y, "v"), (x + 1, y, "v")]
-        )
-        drawn = []
-        for stroke in rim.get("d").split("M")[1:]:
-            x, y, direction, length = re.fullmatch(r"([\d.]+) ([\d.]+)([hv])([\d.]+)", stroke).groups()
-            x, y, length = in_squares([float(x), float(y), float(length)], scale)
-            along = squares(x, y, length, 1) if direction == "h" else squares(x, y, 1, length)
-            drawn += [(*start, direction) for start in along]
-        assert sorted(drawn) == sorted(side for side, count in sides.items() if count == 1)
-
-        # The line mustn't hide a thin pit, and a wide pit mustn't hide the line.
-        shapes = list(picture.findall(SVG + "g")[1])
-        for i, shape in enumerate(shapes):
-            if shape.get("class") == "pit":
-                assert (i > shapes.index(rim)) == (min(pixels(shape[0], "width", "height")) < 8)
-
-
-def check_pits(picture, scale, rows):
-    """The pits are where the file has them, and each holds its tree."""
-    drawn = Counter()
-    for pit in picture.findall(f".//{SVG}g[@class='pit']"):
-        soil, *tree = pit
-        width, height = pixels(soil, "width", "height")
-        drawn.update(squares(*in_squares((*offset(pit), width, height), scale)))
-        assert tree
-        for circle in tree:
-            x, y, radius = pixels(circle, "cx", "cy", "r")
-            reach = radius + float(circle.get("stroke-width", 0)) / 2
-            assert 0 < radius and reach <= min(x, y, width - x, height - y), "a tree is outside its pit"
-    assert drawn == marked(rows, "T")
+from helpers.judging import check_joints, check_pits, check_rim, check_rulers, check_scale, count_twins
+from helpers.reading import SVG, label_places, labels, marked, offset, pixels
+from helpers.reading import read_bare, read_scale, rectangles, size_of, squares
 
 
 def check_places(picture, scale, rows, slabs, missing):
@@ -197,19 +74,6 @@ def check_heading(picture, summary, seam, slabs, bare):
     assert [text.text for text in picture.find(SVG + "g")] == [headline, promise, *advice]
 
 
-def check_joints(slabs, limit):
-    corners = Counter(
-        corner for x, y, w, h in slabs for corner in [(x, y), (x + w, y), (x, y + h), (x + w, y + h)]
-    )
-    assert all(count < 4 for count in corners.values()), "four slabs share a corner"
-
-    owners = {square: slab for slab in slabs for square in squares(*slab)}
-    for dx, dy in [(1, 0), (0, 1)]:
-        joints = {(x, y) for (x, y), slab in owners.items() if owners.get((x - dy, y - dx), slab) != slab}
-        for x, y in joints:
-            assert not all((x + i * dx, y + i * dy) in joints for i in range(limit + 1)), "a long seam"
-
-
 def check_shopping_list(lines, picture, missing, spares):
     """The line that she'd take to the yard names just the outlined slabs."""
     assert labels(picture, "wanted") == [size_of(slab) for slab in missing]
@@ -221,22 +85,11 @@ def check_shopping_list(lines, picture, missing, spares):
     assert [note for note in labels(picture, None) if note.startswith("More")] == expected
 
 
-def count_twins(slabs):
-    owners = {square: slab for slab in slabs for square in squares(*slab)}
-    pairs = {
-        frozenset([slab, owners[neighbor]])
-        for (x, y), slab in owners.items()
-        for neighbor in [(x + 1, y), (x, y + 1)]
-        if owners.get(neighbor, slab) != slab and size_of(owners[neighbor]) == size_of(slab)
-    }
-    return len(pairs)
-
-
 def check_relaying(line, slabs):
     """The saved plan is the relaid one, and has as few touching pairs as the line says."""
     figures = re.fullmatch(r"Relaying cut touching pairs of one size from ([\d,]+) to ([\d,]+)\.", line)
     before, after = (int(figure.replace(",", "")) for figure in figures.groups())
-    assert after == count_twins(slabs)
+    assert after == count_twins([squares(*slab) for slab in slabs], [size_of(slab) for slab in slabs])
     assert after <= before * 2 / 3, "the clusters weren't broken up"
 
 
@@ -266,7 +119,7 @@ def check(name, seam, stock, rows, exit_code, is_relaid=True, fixed=()):
     assert labels(picture, "number") == [str(i + 1) for i in range(len(slabs))]
     assert labels(picture, "size") == [size_of(slab) for slab in slabs]
     assert slabs == sorted(slabs, key=lambda slab: (slab[1], slab[0]))
-    check_joints(slabs + missing, seam)
+    check_joints([squares(*slab) for slab in slabs + missing], seam)
     if missing:
         assert Counter(square for each in slabs + missing for square in squares(*each)) == paving
 
