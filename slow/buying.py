@@ -6,14 +6,12 @@ import os
 import random
 import re
 import sys
-import tempfile
-import xml.etree.ElementTree as ElementTree
 from concurrent.futures import ThreadPoolExecutor
 
 sys.path.append(os.path.join(os.path.dirname(__file__), "..", "test"))
-from helpers.reading import marked, read_scale, rectangles
-from pictures import grid
-from reports import Patio, expect, report
+from helpers.patios import Patio, grid
+from helpers.reading import marked, read_picture, read_scale, rectangles
+from helpers.running import expect, run
 
 
 def short_of_slabs(seed):
@@ -28,9 +26,8 @@ def short_of_slabs(seed):
 
 
 def after_buying(patio):
-    with tempfile.NamedTemporaryFile() as plan:
-        wanted = re.findall(r"(\d+) of (\d+x\d+)", report(patio, plan.name))
-        picture = ElementTree.parse(plan.name)
+    output = run(patio)
+    wanted, picture = re.findall(r"(\d+) of (\d+x\d+)", output.report), read_picture(output.svg)
     bought = patio._replace(stock=patio.stock | {size: patio.stock[size] + int(n) for n, size in wanted})
     whole = rectangles(picture, read_scale(picture, patio.rows), "mortar", gap=0)
     return [bought, bought._replace(fixed=whole)] if wanted else []

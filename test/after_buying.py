@@ -1,7 +1,7 @@
 #!/usr/bin/env python3
 """The homeowner has bought just what a plan suggested, and runs the program again."""
-from pictures import grid
-from reports import Patio, expect, on_five_seeds, pack
+from helpers.patios import Patio, grid, on_five_seeds, pack
+from helpers.running import expect
 
 ell = ["." * 59 + "#" * 19] * 58 + grid(78, 26)
 expect("one more slab", "Complete", on_five_seeds(Patio(36, 2, {"12x12": 9, "18x12": 8, "18x18": 2}, ell)))
@@ -12,5 +12,5 @@ bedded = [
     (23, 11, 24, 24), (47, 11, 12, 12), (11, 35, 24, 12), (35, 35, 12, 24), (23, 47, 12, 12),
     (47, 104, 12, 12), (47, 116, 12, 24), (11, 119, 24, 12), (23, 131, 24, 24),
 ]
-stock = pack(7) | {"12x12": 11, "24x12": 10}
+stock = pack(7, unit=12) | {"12x12": 11, "24x12": 10}
 expect("the first plan's whole slabs are fixed", "Complete", [Patio(72, 4, stock, rows, bedded)])

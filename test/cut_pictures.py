@@ -1,18 +1,16 @@
 #!/usr/bin/env python3
 """Runs the built program, $PROGRAM, on patios with a `cut` line. It reads the pieces back out of the
 SVG, and holds them, their labels and the printed lists to the rules."""
-import os
 import random
 import re
-import subprocess
-import xml.etree.ElementTree as ElementTree
 from collections import Counter, namedtuple
 from itertools import combinations, product
 
 from helpers.judging import check_joints, check_pits, check_rim, check_rulers, check_scale, count_twins
+from helpers.patios import Patio, grid, pack
 from helpers.reading import SVG, beside, in_squares, labels, marked, offset, pixels
-from helpers.reading import read_bare, read_scale, rectangles, size_of, squares, with_class
-from pictures import grid, lay_lines
+from helpers.reading import read_bare, read_picture, read_scale, rectangles, size_of, squares, with_class
+from helpers.running import run
 
 Piece = namedtuple("Piece", "squares is_cut element")
 
@@ -151,28 +149,23 @@ def check_labels(picture, scale, pieces, sizes, missing):
     assert all(text.text == sizes[owner(text)] for text in with_class(patio, "size"))
 
 
-def check(name, seam, narrowest, stock, rows, seed=1, seconds=None, fixed=()):
-    """Returns the picture, and what was printed."""
+def check(name, patio, seconds=None):
+    """Returns the program's output."""
     print(name, flush=True)
-    with open("patio.txt", "w") as file:
-        pallets = [f"slab {size} {count}" for size, count in stock.items()]
-        file.write("\n".join([f"seam {seam}", f"cut {narrowest}", *pallets, *lay_lines(fixed), "outline", *rows]))
-
-    command = [os.environ["PROGRAM"], "patio.txt", "plan.svg", "--seed", str(seed)]
-    run = subprocess.run(command, capture_output=True, text=True, timeout=seconds)
-    assert (run.returncode, run.stderr) == (int(run.stdout.startswith("UNFINISHED")), ""), run
-    picture = ElementTree.parse("plan.svg")
-    _, patio, key, *_ = picture.findall(SVG + "g")
+    seam, narrowest, stock, rows, fixed, _ = patio
+    output = run(patio, seconds)
+    report, picture = output.report, read_picture(output.svg)
+    _, ground, key, *_ = picture.findall(SVG + "g")
     scale, paving = read_scale(picture, rows), marked(rows, "#")
-    pieces = [read_piece(element, scale, 0) for element in with_class(patio, "mortar")]
-    missing = [read_piece(element, scale, 3) for element in with_class(patio, "missing")]
+    pieces = [read_piece(element, scale, 0) for element in with_class(ground, "mortar")]
+    missing = [read_piece(element, scale, 3) for element in with_class(ground, "missing")]
     bare = read_bare(picture, scale)
     by_color = dict(zip((swatch.get("fill") for swatch in key.iter(SVG + "rect")), stock))
-    sizes = [by_color[element.get("fill")] for element in with_class(patio, "slab")]
+    sizes = [by_color[element.get("fill")] for element in with_class(ground, "slab")]
 
     bare_squares = Counter(bare)
     assert Counter(square for piece in pieces for square in piece.squares) + bare_squares == paving
-    assert bool(bare) == bool(run.returncode)
+    assert bool(bare) == bool(output.exit_code)
     assert not missing or Counter(square for piece in missing for square in piece.squares) == bare_squares
     assert set(fixed) <= set(rectangles(picture, scale, "mortar", gap=0)), "a fixed slab was moved"
     firsts = [min((y, x) for x, y in piece.squares) for piece in pieces]
@@ -181,10 +174,10 @@ def check(name, seam, narrowest, stock, rows, seed=1, seconds=None, fixed=()):
     for piece in pieces + missing:
         check_shape(piece, narrowest if piece.is_cut else 1)
     cut = [(piece, size) for piece, size in zip(pieces, sizes) if piece.is_cut]
-    for (piece, size), mark in zip(cut, with_class(patio, "sawn"), strict=True):
+    for (piece, size), mark in zip(cut, with_class(ground, "sawn"), strict=True):
         check_sawing(piece, size, mark, scale, paving.keys())
 
-    summary, table, *rest = [part.splitlines() for part in run.stdout.split("\n\n")]
+    summary, table, *rest = [part.splitlines() for part in report.split("\n\n")]
     laid, wanted = Counter(sizes), Counter(labels(picture, "wanted"))
     spares = {size: n - laid[size] for size, n in stock.items()}
     assert min(spares.values()) >= 0 and not any(spares[size] for size in wanted)
@@ -202,41 +195,38 @@ def check(name, seam, narrowest, stock, rows, seed=1, seconds=None, fixed=()):
     check_rulers(picture, scale, rows)
     check_rim(picture, scale, bare)
     check_pits(picture, scale, rows)
-    return picture, run.stdout
-
-
-def pack(unit, count):
-    return {f"{long * unit}x{short * unit}": count for long, short in [(1, 1), (2, 1), (2, 2), (3, 2)]}
+    return output
 
 
 with_pit = grid(246, 187, lambda x, y: "T" if 65 <= x < 95 and 58 <= y < 88 else "#")
 for name, rows in [("a pit, in inches", with_pit), ("an inch too wide", grid(241, 192))]:
     for seed in (1, 2, 3):
-        _, report = check(name, 72, 4, pack(12, 30), rows, seed, seconds=10)
+        report = check(name, Patio(72, 4, pack(30, unit=12), rows, seed=seed), seconds=10).report
         assert report.startswith("Complete") and "Relaying" in report and report.count("\nSlab ") <= 40
 
 circle = grid(150, 150, lambda x, y: "#" if (x - 74.5) ** 2 + (y - 74.5) ** 2 <= 75**2 else ".")
 posts = grid(246, 187, lambda x, y: "T" if (x // 5, y // 5) in [(13, 11), (34, 26)] else "#")
-assert check("a circle", 72, 1, pack(12, 30), circle)[1].startswith("Complete")
-assert check("two posts", 72, 3, pack(12, 32), posts)[1].startswith("Complete")
-assert "More slabs" in check("too little stock", 72, 4, pack(12, 15), with_pit)[1]
+assert check("a circle", Patio(72, 1, pack(30, unit=12), circle)).report.startswith("Complete")
+assert check("two posts", Patio(72, 3, pack(32, unit=12), posts)).report.startswith("Complete")
+assert "More slabs" in check("too little stock", Patio(72, 4, pack(15, unit=12), with_pit)).report
 
 doorstep = (105, 0, 36, 24)
 for seed in (1, 2, 3):
-    _, report = check("a doorstep", 72, 4, pack(12, 30), with_pit, seed, seconds=10, fixed=[doorstep])
+    report = check("a doorstep", Patio(72, 4, pack(30, unit=12), with_pit, [doorstep], seed), seconds=10).report
     assert report.startswith("Complete") and "Relaying" in report and report.count("\nSlab ") <= 40
 
-_, report = check("two doorsteps out of step", 72, 4, pack(12, 30), with_pit, fixed=[doorstep, (195, 0, 24, 24)])
-assert report.startswith("UNFINISHED")
+two_doors = Patio(72, 4, pack(30, unit=12), with_pit, [doorstep, (195, 0, 24, 24)])
+assert check("two doorsteps out of step", two_doors).report.startswith("UNFINISHED")
 
 # She beds down the whole slabs of an unfinished plan, buys what it suggests, and runs it again.
-stock = pack(12, 22)
-picture, report = check("before buying", 72, 4, stock, with_pit, fixed=[doorstep])
-assert "More slabs" in report
+stock = pack(22, unit=12)
+first = check("before buying", Patio(72, 4, stock, with_pit, [doorstep]))
+assert "More slabs" in first.report
+picture = read_picture(first.svg)
 for size in labels(picture, "wanted"):
     stock[size] += 1
 bedded = rectangles(picture, read_scale(picture, with_pit), "mortar", gap=0)
-assert check("after buying", 72, 4, stock, with_pit, fixed=bedded)[1].startswith("Complete")
+assert check("after buying", Patio(72, 4, stock, with_pit, bedded)).report.startswith("Complete")
 
 # Pieces that are far too small for their labels, on every side and in a crowd.
 stairs = grid(60, 60, lambda x, y: "#" if x // 3 == y // 3 else ".")
@@ -246,11 +236,11 @@ for name, stock, rows, tag_count in [
     ("tiny steps, and some to buy", {"30x30": 12}, stairs, 20),
     ("tiny corners", {"98x98": 5}, tabs, 4),
 ]:
-    picture, _ = check(name, 99, 2, stock, rows)
+    picture = read_picture(check(name, Patio(99, 2, stock, rows)).svg)
     assert len(with_class(picture, "tag")) == tag_count
 
 rng = random.Random(1)
 for i in range(30):
     rows = ["#"] + grid(rng.randint(4, 9), rng.randint(3, 7), lambda x, y: rng.choice("#" * 20 + "T."))
     stock = {size: rng.randint(0, 6) for size in ["2x1", "2x2", "3x2", "4x3"]}
-    check(f"small patio {i}", rng.randint(4, 8), rng.randint(1, 2), stock, rows)
+    check(f"small patio {i}", Patio(rng.randint(4, 8), rng.randint(1, 2), stock, rows))

@@ -1,16 +1,15 @@
 #!/usr/bin/env python3
 """Runs the built program, $PROGRAM, and judges what the homeowner gets: it reads the slabs back
 out of the SVG, and holds them and the printed spare list to the rules."""
-import os
 import random
 import re
-import subprocess
-import xml.etree.ElementTree as ElementTree
 from collections import Counter
 
 from helpers.judging import check_joints, check_pits, check_rim, check_rulers, check_scale, count_twins
+from helpers.patios import Patio, grid, pack
 from helpers.reading import SVG, label_places, labels, marked, offset, pixels
-from helpers.reading import read_bare, read_scale, rectangles, size_of, squares
+from helpers.reading import read_bare, read_picture, read_scale, rectangles, size_of, squares
+from helpers.running import run
 
 
 def check_places(picture, scale, rows, slabs, missing):
@@ -93,19 +92,13 @@ def check_relaying(line, slabs):
     assert after <= before * 2 / 3, "the clusters weren't broken up"
 
 
-def lay_lines(fixed):
-    return [f"lay {width}x{height} at {x + 1},{y + 1}" for x, y, width, height in fixed]
-
-
-def check(name, seam, stock, rows, exit_code, is_relaid=True, fixed=()):
+def check(name, patio, exit_code, is_relaid=True):
+    """Returns the suggested slabs."""
     print(name, flush=True)
-    with open("patio.txt", "w") as file:
-        pallets = [f"slab {size} {count}" for size, count in stock.items()]
-        file.write("\n".join([f"seam {seam}", *pallets, *lay_lines(fixed), "outline", *rows]))
-
-    run = subprocess.run([os.environ["PROGRAM"], "patio.txt", "plan.svg"], capture_output=True, text=True)
-    assert (run.returncode, run.stderr) == (exit_code, ""), run
-    picture = ElementTree.parse("plan.svg")
+    seam, _, stock, rows, fixed, _ = patio
+    output = run(patio)
+    assert output.exit_code == exit_code, output.report
+    report, picture = output.report, read_picture(output.svg)
     scale = read_scale(picture, rows)
     slabs = rectangles(picture, scale, "slab", gap=2)
     bare = read_bare(picture, scale)
@@ -115,7 +108,7 @@ def check(name, seam, stock, rows, exit_code, is_relaid=True, fixed=()):
 
     paving = marked(rows, "#")
     assert Counter(square for each in slabs for square in squares(*each)) + Counter(bare) == paving
-    assert bool(bare) == bool(exit_code) == run.stdout.startswith("UNFINISHED")
+    assert bool(bare) == bool(exit_code) == report.startswith("UNFINISHED")
     assert labels(picture, "number") == [str(i + 1) for i in range(len(slabs))]
     assert labels(picture, "size") == [size_of(slab) for slab in slabs]
     assert slabs == sorted(slabs, key=lambda slab: (slab[1], slab[0]))
@@ -125,11 +118,11 @@ def check(name, seam, stock, rows, exit_code, is_relaid=True, fixed=()):
 
     laid = Counter(size_of(slab) for slab in slabs)
     assert laid <= Counter(stock), "more slabs than are in stock"
-    table = [line.split() for line in run.stdout.split("\n\n")[1].splitlines()[1:]]
+    table = [line.split() for line in report.split("\n\n")[1].splitlines()[1:]]
     assert table == [[size, str(n), str(laid[size]), str(n - laid[size])] for size, n in stock.items()]
     spares = {size: n - laid[size] for size, n in stock.items()}
-    check_shopping_list(run.stdout.splitlines(), picture, missing, spares)
-    check_heading(picture, run.stdout.split("\n\n")[0], seam, slabs, bare)
+    check_shopping_list(report.splitlines(), picture, missing, spares)
+    check_heading(picture, report.split("\n\n")[0], seam, slabs, bare)
     check_scale(picture, scale, slabs + missing)
     check_rulers(picture, scale, rows)
     check_rim(picture, scale, bare)
@@ -138,16 +131,18 @@ def check(name, seam, stock, rows, exit_code, is_relaid=True, fixed=()):
     check_visible(picture, not bare)
     check_key(picture, stock, laid, not bare)
     if is_relaid and not bare:
-        check_relaying(run.stdout.splitlines()[1], slabs)
+        check_relaying(report.splitlines()[1], slabs)
     return missing
 
 
-def pack(*counts):
-    return dict(zip(["1x1", "2x1", "2x2", "3x2"], counts))
-
-
-def grid(width, height, mark=lambda x, y: "#"):
-    return ["".join(mark(x, y) for x in range(width)) for y in range(height)]
+def check_file_size(name, patio):
+    """For an unfinished patio that has too many squares to judge one by one."""
+    print(name, flush=True)
+    output = run(patio)
+    assert len(output.svg) < 1_000_000, f"the picture has {len(output.svg):,} bytes"
+    picture = read_picture(output.svg)
+    blocks = rectangles(picture, read_scale(picture, patio.rows), "bare", gap=0)
+    assert output.report.startswith(f"UNFINISHED: {sum(width * height for _, _, width, height in blocks):,} of")
 
 
 orchard = grid(38, 28, lambda x, y: "T" if x % 9 in (4, 5) and y % 9 in (4, 5) else "#")
@@ -165,46 +160,36 @@ beds = [  # pits that aren't rectangles, at the edge and inside, on rows of uneq
 ]
 ten_sizes = dict.fromkeys(["1x1", "2x1", "3x1", "2x2", "4x1", "3x2", "4x2", "3x3", "4x3", "4x4"], 12)
 
-if __name__ == "__main__":
-    check("flower beds", 5, pack(20, 20, 10, 10), beds, 0)
-    check("more sizes than colors", 8, ten_sizes, grid(24, 16), 0)
-    check("an orchard", 5, pack(73, 109, 87, 73), orchard, 0)
-    check("a ring", 5, pack(30, 45, 36, 30), ring, 0)
-    check("no single squares", 6, pack(0, 36, 36, 36), horseshoe, 0)
-    check("exact stock", 5, pack(22, 34, 26, 21), grid(20, 16), 0)
-    check("a fine grid", 30, {"6x6": 23, "12x6": 35, "12x12": 27, "18x12": 22}, grid(120, 96), 0)
-    check("centimeters", 180, {"30x30": 0, "60x30": 60, "60x60": 60, "90x60": 60}, grid(600, 480), 0)
-    check("too little stock", 6, pack(20, 30, 20, 20), ring, 1)
-    missing = check("several sizes lacking", 6, pack(10, 12, 10, 8), grid(20, 16), 1)
-    assert len({size_of(slab) for slab in missing}) >= 3
-    check("seams too short", 2, pack(30, 40, 30, 30), grid(20, 16), 1)
-    check("a town square", 6, pack(1600, 2400, 1900, 1600), grid(150, 150), 0)
+check("flower beds", Patio(5, None, pack([20, 20, 10, 10]), beds), 0)
+check("more sizes than colors", Patio(8, None, ten_sizes, grid(24, 16)), 0)
+check("an orchard", Patio(5, None, pack([73, 109, 87, 73]), orchard), 0)
+check("a ring", Patio(5, None, pack([30, 45, 36, 30]), ring), 0)
+check("no single squares", Patio(6, None, pack([0, 36, 36, 36]), horseshoe), 0)
+check("exact stock", Patio(5, None, pack([22, 34, 26, 21]), grid(20, 16)), 0)
+check("a fine grid", Patio(30, None, pack([23, 35, 27, 22], unit=6), grid(120, 96)), 0)
+check("centimeters", Patio(180, None, pack([0, 60, 60, 60], unit=30), grid(600, 480)), 0)
+check("too little stock", Patio(6, None, pack([20, 30, 20, 20]), ring), 1)
+missing = check("several sizes lacking", Patio(6, None, pack([10, 12, 10, 8]), grid(20, 16)), 1)
+assert len({size_of(slab) for slab in missing}) >= 3
+check("seams too short", Patio(2, None, pack([30, 40, 30, 30]), grid(20, 16)), 1)
+check("a town square", Patio(6, None, pack([1600, 2400, 1900, 1600]), grid(150, 150)), 0)
 
-    fixed = [(8, 0, 3, 2), (3, 7, 2, 3), (18, 14, 2, 2)]
-    check("fixed slabs", 6, pack(30, 40, 30, 30), grid(20, 16), 0, fixed=fixed)
-    assert check("fixed slabs, and some to buy", 6, pack(10, 12, 1, 8), grid(20, 16), 1, fixed=fixed)
-    check("fixed slabs, and seams too short", 2, pack(30, 40, 30, 30), grid(20, 16), 1, fixed=fixed)
+fixed = [(8, 0, 3, 2), (3, 7, 2, 3), (18, 14, 2, 2)]
+check("fixed slabs", Patio(6, None, pack([30, 40, 30, 30]), grid(20, 16), fixed), 0)
+assert check("fixed slabs, and some to buy", Patio(6, None, pack([10, 12, 1, 8]), grid(20, 16), fixed), 1)
+check("fixed slabs, and seams too short", Patio(2, None, pack([30, 40, 30, 30]), grid(20, 16), fixed), 1)
 
-    inches = dict.fromkeys(["12x12", "24x12", "24x24", "36x24"], 30)
-    check("a bare strip of one inch", 72, inches, grid(241, 192), 1)
-    check("out of step", 72, {"12x12": 3}, ["#" * 18 + "T" + "#" * 18] * 12, 1)
-    check("small slabs that aren't shown", 72, {"1x1": 0, "12x12": 2}, grid(24, 12), 0, is_relaid=False)
-    assert check("small slabs that are only suggested", 72, {"12x3": 0, "12x12": 2}, grid(27, 12), 1)
-    check("no slab is shown", 72, {"12x12": 2}, grid(11, 11), 1)
+check("a bare strip of one inch", Patio(72, None, pack(30, unit=12), grid(241, 192)), 1)
+check("out of step", Patio(72, None, {"12x12": 3}, ["#" * 18 + "T" + "#" * 18] * 12), 1)
+check("small slabs that aren't shown", Patio(72, None, {"1x1": 0, "12x12": 2}, grid(24, 12)), 0, is_relaid=False)
+assert check("small slabs that are only suggested", Patio(72, None, {"12x3": 0, "12x12": 2}, grid(27, 12)), 1)
+check("no slab is shown", Patio(72, None, {"12x12": 2}, grid(11, 11)), 1)
 
-    print("an unfinished plan in millimeters", flush=True)
-    pallets = [f"slab {size} 3" for size in ["300x300", "600x300", "600x600", "900x600"]]
-    patio = "\n".join(["seam 1800", "cut 100", *pallets, "outline", *["#" * 3130] * 2470])
-    run = subprocess.run([os.environ["PROGRAM"], "/dev/stdin", "plan.svg"], input=patio, capture_output=True, text=True)
-    assert (run.returncode, run.stderr) == (1, ""), run
-    assert os.path.getsize("plan.svg") < 1_000_000, f"the picture has {os.path.getsize('plan.svg'):,} bytes"
-    picture = ElementTree.parse("plan.svg")
-    blocks = rectangles(picture, read_scale(picture, ["#" * 3130] * 2470), "bare", gap=0)
-    assert run.stdout.startswith(f"UNFINISHED: {sum(width * height for _, _, width, height in blocks):,} of")
+check_file_size("an unfinished plan in millimeters", Patio(1800, 100, pack(3, unit=300), grid(3130, 2470)))
 
-    # Slabs of any size, beside a bare strip, with a pit of one square and one of any shape.
-    rng = random.Random(1)
-    for side in [2, 3, 40, 41, 80, 81, 301] + [rng.randint(4, 150) for _ in range(8)]:
-        strip, pit_width, pit_height = rng.choice([1, side - 1]), rng.randint(1, side), rng.randint(1, side)
-        rows = ["T"] + grid(2 * side + strip, side) + ["." + "T" * pit_width] * pit_height
-        check(f"slabs of {side} squares", side, {f"{side}x{side}": 2}, rows, 1)
+# Slabs of any size, beside a bare strip, with a pit of one square and one of any shape.
+rng = random.Random(1)
+for side in [2, 3, 40, 41, 80, 81, 301] + [rng.randint(4, 150) for _ in range(8)]:
+    strip, pit_width, pit_height = rng.choice([1, side - 1]), rng.randint(1, side), rng.randint(1, side)
+    rows = ["T"] + grid(2 * side + strip, side) + ["." + "T" * pit_width] * pit_height
+    check(f"slabs of {side} squares", Patio(side, None, {f"{side}x{side}": 2}, rows), 1)

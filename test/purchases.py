@@ -2,8 +2,8 @@
 """What the homeowner is told to buy, on patios that are too large for the tests in src/."""
 import random
 
-from pictures import grid
-from reports import Patio, expect, on_five_seeds, pack, report
+from helpers.patios import Patio, grid, on_five_seeds, pack
+from helpers.running import expect, run
 
 pavers = dict.fromkeys(["1x1", "2x1", "2x2"], 1000)
 sixes = dict.fromkeys(["6x6", "12x6", "12x12"], 400)
@@ -40,9 +40,9 @@ expect("large slabs that an awkward edge needs", "Complete", awkward)
 
 shopping_list = "More slabs would finish this plan"
 expect("one odd slab, and too few of the rest", shopping_list, on_five_seeds(
-    Patio(72, 4, pack(20) | {"17x17": 1}, terrace),
-    Patio(72, 4, pack(20) | {"30x20": 1}, terrace),
-    Patio(72, None, pack(20) | {"23x11": 1}, grid(240, 192)),
+    Patio(72, 4, pack(20, unit=12) | {"17x17": 1}, terrace),
+    Patio(72, 4, pack(20, unit=12) | {"30x20": 1}, terrace),
+    Patio(72, None, pack(20, unit=12) | {"23x11": 1}, grid(240, 192)),
 ))
 
 # A patio that gets a shopping list still gets one, whatever odd slabs are listed too.
@@ -51,17 +51,17 @@ short, with_odd = [], []
 for i in range(12):
     narrowest, step = [(None, 12), (4, 1)][i % 2]
     rows = grid(rng.randrange(144, 217, step), rng.randrange(120, 169, step))
-    short.append(Patio(72, narrowest, pack(rng.randint(1, 6)), rows, seed=i))
+    short.append(Patio(72, narrowest, pack(rng.randint(1, 6), unit=12), rows, seed=i))
     odd = {f"{rng.randint(15, 31)}x{rng.choice([7, 10, 11, 14, 15])}": rng.randint(0, 3) for _ in range(1 + i % 3)}
     with_odd.append(short[-1]._replace(stock=short[-1].stock | odd))
 expect("too few slabs", shopping_list, short)
 expect("the same, with a few odd slabs", shopping_list, with_odd)
 
 recessed = ["." * 96 + "#" * 36] * 7 + grid(240, 192)
-doorstep = Patio(72, None, pack(10) | {"36x19": 1}, recessed, [(96, 0, 36, 19)])
+doorstep = Patio(72, None, pack(10, unit=12) | {"36x19": 1}, recessed, [(96, 0, 36, 19)])
 expect("an odd doorstep, and too few of the rest", shopping_list, on_five_seeds(doorstep))
 
-expect("a spare that makes the last piece", "Complete", [Patio(72, 4, pack(10) | {"24x8": 4}, grid(144, 127))])
+expect("a spare that makes the last piece", "Complete", [Patio(72, 4, pack(10, unit=12) | {"24x8": 4}, grid(144, 127))])
 print("spares that make the strips along an edge", flush=True)
-strips = report(Patio(72, 4, pack(14) | {"24x11": 10}, grid(249, 103)))
+strips = run(Patio(72, 4, pack(14, unit=12) | {"24x11": 10}, grid(249, 103))).report
 assert ["24x11", "10", "0", "10"] not in map(str.split, strips.splitlines()), strips

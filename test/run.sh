@@ -22,6 +22,9 @@ printf 'seam 2\nslab 2x1 3\noutline\n##\n' > step.txt
 expect_exit 0 "$PROGRAM" step.txt plan.svg
 expect_text out '2 squares'
 
+expect_exit 0 "$PROGRAM" step.txt /dev/null
+expect_text out '2 squares'
+
 expect_exit 2 "$PROGRAM" missing plan.svg
 expect_text err 'no such file or folder'
 

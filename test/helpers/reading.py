@@ -1,8 +1,13 @@
 """Reads shapes and labels back out of a plan's SVG, in squares."""
 import re
+import xml.etree.ElementTree as ElementTree
 from collections import Counter
 
 SVG = "{http://www.w3.org/2000/svg}"
+
+
+def read_picture(svg):
+    return ElementTree.ElementTree(ElementTree.fromstring(svg))
 
 
 def squares(x, y, width, height):
