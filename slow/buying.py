@@ -4,14 +4,14 @@ be finished then, with the first plan's whole slabs fixed and without. The gate 
 after a change to the search, run: stet build -o tmp/patio && PROGRAM=tmp/patio slow/buying.py"""
 import os
 import random
-import re
 import sys
 from concurrent.futures import ThreadPoolExecutor
 
 sys.path.append(os.path.join(os.path.dirname(__file__), "..", "test"))
 from helpers.patios import Patio, grid
-from helpers.reading import marked, read_picture, read_scale, rectangles
+from helpers.reading import marked
 from helpers.running import expect, run
+from helpers.shopping import with_suggested_bought, with_whole_slabs_fixed
 
 
 def short_of_slabs(seed):
@@ -27,10 +27,8 @@ def short_of_slabs(seed):
 
 def after_buying(patio):
     output = run(patio)
-    wanted, picture = re.findall(r"(\d+) of (\d+x\d+)", output.report), read_picture(output.svg)
-    bought = patio._replace(stock=patio.stock | {size: patio.stock[size] + int(n) for n, size in wanted})
-    whole = rectangles(picture, read_scale(picture, patio.rows), "mortar", gap=0)
-    return [bought, bought._replace(fixed=whole)] if wanted else []
+    bought = with_suggested_bought(patio, output)
+    return [bought, with_whole_slabs_fixed(bought, output)] if bought != patio else []
 
 
 with ThreadPoolExecutor(4) as pool:

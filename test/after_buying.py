@@ -1,7 +1,9 @@
 #!/usr/bin/env python3
 """The homeowner has bought just what a plan suggested, and runs the program again."""
-from helpers.patios import Patio, grid, on_five_seeds, pack
+from helpers.cut_plans import check
+from helpers.patios import Patio, doorstep, grid, on_five_seeds, pack, with_pit
 from helpers.running import expect
+from helpers.shopping import with_suggested_bought, with_whole_slabs_fixed
 
 ell = ["." * 59 + "#" * 19] * 58 + grid(78, 26)
 expect("one more slab", "Complete", on_five_seeds(Patio(36, 2, {"12x12": 9, "18x12": 8, "18x18": 2}, ell)))
@@ -14,3 +16,10 @@ bedded = [
 ]
 stock = pack(7, unit=12) | {"12x12": 11, "24x12": 10}
 expect("the first plan's whole slabs are fixed", "Complete", [Patio(72, 4, stock, rows, bedded)])
+
+# She beds down the whole slabs of an unfinished plan, buys what it suggests, and runs it again.
+short = Patio(72, 4, pack(22, unit=12), with_pit, [doorstep])
+first = check("before buying", short)
+assert "More slabs" in first.report
+again = with_whole_slabs_fixed(with_suggested_bought(short, first), first)
+assert check("after buying", again).report.startswith("Complete")

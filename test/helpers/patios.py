@@ -24,3 +24,8 @@ def file_text(patio):
     lines += [f"slab {size} {count}" for size, count in patio.stock.items()]
     lines += [f"lay {width}x{height} at {x + 1},{y + 1}" for x, y, width, height in patio.fixed]
     return "\n".join([*lines, "outline", *patio.rows])
+
+
+# A patio in inches with a tree pit, and the slab at its door.
+with_pit = grid(246, 187, lambda x, y: "T" if 65 <= x < 95 and 58 <= y < 88 else "#")
+doorstep = (105, 0, 36, 24)
