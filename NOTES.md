@@ -23,7 +23,6 @@
 ## Other rules
 ### The patio file
 - `slab` lines of the same size add up, and 1x2 is the same size as 2x1. A count may be 0.
-- A number in the patio file is at most a billion, so that areas can't overflow.
 - A comment on a line of its own between two rows can't be indented, since it would look like a blank
   row.
 - Of the `lay` lines that can't be followed, the first is reported, once the rest of the file is found
@@ -53,7 +52,6 @@
   "go in steps of", "No layout" and "gave up".
 - "Every slab covers a multiple of" becomes "Every slab that fits covers a multiple of" if a slab that's
   too large for the outline's grid is an exception.
-- "No layout" is said only when every layout was ruled out, including any with cuts that I allow.
 - A stretch's row or column is numbered as on the rulers, and its figures have no commas. Rows are
   tried from the top, each from the left, and then columns from the left, each from the top.
 
