@@ -82,6 +82,8 @@ fn pass(site: Site, searched: Site, seed: Int, restart_effort: Int) -> Proposal 
   }
 }
 
+// Unlike `cut_pass`, it's finished off without the slabs that were set aside. Counting those would
+// change some plans, though it would mend the known bug in README.md.
 fn whole_pass(searched: Site, seed: Int, restart_effort: Int) -> Proposal {
   var board = Board(searched), backtracker = Backtracker(board, seed)
   outcome = try_every_layout(searched, edit board, edit backtracker)
